@@ -1,0 +1,63 @@
+// The editable table of characters that look alike, and what a name looks like by that table.
+import unicode
+
+pub const standard_text: Str = embed "lookalikes.txt"
+
+// Maps each listed character to the first one in its group.
+pub type Table { leaders: Map<Char, Char> }
+
+pub type Mistake = not_a_character(Text) | listed_twice(Char) | alone(Char)
+pub data InvalidTable { line: Int, mistake: Mistake }
+
+pub fn Mistake.message(self) -> Text {
+  match self {
+    :not_a_character(word) => "expected one character or a code such as U+13A0, but found {word}"
+    :listed_twice(char) => "{char} ({code_of(char)}) is already in a group"
+    :alone(char) => "{char} ({code_of(char)}) has no lookalike on its line"
+  }
+}
+
+pub fn code_of(char: Char) -> Text { "U+{Int(char).hex(4).upper_ascii()}" }
+
+fn parse_character(word: Str) -> Char? {
+  if word.char_list() is [char] { return char }
+  digits = try word.strip_prefix("U+")
+  Char.of(try u32.of(try digits.parse_digits(16)))
+}
+
+pub fn Table.parse(text: Str) -> Table {
+  var leaders = Map<Char, Char>()
+  for index, row in text.trim_prefix("\u{feff}").lines() {
+    line = index + 1
+    var group = List<Char>()
+    for word in row.cut('#').0.words() {
+      char = parse_character(word) else fail InvalidTable { line, mistake: :not_a_character(word) }
+      if leaders.has(char) { fail InvalidTable { line, mistake: :listed_twice(char) } }
+      group.push(char)
+      leaders[char] = group[0]
+    }
+
+    if group is [char] { fail InvalidTable { line, mistake: :alone(char) } }
+  }
+
+  Table { leaders }
+}
+
+pub fn Table.standard() -> Table {
+  Table.parse(standard_text) catch _ { panic("the standard table is valid") }
+}
+
+// Splits a spelling into the letters that a reader sees. An accent is a letter of its own, so that
+// Á can be compared with an accented Ꭺ, and a variant such as a full-width Ａ counts as the plain
+// letter. A listed character is kept as it is, since it may not look like its plain form: ϲ is a
+// variant of ς.
+pub fn Table.letters(self, spelling: Str) -> List<Char> {
+  unicode.nfc(spelling)
+    .char_list()
+    .flat_map(char => if @leaders.has(char) { [char] } else { unicode.nfkd("{char}").char_list() })
+}
+
+// Two spellings look the same if their shapes are equal.
+pub fn Table.shape(self, spelling: Str) -> List<Char> {
+  @letters(spelling).map(letter => @leaders.get(letter) else letter)
+}
