@@ -1,0 +1,1 @@
+# src/outline.py needs only Python's standard library.

@@ -1,0 +1,303 @@
+"""The Python side of outline.stet.
+
+tokenize knows how each name is spelled, and symtable knows which scope owns it. symtable has no
+positions, so a walk over the syntax tree joins the two.
+"""
+import ast
+import builtins
+import io
+import re
+import symtable
+import sys
+import tokenize
+import unicodedata
+import warnings
+from bisect import bisect_left, bisect_right
+from collections import defaultdict, deque, namedtuple
+from keyword import iskeyword
+
+from stet import InvalidPython, Occurrence, Outline, Role, Scope, ScopeKind
+
+# Besides the builtins of this process, a lesson has those from the site module and from Windows,
+# and the variables that every module gets.
+BUILTINS = sorted({
+    *dir(builtins), "copyright", "credits", "exit", "help", "license", "quit", "WindowsError",
+    "__annotations__", "__builtins__", "__cached__", "__file__", "__path__",
+})
+
+# Python defines these itself inside a class.
+CLASS_VARIABLES = {"__class__", "__module__", "__qualname__"}
+
+COMPREHENSIONS = {
+    ast.ListComp: "listcomp", ast.SetComp: "setcomp", ast.DictComp: "dictcomp", ast.GeneratorExp: "genexpr",
+}
+
+# In code that parses, anything that isn't ASCII is part of a name, a string or a comment.
+WORD = re.compile(rb"[A-Za-z_\x80-\xff][\w\x80-\xff]*")
+
+Word = namedtuple("Word", "start spelling is_in_string")
+
+# What a node inherits from those around it. `ready` is where an assignment to it takes effect.
+Context = namedtuple("Context", "scope ready f_string is_unevaluated", defaults=[0, None, False])
+
+# Remarks about a lesson's escapes or comparisons aren't this command's business.
+warnings.simplefilter("ignore")
+
+
+def outline(source):
+    # Other versions arrange symtable's scopes differently, and would give wrong answers.
+    if sys.version_info[:2] != (3, 11):
+        raise RuntimeError("this command has to be built with Python 3.11")
+    try:
+        encoding, _ = tokenize.detect_encoding(io.BytesIO(source.replace(b"\r\n", b"\n").replace(b"\r", b"\n")).readline)
+        text = source.decode(encoding.removesuffix("-sig"))
+        # The compiler ends a line at a lone CR, and tokenize doesn't. No offset changes.
+        code = re.sub("\r(?!\n)", "\n", text.removeprefix("\ufeff"))
+        tree = ast.parse(code)
+        table = symtable.symtable(code, "<lesson>", "exec")
+        words = Words(code, first_offset=3 if text.startswith("\ufeff") else 0)
+    except SyntaxError as error:
+        raise InvalidPython(error.lineno or None, error.msg)
+    except (ValueError, LookupError, tokenize.TokenError) as error:
+        raise InvalidPython(None, str(error))
+    except (RecursionError, MemoryError):
+        raise InvalidPython(None, "it's nested too deeply for Python")
+
+    walk = Walk(words, tree, table)
+    return Outline(text, walk.scopes, sorted(walk.occurrences, key=lambda each: each.start), BUILTINS, walk.has_star_import)
+
+
+def normal_form(spelling):
+    return unicodedata.normalize("NFKC", spelling)
+
+
+class Words:
+    """A file's identifiers in their original spellings, found by byte offset."""
+
+    def __init__(self, code, first_offset):
+        self.bytes = b" " * first_offset + code.encode()
+        self.line_starts = [first_offset, *(match.end() for match in re.finditer(b"\n", self.bytes))]
+        self.words = []
+        row = column = offset = word_end = 0
+        for token in tokenize.generate_tokens(io.StringIO(code).readline):
+            if token.type not in (tokenize.NAME, tokenize.OP, tokenize.ERRORTOKEN):
+                continue
+            if token.start[0] != row:
+                row, column, offset = token.start[0], 0, self.line_starts[token.start[0] - 1]
+            offset += len(token.line[column:token.start[1]].encode())
+            column = token.start[1]
+            # tokenize breaks a name at a combining mark, such as a Cherokee tone mark. The compiler doesn't.
+            if offset >= word_end and (match := WORD.match(self.bytes, offset)):
+                word_end = match.end()
+                if not iskeyword(spelling := match[0].decode()):
+                    self.words.append(Word(offset, spelling, False))
+        self.starts = [word.start for word in self.words]
+
+    def start(self, node):
+        return self.line_starts[node.lineno - 1] + node.col_offset
+
+    def end(self, node):
+        return self.line_starts[node.end_lineno - 1] + node.end_col_offset
+
+    def line(self, offset):
+        return bisect_right(self.line_starts, offset)
+
+    def after(self, offset, skip=0):
+        return self.words[bisect_left(self.starts, offset) + skip]
+
+    def before(self, offset):
+        return self.words[bisect_left(self.starts, offset) - 1]
+
+    def in_f_string(self, f_string, node, name):
+        """Finds a name that tokenize doesn't see. The parser can misplace it, and then the nearest match is used."""
+        hint = self.line_starts[min(node.lineno, len(self.line_starts)) - 1] + node.col_offset
+        matches = WORD.finditer(self.bytes, self.start(f_string), self.end(f_string))
+        words = (Word(match.start(), match[0].decode(), True) for match in matches)
+        return min((word for word in words if normal_form(word.spelling) == name), key=lambda word: abs(word.start - hint))
+
+
+class Walk:
+    """Collects a file's scopes and occurrences.
+
+    Each visit_ method yields the children to visit, with their contexts, so that a long expression
+    can't overflow the stack. It yields them in symtable's order, which is the only way to tell
+    apart two scopes on one line.
+    """
+
+    def __init__(self, words, tree, table):
+        self.words, self.scopes, self.occurrences, self.has_star_import = words, [], [], False
+        self.tables, self.unvisited = [], []
+        self.has_lazy_annotations = any(
+            isinstance(node, ast.ImportFrom) and node.module == "__future__" and alias.name == "annotations"
+            for node in tree.body for alias in getattr(node, "names", [])
+        )
+        stack = [self.visit_children(tree, Context(self.add_scope(table, ScopeKind.file, None, "")))]
+        while stack:
+            match next(stack[-1], None):
+                case None:
+                    stack.pop()
+                case (ast.AST() as node, context):
+                    visit = getattr(self, f"visit_{type(node).__name__}", self.visit_children)
+                    stack.append(iter(visit(node, context) or ()))
+
+    def add_scope(self, table, kind, parent, private_prefix):
+        symbols = [] if parent is None else table.get_symbols()
+        self.scopes.append(Scope(kind, parent, private_prefix, [each.get_name() for each in symbols if each.is_declared_global()]))
+        self.tables.append(table)
+        self.unvisited.append(defaultdict(deque))
+        for child in table.get_children():
+            self.unvisited[-1][child.get_name(), child.get_lineno()].append(child)
+        return len(self.scopes) - 1
+
+    def enter(self, node, name, kind, context):
+        table = self.unvisited[context.scope][name, node.lineno].popleft()
+        prefix = self.scopes[context.scope].private_prefix
+        if kind == ScopeKind.class_body:
+            prefix = "_" + name.lstrip("_") if name.strip("_") else ""
+        return context._replace(scope=self.add_scope(table, kind, context.scope, prefix), ready=0)
+
+    def home(self, name, scope):
+        """Returns the scope that owns the variable that an assignment in `scope` sets."""
+        if name.startswith("__") and not name.endswith("__"):
+            name = self.scopes[scope].private_prefix + name
+        while scope != 0:
+            symbol = self.tables[scope].lookup(name)
+            if symbol.is_declared_global():
+                return 0
+            if not symbol.is_free():
+                break
+            scope = self.scopes[scope].parent
+            while self.scopes[scope].kind == ScopeKind.class_body:
+                scope = self.scopes[scope].parent
+        return scope
+
+    def add(self, word, name, role, context):
+        assert normal_form(word.spelling) == name, f"expected {name} on line {self.words.line(word.start)}"
+        if name not in CLASS_VARIABLES:
+            line = self.words.line(word.start)
+            self.occurrences.append(Occurrence(word.spelling, name, role, context.scope, word.start, line, word.is_in_string))
+
+    def define(self, word, name, context, ready):
+        if name not in CLASS_VARIABLES:
+            home = self.home(name, context.scope)
+            # A function that sets an outer variable may be called from anywhere.
+            self.add(word, name, Role.definition(home, ready if home == context.scope else 0), context)
+
+    def word_of(self, node, name, context):
+        if context.f_string:
+            return self.words.in_f_string(context.f_string, node, name)
+        return self.words.after(self.words.start(node))
+
+    def visit_children(self, node, context):
+        return ((child, context) for child in ast.iter_child_nodes(node))
+
+    def visit_Name(self, node, context):
+        word = self.word_of(node, node.id, context)
+        if isinstance(node.ctx, ast.Store):
+            self.define(word, node.id, context, context.ready)
+        else:
+            self.add(word, node.id, Role.lookup if isinstance(node.ctx, ast.Load) else Role.update, context)
+
+    def visit_JoinedStr(self, node, context):
+        return self.visit_children(node, context._replace(f_string=context.f_string or node))
+
+    def visit_Assign(self, node, context):
+        ready = self.words.end(context.f_string or node)
+        return self.visit_children(node, context._replace(ready=ready))
+
+    visit_NamedExpr = visit_Assign
+
+    def visit_AnnAssign(self, node, context):
+        # `(x): int` neither reads x nor defines it.
+        if node.simple or node.value or not isinstance(node.target, ast.Name):
+            yield node.target, context._replace(ready=self.words.end(node))
+        yield node.annotation, context._replace(is_unevaluated=self.has_lazy_annotations)
+        yield node.value, context
+
+    def visit_AugAssign(self, node, context):
+        if isinstance(node.target, ast.Name):
+            self.add(self.word_of(node.target, node.target.id, context), node.target.id, Role.update, context)
+        else:
+            yield node.target, context
+        yield node.value, context
+
+    def visit_For(self, node, context):
+        return self.visit_children(node, context._replace(ready=self.words.end(node.iter)))
+
+    visit_AsyncFor = visit_For
+
+    def visit_withitem(self, node, context):
+        return self.visit_children(node, context._replace(ready=self.words.end(node.context_expr)))
+
+    def visit_Global(self, node, context):
+        for index, name in enumerate(node.names):
+            self.add(self.words.after(self.words.start(node), skip=index), name, Role.declaration, context)
+
+    visit_Nonlocal = visit_Global
+
+    def visit_alias(self, node, context):
+        end = self.words.end(node)
+        if node.name == "*":
+            self.has_star_import = True
+        elif node.asname:
+            self.define(self.words.before(end), node.asname, context, end)
+        else:
+            self.define(self.words.after(self.words.start(node)), node.name.split(".")[0], context, end)
+
+    def visit_ExceptHandler(self, node, context):
+        if node.name:
+            end = self.words.end(node.type)
+            self.define(self.words.after(end), node.name, context, end)
+        return self.visit_children(node, context)
+
+    def visit_MatchAs(self, node, context):
+        if name := node.rest if isinstance(node, ast.MatchMapping) else node.name:
+            end = self.words.end(node)
+            self.define(self.words.before(end), name, context, end)
+        return self.visit_children(node, context)
+
+    visit_MatchStar = visit_MatchMapping = visit_MatchAs
+
+    def visit_ClassDef(self, node, context):
+        self.define(self.word_of(node, node.name, context), node.name, context, self.words.end(node))
+        yield from ((child, context) for child in node.bases + node.keywords + node.decorator_list)
+        inside = self.enter(node, node.name, ScopeKind.class_body, context)
+        yield from ((child, inside) for child in node.body)
+
+    def visit_FunctionDef(self, node, context):
+        self.define(self.word_of(node, node.name, context), node.name, context, self.words.end(node))
+        yield from ((child, context) for child in node.args.defaults + node.args.kw_defaults)
+        for annotation in [*(parameter.annotation for parameter in parameters(node)), node.returns]:
+            yield annotation, context._replace(is_unevaluated=self.has_lazy_annotations)
+        yield from ((child, context) for child in node.decorator_list)
+        inside = self.enter_function(node, node.name, context)
+        yield from ((child, inside) for child in node.body)
+
+    visit_AsyncFunctionDef = visit_FunctionDef
+
+    def visit_Lambda(self, node, context):
+        # symtable has no scopes for what's in an annotation that Python never evaluates.
+        if not context.is_unevaluated:
+            yield from ((child, context) for child in node.args.defaults + node.args.kw_defaults)
+            yield node.body, self.enter_function(node, "lambda", context)
+
+    def enter_function(self, node, name, context):
+        inside = self.enter(node, name, ScopeKind.function, context)
+        for parameter in parameters(node):
+            self.define(self.word_of(parameter, parameter.arg, inside), parameter.arg, inside, 0)
+        return inside
+
+    def visit_ListComp(self, node, context):
+        first, *others = node.generators
+        if not context.is_unevaluated:
+            yield first.iter, context
+            inside = self.enter(node, COMPREHENSIONS[type(node)], ScopeKind.comprehension, context)
+            items = [node.value, node.key] if isinstance(node, ast.DictComp) else [node.elt]
+            yield from ((child, inside) for child in [first.target, *first.ifs, *others, *items])
+
+    visit_SetComp = visit_DictComp = visit_GeneratorExp = visit_ListComp
+
+
+def parameters(function):
+    args = function.args
+    return [each for each in [*args.posonlyargs, *args.args, args.vararg, args.kwarg, *args.kwonlyargs] if each]

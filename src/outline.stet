@@ -1,0 +1,44 @@
+// Asks Python where a file's names are, how they're spelled and which scope each is in. outline.py
+// answers the port. It only parses the file, and never runs it.
+import glue
+
+pub type ScopeKind = file | class_body | function | comprehension
+
+pub data Scope {
+  kind: ScopeKind,
+  parent: Size?,
+  private_prefix: Text,  // Inside `class Quiz` this is _Quiz, as Python stores __x as _Quiz__x.
+  globals: List<Text>,   // The names that it declares global, as Python stores them.
+}
+
+pub type Role =
+  // `home` is the scope that owns the variable. From the offset `ready` on, it may have its value.
+  | definition(home: Size, ready: Size)
+  | lookup       // As in `print(x)`.
+  | update       // `x += 1` or `del x`, which need a definition and don't provide one.
+  | declaration  // `global x` or `nonlocal x`.
+
+// One appearance of a variable's name. Attributes and keyword arguments aren't variables.
+pub data Occurrence {
+  spelling: Text,  // As the author typed it.
+  name: Text,      // As Python reads it, in the normal form NFKC.
+  role: Role,
+  scope: Size,
+  start: Size,  // A byte offset in the outline's text.
+  line: Size,
+  is_in_string: Bool,  // It's between an f-string's braces.
+}
+
+pub data Outline {
+  text: Text,                     // The file's own bytes, unless it declares another encoding.
+  scopes: List<Scope>,            // The file's scope is first, and a parent is before its children.
+  occurrences: List<Occurrence>,  // In the order of the text.
+  builtins: List<Text>,
+  has_star_import: Bool,
+}
+
+pub data InvalidPython { line: Size?, message: Text }
+
+pub port Python {
+  outline(source: [u8]) readonly -> Outline fails InvalidPython | glue.LibraryError
+}

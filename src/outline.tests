@@ -1,0 +1,86 @@
+// These tests call the real Python.
+
+// Writes each occurrence with its scope: `x=0` defines x in scope 0, `x@1` looks it up from scope
+// 1, `x+1` updates it and `x!1` declares it.
+fn sketch(source: Str) -> Text {
+  outline = Python.outline(source) catch e { panic("{e}") }
+  outline.occurrences
+    .map(each => {
+      expect outline.text.bytes[each.start..].starts_with(each.spelling)
+      match each.role {
+        :definition(home, _) => "{each.spelling}={home}"
+        :lookup => "{each.spelling}@{each.scope}"
+        :update => "{each.spelling}+{each.scope}"
+        :declaration => "{each.spelling}!{each.scope}"
+      }
+    })
+    .join(" ")
+}
+
+test "every way to define a name is found" {
+  expect sketch("ᎠᎹ, *b = c = d") == "ᎠᎹ=0 b=0 c=0 d@0"
+  expect sketch("a: b = c\n(d): e") == "a=0 b@0 c@0 e@0"
+  expect sketch("import a.b, c.d as e\nfrom f import g, h as i") == "a=0 e=0 g=0 i=0"
+  expect sketch("for a in b:\n  with c as d: pass") == "a=0 b@0 c@0 d=0"
+  expect sketch("try: pass\nexcept (a) as b: pass") == "a@0 b=0"
+  expect sketch("match a:\n  case [b, *c, \{1: _, **d}, E(f=g) as h]: pass")
+    == "a@0 b=0 c=0 d=0 E@0 g=0 h=0"
+  expect sketch("@a\nasync def b(c, /, d=e, *f: g, h, **i): c")
+    == "a@0 b=0 c=1 d=1 e@0 f=1 g@0 h=1 i=1 c@1"
+  expect sketch("class A(B, c=d): e = 1") == "A=0 B@0 d@0 e=1"
+}
+
+test "an update isn't a definition" { expect sketch("a += 1\ndel b\nc.d += 1") == "a+0 b+0 c@0" }
+
+test "a definition belongs to the scope that symtable gives it" {
+  expect sketch("def top():\n  global a\n  a = b = 1") == "top=0 a!1 a=0 b=1"
+  expect sketch("def f(a):\n  class C:\n    a = 1\n    def g():\n      nonlocal a\n      a = 1")
+    == "f=0 a=1 C=1 a=2 g=2 a!3 a=1"
+  expect sketch("def f(): [(a := b) for b in c]") == "f=0 a=1 b@2 b=2 c@1"
+  expect sketch("class C:\n  def f():\n    global __a\n    __a = 1") == "C=0 f=1 __a!2 __a=0"
+}
+
+test "scopes on one line are told apart" {
+  expect sketch("\{(lambda a: a): (lambda b: b) for c in (lambda d: d)}")
+    == "a=4 a@4 b=3 b@3 c=2 d=1 d@1"
+  expect sketch("from __future__ import annotations\ndef f(a: (lambda b: b) = lambda c: c): pass")
+    == "annotations=0 f=0 a=2 c=1 c@1"
+}
+
+test "strings, comments, attributes and keyword arguments have no variables" {
+  expect sketch("a.b(c='d')  # e") == "a@0"
+}
+
+test "a name keeps its original spelling" {
+  [wide] = Python.outline("\u{ff41} = 1").occurrences else panic("there's one name")
+  expect wide.spelling == "\u{ff41}" and wide.name == "a"
+  expect sketch("Ꭰ\u{301}Ꮉ1 = ℘·b") == "Ꭰ\u{301}Ꮉ1=0 ℘·b@0"
+}
+
+test "offsets and lines hold for every kind of line ending" {
+  ending = each("\n", "\r\n", "\r")
+  source = each("", "\u{feff}") + ["a = '''Ꭰ", "Ꭰ''' + b", "\x0c", "c = \\", "  d"].join(ending)
+  expect sketch(source) == "a=0 b@0 c=0 d@0"
+  expect Python.outline(source).occurrences.map(each => each.line) == [1, 2, 4, 5]
+}
+
+test "a name in an f-string is marked" {
+  source = "a = f'''b Ꭰ \{b}\n\{[c for c in d]!r:\{e}}''' f'\{g}'"
+  expect sketch(source) == "a=0 b@0 c@1 c=1 d@0 e@0 g@0"
+  expect Python.outline(source).occurrences.all(each => each.is_in_string == (each.name != "a"))
+}
+
+test "a declared encoding is followed" {
+  outline = Python.outline(concat(["# coding: latin-1\ncaf", [0xe9], " = 1"]))
+  expect outline.text == "# coding: latin-1\ncafé = 1" and outline.occurrences[0].name == "café"
+}
+
+test "a long expression is read, and one that Python can't read is refused" {
+  expect Python.outline("a" + " + a".repeat(2000)).occurrences.size == 2001
+  expect Python.outline("a" + " + a".repeat(100_000)) fails InvalidPython { .. }
+  expect Python.outline("a = 1\nb = (") fails InvalidPython { line: 2, .. }
+  expect Python.outline("a = \0") fails InvalidPython { .. }
+  expect Python.outline(concat(["\n\n\na = '", [0xff], "'"])) fails InvalidPython { .. }
+  expect Python.outline("# coding: runes") fails InvalidPython { .. }
+  expect Python.outline("# coding: hex") fails InvalidPython { .. }
+}
