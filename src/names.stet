@@ -1,0 +1,72 @@
+// A file's definitions, and which of them are visible in each scope.
+import ./outline { Outline, Scope }
+
+// A position in `Names.definitions`.
+pub type DefinitionId = Size
+
+// Where a variable is first defined, and the earliest offset at which it may have a value.
+pub data Site { home: Size, start: Size, line: Size, ready: Size }
+
+// One variable, however often it's assigned. A builtin has no site.
+pub data Definition { spelling: Text, name: Text, site: Site? }
+
+pub type Names {
+  pub readonly outline: Outline,
+  pub readonly definitions: List<Definition>,
+  by_stored_name: List<Map<Text, DefinitionId>>,  // One for each scope.
+  builtins: Map<Text, DefinitionId>,
+}
+
+// Python stores `__x` as `_Quiz__x` anywhere inside `class Quiz`.
+pub fn stored_name(scope: Scope, name: Str) -> Text {
+  is_private = name.starts_with("__") and not name.ends_with("__")
+  if is_private { scope.private_prefix + name } else { name }
+}
+
+pub fn Names.new(take outline: Outline) -> Names {
+  var definitions = List<Definition>(), builtins = Map<Text, DefinitionId>()
+  var by_stored_name = List.filled(outline.scopes.size, Map<Text, DefinitionId>())
+  for each in outline.occurrences {
+    :definition(home, ready) = each.role else continue
+    stored = stored_name(outline.scopes[each.scope], each.name)
+    if by_stored_name[home].get(stored) is some(id) {
+      edit site = definitions[id].site else panic("only a builtin has no site")
+      site.ready = min(site.ready, ready)
+    } else {
+      by_stored_name[home][stored] = definitions.size
+      site = Site { home, start: each.start, line: each.line, ready }
+      definitions.push(Definition { spelling: each.spelling, name: each.name, site })
+    }
+  }
+
+  for name in outline.builtins {
+    builtins[name] = definitions.size
+    definitions.push(Definition { spelling: name, name, site: none })
+  }
+
+  Names { outline, definitions, by_stored_name, builtins }
+}
+
+// Returns the definition that `name` would mean if it were written in the scope `from`.
+pub fn Names.resolve(self, from: Size, name: Str) -> DefinitionId? {
+  stored = stored_name(@outline.scopes[from], name)
+  var at = from
+  loop {
+    scope = @outline.scopes[at]
+
+    // What a class defines or declares isn't visible in the scopes inside it.
+    if at == from or scope.kind != :class_body {
+      if @by_stored_name[at].get(stored) is some(id) { return id }
+      if scope.globals.has(stored) {
+        at = 0
+        continue
+      }
+    }
+
+    at = scope.parent else return @builtins.get(stored)
+  }
+}
+
+pub fn Names.is_visible(self, id: DefinitionId, from: Size) -> Bool {
+  @resolve(from, @definitions[id].name) == id
+}
