@@ -67,6 +67,10 @@ def outline(source):
     return Outline(text, walk.scopes, sorted(walk.occurrences, key=lambda each: each.start), BUILTINS, walk.has_star_import)
 
 
+def character_name(char):
+    return unicodedata.name(char, None)
+
+
 def normal_form(spelling):
     return unicodedata.normalize("NFKC", spelling)
 

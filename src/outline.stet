@@ -41,4 +41,7 @@ pub data InvalidPython { line: Size?, message: Text }
 
 pub port Python {
   outline(source: [u8]) readonly -> Outline fails InvalidPython | glue.LibraryError
+
+  // Such as CHEROKEE LETTER TLI.
+  character_name(char: Char) readonly -> Text?
 }
