@@ -1,0 +1,62 @@
+import ./helpers { names_in }
+
+// Writes `typed>meant` for a correction, and otherwise `typed?` and the definitions that fit.
+fn suspects_in(source: Str) -> Text {
+  names = names_in(source)
+  find(names, Table.standard())
+    .map(suspect => match suspect.verdict {
+      :meant(id) => "{suspect.use.spelling}>{names.definitions[id].spelling}"
+      :several_fit | :may_be_imported => "{suspect.use.spelling}?"
+        + suspect.candidates.map(each => names.definitions[each.id].spelling).join(",")
+    })
+    .join(" ")
+}
+
+test "a lookalike is corrected toward the definition, in either script" {
+  expect suspects_in("CAT = 1\nᏟᎪᎢ") == "ᏟᎪᎢ>CAT"
+  expect suspects_in("ᎠᎹ = 1\nDᎹ") == "DᎹ>ᎠᎹ"
+  expect suspects_in("Ꭺ = B = 1\nA") == "A>Ꭺ"
+  expect suspects_in("Ꭲrue\nᏙalueᎬrror") == "Ꭲrue>True ᏙalueᎬrror>ValueError"
+}
+
+test "one slip is corrected, and two aren't" {
+  expect suspects_in("ᎣᏏᏲ = 1\nᎣᏏ, oᏏᏲ, ᎣᏲᏏ, ᎣᏏᏏᏲ") == "ᎣᏏ>ᎣᏏᏲ oᏏᏲ>ᎣᏏᏲ ᎣᏲᏏ>ᎣᏏᏲ ᎣᏏᏏᏲ>ᎣᏏᏲ"
+  expect suspects_in("ᎣᏏᏲ = CAT = 1\noᏏy, ᏟATS") == ""
+}
+
+test "a one-character name is never a slip" { expect suspects_in("Ꮻ = ᏩᏙ = 1\nᏩ, ᏫᎹ, _") == "" }
+
+test "an update and a declaration are uses" {
+  expect suspects_in("SUM = 0\nᏚUM += 1\ndel ᏚUM\ndef f(): global ᏚUM") == "ᏚUM>SUM ᏚUM>SUM ᏚUM>SUM"
+}
+
+test "there's no correction when several definitions fit" {
+  expect suspects_in("R = Ꭱ = 1\nᏒ") == "Ꮢ?R,Ꭱ"
+  expect suspects_in("CAT = HAT = 1\nᏟAT") == "ᏟAT?CAT,HAT"
+  expect suspects_in("pant = 1\nprnt") == "prnt?pant,print"
+}
+
+test "only a visible definition counts" {
+  expect suspects_in("def f(CAT): pass\nᏟAT") == ""
+  expect suspects_in("CAT = 1\ndef f(HAT): pass\nᏟAT") == "ᏟAT>CAT"
+  expect suspects_in("class C:\n  CAT = 1\n  def f(): ᏟAT") == ""
+  expect suspects_in("__CAT = 1\nclass C: __ᏟAT") == ""
+}
+
+test "a name that's assigned twice, or hides another, is one definition" {
+  expect suspects_in("CAT = 1\ndef f(CAT):\n  CAT = 2\n  ᏟAT") == "ᏟAT>CAT"
+}
+
+test "a use that has a definition is left alone" {
+  expect suspects_in("CAT = ᏟAT = HAT = 1\nCAT, ᏟAT, HAT, \u{ff23}AT") == ""
+  expect suspects_in("sums = total = 1\ndef f(totals): total += sum") == ""
+  expect suspects_in("class C:\n  def f(): __class__, __file__, exit") == ""
+}
+
+test "an undefined name isn't flagged for its script" {
+  expect suspects_in("CAT = 1\nᏣᎳᎩ, ᎠOG, ᏣᎳᎩ_word") == ""
+}
+
+test "after a star import, only lookalikes are reported, and none is corrected" {
+  expect suspects_in("from turtle import *\nCAT = 1\nfd(HAT, ᏟAT)") == "ᏟAT?CAT"
+}
