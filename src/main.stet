@@ -11,6 +11,7 @@ import ./lookalikes { InvalidTable, Table }
 import ./names { Names }
 import ./outline { InvalidPython, Python }
 import ./report
+import ./uses
 
 // Finds Python names that look alike but differ.
 data Options {
@@ -67,9 +68,11 @@ fn read_names(name: Str, path: Path) -> Names {
 fn check_file(name: Str, path: Path, lookalikes: Table) -> Outcome {
   names = read_names(name, path) catch trouble { return complain(trouble.message) }
   pairs = confusables.find(names, lookalikes)
-  if pairs.is_empty() { return :clean }
+  suspects = uses.find(names, lookalikes)
+  if pairs.is_empty() and suspects.is_empty() { return :clean }
 
-  io.write_stdout(report.write(printf.replace_control_chars(name), names, lookalikes, pairs))
+  shown_name = printf.replace_control_chars(name)
+  io.write_stdout(report.write(shown_name, names, lookalikes, pairs, suspects))
   :found
 }
 

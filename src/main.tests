@@ -31,6 +31,60 @@ test "confusable definitions are shown with their differing characters" with sce
   })
 }
 
+test "each kind of slip is shown, with its correction" with scenarios {
+  with_lesson("ᎠᎹᏱ = 1\nprnt(DᎹᏱ, ᎠᎹᏯ,\n  ᎠᎹᎹᏱ, ᎹᎠᏱ)\n", () => {
+    expect run_command("a.py") == found("""
+      a.py:2:1: prnt isn't defined here
+        print (built in) is one slip away: one character is missing
+          pr[]nt  nothing
+          pr[i]nt  U+0069 LATIN SMALL LETTER I
+        correction: print
+      a.py:2:6: DᎹᏱ isn't defined here
+        ᎠᎹᏱ (line 1) looks the same
+          [D]ᎹᏱ  U+0044 LATIN CAPITAL LETTER D
+          [Ꭰ]ᎹᏱ  U+13A0 CHEROKEE LETTER A
+        correction: ᎠᎹᏱ
+      a.py:2:11: ᎠᎹᏯ isn't defined here
+        ᎠᎹᏱ (line 1) is one slip away: one character is different
+          ᎠᎹ[Ꮿ]  U+13EF CHEROKEE LETTER YA
+          ᎠᎹ[Ᏹ]  U+13F1 CHEROKEE LETTER YI
+        correction: ᎠᎹᏱ
+      a.py:3:3: ᎠᎹᎹᏱ isn't defined here
+        ᎠᎹᏱ (line 1) is one slip away: one character is extra
+          ᎠᎹ[Ꮉ]Ᏹ  U+13B9 CHEROKEE LETTER MA
+          ᎠᎹ[]Ᏹ  nothing
+        correction: ᎠᎹᏱ
+      a.py:3:9: ᎹᎠᏱ isn't defined here
+        ᎠᎹᏱ (line 1) is one slip away: two characters are swapped
+          [ᎹᎠ]Ᏹ  U+13B9 CHEROKEE LETTER MA, U+13A0 CHEROKEE LETTER A
+          [ᎠᎹ]Ᏹ  U+13A0 CHEROKEE LETTER A, U+13B9 CHEROKEE LETTER MA
+        correction: ᎠᎹᏱ
+      """)
+  })
+}
+
+test "findings come in the file's order, and say why there's no correction" with scenarios {
+  with_lesson("\u{feff}def f(): Ꮢ\rR = Ꭱ = 1", () => {
+    expect run_command("a.py") == found("""
+      a.py:1:10: Ꮢ isn't defined here
+        R (line 2) looks the same
+          [Ꮢ]  U+13D2 CHEROKEE LETTER SV
+          [R]  U+0052 LATIN CAPITAL LETTER R
+        Ꭱ (line 2) looks the same
+          [Ꮢ]  U+13D2 CHEROKEE LETTER SV
+          [Ꭱ]  U+13A1 CHEROKEE LETTER E
+        no correction: 2 definitions fit
+      a.py:2:5: Ꭱ looks like R (line 2), but is a different name
+          [Ꭱ]  U+13A1 CHEROKEE LETTER E
+          [R]  U+0052 LATIN CAPITAL LETTER R
+        no correction: both are defined, so rename one by hand
+      """)
+
+    write_file("a.py", "from turtle import *\nR = Ꮢ\n")
+    expect run_command("a.py").stdout.contains("no correction: an `import *` may define")
+  })
+}
+
 test "the table can be printed, edited and used" with scenarios {
   with_lesson("Ꮎ = Ꮻ = 1\n", () => {
     expect run_command("a.py") == CommandResult {}

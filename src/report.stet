@@ -2,7 +2,9 @@
 import ./confusables { Pair }
 import ./lookalikes { Table, code_of }
 import ./names { Definition, Names }
-import ./outline { Python }
+import ./outline { Occurrence, Python }
+import ./slips { SlipKind }
+import ./uses { Candidate, Suspect }
 
 // One finding's lines, and the place in the file that they're about.
 data Entry { start: Size, line: Size, text: Text }
@@ -17,7 +19,8 @@ fn spell(letters: [Char]) -> Text { letters.map(letter => "{letter}").join("") }
 fn marked_row(letters: [Char], at: Size, count: Size) -> Text {
   marked = letters[at..at + count]
   word = "{spell(letters[..at])}[{spell(marked)}]{spell(letters[at + count..])}"
-  "    {word}  {marked.map(describe).join(", ")}\n"
+  description = if marked.is_empty() { "nothing" } else { marked.map(describe).join(", ") }
+  "    {word}  {description}\n"
 }
 
 // Two rows for each letter at which a pair of lookalikes differ.
@@ -32,6 +35,14 @@ fn lookalike_rows(lookalikes: Table, spelling: Str, other_spelling: Str) -> Text
   }
 
   rows
+}
+
+// How to word a slip, and how many characters to mark in the typed name and in the one meant.
+table slip_style(kind: SlipKind) -> (Str, Size, Size) {
+  :wrong   => ("one character is different", 1, 1)
+  :missing => ("one character is missing", 0, 1)
+  :extra   => ("one character is extra", 1, 0)
+  :swapped => ("two characters are swapped", 2, 2)
 }
 
 fn mention(definition: Definition) -> Text {
@@ -50,6 +61,37 @@ fn pair_entry(names: Names, lookalikes: Table, pair: Pair) -> Entry {
   Entry { start: site.start, line: site.line, text }
 }
 
+fn candidate_lines(names: Names, lookalikes: Table, use: Occurrence, candidate: Candidate) -> Text {
+  meant = names.definitions[candidate.id]
+  match candidate.fit {
+    :looks_same => "  {mention(meant)} looks the same\n"
+      + lookalike_rows(lookalikes, use.spelling, meant.spelling)
+    :slip(slip) => {
+      (wording, typed_count, meant_count) = slip_style(slip.kind)
+      "  {mention(meant)} is one slip away: {wording}\n"
+        + marked_row(use.name.char_list(), slip.at, typed_count)
+        + marked_row(meant.name.char_list(), slip.at, meant_count)
+    }
+  }
+}
+
+fn advice(names: Names, suspect: Suspect) -> Text {
+  match suspect.verdict {
+    :meant(id) => "correction: {names.definitions[id].spelling}"
+    :several_fit => "no correction: {suspect.candidates.size} definitions fit"
+    :may_be_imported => "no correction: an `import *` may define this name, or another like it"
+  }
+}
+
+fn suspect_entry(names: Names, lookalikes: Table, suspect: Suspect) -> Entry {
+  use = suspect.use
+  text = "{use.spelling} isn't defined here\n"
+    + suspect.candidates.map(each => candidate_lines(names, lookalikes, use, each)).join("")
+    + "  {advice(names, suspect)}\n"
+
+  Entry { start: use.start, line: use.line, text }
+}
+
 // Counts characters from 1, as an editor does.
 fn column_at(text: Str, offset: Size) -> Int {
   line_end = text.bytes[..offset].find_last_where(byte => byte is '\n' | '\r')
@@ -57,8 +99,15 @@ fn column_at(text: Str, offset: Size) -> Int {
   text[line_start..offset].trim_prefix("\u{feff}").char_count() + 1
 }
 
-pub fn write(file: Str, names: Names, lookalikes: Table, pairs: [Pair]) -> Text {
+pub fn write(
+  file: Str,
+  names: Names,
+  lookalikes: Table,
+  pairs: [Pair],
+  suspects: [Suspect],
+) -> Text {
   var entries = pairs.map(pair => pair_entry(names, lookalikes, pair))
+  entries += suspects.map(suspect => suspect_entry(names, lookalikes, suspect))
   entries.sort_by_int(entry => entry.start)
   entries
     .map(entry => "{file}:{entry.line}:{column_at(names.outline.text, entry.start)}: {entry.text}")
