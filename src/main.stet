@@ -1,4 +1,4 @@
-// lookalike [--table FILE] PATH...
+// lookalike [--patch] [--table FILE] PATH...
 //
 // Exits with 0 if it found nothing, 1 if it found something, and 2 if it couldn't check everything.
 import cli
@@ -7,15 +7,18 @@ import io
 import printf
 import system
 import ./confusables
+import ./corrections
 import ./lookalikes { InvalidTable, Table }
 import ./names { Names }
-import ./outline { InvalidPython, Python }
+import ./outline { InvalidPython, Outline, Python }
+import ./patches
 import ./report
 import ./uses
 
 // Finds Python names that look alike but differ.
 data Options {
   paths: List<cli.File>,
+  patch: Bool,            // print the corrections as a patch, and the report on standard error
   table_file: cli.File?,  // use this table of lookalikes in place of the standard one
   print_table: Bool,      // print the standard table, to start your own from
 } where print_table == paths.is_empty(), "name the files to check, or use --print-table alone"
@@ -52,9 +55,8 @@ fn read_table(file: cli.File) -> Table {
   }
 }
 
-fn read_names(name: Str, path: Path) -> Names {
-  source = io.read(path) catch e { fail Trouble { message: "{e.unquoted()}" } }
-  Names(Python.outline(source)) catch e {
+fn parse(name: Str, source: [u8]) -> Outline {
+  Python.outline(source) catch e {
     fail match e {
       InvalidPython(error) => {
         place = if error.line is some(line) { "{name}:{line}" } else { name }
@@ -65,14 +67,37 @@ fn read_names(name: Str, path: Path) -> Names {
   }
 }
 
-fn check_file(name: Str, path: Path, lookalikes: Table) -> Outcome {
-  names = read_names(name, path) catch trouble { return complain(trouble.message) }
+// What to print about one file.
+data Checked { report_text: Text, patch: List<u8> }
+
+fn check_file(name: Str, path: Path, lookalikes: Table, wants_patch: Bool) -> Checked {
+  source = io.read(path) catch e { fail Trouble { message: "{e.unquoted()}" } }
+  names = Names(parse(name, source))
   pairs = confusables.find(names, lookalikes)
   suspects = uses.find(names, lookalikes)
-  if pairs.is_empty() and suspects.is_empty() { return :clean }
+  report_text = report.write(printf.replace_control_chars(name), names, lookalikes, pairs, suspects)
+  if not wants_patch { return Checked { report_text, patch: [] } }
 
-  shown_name = printf.replace_control_chars(name)
-  io.write_stdout(report.write(shown_name, names, lookalikes, pairs, suspects))
+  // A name can't stand everywhere that another can. For example, `case None():` isn't valid.
+  corrected = corrections.corrected(source, names, suspects)
+  if corrected != source { _ = parse("{name}, once corrected", corrected) }
+
+  Checked { report_text, patch: patches.write(name, source, corrected) }
+}
+
+fn print_file(name: Str, path: Path, lookalikes: Table, wants_patch: Bool) -> Outcome {
+  checked = check_file(name, path, lookalikes, wants_patch) catch trouble {
+    return complain(trouble.message)
+  }
+
+  if checked.report_text.is_empty() { return :clean }
+  if wants_patch {
+    io.print_error(checked.report_text.trim_end())
+    io.write_stdout(checked.patch)
+  } else {
+    io.write_stdout(checked.report_text)
+  }
+
   :found
 }
 
@@ -90,7 +115,7 @@ fn run(options: Options) -> Outcome {
 
   var outcome = Outcome.clean
   for file in options.paths {
-    outcome = worse(outcome, check_file(file.text(), file.path(), chosen_table))
+    outcome = worse(outcome, print_file(file.text(), file.path(), chosen_table, options.patch))
   }
 
   outcome

@@ -1,5 +1,5 @@
 // These tests run the real main, and the real Python, on a simulated machine.
-import server/scenarios { CommandResult, run_command, start_command, write_file }
+import server/scenarios { CommandResult, read_file, run_command, start_command, write_file }
 
 // Runs a test's commands on a machine that has this text in a.py.
 fn with_lesson(source: [u8], scene: fn()) {
@@ -38,7 +38,7 @@ test "each kind of slip is shown, with its correction" with scenarios {
         print (built in) is one slip away: one character is missing
           pr[]nt  nothing
           pr[i]nt  U+0069 LATIN SMALL LETTER I
-        correction: print
+        correction by hand: print (the file doesn't use that builtin, so this may be a coincidence)
       a.py:2:6: DᎹᏱ isn't defined here
         ᎠᎹᏱ (line 1) looks the same
           [D]ᎹᏱ  U+0044 LATIN CAPITAL LETTER D
@@ -82,6 +82,50 @@ test "findings come in the file's order, and say why there's no correction" with
 
     write_file("a.py", "from turtle import *\nR = Ꮢ\n")
     expect run_command("a.py").stdout.contains("no correction: an `import *` may define")
+  })
+}
+
+test "a correction that a patch can't make says why" with scenarios {
+  with_lesson("CAT = 1\nprint(f'\{ᏟAT}')\n", () => {
+    expect run_command("a.py") == found("""
+      a.py:2:10: ᏟAT isn't defined here
+        CAT (line 1) looks the same
+          [Ꮯ]AT  U+13DF CHEROKEE LETTER TLI
+          [C]AT  U+0043 LATIN CAPITAL LETTER C
+        correction by hand: CAT (a patch never changes a string)
+      """)
+  })
+}
+
+test "a patch has the corrections, and the file isn't touched" with scenarios {
+  lesson = "CAT = 1\nprint(ᏟAT, 'ᏟAT')  # ᏟAT\n"
+  with_lesson(lesson, () => {
+    patch = """
+      --- a/a.py
+      +++ b/a.py
+      @@ -1,2 +1,2 @@
+       CAT = 1
+      -print(ᏟAT, 'ᏟAT')  # ᏟAT
+      +print(CAT, 'ᏟAT')  # ᏟAT
+      """
+
+    expect run_command("--patch a.py")
+      == CommandResult { exit_code: 1, stdout: "{patch}\n", stderr: run_command("a.py").stdout }
+    expect read_file("a.py") == lesson
+  })
+}
+
+test "a patch is empty if nothing can be corrected" with scenarios {
+  with_lesson("CAT = ᏟAT = 1\n", () => {
+    expect run_command("--patch a.py")
+      == CommandResult { exit_code: 1, stderr: run_command("a.py").stdout }
+  })
+}
+
+test "a patch that would break the file is withheld" with scenarios {
+  with_lesson("match None:\n  case Nοne(): pass\n", () => {
+    expect run_command("--patch a.py")
+      == trouble("a.py, once corrected:2: Python can't read this file: invalid syntax")
   })
 }
 

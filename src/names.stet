@@ -13,12 +13,14 @@ pub data Definition { spelling: Text, name: Text, site: Site? }
 pub type Names {
   pub readonly outline: Outline,
   pub readonly definitions: List<Definition>,
+  pub readonly mentioned: Set<Text>,              // Every name that's in the file.
   by_stored_name: List<Map<Text, DefinitionId>>,  // One for each scope.
   builtins: Map<Text, DefinitionId>,
+  declarations: Map<(Size, Text), Size>,  // By scope and stored name.
 }
 
 // Python stores `__x` as `_Quiz__x` anywhere inside `class Quiz`.
-pub fn stored_name(scope: Scope, name: Str) -> Text {
+fn stored_name(scope: Scope, name: Str) -> Text {
   is_private = name.starts_with("__") and not name.ends_with("__")
   if is_private { scope.private_prefix + name } else { name }
 }
@@ -26,9 +28,11 @@ pub fn stored_name(scope: Scope, name: Str) -> Text {
 pub fn Names.new(take outline: Outline) -> Names {
   var definitions = List<Definition>(), builtins = Map<Text, DefinitionId>()
   var by_stored_name = List.filled(outline.scopes.size, Map<Text, DefinitionId>())
+  var declarations = Map<(Size, Text), Size>()
   for each in outline.occurrences {
-    :definition(home, ready) = each.role else continue
     stored = stored_name(outline.scopes[each.scope], each.name)
+    if each.role == :declaration { declarations[(each.scope, stored)] = each.start }
+    :definition(home, ready) = each.role else continue
     if by_stored_name[home].get(stored) is some(id) {
       edit site = definitions[id].site else panic("only a builtin has no site")
       site.ready = min(site.ready, ready)
@@ -44,7 +48,8 @@ pub fn Names.new(take outline: Outline) -> Names {
     definitions.push(Definition { spelling: name, name, site: none })
   }
 
-  Names { outline, definitions, by_stored_name, builtins }
+  mentioned = Set.of(outline.occurrences.map(each => each.name))
+  Names { outline, definitions, mentioned, by_stored_name, builtins, declarations }
 }
 
 // Returns the definition that `name` would mean if it were written in the scope `from`.
@@ -69,4 +74,9 @@ pub fn Names.resolve(self, from: Size, name: Str) -> DefinitionId? {
 
 pub fn Names.is_visible(self, id: DefinitionId, from: Size) -> Bool {
   @resolve(from, @definitions[id].name) == id
+}
+
+// Returns the offset at which `scope` last declares `name` global or nonlocal.
+pub fn Names.last_declaration(self, scope: Size, name: Str) -> Size? {
+  @declarations.get((scope, stored_name(@outline.scopes[scope], name)))
 }

@@ -64,7 +64,8 @@ def outline(source):
         raise InvalidPython(None, "it's nested too deeply for Python")
 
     walk = Walk(words, tree, table)
-    return Outline(text, walk.scopes, sorted(walk.occurrences, key=lambda each: each.start), BUILTINS, walk.has_star_import)
+    occurrences = sorted(walk.occurrences, key=lambda each: each.start)
+    return Outline(text, text.encode() == source, walk.scopes, occurrences, BUILTINS, walk.has_star_import)
 
 
 def character_name(char):

@@ -30,8 +30,9 @@ pub data Occurrence {
 }
 
 pub data Outline {
-  text: Text,                     // The file's own bytes, unless it declares another encoding.
-  scopes: List<Scope>,            // The file's scope is first, and a parent is before its children.
+  text: Text,
+  is_utf8: Bool,  // The text is the file's own bytes, and wasn't decoded from others.
+  scopes: List<Scope>,  // The file's scope is first, and a parent is before its children.
   occurrences: List<Occurrence>,  // In the order of the text.
   builtins: List<Text>,
   has_star_import: Bool,

@@ -1,5 +1,6 @@
 // Words a file's findings for its author.
 import ./confusables { Pair }
+import ./corrections
 import ./lookalikes { Table, code_of }
 import ./names { Definition, Names }
 import ./outline { Occurrence, Python }
@@ -77,7 +78,11 @@ fn candidate_lines(names: Names, lookalikes: Table, use: Occurrence, candidate: 
 
 fn advice(names: Names, suspect: Suspect) -> Text {
   match suspect.verdict {
-    :meant(id) => "correction: {names.definitions[id].spelling}"
+    :meant(only) => {
+      spelling = names.definitions[only.id].spelling
+      obstacle = corrections.obstacle(names, suspect.use, only) else return "correction: {spelling}"
+      "correction by hand: {spelling} ({obstacle.reason})"
+    }
     :several_fit => "no correction: {suspect.candidates.size} definitions fit"
     :may_be_imported => "no correction: an `import *` may define this name, or another like it"
   }

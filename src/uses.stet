@@ -44,7 +44,7 @@ fn candidates_for(names: Names, looks: [Look], typed: Look, scope: Size) -> List
   candidates
 }
 
-pub type Verdict = meant(DefinitionId) | several_fit | may_be_imported
+pub type Verdict = meant(Candidate) | several_fit | may_be_imported
 
 // A use that has no definition, with the visible ones that fit it.
 pub data Suspect { use: Occurrence, candidates: List<Candidate>, verdict: Verdict }
@@ -62,7 +62,7 @@ fn examine(names: Names, looks: [Look], use: Occurrence, typed: Look) -> Suspect
 
   verdict: Verdict = match candidates {
     [] => return none
-    [only] => :meant(only.id)
+    [only] => :meant(only)
     else => :several_fit
   }
 

@@ -5,7 +5,7 @@ fn suspects_in(source: Str) -> Text {
   names = names_in(source)
   find(names, Table.standard())
     .map(suspect => match suspect.verdict {
-      :meant(id) => "{suspect.use.spelling}>{names.definitions[id].spelling}"
+      :meant(only) => "{suspect.use.spelling}>{names.definitions[only.id].spelling}"
       :several_fit | :may_be_imported => "{suspect.use.spelling}?"
         + suspect.candidates.map(each => names.definitions[each.id].spelling).join(",")
     })

@@ -1,0 +1,76 @@
+// Decides which corrections are safe to put in a patch, and makes them.
+import ./edits { Edit }
+import ./names { Names }
+import ./outline { Occurrence }
+import ./uses { Candidate, Suspect }
+
+// Why a correction is left for the author to make.
+pub table Obstacle | reason: Str {
+  in_string        | "a patch never changes a string"
+  not_utf8         | "the file isn't UTF-8"
+  declaration      | "a declaration changes what other names mean"
+  other_scope      | "updating it here needs a `global` or a `nonlocal`"
+  too_early        | "it's defined or declared only further on"
+  unused_builtin   | "the file doesn't use that builtin, so this may be a coincidence"
+}
+
+// Does code in `scope` run while `home` is running, and not later, when a function is called?
+fn runs_with(names: Names, scope: Size, home: Size) -> Bool {
+  var at = scope
+  while at != home {
+    inner = names.outline.scopes[at]
+    if inner.kind == :function { return false }
+    at = inner.parent else panic("a visible definition is in an enclosing scope")
+  }
+
+  true
+}
+
+pub fn obstacle(names: Names, use: Occurrence, meant: Candidate) -> Obstacle? {
+  if use.is_in_string { return :in_string }
+  if not names.outline.is_utf8 { return :not_utf8 }
+  if use.role == :declaration { return :declaration }
+
+  // Python refuses a name that's used before its declaration.
+  definition = names.definitions[meant.id]
+  declared_at = names.last_declaration(use.scope, definition.name)
+  if declared_at is some(offset) and use.start < offset { return :too_early }
+
+  // `x += 1` would make x a new local variable, which hides the one that was meant.
+  is_assignable =
+    definition.site is some(own) and (own.home == use.scope or declared_at is not none)
+  if use.role == :update and not is_assignable { return :other_scope }
+
+  // Many ordinary words are one slip from a builtin, as `word` is from `ord` and `text` from
+  // `next`.
+  site = definition.site else {
+    is_likely = meant.fit is :looks_same or names.mentioned.has(definition.name)
+    return if is_likely { none } else { :unused_builtin }
+  }
+
+  // In `verbs = verb.split()`, the author didn't mean `verbs`.
+  if use.start < site.ready and runs_with(names, use.scope, site.home) { return :too_early }
+
+  none
+}
+
+fn edit_for(names: Names, suspect: Suspect) -> Edit? {
+  use = suspect.use
+  :meant(only) = suspect.verdict else return none
+  if obstacle(names, use, only) is not none { return none }
+  Edit {
+    start: use.start,
+    end: use.start + use.spelling.size,
+    replacement: names.definitions[only.id].spelling,
+  }
+}
+
+// Returns `source` with each safe correction made.
+pub fn corrected(source: [u8], names: Names, suspects: [Suspect]) -> List<u8> {
+  // The offsets come from Python, so make sure that they point at the names.
+  require if names.outline.is_utf8 {
+    every each in suspects { source[each.use.start..].starts_with(each.use.spelling) }
+  }
+
+  edits.apply(source, suspects.filter_map(suspect => edit_for(names, suspect)))
+}

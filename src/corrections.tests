@@ -1,0 +1,67 @@
+import ./helpers { names_in }
+import ./lookalikes { Table }
+
+fn fixed(source: Str) -> Text {
+  names = names_in(source)
+  corrected(source, names, uses.find(names, Table.standard())).into_text() else panic("it's UTF-8")
+}
+
+// Returns what keeps the one correction in `source` out of the patch.
+fn held_back(source: [u8]) -> Obstacle? {
+  names = names_in(source)
+  suspects = uses.find(names, Table.standard())
+  [only] = suspects else panic("there's one suspect")
+  :meant(meant) = only.verdict else panic("one definition fits")
+  found = obstacle(names, only.use, meant)
+  expect (corrected(source, names, suspects) == source) == (found is not none)
+  found
+}
+
+test "only the name changes" {
+  expect fixed("\u{feff}CAT = 1\r\nprint( ᏟAT,\t'ᏟAT', x.ᏟAT, ᏟAT=ᏟAT )  # ᏟAT \r\x0cᏟAT")
+    == "\u{feff}CAT = 1\r\nprint( CAT,\t'ᏟAT', x.ᏟAT, ᏟAT=CAT )  # ᏟAT \r\x0cCAT"
+}
+
+test "a correction has the definition's own spelling" {
+  expect fixed("\u{fb01}le = 1\nfle") == "\u{fb01}le = 1\n\u{fb01}le"
+}
+
+test "a use that several definitions fit stays as it is" {
+  expect fixed("CAT = HAT = DOG = 1\nᏟAT, ᎠOG") == "CAT = HAT = DOG = 1\nᏟAT, DOG"
+}
+
+test "an f-string isn't changed" { expect held_back("CAT = 1\nf'\{ᏟAT=}'") == :in_string }
+
+test "a file in another encoding isn't changed" {
+  source = concat(["# coding: cp1251\nCAT = 1\n", [0xd1], "AT"])  // That's a Cyrillic С.
+  expect held_back(source) == :not_utf8
+  expect held_back("# coding: cp1251\nCAT = 1\nCAAT") is none
+}
+
+test "an update is corrected only where it would reach the definition" {
+  expect held_back("SUM = 0\nᏚUM += 1") is none
+  expect held_back("SUM = 0\ndef f():\n  global SUM\n  ᏚUM += 1") is none
+  expect held_back("def f(SUM):\n  def g():\n    nonlocal SUM\n    del ᏚUM") is none
+  expect held_back("SUM = 0\ndef f():\n  print(SUM)\n  ᏚUM += 1") == :other_scope
+  expect held_back("del Ꭲrue") == :other_scope
+  expect held_back("SUM = 0\ndef f(SUM):\n  global ᏚUM") == :declaration
+}
+
+test "a use isn't corrected to something that comes after it" {
+  expect held_back("verbs = verb.split()") == :too_early
+  expect held_back("verbs = [verb for _ in 'a']") == :too_early
+  expect held_back("for verb in verbs: pass") == :too_early
+  expect held_back("class Verbs(Verb): pass") == :too_early
+  expect held_back("SUM = 0\ndef f():\n  ᏚUM\n  global SUM") == :too_early
+
+  expect held_back("verbs = []\nverbs = verb") is none
+  expect held_back("def f(): ᏟAT\nCAT = 1") is none
+  expect held_back("[ᏟAT for CAT in 'a']") is none
+  expect held_back("def count(): cuont()") is none
+}
+
+test "a slip is corrected to a builtin only if the file uses that builtin" {
+  expect held_back("print(word)") == :unused_builtin
+  expect held_back("print(1)\nprnt(2)") is none
+  expect held_back("Ꭲrue") is none
+}
