@@ -8,6 +8,7 @@ import printf
 import system
 import ./confusables
 import ./corrections
+import ./lessons { Lesson }
 import ./lookalikes { InvalidTable, Table }
 import ./names { Names }
 import ./outline { InvalidPython, Outline, Python }
@@ -17,7 +18,7 @@ import ./uses
 
 // Finds Python names that look alike but differ.
 data Options {
-  paths: List<cli.File>,
+  paths: List<cli.File>,  // Python files, or folders to search for them
   patch: Bool,            // print the corrections as a patch, and the report on standard error
   table_file: cli.File?,  // use this table of lookalikes in place of the standard one
   print_table: Bool,      // print the standard table, to start your own from
@@ -70,8 +71,9 @@ fn parse(name: Str, source: [u8]) -> Outline {
 // What to print about one file.
 data Checked { report_text: Text, patch: List<u8> }
 
-fn check_file(name: Str, path: Path, lookalikes: Table, wants_patch: Bool) -> Checked {
-  source = io.read(path) catch e { fail Trouble { message: "{e.unquoted()}" } }
+fn check_file(lesson: Lesson, lookalikes: Table, wants_patch: Bool) -> Checked {
+  name = lesson.name
+  source = io.read(lesson.path) catch e { fail Trouble { message: "{e.unquoted()}" } }
   names = Names(parse(name, source))
   pairs = confusables.find(names, lookalikes)
   suspects = uses.find(names, lookalikes)
@@ -85,8 +87,8 @@ fn check_file(name: Str, path: Path, lookalikes: Table, wants_patch: Bool) -> Ch
   Checked { report_text, patch: patches.write(name, source, corrected) }
 }
 
-fn print_file(name: Str, path: Path, lookalikes: Table, wants_patch: Bool) -> Outcome {
-  checked = check_file(name, path, lookalikes, wants_patch) catch trouble {
+fn print_file(lesson: Lesson, lookalikes: Table, wants_patch: Bool) -> Outcome {
+  checked = check_file(lesson, lookalikes, wants_patch) catch trouble {
     return complain(trouble.message)
   }
 
@@ -114,8 +116,9 @@ fn run(options: Options) -> Outcome {
   }
 
   var outcome = Outcome.clean
-  for file in options.paths {
-    outcome = worse(outcome, print_file(file.text(), file.path(), chosen_table, options.patch))
+  found = lessons.find(options.paths, error => { outcome = complain("{error.unquoted()}") })
+  for lesson in found {
+    outcome = worse(outcome, print_file(lesson, chosen_table, options.patch))
   }
 
   outcome

@@ -154,6 +154,17 @@ test "a file that can't be checked is reported, and the rest are checked" with s
   })
 }
 
+test "a folder is searched for Python files, and each is checked once" with scenarios {
+  names = ["in/b.py", "in/ᎠᎹ/a.py", "in/a.txt", "in/.git/a.py", "in/venv/site-packages/a.py"]
+  scenarios.run(main, autostart: false, files: names.map(name => (name, "A = Ꭺ = 1".bytes)), () => {
+    expected = run_command("in/b.py in/ᎠᎹ/a.py")
+    expect expected.stdout.count("looks like") == 2
+    expect run_command("in") == expected
+    expect run_command("in/ ./in/b.py in/ᎠᎹ") == expected
+    expect run_command("in/a.txt").exit_code == 1
+  })
+}
+
 test "the command line is checked" with scenarios {
   with_lesson("", () => {
     expect run_command("a.py") == CommandResult {}
