@@ -43,6 +43,7 @@ test "an update is corrected only where it would reach the definition" {
   expect held_back("SUM = 0\ndef f():\n  global SUM\n  ᏚUM += 1") is none
   expect held_back("def f(SUM):\n  def g():\n    nonlocal SUM\n    del ᏚUM") is none
   expect held_back("SUM = 0\ndef f():\n  print(SUM)\n  ᏚUM += 1") == :other_scope
+  expect held_back("def f(SUM):\n  def g(): nonlocal ᏚUM") == :declaration
   expect held_back("del Ꭲrue") == :other_scope
   expect held_back("SUM = 0\ndef f(SUM):\n  global ᏚUM") == :declaration
 }

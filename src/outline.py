@@ -54,8 +54,8 @@ def outline(source):
         # The compiler ends a line at a lone CR, and tokenize doesn't. No offset changes.
         code = re.sub("\r(?!\n)", "\n", text.removeprefix("\ufeff"))
         tree = ast.parse(code)
-        table = symtable.symtable(code, "<lesson>", "exec")
         words = Words(code, first_offset=3 if text.startswith("\ufeff") else 0)
+        table, unbound = symbol_table(tree, words)
     except SyntaxError as error:
         raise InvalidPython(error.lineno or None, error.msg)
     except (ValueError, LookupError, tokenize.TokenError) as error:
@@ -63,7 +63,7 @@ def outline(source):
     except (RecursionError, MemoryError):
         raise InvalidPython(None, "it's nested too deeply for Python")
 
-    walk = Walk(words, tree, table)
+    walk = Walk(words, tree, table, unbound)
     occurrences = sorted(walk.occurrences, key=lambda each: each.start)
     return Outline(text, text.encode() == source, walk.scopes, occurrences, BUILTINS, walk.has_star_import)
 
@@ -74,6 +74,34 @@ def character_name(char):
 
 def normal_form(spelling):
     return unicodedata.normalize("NFKC", spelling)
+
+
+def symbol_table(tree, words):
+    """Returns symtable's table, and for each `nonlocal` statement, its names that have no definition.
+
+    symtable refuses a file that has such a name. It may be just the slip that we're looking for, so
+    it's taken out of the code that symtable sees.
+    """
+    code, unbound = bytearray(words.bytes), defaultdict(set)
+    while True:
+        try:
+            return symtable.symtable(code[words.line_starts[0]:].decode(), "<lesson>", "exec"), unbound
+        except SyntaxError as error:
+            match = re.fullmatch("no binding for nonlocal '(.+)' found", error.msg)
+            culprits = match and [
+                node for node in ast.walk(tree)
+                if isinstance(node, ast.Nonlocal) and node.lineno == error.lineno and match[1] in {*node.names} - unbound[node]
+            ]
+            if not culprits:
+                raise
+        node = culprits[0]
+        unbound[node].add(match[1])
+
+        # The new statement has as many lines and bytes as the old one, so that nothing else moves.
+        start, end = words.start(node), words.end(node)
+        kept = [words.after(start, skip=index).spelling for index, name in enumerate(node.names) if name not in unbound[node]]
+        statement = (f"nonlocal {','.join(kept)}" if kept else "pass") + "\\\n" * (node.end_lineno - node.lineno)
+        code[start:end] = statement.encode().ljust(end - start)
 
 
 class Words:
@@ -129,9 +157,10 @@ class Walk:
     apart two scopes on one line.
     """
 
-    def __init__(self, words, tree, table):
+    def __init__(self, words, tree, table, unbound):
         self.words, self.scopes, self.occurrences, self.has_star_import = words, [], [], False
         self.tables, self.unvisited = [], []
+        self.unbound, self.unbound_variables = unbound, set()
         self.has_lazy_annotations = any(
             isinstance(node, ast.ImportFrom) and node.module == "__future__" and alias.name == "annotations"
             for node in tree.body for alias in getattr(node, "names", [])
@@ -186,7 +215,8 @@ class Walk:
         if name not in CLASS_VARIABLES:
             home = self.home(name, context.scope)
             # A function that sets an outer variable may be called from anywhere.
-            self.add(word, name, Role.definition(home, ready if home == context.scope else 0), context)
+            role = Role.definition(home, ready if home == context.scope else 0)
+            self.add(word, name, Role.update if (home, name) in self.unbound_variables else role, context)
 
     def word_of(self, node, name, context):
         if context.f_string:
@@ -237,6 +267,8 @@ class Walk:
     def visit_Global(self, node, context):
         for index, name in enumerate(node.names):
             self.add(self.words.after(self.words.start(node), skip=index), name, Role.declaration, context)
+            if name in self.unbound.get(node, ()):
+                self.unbound_variables.add((context.scope, name))
 
     visit_Nonlocal = visit_Global
 

@@ -40,6 +40,13 @@ test "a definition belongs to the scope that symtable gives it" {
   expect sketch("class C:\n  def f():\n    global __a\n    __a = 1") == "C=0 f=1 __a!2 __a=0"
 }
 
+test "a nonlocal that has no definition is a use, and doesn't make one" {
+  expect sketch("def f(a):\n  def g():\n    nonlocal b, a, c\n    a = b = c = 1")
+    == "f=0 a=1 g=1 b!2 a!2 c!2 a=1 b+2 c+2"
+  expect sketch("def f():\n  nonlocal a,\\\n  b\n  lambda c: a") == "f=0 a!1 b!1 c=2 a@2"
+  expect Python.outline("nonlocal a") fails InvalidPython { line: 1, .. }
+}
+
 test "scopes on one line are told apart" {
   expect sketch("\{(lambda a: a): (lambda b: b) for c in (lambda d: d)}")
     == "a=4 a@4 b=3 b@3 c=2 d=1 d@1"
