@@ -55,6 +55,16 @@ pub fn obstacle(names: Names, use: Occurrence, meant: Candidate) -> Obstacle? {
 }
 
 fn edit_for(names: Names, suspect: Suspect) -> Edit? {
+  // An edit covers exactly the use, outside any string, and puts its only correction there.
+  claim if result is some(change) {
+    not suspect.use.is_in_string
+      and names.outline.is_utf8
+      and change.start == suspect.use.start
+      and change.end - change.start == suspect.use.spelling.size
+      and suspect.verdict is :meant(only)
+      and change.replacement == names.definitions[only.id].spelling
+  }
+
   use = suspect.use
   :meant(only) = suspect.verdict else return none
   if obstacle(names, use, only) is not none { return none }

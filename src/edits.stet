@@ -22,6 +22,12 @@ pub fn apply(source: [u8], edits: [Edit]) -> List<u8> {
     if is_untouched(edits, at) { result.get(at + shift(edits, at)) == source[at] }
   }
 
+  claim every each in edits {
+    every at in 0..each.replacement.size {
+      result.get(each.start + shift(edits, each.start) + at) == each.replacement[at]
+    }
+  }
+
   claim result.size == source.size + edits.sum(each => growth(each))
 
   var output = List<u8>(), copied: Size = 0
@@ -32,6 +38,12 @@ pub fn apply(source: [u8], edits: [Edit]) -> List<u8> {
     invariant every at in 0..copied {
       if is_untouched(edits[..index], at) {
         output.get(at + shift(edits[..index], at)) == source[at]
+      }
+    }
+
+    invariant every done in edits[..index] {
+      every at in 0..done.replacement.size {
+        output.get(done.start + shift(edits[..index], done.start) + at) == done.replacement[at]
       }
     }
 

@@ -31,10 +31,26 @@ fn fit_of(typed: Look, meant: Look) -> Fit? {
   :slip(try slips.between(typed.chars, meant.chars))
 }
 
+spec fn is_candidate(names: Names, looks: [Look], typed: Look, scope: Size, id: Size) -> Bool {
+  fits(typed, looks[id]) and names.is_visible(id, scope)
+}
+
 pub data Candidate { id: DefinitionId, fit: Fit }
 
 // Lists the definitions that are visible in `scope` and fit. `looks` has one for each definition.
 fn candidates_for(names: Names, looks: [Look], typed: Look, scope: Size) -> List<Candidate> {
+  claim every each in result {
+    each.id < looks.size and is_candidate(names, looks, typed, scope, each.id)
+  }
+
+  claim every id in 0..looks.size {
+    if is_candidate(names, looks, typed, scope, id) {
+      any each in result { each.id == id }
+    }
+  }
+
+  claim every i in 1..result.size { result[i - 1].id < result[i].id }
+
   var candidates = List<Candidate>()
   for id, look in looks {
     fit = fit_of(typed, look) else continue
@@ -50,6 +66,32 @@ pub type Verdict = meant(Candidate) | several_fit | may_be_imported
 pub data Suspect { use: Occurrence, candidates: List<Candidate>, verdict: Verdict }
 
 fn examine(names: Names, looks: [Look], use: Occurrence, typed: Look) -> Suspect? {
+  // A use is flagged only if it has no definition, and there's a visible one that it fits.
+  claim if result is some(suspect) {
+    suspect.use == use
+      and names.resolve(use.scope, use.name) is none
+      and any id in 0..looks.size { is_candidate(names, looks, typed, use.scope, id) }
+  }
+
+  // A correction is the one and only visible definition that fits.
+  claim if result is some(suspect) and suspect.verdict is :meant(only) {
+    not names.outline.has_star_import and only.id < looks.size and every id in 0..looks.size {
+      is_candidate(names, looks, typed, use.scope, id) == (id == only.id)
+    }
+  }
+
+  // Unless there's a star import, no such use is missed, and none is refused its only correction.
+  claim if not names.outline.has_star_import and names.resolve(use.scope, use.name) is none {
+    every id in 0..looks.size {
+      if is_candidate(names, looks, typed, use.scope, id) {
+        result is some(suspect)
+          and (suspect.verdict is :meant(_) or any other in 0..looks.size {
+            other != id and is_candidate(names, looks, typed, use.scope, other)
+          })
+      }
+    }
+  }
+
   if names.resolve(use.scope, use.name) is not none { return none }
   candidates = candidates_for(names, looks, typed, use.scope)
 
