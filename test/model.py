@@ -1,0 +1,118 @@
+#!/usr/bin/env python3
+"""Compares the built program with a plain model, on generated lessons.
+
+The model knows nothing about scopes. It runs each lesson, and sees which names have a value where.
+"""
+import os
+import random
+import re
+import subprocess
+from itertools import combinations
+from pathlib import Path
+
+NAMES = ["CAT", "ᏟAT", "CᎪᎢ", "HAT", "CATS", "ACT", "ᎠᎹ", "DᎹ", "ᎠᏓ", "ᎣᏏᏲ", "ᎣᏏ", "A", "Ꭺ", "B"]
+AS_LATIN = str.maketrans("ᏟᎪᎢᎠᏏ", "CATDb")
+
+
+def looks_same(a, b):
+    return a.translate(AS_LATIN) == b.translate(AS_LATIN)
+
+
+def slips_of(name):
+    letters = set("".join(NAMES))
+    for at in range(len(name) + 1):
+        before, after = name[:at], name[at:]
+        yield from (before + letter + rest for letter in letters for rest in (after, after[1:]))
+        yield before + after[1:]
+        yield before + after[1:2] + after[:1] + after[2:]
+
+
+def fits(typed, meant):
+    return looks_same(typed, meant) or (min(len(typed), len(meant)) > 1 and typed in slips_of(meant))
+
+
+def add_scope(rng, lines, depth):
+    """Adds a scope whose variables each hold the number of the line that defines them."""
+    indent = "  " * depth
+    names = rng.sample(NAMES, rng.randrange(5))
+    if depth and names and rng.random() < 0.4:
+        lines.append(f"{indent}global {names.pop()}")
+    for name in names:
+        lines.append(f"{indent}{name} = {len(lines) + 1}")
+    for _ in range(rng.randrange(3) if depth < 3 else 0):
+        name, is_class = f"scope_{len(lines)}", rng.random() < 0.4
+        lines.append(f"{indent}class {name}:" if is_class else f"{indent}def {name}():")
+        add_scope(rng, lines, depth + 1)
+        if not is_class:
+            lines.append(f"{indent}{name}()")
+    lines.append(f"{indent}USE")
+
+
+def visible_at_each_use(lines):
+    """Runs the lesson. Returns, for the line of each USE, the names that have a value there."""
+    seen, probing = {}, []
+    for number, line in enumerate(lines, 1):
+        if not line.endswith("USE"):
+            probing.append(line)
+            continue
+        seen[number], indent = {}, line.removesuffix("USE")
+        for name in NAMES:
+            probing += [f"{indent}try: seen[{number}]['{name}'] = {name}", f"{indent}except NameError: pass"]
+    exec("\n".join(probing), {"seen": seen})
+    return seen
+
+
+def make_lesson(rng, file):
+    """Returns a lesson, the same lesson once it's patched, and the findings that it should have."""
+    lines = []
+    add_scope(rng, lines, 0)
+    seen = visible_at_each_use(lines)
+    patched, findings = list(lines), set()
+    for number, visible in seen.items():
+        for (a, line_a), (b, line_b) in combinations(sorted(visible.items(), key=lambda item: item[1]), 2):
+            if looks_same(a, b):
+                findings.add((file, line_b, b, ((a, line_a),), "no correction"))
+
+        typed = corrected = rng.choice(NAMES)
+        fitting = sorted((name, line) for name, line in visible.items() if fits(typed, name))
+        if typed not in visible and fitting:
+            corrected = fitting[0][0] if len(fitting) == 1 else typed
+            findings.add((file, number, typed, tuple(fitting), "correction" if len(fitting) == 1 else "no correction"))
+        template = lines[number - 1].replace("USE", f"print({{}}, '{typed}')  # {typed}")
+        lines[number - 1], patched[number - 1] = template.format(typed), template.format(corrected)
+
+    # A global declaration is a use too, and is never patched. Its scope ends with the next USE at its depth.
+    for number, line in enumerate(lines, 1):
+        if declaration := re.fullmatch(r"( *)global (.*)", line):
+            indent, typed = declaration.groups()
+            visible = seen[min(end for end in seen if end > number and lines[end - 1].startswith(f"{indent}print"))]
+            fitting = sorted((name, line) for name, line in visible.items() if fits(typed, name))
+            if typed not in visible and fitting:
+                findings.add((file, number, typed, tuple(fitting), "correction by hand" if len(fitting) == 1 else "no correction"))
+    return "\n".join(lines) + "\n", "\n".join(patched) + "\n", findings
+
+
+def findings_in(report):
+    for file, line, name, rest in re.findall(r"^(\S+):(\d+):\d+: (\S+) (.*\n(?: .*\n)+)", report, re.MULTILINE):
+        others = sorted((other, int(at)) for other, at in re.findall(r"(\S+) \(line (\d+)\)", rest))
+        yield file, int(line), name, tuple(others), rest.splitlines()[-1].split(":")[0].strip()
+
+
+rng = random.Random(1)
+Path("lessons").mkdir()
+expected_texts, expected = {}, set()
+for index in range(1000):
+    file = f"lessons/{index}.py"
+    text, expected_texts[file], findings = make_lesson(rng, file)
+    Path(file).write_text(text, encoding="utf-8")
+    expected |= findings
+
+run = subprocess.run([os.environ["PROGRAM"], "--patch", "lessons"], capture_output=True)
+assert run.returncode == 1, run.stderr[-1000:]
+actual = list(findings_in(run.stderr.decode()))
+assert sorted(actual) == sorted(expected), f"missed {sorted(expected - {*actual})[:3]}, added {sorted({*actual} - expected)[:3]}"
+assert {finding[-1] for finding in actual} == {"correction", "correction by hand", "no correction"}
+
+subprocess.run(["patch", "-s", "-p1"], input=run.stdout, check=True)
+for file, text in expected_texts.items():
+    assert Path(file).read_text(encoding="utf-8") == text, f"{file} was patched wrongly"
