@@ -110,7 +110,7 @@ class Words:
     def __init__(self, code, first_offset):
         self.bytes = b" " * first_offset + code.encode()
         self.line_starts = [first_offset, *(match.end() for match in re.finditer(b"\n", self.bytes))]
-        self.words = []
+        self.words, self.f_strings = [], {}
         row = column = offset = word_end = 0
         for token in tokenize.generate_tokens(io.StringIO(code).readline):
             if token.type not in (tokenize.NAME, tokenize.OP, tokenize.ERRORTOKEN):
@@ -144,9 +144,12 @@ class Words:
     def in_f_string(self, f_string, node, name):
         """Finds a name that tokenize doesn't see. The parser can misplace it, and then the nearest match is used."""
         hint = self.line_starts[min(node.lineno, len(self.line_starts)) - 1] + node.col_offset
-        matches = WORD.finditer(self.bytes, self.start(f_string), self.end(f_string))
-        words = (Word(match.start(), match[0].decode(), True) for match in matches)
-        return min((word for word in words if normal_form(word.spelling) == name), key=lambda word: abs(word.start - hint))
+        if f_string not in self.f_strings:
+            by_name = self.f_strings[f_string] = defaultdict(list)
+            for match in WORD.finditer(self.bytes, self.start(f_string), self.end(f_string)):
+                spelling = match[0].decode()
+                by_name[normal_form(spelling)].append(Word(match.start(), spelling, True))
+        return min(self.f_strings[f_string][name], key=lambda word: abs(word.start - hint))
 
 
 class Walk:
