@@ -16,3 +16,22 @@
 4. A patch changes only the names that it corrects. My strings, comments and all other text stay exactly as they were.
 5. A patch never changes a name that already has a definition, or what any other name means.
 6. The command never writes to my files, and never runs them.
+
+## Other rules
+- Files are read as Python 3.11. One that Python or its tokenize module refuses is reported, and the others are still checked.
+- Spellings that Python reads as one name, such as `A` and a full-width `Ａ`, are one name. A name looks like its first definition's spelling.
+- A variable is one definition however often it's assigned, and one that's hidden by a nearer one isn't visible. Builtins are definitions.
+- `x += 1`, `del x`, `global x` and `nonlocal x` are uses. They neither define `x` nor hide an outer `x`.
+- A slip needs two characters or more in both names. One-character names fit only if they look the same.
+- An undefined name that fits nothing isn't reported.
+- Two confusable definitions get no correction, since either could be the one that was meant.
+- In a file with `import *`, a use is reported only if it looks the same as a definition, and is never corrected.
+- A correction is shown, but left out of the patch, if:
+  - it's in an f-string, or in a `global` or `nonlocal` statement
+  - the file's text isn't UTF-8
+  - it's a `+=` or a `del` that would need a `global` or a `nonlocal` to reach the definition
+  - the use runs before the definition, as in `verbs = verb.split()`, or comes before its `global` or `nonlocal`
+  - it's a slip toward a builtin that the file never uses, as from `word` to `ord`
+- If Python couldn't parse the corrected file, that's reported in place of the file's findings and patch.
+- In a folder, only `.py` files are checked. Links, hidden files and folders, and `site-packages` are skipped. No file is checked twice.
+- `--table` replaces the standard table, and doesn't add to it.

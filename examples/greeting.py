@@ -1,0 +1,3 @@
+WORD = "ᎣᏏᏲ"  # hello
+ᎠᎹ = "water"
+print(ᎳORD, ᎠᎹ, "ᎳORD")
