@@ -30,6 +30,7 @@
   - it's in an f-string, or in a `global` or `nonlocal` statement
   - the file's text isn't UTF-8
   - it's a `+=` or a `del` that would need a `global` or a `nonlocal` to reach the definition
+  - it's a `+=` or a `del` of a name that's also in a `nonlocal` statement, anywhere in the file
   - the use runs before the definition, as in `verbs = verb.split()`, or comes before its `global` or `nonlocal`
   - it's a slip toward a builtin that the file never uses, as from `word` to `ord`
 - If Python couldn't parse the corrected file, that's reported in place of the file's findings and patch.

@@ -10,6 +10,7 @@ pub table Obstacle | reason: Str {
   not_utf8         | "the file isn't UTF-8"
   declaration      | "a declaration changes what other names mean"
   other_scope      | "updating it here needs a `global` or a `nonlocal`"
+  also_nonlocal    | "a `nonlocal` has the same spelling, and has to change with it"
   too_early        | "it's defined or declared only further on"
   unused_builtin   | "the file doesn't use that builtin, so this may be a coincidence"
 }
@@ -40,6 +41,9 @@ pub fn obstacle(names: Names, use: Occurrence, meant: Candidate) -> Obstacle? {
   is_assignable =
     definition.site is some(own) and (own.home == use.scope or declared_at is not none)
   if use.role == :update and not is_assignable { return :other_scope }
+
+  // To Python, `x += 1` makes a variable, and a `nonlocal x` may rely on it.
+  if use.role == :update and names.is_ever_nonlocal(use.scope, use.name) { return :also_nonlocal }
 
   // Many ordinary words are one slip from a builtin, as `word` is from `ord` and `text` from
   // `next`.

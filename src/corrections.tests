@@ -48,6 +48,13 @@ test "an update is corrected only where it would reach the definition" {
   expect held_back("SUM = 0\ndef f(SUM):\n  global ᏚUM") == :declaration
 }
 
+test "an update isn't corrected if that could leave a nonlocal with no variable" {
+  update = each("ᏚUM += 1", "del ᏚUM")
+  source = "def f(SUM):\n  {update}\n  def g(): nonlocal ᏚUM"
+  expect fixed(source) == source
+  expect fixed("SUM = 0\nᏚUM += 1\ndef f(): global ᏚUM") == "SUM = 0\nSUM += 1\ndef f(): global ᏚUM"
+}
+
 test "a use isn't corrected to something that comes after it" {
   expect held_back("verbs = verb.split()") == :too_early
   expect held_back("verbs = [verb for _ in 'a']") == :too_early

@@ -17,6 +17,7 @@ pub type Names {
   by_stored_name: List<Map<Text, DefinitionId>>,  // One for each scope.
   builtins: Map<Text, DefinitionId>,
   declarations: Map<(Size, Text), Size>,  // By scope and stored name.
+  nonlocals: Set<Text>,                   // The stored names that any scope declares nonlocal.
 }
 
 // Python stores `__x` as `_Quiz__x` anywhere inside `class Quiz`.
@@ -28,10 +29,16 @@ fn stored_name(scope: Scope, name: Str) -> Text {
 pub fn Names.new(take outline: Outline) -> Names {
   var definitions = List<Definition>(), builtins = Map<Text, DefinitionId>()
   var by_stored_name = List.filled(outline.scopes.size, Map<Text, DefinitionId>())
-  var declarations = Map<(Size, Text), Size>()
+  var declarations = Map<(Size, Text), Size>(), nonlocals = Set<Text>()
   for each in outline.occurrences {
     stored = stored_name(outline.scopes[each.scope], each.name)
-    if each.role == :declaration { declarations[(each.scope, stored)] = each.start }
+    if each.role == :declaration {
+      declarations[(each.scope, stored)] = each.start
+      if each.scope != 0 and not outline.scopes[each.scope].globals.has(stored) {
+        nonlocals.add(stored)
+      }
+    }
+
     :definition(home, ready) = each.role else continue
     if by_stored_name[home].get(stored) is some(id) {
       edit site = definitions[id].site else panic("only a builtin has no site")
@@ -49,7 +56,7 @@ pub fn Names.new(take outline: Outline) -> Names {
   }
 
   mentioned = Set.of(outline.occurrences.map(each => each.name))
-  Names { outline, definitions, mentioned, by_stored_name, builtins, declarations }
+  Names { outline, definitions, mentioned, by_stored_name, builtins, declarations, nonlocals }
 }
 
 // Returns the definition that `name` would mean if it were written in the scope `from`.
@@ -79,4 +86,9 @@ pub fn Names.is_visible(self, id: DefinitionId, from: Size) -> Bool {
 // Returns the offset at which `scope` last declares `name` global or nonlocal.
 pub fn Names.last_declaration(self, scope: Size, name: Str) -> Size? {
   @declarations.get((scope, stored_name(@outline.scopes[scope], name)))
+}
+
+// Does a `nonlocal` statement anywhere in the file have `name`, as it's written in `scope`?
+pub fn Names.is_ever_nonlocal(self, scope: Size, name: Str) -> Bool {
+  @nonlocals.has(stored_name(@outline.scopes[scope], name))
 }

@@ -1,0 +1,49 @@
+"""Learns which variable each name means from the code that Python 3.11 compiles.
+
+It shares nothing with src/outline.py or src/names.stet, so it can judge them.
+"""
+import dis
+import re
+from collections import namedtuple
+from inspect import CO_OPTIMIZED, CO_VARARGS, CO_VARKEYWORDS
+from types import CodeType
+
+# A scope is a path: () for the file, and (2, 0) for the first scope inside the file's third.
+# The name is as Python stores it, such as _Quiz__x.
+Variable = namedtuple("Variable", "scope name")
+
+# `kind` is "load", "update" or "define".
+Access = namedtuple("Access", "kind variable line")
+
+NAME_OPERATION = re.compile("(LOAD|STORE|DELETE)_(FAST|DEREF|CLASSDEREF|GLOBAL|NAME)")
+
+
+def parameters(code):
+    count = code.co_argcount + code.co_kwonlyargcount
+    return code.co_varnames[:count + bool(code.co_flags & CO_VARARGS) + bool(code.co_flags & CO_VARKEYWORDS)]
+
+
+def accesses(code, scope=(), cells={}):
+    """Yields each access to a variable. `cells` has the owners of the enclosing functions' variables."""
+    instructions = [each for each in dis.get_instructions(code) if each.opname != "EXTENDED_ARG"]
+    assigned = {each.argval for each in instructions if each.opname in ("STORE_NAME", "DELETE_NAME")}
+    if code.co_flags & CO_OPTIMIZED:
+        cells = cells | dict.fromkeys(code.co_cellvars, scope)
+
+    def owner(storage, name):
+        if storage.endswith("DEREF"):
+            return cells[name]
+        return scope if storage == "FAST" or (storage == "NAME" and name in assigned) else ()
+
+    for name in parameters(code):
+        yield Access("define", Variable(scope, name), code.co_firstlineno)
+
+    children = 0
+    for previous, each in zip(instructions, instructions[1:]):
+        if isinstance(each.argval, CodeType):
+            yield from accesses(each.argval, (*scope, children), cells)
+            children += 1
+        elif match := NAME_OPERATION.fullmatch(each.opname):
+            is_update = match[1] == "DELETE" or (previous.opname == "BINARY_OP" and previous.argrepr.endswith("="))
+            kind = "load" if match[1] == "LOAD" else "update" if is_update else "define"
+            yield Access(kind, Variable(owner(match[2], each.argval), each.argval), each.positions.lineno)
