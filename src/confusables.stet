@@ -1,6 +1,6 @@
 // Finds different definitions that look the same and are visible in the same place.
 import ./lookalikes { Table }
-import ./names { DefinitionId, Names }
+import ./names { DefinitionId, Names, is_private }
 
 // `second` is the later in the file, and a builtin comes before everything.
 pub data Pair { first: DefinitionId, second: DefinitionId }
@@ -30,34 +30,56 @@ spec fn is_justified(names: Names, lookalikes: Table, pair: Pair) -> Bool {
     and names.definitions.get(pair.second) is some(second)
     and first.name != second.name
     and lookalikes.shape(first.spelling) == lookalikes.shape(second.spelling)
-    and any each in names.outline.occurrences {
-      names.is_visible(pair.first, each.scope) and names.is_visible(pair.second, each.scope)
+    and any scope in 0..names.outline.scopes.size {
+      names.is_visible(pair.first, scope) and names.is_visible(pair.second, scope)
     }
+}
+
+// The names of a file's definitions, by how they look.
+type NamesByShape = Map<List<Char>, Set<Text>>
+
+// A definition, and a scope in which to look for its lookalikes.
+data Search { id: DefinitionId, scope: Size }
+
+// Where two names are both visible, they're also both visible in the nearest scope that owns one of
+// them or declares it global. So only those scopes are searched. That isn't so for a private name,
+// which is another name in each class, so one that has a lookalike is searched for everywhere.
+fn searches(names: Names, lookalikes: Table, by_shape: NamesByShape) -> List<Search> {
+  var found = List<Search>(), private_twins = Set<Text>()
+  for id, each in names.definitions {
+    if each.site is some(site) { found.push(Search { id, scope: site.home }) }
+    if is_private(each.name) and by_shape[lookalikes.shape(each.spelling)].size > 1 {
+      private_twins.add(each.name)
+    }
+  }
+
+  for scope, each in names.outline.scopes {
+    for name in each.globals + private_twins.keys() {
+      if names.resolve(scope, name) is some(id) { found.push(Search { id, scope }) }
+    }
+  }
+
+  found
 }
 
 pub fn find(names: Names, lookalikes: Table) -> List<Pair> {
   claim every pair in result { is_justified(names, lookalikes, pair) }
 
-  var names_by_shape = Map<List<Char>, Set<Text>>()
+  var by_shape = NamesByShape()
   for each in names.definitions {
-    names_by_shape.get_or_insert(lookalikes.shape(each.spelling), Set()).add(each.name)
+    by_shape.get_or_insert(lookalikes.shape(each.spelling), Set()).add(each.name)
   }
 
-  // Where two names are both visible, they're also both visible in the nearest scope that defines
-  // or declares one of them. So only those scopes are searched.
   var pairs = Set<Pair>()
-  for each in names.outline.occurrences {
+  for search in searches(names, lookalikes, by_shape) {
     invariant every found in pairs { is_justified(names, lookalikes, found) }
 
-    if each.role is :lookup | :update { continue }
-    one = names.resolve(each.scope, each.name) else continue
-    shape = lookalikes.shape(names.definitions[one].spelling)
-    for name in names_by_shape.get(shape) else panic("every definition's shape is listed") {
+    for name in by_shape[lookalikes.shape(names.definitions[search.id].spelling)] {
       invariant every found in pairs { is_justified(names, lookalikes, found) }
 
-      other = names.resolve(each.scope, name) else continue
-      pair = in_order(names, one, other) else continue
-      if are_confusable(names, lookalikes, pair, each.scope) { pairs.add(pair) }
+      other = names.resolve(search.scope, name) else continue
+      pair = in_order(names, search.id, other) else continue
+      if are_confusable(names, lookalikes, pair, search.scope) { pairs.add(pair) }
     }
   }
 

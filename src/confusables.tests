@@ -28,6 +28,15 @@ test "a hidden definition isn't paired, unless a global declaration uncovers it"
   expect pairs_in(source + "global A") == "A~Ꭺ A~Ꭺ"
 }
 
+test "a pair is found where it's visible, though neither is assigned there" {
+  // In f, the comprehension's A doesn't hide the file's.
+  expect pairs_in("A = 1\ndef f():\n  [(Ꭺ := 1) for A in []]") == "A~Ꭺ Ꭺ~A"
+
+  // Each parameter hides one of the globals, so the two only meet in the class's body.
+  source = "class C:\n  def f(__Ꭺ): global __A; __A = 1\n  def g(__A): global __Ꭺ; __Ꭺ = 1"
+  expect pairs_in(source) == "__A~__Ꭺ __A~__Ꭺ __Ꭺ~__A"
+}
+
 test "a name isn't flagged for its script" {
   expect pairs_in("ᎣᏏᏲ = ᏩᏙ = ᏣᎳᎩ_word = ᏟAT = ᎠᎹ = ᎠᏓ = 1") == ""
 }

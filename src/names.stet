@@ -20,10 +20,11 @@ pub type Names {
   nonlocals: Set<Text>,                   // The stored names that any scope declares nonlocal.
 }
 
+pub fn is_private(name: Str) -> Bool { name.starts_with("__") and not name.ends_with("__") }
+
 // Python stores `__x` as `_Quiz__x` anywhere inside `class Quiz`.
 fn stored_name(scope: Scope, name: Str) -> Text {
-  is_private = name.starts_with("__") and not name.ends_with("__")
-  if is_private { scope.private_prefix + name } else { name }
+  if is_private(name) { scope.private_prefix + name } else { name }
 }
 
 pub fn Names.new(take outline: Outline) -> Names {
