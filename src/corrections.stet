@@ -53,7 +53,7 @@ pub fn obstacle(names: Names, use: Occurrence, meant: Candidate) -> Obstacle? {
   }
 
   // In `verbs = verb.split()`, the author didn't mean `verbs`.
-  if use.start < site.ready and runs_with(names, use.scope, site.home) { return :too_early }
+  if use.runs_at < site.ready and runs_with(names, use.scope, site.home) { return :too_early }
 
   none
 }

@@ -68,6 +68,21 @@ test "a use isn't corrected to something that comes after it" {
   expect held_back("def count(): cuont()") is none
 }
 
+test "what comes first is judged by the order in which the code runs" {
+  expect held_back("[0 for _ in 'a' for verbs in verb]") == :too_early
+  expect held_back("[0 for _ in 'a' if verb for verbs in 'b']") == :too_early
+  expect held_back("[(verbs := verb.split()) for _ in 'a']") == :too_early
+  expect held_back("[(verbs := 1) for _ in verb]") == :too_early
+  expect held_back("(verbs := 1) if verb else 0") == :too_early
+  expect held_back("verb\nclass C:\n  global verbs\n  verbs = 1") == :too_early
+
+  expect held_back("[verb for _ in 'a' for verbs in 'b']") is none
+  expect held_back("[verb for _ in 'a' if (verbs := 1)]") is none
+  expect held_back("[0 for _ in 'a' if (lambda verbs: verb)]") is none
+  expect held_back("verb if (verbs := 1) else 0") is none
+  expect held_back("def f():\n  global verbs\n  verbs = 1\nverb") is none
+}
+
 test "a slip is corrected to a builtin only if the file uses that builtin" {
   expect held_back("print(word)") == :unused_builtin
   expect held_back("print(1)\nprnt(2)") is none

@@ -4,7 +4,7 @@ import ./outline { Outline, Scope }
 // A position in `Names.definitions`.
 pub type DefinitionId = Size
 
-// Where a variable is first defined, and the earliest offset at which it may have a value.
+// Where a variable is first defined, and the earliest `runs_at` at which it may have a value.
 pub data Site { home: Size, start: Size, line: Size, ready: Size }
 
 // One variable, however often it's assigned. A builtin has no site.

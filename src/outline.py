@@ -37,8 +37,9 @@ WORD = re.compile(rb"[A-Za-z_\x80-\xff][\w\x80-\xff]*")
 
 Word = namedtuple("Word", "start spelling is_in_string")
 
-# What a node inherits from those around it. `ready` is where an assignment to it takes effect.
-Context = namedtuple("Context", "scope ready f_string is_unevaluated", defaults=[0, None, False])
+# What a node inherits from those around it. `ready` is where an assignment to it takes effect, and
+# `delay` is how far it would move if the text were written in the order that it runs.
+Context = namedtuple("Context", "scope ready delay f_string is_unevaluated", defaults=[0, 0, None, False])
 
 # Remarks about a lesson's escapes or comparisons aren't this command's business.
 warnings.simplefilter("ignore")
@@ -211,15 +212,28 @@ class Walk:
     def add(self, word, name, role, context):
         assert normal_form(word.spelling) == name, f"expected {name} on line {self.words.line(word.start)}"
         if name not in CLASS_VARIABLES:
-            line = self.words.line(word.start)
-            self.occurrences.append(Occurrence(word.spelling, name, role, context.scope, word.start, line, word.is_in_string))
+            line, runs_at = self.words.line(word.start), word.start + context.delay
+            self.occurrences.append(Occurrence(word.spelling, name, role, context.scope, word.start, runs_at, line, word.is_in_string))
 
     def define(self, word, name, context, ready):
         if name not in CLASS_VARIABLES:
             home = self.home(name, context.scope)
             # A function that sets an outer variable may be called from anywhere.
-            role = Role.definition(home, ready if home == context.scope else 0)
+            role = Role.definition(home, 0 if self.is_in_function(context.scope, home) else ready + context.delay)
             self.add(word, name, Role.update if (home, name) in self.unbound_variables else role, context)
+
+    def is_in_function(self, scope, home):
+        """Is `scope` a function that's inside `home`, or part of one?"""
+        while scope != home and self.scopes[scope].kind != ScopeKind.function:
+            scope = self.scopes[scope].parent
+        return scope != home
+
+    def reorder(self, node, first, last, context):
+        """Returns contexts for the text from `first` to `last`, which runs first, and for the part of `node` before that."""
+        if context.f_string:
+            return context, context
+        start, middle, end = self.words.start(node), self.words.start(first), self.words.end(last)
+        return context._replace(delay=context.delay + start - middle), context._replace(delay=context.delay + end - middle)
 
     def word_of(self, node, name, context):
         if context.f_string:
@@ -238,6 +252,10 @@ class Walk:
 
     def visit_JoinedStr(self, node, context):
         return self.visit_children(node, context._replace(f_string=context.f_string or node))
+
+    def visit_IfExp(self, node, context):
+        test, body = self.reorder(node, node.test, node.test, context)
+        return [(node.test, test), (node.body, body), (node.orelse, context)]
 
     def visit_Assign(self, node, context):
         ready = self.words.end(context.f_string or node)
@@ -260,9 +278,9 @@ class Walk:
         yield node.value, context
 
     def visit_For(self, node, context):
-        return self.visit_children(node, context._replace(ready=self.words.end(node.iter)))
+        return self.visit_children(node, context._replace(ready=self.words.end(context.f_string or node.iter)))
 
-    visit_AsyncFor = visit_For
+    visit_AsyncFor = visit_comprehension = visit_For
 
     def visit_withitem(self, node, context):
         return self.visit_children(node, context._replace(ready=self.words.end(node.context_expr)))
@@ -324,16 +342,19 @@ class Walk:
     def enter_function(self, node, name, context):
         inside = self.enter(node, name, ScopeKind.function, context)
         for parameter in parameters(node):
-            self.define(self.word_of(parameter, parameter.arg, inside), parameter.arg, inside, 0)
+            self.define(self.word_of(parameter, parameter.arg, inside), parameter.arg, inside, self.words.start(context.f_string or node))
         return inside
 
     def visit_ListComp(self, node, context):
         first, *others = node.generators
         if not context.is_unevaluated:
-            yield first.iter, context
-            inside = self.enter(node, COMPREHENSIONS[type(node)], ScopeKind.comprehension, context)
+            loops, body = self.reorder(node, first.target, node, context)
+            yield first.iter, loops
+            loops = self.enter(node, COMPREHENSIONS[type(node)], ScopeKind.comprehension, loops)
+            yield first.target, loops._replace(ready=self.words.start(context.f_string or first.target))
+            yield from ((child, loops) for child in [*first.ifs, *others])
             items = [node.value, node.key] if isinstance(node, ast.DictComp) else [node.elt]
-            yield from ((child, inside) for child in [first.target, *first.ifs, *others, *items])
+            yield from ((child, body._replace(scope=loops.scope)) for child in items)
 
     visit_SetComp = visit_DictComp = visit_GeneratorExp = visit_ListComp
 

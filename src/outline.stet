@@ -12,7 +12,7 @@ pub data Scope {
 }
 
 pub type Role =
-  // `home` is the scope that owns the variable. From the offset `ready` on, it may have its value.
+  // `home` is the scope that owns the variable. Where `runs_at` is `ready` or more, it may be set.
   | definition(home: Size, ready: Size)
   | lookup       // As in `print(x)`.
   | update       // `x += 1` or `del x`, which need a definition and don't provide one.
@@ -24,7 +24,8 @@ pub data Occurrence {
   name: Text,      // As Python reads it, in the normal form NFKC.
   role: Role,
   scope: Size,
-  start: Size,  // A byte offset in the outline's text.
+  start: Size,    // A byte offset in the outline's text.
+  runs_at: Size,  // Its offset if comprehensions and `a if b else c` were written as they run.
   line: Size,
   is_in_string: Bool,  // It's between an f-string's braces.
 }
