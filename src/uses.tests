@@ -53,6 +53,12 @@ test "a use that has a definition is left alone" {
   expect suspects_in("class C:\n  def f(): __class__, __file__, exit") == ""
 }
 
+// Python forbids this `:=`, but 3.11 misses it, and makes ᎠᎹ a local of f that's never assigned.
+test "a := that sets a loop's variable doesn't make an outer variable look undefined" {
+  loops = "[0 for _ in 'a' if [ᎠᎹ := 1 for _ in 'a'] for ᎠᎹ in 'b']"
+  expect suspects_in("ᎠᎹ = DᎹ = 1\ndef f(): {loops}, ᎠᎹ") == ""
+}
+
 test "an undefined name isn't flagged for its script" {
   expect suspects_in("CAT = 1\nᏣᎳᎩ, ᎠOG, ᏣᎳᎩ_word") == ""
 }

@@ -12,6 +12,7 @@ FAMILIES = [
     ["A", "Ꭺ", "B", "ᎣᏏ", "ᎣᏏᏲ"],
     ["__A", "__Ꭺ", "B", "CAT", "CATS"],
     ["len", "lеn", "lem", "ᎠᎹ", "ᎠᏓ"],
+    ["lem", "lеn", "ᎠᎹ", "DᎹ"],
 ]
 
 # <n> is a name, and <e> an expression. Every scope has a lookup of its own.

@@ -10,25 +10,9 @@ import subprocess
 from itertools import combinations
 from pathlib import Path
 
+from fitting import fits, looks_same
+
 NAMES = ["CAT", "ᏟAT", "CᎪᎢ", "HAT", "CATS", "ACT", "ᎠᎹ", "DᎹ", "ᎠᏓ", "ᎣᏏᏲ", "ᎣᏏ", "A", "Ꭺ", "B"]
-AS_LATIN = str.maketrans("ᏟᎪᎢᎠᏏ", "CATDb")
-
-
-def looks_same(a, b):
-    return a.translate(AS_LATIN) == b.translate(AS_LATIN)
-
-
-def slips_of(name):
-    letters = set("".join(NAMES))
-    for at in range(len(name) + 1):
-        before, after = name[:at], name[at:]
-        yield from (before + letter + rest for letter in letters for rest in (after, after[1:]))
-        yield before + after[1:]
-        yield before + after[1:2] + after[:1] + after[2:]
-
-
-def fits(typed, meant):
-    return looks_same(typed, meant) or (min(len(typed), len(meant)) > 1 and typed in slips_of(meant))
 
 
 def add_scope(rng, lines, depth):

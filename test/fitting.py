@@ -1,0 +1,21 @@
+"""The models' plain version of which names look the same, and which are one slip apart."""
+from functools import cache
+
+AS_LATIN = str.maketrans("ᏟᎪᎢᎠᏏе", "CATDbe")
+
+
+def looks_same(a, b):
+    return a.translate(AS_LATIN) == b.translate(AS_LATIN)
+
+
+def slips_of(name, letters):
+    for at in range(len(name) + 1):
+        before, after = name[:at], name[at:]
+        yield from (before + letter + rest for letter in letters for rest in (after, after[1:]))
+        yield before + after[1:]
+        yield before + after[1:2] + after[:1] + after[2:]
+
+
+@cache
+def fits(typed, meant):
+    return looks_same(typed, meant) or (min(len(typed), len(meant)) > 1 and typed in slips_of(meant, typed))
