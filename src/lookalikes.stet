@@ -40,6 +40,11 @@ pub fn Table.parse(text: Str) -> Table {
     if group is [char] { fail InvalidTable { line, mistake: :alone(char) } }
   }
 
+  // Spellings are compared in NFC, which turns the ohm sign into Ω. So Ω joins that sign's group.
+  for char, leader in copy leaders {
+    if unicode.nfc("{char}").char_list() is [normal] { _ = leaders.get_or_insert(normal, leader) }
+  }
+
   Table { leaders }
 }
 
@@ -52,9 +57,19 @@ pub fn Table.standard() -> Table {
 // letter. A listed character is kept as it is, since it may not look like its plain form: ϲ is a
 // variant of ς.
 pub fn Table.letters(self, spelling: Str) -> List<Char> {
-  unicode.nfc(spelling)
-    .char_list()
-    .flat_map(char => if @leaders.has(char) { [char] } else { unicode.nfkd("{char}").char_list() })
+  // A run of other characters is split as a whole, which puts a letter's accents in one order.
+  var letters = List<Char>(), unlisted = ""
+  for char in unicode.nfc(spelling).chars {
+    if @leaders.has(char) {
+      letters += unicode.nfkd(unlisted).char_list()
+      letters.push(char)
+      unlisted.clear()
+    } else {
+      unlisted.push_char(char)
+    }
+  }
+
+  letters + unicode.nfkd(unlisted).char_list()
 }
 
 // Two spellings look the same if their shapes are equal.

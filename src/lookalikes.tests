@@ -38,3 +38,56 @@ test "a mistake in a table is reported with its line" {
   code = each("U+", "U+D800", "U+110000", "U+FFFFFFFFFFFFFFFFF", "U+-41")
   expect Table.parse("a {code}") fails InvalidTable { line: 1, mistake: :not_a_character(_) }
 }
+
+test "a listed character is found even if Unicode has another code for it" {
+  custom = Table.parse("U+2126 Ꮨ\nK U+212A Ꮶ")  // The signs for ohms and kelvins.
+  expect custom.shape(each("\u{2126}", "\u{3a9}")) == custom.shape("Ꮨ")
+  expect custom.shape("\u{212a}") == custom.shape("Ꮶ")
+}
+
+test "a letter with two tone marks looks the same in either script" {
+  expect look_the_same("A\u{331}\u{301}", each("Ꭺ\u{331}\u{301}", "Ꭺ\u{301}\u{331}"))
+  expect not look_the_same("A\u{301}\u{308}", "Ꭺ\u{308}\u{301}")
+}
+
+// Something to type, and how to type what looks the same with only Latin letters and marks.
+table Piece   | typed: Str | latin: Str {
+  latin_a     | "A"        | "A"
+  cherokee_a  | "Ꭺ"        | "A"
+  wide_a      | "\u{ff21}" | "A"
+  accented_a  | "Á"        | "A\u{301}"
+  cyrillic_yo | "\u{451}"  | "e\u{308}"
+  cyrillic_ie | "\u{435}"  | "e"
+  unlisted    | "Ꮉ"        | "Ꮉ"
+  acute       | "\u{301}"  | "\u{301}"
+  diaeresis   | "\u{308}"  | "\u{308}"
+  dot_below   | "\u{323}"  | "\u{323}"
+  line_below  | "\u{331}"  | "\u{331}"
+}
+
+test "a spelling's shape is its Latin letters and marks" (pieces: List<Piece>) {
+  typed = pieces.map(piece => piece.typed).join("")
+  latin = pieces.map(piece => piece.latin).join("")
+  standard = Table.standard()
+  expect standard.shape(typed) == unicode.nfd(latin).char_list()
+
+  // Different names have different letters, so a report always has some to show.
+  letters = standard.letters(typed).map(letter => "{letter}").join("")
+  expect unicode.nfkc(letters) == unicode.nfkc(typed)
+}
+
+type Line = Int where 0 <= it <= 3
+
+test "two characters look the same only if they're on one line" (lines: [Line; 8]) {
+  chars = "aAᎠᎹ1_ϲя".char_list()
+  var rows: List<Text> = ["p q", "r s", "t u", "v w"]
+  for at, line in lines { rows[line].add(" {chars[at]}") }
+
+  custom = Table.parse(rows.join("\n"))
+  for at, char in chars {
+    expect custom.shape("{char}") != custom.shape("z")
+    for other_at, other in chars {
+      expect (custom.shape("{char}") == custom.shape("{other}")) == (lines[at] == lines[other_at])
+    }
+  }
+}
