@@ -5,6 +5,12 @@ pub const standard_text: Str = embed "lookalikes.txt"
 
 // Maps each listed character to the first one in its group.
 pub type Table { leaders: Map<Char, Char> }
+  claim leaders_are_listed(@leaders)
+
+// So a letter that isn't listed never gets the shape of one that is.
+spec fn leaders_are_listed(leaders: Map<Char, Char>) -> Bool {
+  every _, leader in leaders { leaders.get(leader) == leader }
+}
 
 pub type Mistake = not_a_character(Text) | listed_twice(Char) | alone(Char)
 pub data InvalidTable { line: Int, mistake: Mistake }
@@ -28,9 +34,14 @@ fn parse_character(word: Str) -> Char? {
 pub fn Table.parse(text: Str) -> Table {
   var leaders = Map<Char, Char>()
   for index, row in text.trim_prefix("\u{feff}").lines() {
+    invariant leaders_are_listed(leaders)
+
     line = index + 1
     var group = List<Char>()
     for word in row.cut('#').0.words() {
+      invariant leaders_are_listed(leaders)
+      invariant group.is_empty() or leaders.get(group[0]) == group[0]
+
       char = parse_character(word) else fail InvalidTable { line, mistake: :not_a_character(word) }
       if leaders.has(char) { fail InvalidTable { line, mistake: :listed_twice(char) } }
       group.push(char)
@@ -41,7 +52,11 @@ pub fn Table.parse(text: Str) -> Table {
   }
 
   // Spellings are compared in NFC, which turns the ohm sign into Ω. So Ω joins that sign's group.
-  for char, leader in copy leaders {
+  listed = copy leaders
+  for char, leader in listed {
+    invariant leaders_are_listed(leaders)
+    invariant every each, first in listed { leaders.get(each) == first }
+
     if unicode.nfc("{char}").char_list() is [normal] { _ = leaders.get_or_insert(normal, leader) }
   }
 
@@ -75,4 +90,19 @@ pub fn Table.letters(self, spelling: Str) -> List<Char> {
 // Two spellings look the same if their shapes are equal.
 pub fn Table.shape(self, spelling: Str) -> List<Char> {
   @letters(spelling).map(letter => @leaders.get(letter) else letter)
+}
+
+spec fn Table.are_in_one_group(self, one: Char, other: Char) -> Bool {
+  @leaders.get(one) is some(leader) and @leaders.get(other) == leader
+}
+
+// Shapes are equal just when the spellings differ only at letters that the table groups together.
+// So a letter's script counts for nothing.
+pub proof fn only_the_table_decides(lookalikes: Table, one: Str, other: Str) {
+  spec letters = lookalikes.letters(one)
+  spec others = lookalikes.letters(other)
+  claim (lookalikes.shape(one) == lookalikes.shape(other))
+    == (letters.size == others.size and every at in 0..letters.size {
+      letters[at] == others[at] or lookalikes.are_in_one_group(letters[at], others[at])
+    })
 }
