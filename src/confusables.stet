@@ -1,6 +1,7 @@
 // Finds different definitions that look the same and are visible in the same place.
 import ./lookalikes { Table }
-import ./names { DefinitionId, Names, is_private }
+import ./names { DefinitionId, Names }
+import ./scoping { is_private }
 
 // `second` is the later in the file, and a builtin comes before everything.
 pub data Pair { first: DefinitionId, second: DefinitionId }

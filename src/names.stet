@@ -1,5 +1,6 @@
 // A file's definitions, and which of them are visible in each scope.
-import ./outline { Outline, Scope }
+import ./outline { Occurrence, Outline }
+import ./scoping { assigns, home_of, owns, search_end, stored_name }
 
 // A position in `Names.definitions`.
 pub type DefinitionId = Size
@@ -8,7 +9,11 @@ pub type DefinitionId = Size
 pub data Site { home: Size, start: Size, line: Size, ready: Size }
 
 // One variable, however often it's assigned. A builtin has no site.
-pub data Definition { spelling: Text, name: Text, site: Site? }
+pub data Definition { spelling: Text, name: Text, stored: Text, site: Site? }
+
+pub spec fn Definition.has_home(self, home: Int?) -> Bool {
+  if @site is some(site) { home == site.home } else { home is none }
+}
 
 pub type Names {
   pub readonly outline: Outline,
@@ -19,19 +24,75 @@ pub type Names {
   declarations: Map<(Size, Text), Size>,  // By scope and stored name.
   nonlocals: Set<Text>,                   // The stored names that any scope declares nonlocal.
 }
+  // Every definition comes from the file or is a builtin, and none of those is left out.
+  claim every each in @definitions { has_origin(@outline, each) }
+  claim @by_stored_name.size == @outline.scopes.size
+  claim lists_assignments(@outline, @outline.occurrences, @by_stored_name)
+  claim every name in @outline.builtins { @builtins.has(name) }
+  claim is_index(@definitions, @by_stored_name, @builtins)
 
-pub fn is_private(name: Str) -> Bool { name.starts_with("__") and not name.ends_with("__") }
+spec fn has_origin(outline: Outline, definition: Definition) -> Bool {
+  site = definition.site
+    else return outline.builtins.has(definition.name)
+      and definition.spelling == definition.name
+      and definition.stored == definition.name
 
-// Python stores `__x` as `_Quiz__x` anywhere inside `class Quiz`.
-fn stored_name(scope: Scope, name: Str) -> Text {
-  if is_private(name) { scope.private_prefix + name } else { name }
+  any each in outline.occurrences {
+    assigns(outline, each, site.home, definition.stored)
+      and each.spelling == definition.spelling
+      and each.name == definition.name
+      and each.start == site.start
+      and each.line == site.line
+  }
+}
+
+spec fn lists_assignments(
+  outline: Outline,
+  occurrences: [Occurrence],
+  by_stored_name: [Map<Text, DefinitionId>],
+) -> Bool {
+  every each in occurrences {
+    if each.role is :definition(home, _) {
+      by_stored_name.get(home) is some(ids)
+        and outline.scopes.get(each.scope) is some(scope)
+        and ids.has(stored_name(scope, each.name))
+    }
+  }
+}
+
+// The maps lead to each definition, and to nothing else. So no variable is listed twice.
+spec fn is_index(
+  definitions: [Definition],
+  by_stored_name: [Map<Text, DefinitionId>],
+  builtins: Map<Text, DefinitionId>,
+) -> Bool {
+  (every id, each in definitions {
+    if each.site is some(site) {
+      by_stored_name.get(site.home) is some(ids) and ids.get(each.stored) == id
+    } else {
+      builtins.get(each.stored) == id
+    }
+  })
+    and (every home, ids in by_stored_name {
+      every stored, id in ids {
+        definitions.get(id) is some(each) and each.stored == stored and each.has_home(home)
+      }
+    })
+    and every stored, id in builtins {
+      definitions.get(id) is some(each) and each.stored == stored and each.site is none
+    }
 }
 
 pub fn Names.new(take outline: Outline) -> Names {
   var definitions = List<Definition>(), builtins = Map<Text, DefinitionId>()
   var by_stored_name = List.filled(outline.scopes.size, Map<Text, DefinitionId>())
   var declarations = Map<(Size, Text), Size>(), nonlocals = Set<Text>()
-  for each in outline.occurrences {
+  for at, each in outline.occurrences {
+    invariant by_stored_name.size == outline.scopes.size
+    invariant every definition in definitions { has_origin(outline, definition) }
+    invariant lists_assignments(outline, outline.occurrences[..at], by_stored_name)
+    invariant is_index(definitions, by_stored_name, builtins)
+
     stored = stored_name(outline.scopes[each.scope], each.name)
     if each.role == :declaration {
       declarations[(each.scope, stored)] = each.start
@@ -47,13 +108,18 @@ pub fn Names.new(take outline: Outline) -> Names {
     } else {
       by_stored_name[home][stored] = definitions.size
       site = Site { home, start: each.start, line: each.line, ready }
-      definitions.push(Definition { spelling: each.spelling, name: each.name, site })
+      definitions.push(Definition { spelling: each.spelling, name: each.name, stored, site })
     }
   }
 
-  for name in outline.builtins {
+  for at, name in outline.builtins {
+    invariant every definition in definitions { has_origin(outline, definition) }
+    invariant every done in outline.builtins[..at] { builtins.has(done) }
+    invariant is_index(definitions, by_stored_name, builtins)
+
+    if builtins.has(name) { continue }
     builtins[name] = definitions.size
-    definitions.push(Definition { spelling: name, name, site: none })
+    definitions.push(Definition { spelling: name, name, stored: name, site: none })
   }
 
   mentioned = Set.of(outline.occurrences.map(each => each.name))
@@ -62,14 +128,37 @@ pub fn Names.new(take outline: Outline) -> Names {
 
 // Returns the definition that `name` would mean if it were written in the scope `from`.
 pub fn Names.resolve(self, from: Size, name: Str) -> DefinitionId? {
+  require from < @outline.scopes.size
+  claim terminates
+
+  // It finds the variable that Python's rules give, or else a builtin, and no other.
+  spec sought = stored_name(@outline.scopes[from], name)
+  spec home = home_of(@outline, from, sought)
+  claim (result is none) == (home is none and not @outline.builtins.has(sought))
+  claim if result is some(id) { id < @definitions.size }
+  claim every id, each in @definitions {
+    (result == id) == (each.stored == sought and each.has_home(home))
+  }
+
   stored = stored_name(@outline.scopes[from], name)
+  proof maps_agree(self, stored)
   var at = from
   loop {
+    invariant at <= from
+    invariant at == 0
+      or search_end(@outline, at, at == from, stored) == search_end(@outline, from, true, stored)
+    invariant at != 0 or home == if owns(@outline, 0, stored) { some(0) } else { none }
+    decreases at
+
     scope = @outline.scopes[at]
 
     // What a class defines or declares isn't visible in the scopes inside it.
     if at == from or scope.kind != :class_body {
-      if @by_stored_name[at].get(stored) is some(id) { return id }
+      if @by_stored_name[at].get(stored) is some(id) {
+        prove home == at
+        return id
+      }
+
       if scope.globals.has(stored) {
         at = 0
         continue
@@ -92,4 +181,18 @@ pub fn Names.last_declaration(self, scope: Size, name: Str) -> Size? {
 // Does a `nonlocal` statement anywhere in the file have `name`, as it's written in `scope`?
 pub fn Names.is_ever_nonlocal(self, scope: Size, name: Str) -> Bool {
   @nonlocals.has(stored_name(@outline.scopes[scope], name))
+}
+
+proof fn maps_agree(names: Names, stored: Text) {
+  claim every home, ids in names.by_stored_name {
+    ids.has(stored) == owns(names.outline, home, stored)
+  }
+
+  claim names.builtins.has(stored) == names.outline.builtins.has(stored)
+  claim every id, each in names.definitions {
+    (names.builtins.get(stored) == id) == (each.stored == stored and each.site is none)
+      and every home, ids in names.by_stored_name {
+        (ids.get(stored) == id) == (each.stored == stored and each.has_home(home))
+      }
+  }
 }

@@ -30,13 +30,26 @@ pub data Occurrence {
   is_in_string: Bool,  // It's between an f-string's braces.
 }
 
+// The file's scope is first, and a parent is before its children.
+pub type Scopes = List<Scope>
+  where it.size > 0
+    and it[0].parent is none
+    and it[0].globals.is_empty()
+    and it[0].kind == :file
+    and every at in 1..it.size { it[at].parent is some(parent) and parent < at }
+
 pub data Outline {
   text: Text,
   is_utf8: Bool,  // The text is the file's own bytes, and wasn't decoded from others.
-  scopes: List<Scope>,  // The file's scope is first, and a parent is before its children.
+  scopes: Scopes,
   occurrences: List<Occurrence>,  // In the order of the text.
   builtins: List<Text>,
   has_star_import: Bool,
+} where every each in occurrences { each.is_within(scopes.size) }
+
+fn Occurrence.is_within(self, scope_count: Size) -> Bool {
+  if @role is :definition(home, _) and home >= scope_count { return false }
+  @scope < scope_count
 }
 
 pub data InvalidPython { line: Size?, message: Text }
