@@ -1,6 +1,6 @@
 // A file's definitions, and which of them are visible in each scope.
 import ./outline { Occurrence, Outline }
-import ./scoping { assigns, home_of, owns, search_end, stored_name }
+import ./scoping { assigns, home_of, is_stored_as, owns, search_end, stored_name, stores }
 
 // A position in `Names.definitions`.
 pub type DefinitionId = Size
@@ -54,8 +54,7 @@ spec fn lists_assignments(
   every each in occurrences {
     if each.role is :definition(home, _) {
       by_stored_name.get(home) is some(ids)
-        and outline.scopes.get(each.scope) is some(scope)
-        and ids.has(stored_name(scope, each.name))
+        and any stored, _ in ids { is_stored_as(outline, each, stored) }
     }
   }
 }
@@ -169,8 +168,24 @@ pub fn Names.resolve(self, from: Size, name: Str) -> DefinitionId? {
   }
 }
 
+// Would this definition's name mean it, if it were written in the scope `from`?
+pub spec fn Names.sees(self, from: Int, id: Int) -> Bool {
+  @definitions.get(id) is some(definition)
+    and @outline.scopes.get(from) is some(scope)
+    and stores(scope, definition.name, definition.stored)
+    and definition.has_home(home_of(@outline, from, definition.stored))
+}
+
 pub fn Names.is_visible(self, id: DefinitionId, from: Size) -> Bool {
-  @resolve(from, @definitions[id].name) == id
+  claim result == @sees(from, id)
+
+  definition = @definitions[id]
+  meant = @resolve(from, definition.name)
+  spec stored = stored_name(@outline.scopes[from], definition.name)
+  prove stores(@outline.scopes[from], definition.name, stored)
+  prove stores(@outline.scopes[from], definition.name, definition.stored)
+    == (definition.stored == stored)
+  meant == id
 }
 
 // Returns the offset at which `scope` last declares `name` global or nonlocal.

@@ -4,12 +4,19 @@ import ./outline { Occurrence, Outline, Scope }
 pub fn is_private(name: Str) -> Bool { name.starts_with("__") and not name.ends_with("__") }
 
 // Python stores `__x` as `_Quiz__x` anywhere inside `class Quiz`.
+pub spec fn stores(scope: Scope, name: Str, stored: Str) -> Bool {
+  stored.bytes
+    == if is_private(name) { scope.private_prefix.bytes + name.bytes } else { name.bytes }
+}
+
 pub fn stored_name(scope: Scope, name: Str) -> Text {
+  claim stores(scope, name, result)
+
   if is_private(name) { scope.private_prefix + name } else { name }
 }
 
 pub spec fn is_stored_as(outline: Outline, each: Occurrence, stored: Text) -> Bool {
-  outline.scopes.get(each.scope) is some(scope) and stored_name(scope, each.name) == stored
+  outline.scopes.get(each.scope) is some(scope) and stores(scope, each.name, stored)
 }
 
 // Does this occurrence define the variable `stored` of the scope `home`?
@@ -78,6 +85,19 @@ pub proof fn nothing_is_overlooked(outline: Outline, from: Size, home: Size, sto
 
   search_stays_outward(outline, from, true, stored)
   search_skips_nothing(outline, from, true, home, stored)
+}
+
+// Two searches end at the same places if they start from the nearer of those.
+pub proof fn searches_meet(outline: Outline, at: Size, is_start: Bool, one: Text, other: Text) {
+  require at < outline.scopes.size
+  decreases at
+
+  spec one_end = search_end(outline, at, is_start, one)
+  spec other_end = search_end(outline, at, is_start, other)
+  claim search_end(outline, max(one_end, other_end), true, one) == one_end
+  claim search_end(outline, max(one_end, other_end), true, other) == other_end
+
+  if outline.scopes[at].parent is some(parent) { searches_meet(outline, parent, false, one, other) }
 }
 
 proof fn search_stays_outward(outline: Outline, at: Size, is_start: Bool, stored: Text) {
