@@ -135,12 +135,14 @@ pub fn Names.resolve(self, from: Size, name: Str) -> DefinitionId? {
   spec home = home_of(@outline, from, sought)
   claim (result is none) == (home is none and not @outline.builtins.has(sought))
   claim if result is some(id) { id < @definitions.size }
-  claim every id, each in @definitions {
-    (result == id) == (each.stored == sought and each.has_home(home))
-  }
+  claim every id in 0..@definitions.size { (result == id) == @means(from, name, id) }
 
   stored = stored_name(@outline.scopes[from], name)
   proof maps_agree(self, stored)
+  prove every id, each in @definitions {
+    @means(from, name, id) == (each.stored == stored and each.has_home(home))
+  }
+
   var at = from
   loop {
     invariant at <= from
@@ -168,24 +170,22 @@ pub fn Names.resolve(self, from: Size, name: Str) -> DefinitionId? {
   }
 }
 
-// Would this definition's name mean it, if it were written in the scope `from`?
-pub spec fn Names.sees(self, from: Int, id: Int) -> Bool {
+// Would `name` mean this definition, if it were written in the scope `from`?
+pub spec fn Names.means(self, from: Int, name: Str, id: Int) -> Bool {
   @definitions.get(id) is some(definition)
     and @outline.scopes.get(from) is some(scope)
-    and stores(scope, definition.name, definition.stored)
+    and stores(scope, name, definition.stored)
     and definition.has_home(home_of(@outline, from, definition.stored))
+}
+
+pub spec fn Names.sees(self, from: Int, id: Int) -> Bool {
+  @definitions.get(id) is some(definition) and @means(from, definition.name, id)
 }
 
 pub fn Names.is_visible(self, id: DefinitionId, from: Size) -> Bool {
   claim result == @sees(from, id)
 
-  definition = @definitions[id]
-  meant = @resolve(from, definition.name)
-  spec stored = stored_name(@outline.scopes[from], definition.name)
-  prove stores(@outline.scopes[from], definition.name, stored)
-  prove stores(@outline.scopes[from], definition.name, definition.stored)
-    == (definition.stored == stored)
-  meant == id
+  @resolve(from, @definitions[id].name) == id
 }
 
 // Returns the offset at which `scope` last declares `name` global or nonlocal.

@@ -8,6 +8,9 @@ import ./slips { Slip, SlipKind, explains }
 pub data Look { shape: List<Char>, chars: List<Char> }
 
 fn Look.of(lookalikes: Table, spelling: Str, name: Str) -> Look {
+  claim lookalikes.shape(spelling) returns _ and result.shape == lookalikes.shape(spelling)
+  claim result.chars == name.char_list()
+
   Look { shape: lookalikes.shape(spelling), chars: name.char_list() }
 }
 
@@ -16,11 +19,14 @@ pub type Fit = looks_same | slip(Slip)
 // Any one-character name is a slip from every other, so there a slip is no evidence.
 const min_slip_size = 2
 
+spec fn is_one_slip(typed: [Char], meant: [Char]) -> Bool {
+  typed.size >= 2 and meant.size >= 2 and any kind: SlipKind {
+    any at in 0..=meant.size { explains(kind, at, typed, meant) }
+  }
+}
+
 spec fn fits(typed: Look, meant: Look) -> Bool {
-  typed.shape == meant.shape
-    or (typed.chars.size >= 2 and meant.chars.size >= 2 and any kind: SlipKind {
-      any at in 0..=meant.chars.size { explains(kind, at, typed.chars, meant.chars) }
-    })
+  typed.shape == meant.shape or is_one_slip(typed.chars, meant.chars)
 }
 
 fn fit_of(typed: Look, meant: Look) -> Fit? {
@@ -32,7 +38,7 @@ fn fit_of(typed: Look, meant: Look) -> Fit? {
 }
 
 spec fn is_candidate(names: Names, looks: [Look], typed: Look, scope: Size, id: Size) -> Bool {
-  fits(typed, looks[id]) and names.is_visible(id, scope)
+  looks.get(id) is some(look) and fits(typed, look) and names.sees(scope, id)
 }
 
 pub data Candidate { id: DefinitionId, fit: Fit }
@@ -65,11 +71,15 @@ pub type Verdict = meant(Candidate) | several_fit | may_be_imported
 // A use that has no definition, with the visible ones that fit it.
 pub data Suspect { use: Occurrence, candidates: List<Candidate>, verdict: Verdict }
 
+pub spec fn is_undefined(names: Names, use: Occurrence) -> Bool {
+  every id in 0..names.definitions.size { not names.means(use.scope, use.name, id) }
+}
+
 fn examine(names: Names, looks: [Look], use: Occurrence, typed: Look) -> Suspect? {
   // A use is flagged only if it has no definition, and there's a visible one that it fits.
   claim if result is some(suspect) {
     suspect.use == use
-      and names.resolve(use.scope, use.name) is none
+      and is_undefined(names, use)
       and any id in 0..looks.size { is_candidate(names, looks, typed, use.scope, id) }
   }
 
@@ -81,7 +91,7 @@ fn examine(names: Names, looks: [Look], use: Occurrence, typed: Look) -> Suspect
   }
 
   // Unless there's a star import, no such use is missed, and none is refused its only correction.
-  claim if not names.outline.has_star_import and names.resolve(use.scope, use.name) is none {
+  claim if not names.outline.has_star_import and is_undefined(names, use) {
     every id in 0..looks.size {
       if is_candidate(names, looks, typed, use.scope, id) {
         result is some(suspect)
@@ -111,13 +121,77 @@ fn examine(names: Names, looks: [Look], use: Occurrence, typed: Look) -> Suspect
   Suspect { use, candidates, verdict }
 }
 
+// Is this definition visible at the use, and does it look the same or differ by one slip?
+pub spec fn fits_use(names: Names, lookalikes: Table, use: Occurrence, id: Int) -> Bool {
+  names.definitions.get(id) is some(meant)
+    and names.sees(use.scope, id)
+    and (lookalikes.shape(use.spelling) == lookalikes.shape(meant.spelling)
+      or is_one_slip(use.name.char_list(), meant.name.char_list()))
+}
+
+pub spec fn is_only_fit(names: Names, lookalikes: Table, use: Occurrence, id: Int) -> Bool {
+  not names.outline.has_star_import
+    and 0 <= id < names.definitions.size
+    and every other in 0..names.definitions.size {
+      fits_use(names, lookalikes, use, other) == (other == id)
+    }
+}
+
+// A suspect is a use in the file that has no definition, though a visible one fits it. It has a
+// correction just when that's the only one.
+pub spec fn is_justified(names: Names, lookalikes: Table, suspect: Suspect) -> Bool {
+  use = suspect.use
+  names.outline.occurrences.has(use)
+    and use.role is not :definition(_, _)
+    and is_undefined(names, use)
+    and (any id in 0..names.definitions.size { fits_use(names, lookalikes, use, id) })
+    and if suspect.verdict is :meant(only) {
+      is_only_fit(names, lookalikes, use, only.id)
+    } else {
+      every id in 0..names.definitions.size { not is_only_fit(names, lookalikes, use, id) }
+    }
+}
+
+// Unless there's a star import, each undefined use that a visible definition fits has to be
+// flagged.
+spec fn is_owed(names: Names, lookalikes: Table, use: Occurrence) -> Bool {
+  not names.outline.has_star_import
+    and use.role is not :definition(_, _)
+    and is_undefined(names, use)
+    and any id in 0..names.definitions.size { fits_use(names, lookalikes, use, id) }
+}
+
 // Returns the suspects in the order of the text.
 pub fn find(names: Names, lookalikes: Table) -> List<Suspect> {
+  claim every suspect in result { is_justified(names, lookalikes, suspect) }
+  claim every use in names.outline.occurrences {
+    if is_owed(names, lookalikes, use) {
+      any suspect in result { suspect.use == use }
+    }
+  }
+
   looks = names.definitions.map(each => Look.of(lookalikes, each.spelling, each.name))
+  prove every id, each in names.definitions {
+    lookalikes.shape(each.spelling) returns _
+      and looks[id].shape == lookalikes.shape(each.spelling)
+      and looks[id].chars == each.name.char_list()
+  }
+
   var suspects = List<Suspect>()
-  for use in names.outline.occurrences {
+  for at, use in names.outline.occurrences {
+    invariant every suspect in suspects { is_justified(names, lookalikes, suspect) }
+    invariant every done in names.outline.occurrences[..at] {
+      if is_owed(names, lookalikes, done) {
+        any suspect in suspects { suspect.use == done }
+      }
+    }
+
     if use.role is :definition(_, _) { continue }
     typed = Look.of(lookalikes, use.spelling, use.name)
+    prove every id in 0..looks.size {
+      is_candidate(names, looks, typed, use.scope, id) == fits_use(names, lookalikes, use, id)
+    }
+
     if examine(names, looks, use, typed) is some(suspect) { suspects.push(suspect) }
   }
 
