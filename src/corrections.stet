@@ -2,6 +2,7 @@
 import ./edits { Edit }
 import ./names { Names }
 import ./outline { Occurrence }
+import ./scoping { declares, is_nonlocal, is_stored_as, owns, stored_name }
 import ./uses { Candidate, Suspect }
 
 // Why a correction is left for the author to make.
@@ -27,14 +28,50 @@ fn runs_with(names: Names, scope: Size, home: Size) -> Bool {
   true
 }
 
+// Can this definition's name be written at the use, and leave every scope with the variables that
+// it had? Reading a name makes no variable. Updating one does, unless its scope already has it.
+pub spec fn is_harmless(names: Names, use: Occurrence, id: Int) -> Bool {
+  outline = names.outline
+  meant = names.definitions.get(id) else return false
+  every_declaration_is_earlier = every each in outline.occurrences {
+    if declares(outline, each, use.scope, meant.stored) { each.start <= use.start }
+  }
+
+  makes_no_variable = owns(outline, use.scope, meant.stored)
+    or any each in outline.occurrences { declares(outline, each, use.scope, meant.stored) }
+  strands_no_nonlocal = every each in outline.occurrences {
+    every stored: Text {
+      not (is_stored_as(outline, use, stored) and is_nonlocal(outline, each, stored))
+    }
+  }
+
+  not use.is_in_string
+    and outline.is_utf8
+    and every_declaration_is_earlier
+    and (use.role == :lookup or (use.role == :update and makes_no_variable and strands_no_nonlocal))
+}
+
 pub fn obstacle(names: Names, use: Occurrence, meant: Candidate) -> Obstacle? {
+  claim if result is none and use.role is not :definition(_, _) {
+    is_harmless(names, use, meant.id)
+  }
+
+  // A harmless lookup is held back only if it may come before the variable is set, or is a builtin.
+  claim if use.role == :lookup and is_harmless(names, use, meant.id) {
+    if names.definitions[meant.id].site is some(site) {
+      result is none or use.runs_at < site.ready
+    } else {
+      result is none or meant.fit is :slip(_)
+    }
+  }
+
   if use.is_in_string { return :in_string }
   if not names.outline.is_utf8 { return :not_utf8 }
   if use.role == :declaration { return :declaration }
 
   // Python refuses a name that's used before its declaration.
   definition = names.definitions[meant.id]
-  declared_at = names.last_declaration(use.scope, definition.name)
+  declared_at = names.declarations.last_offsets.get((use.scope, definition.stored))
   if declared_at is some(offset) and use.start < offset { return :too_early }
 
   // `x += 1` would make x a new local variable, which hides the one that was meant.
@@ -43,7 +80,8 @@ pub fn obstacle(names: Names, use: Occurrence, meant: Candidate) -> Obstacle? {
   if use.role == :update and not is_assignable { return :other_scope }
 
   // To Python, `x += 1` makes a variable, and a `nonlocal x` may rely on it.
-  if use.role == :update and names.is_ever_nonlocal(use.scope, use.name) { return :also_nonlocal }
+  typed = stored_name(names.outline.scopes[use.scope], use.name)
+  if use.role == :update and names.declarations.nonlocals.has(typed) { return :also_nonlocal }
 
   // Many ordinary words are one slip from a builtin, as `word` is from `ord` and `text` from
   // `next`.

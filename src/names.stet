@@ -1,4 +1,5 @@
 // A file's definitions, and which of them are visible in each scope.
+import ./declarations { Declarations }
 import ./outline { Occurrence, Outline }
 import ./scoping { assigns, home_of, is_stored_as, owns, search_end, stored_name, stores }
 
@@ -21,8 +22,7 @@ pub type Names {
   pub readonly mentioned: Set<Text>,              // Every name that's in the file.
   by_stored_name: List<Map<Text, DefinitionId>>,  // One for each scope.
   builtins: Map<Text, DefinitionId>,
-  declarations: Map<(Size, Text), Size>,  // By scope and stored name.
-  nonlocals: Set<Text>,                   // The stored names that any scope declares nonlocal.
+  pub readonly declarations: Declarations,
 }
   // Every definition comes from the file or is a builtin, and none of those is left out.
   claim every each in @definitions { has_origin(@outline, each) }
@@ -30,6 +30,7 @@ pub type Names {
   claim lists_assignments(@outline, @outline.occurrences, @by_stored_name)
   claim every name in @outline.builtins { @builtins.has(name) }
   claim is_index(@definitions, @by_stored_name, @builtins)
+  claim @declarations.are_those_of(@outline)
 
 spec fn has_origin(outline: Outline, definition: Definition) -> Bool {
   site = definition.site
@@ -85,7 +86,6 @@ spec fn is_index(
 pub fn Names.new(take outline: Outline) -> Names {
   var definitions = List<Definition>(), builtins = Map<Text, DefinitionId>()
   var by_stored_name = List.filled(outline.scopes.size, Map<Text, DefinitionId>())
-  var declarations = Map<(Size, Text), Size>(), nonlocals = Set<Text>()
   for at, each in outline.occurrences {
     invariant by_stored_name.size == outline.scopes.size
     invariant every definition in definitions { has_origin(outline, definition) }
@@ -93,13 +93,6 @@ pub fn Names.new(take outline: Outline) -> Names {
     invariant is_index(definitions, by_stored_name, builtins)
 
     stored = stored_name(outline.scopes[each.scope], each.name)
-    if each.role == :declaration {
-      declarations[(each.scope, stored)] = each.start
-      if each.scope != 0 and not outline.scopes[each.scope].globals.has(stored) {
-        nonlocals.add(stored)
-      }
-    }
-
     :definition(home, ready) = each.role else continue
     if by_stored_name[home].get(stored) is some(id) {
       edit site = definitions[id].site else panic("only a builtin has no site")
@@ -122,7 +115,8 @@ pub fn Names.new(take outline: Outline) -> Names {
   }
 
   mentioned = Set.of(outline.occurrences.map(each => each.name))
-  Names { outline, definitions, mentioned, by_stored_name, builtins, declarations, nonlocals }
+  declarations = Declarations(outline)
+  Names { outline, definitions, mentioned, by_stored_name, builtins, declarations }
 }
 
 // Returns the definition that `name` would mean if it were written in the scope `from`.
@@ -186,16 +180,6 @@ pub fn Names.is_visible(self, id: DefinitionId, from: Size) -> Bool {
   claim result == @sees(from, id)
 
   @resolve(from, @definitions[id].name) == id
-}
-
-// Returns the offset at which `scope` last declares `name` global or nonlocal.
-pub fn Names.last_declaration(self, scope: Size, name: Str) -> Size? {
-  @declarations.get((scope, stored_name(@outline.scopes[scope], name)))
-}
-
-// Does a `nonlocal` statement anywhere in the file have `name`, as it's written in `scope`?
-pub fn Names.is_ever_nonlocal(self, scope: Size, name: Str) -> Bool {
-  @nonlocals.has(stored_name(@outline.scopes[scope], name))
 }
 
 proof fn maps_agree(names: Names, stored: Text) {

@@ -28,6 +28,19 @@ pub spec fn owns(outline: Outline, home: Int, stored: Text) -> Bool {
   any each in outline.occurrences { assigns(outline, each, home, stored) }
 }
 
+// Is this occurrence a `global` or a `nonlocal` for `stored` in `scope`?
+pub spec fn declares(outline: Outline, each: Occurrence, scope: Int, stored: Text) -> Bool {
+  each.role == :declaration and each.scope == scope and is_stored_as(outline, each, stored)
+}
+
+// Is this occurrence a `nonlocal` for `stored`, in any scope?
+pub spec fn is_nonlocal(outline: Outline, each: Occurrence, stored: Text) -> Bool {
+  declares(outline, each, each.scope, stored)
+    and each.scope != 0
+    and outline.scopes.get(each.scope) is some(scope)
+    and not scope.globals.has(stored)
+}
+
 // A search for a name goes outward, and ends at a scope that owns it or declares it global.
 pub spec fn ends_search(outline: Outline, scope: Int, stored: Text) -> Bool {
   owns(outline, scope, stored)
