@@ -1,9 +1,10 @@
 // Decides which corrections are safe to put in a patch, and makes them.
-import ./edits { Edit }
+import ./edits { Edit, is_applied }
+import ./lookalikes { Table }
 import ./names { Names }
 import ./outline { Occurrence }
 import ./scoping { declares, is_nonlocal, is_stored_as, owns, stored_name }
-import ./uses { Candidate, Suspect }
+import ./uses { Candidate, Suspect, is_justified, is_only_fit, is_undefined }
 
 // Why a correction is left for the author to make.
 pub table Obstacle | reason: Str {
@@ -96,15 +97,19 @@ pub fn obstacle(names: Names, use: Occurrence, meant: Candidate) -> Obstacle? {
   none
 }
 
+// Does this edit cover exactly the use, and put the definition's own spelling there?
+spec fn replaces(change: Edit, names: Names, use: Occurrence, id: Int) -> Bool {
+  change.start == use.start
+    and change.end - change.start == use.spelling.size
+    and names.definitions.get(id) is some(meant)
+    and change.replacement == meant.spelling
+}
+
 fn edit_for(names: Names, suspect: Suspect) -> Edit? {
-  // An edit covers exactly the use, outside any string, and puts its only correction there.
-  claim if result is some(change) {
-    not suspect.use.is_in_string
-      and names.outline.is_utf8
-      and change.start == suspect.use.start
-      and change.end - change.start == suspect.use.spelling.size
-      and suspect.verdict is :meant(only)
-      and change.replacement == names.definitions[only.id].spelling
+  claim if suspect.verdict is :meant(only) and obstacle(names, suspect.use, only) is none {
+    result is some(change) and replaces(change, names, suspect.use, only.id)
+  } else {
+    result is none
   }
 
   use = suspect.use
@@ -117,12 +122,69 @@ fn edit_for(names: Names, suspect: Suspect) -> Edit? {
   }
 }
 
+// An edit replaces a name that has no definition with the only visible one that fits, and only
+// where that's harmless.
+spec fn is_safe(change: Edit, source: [u8], names: Names, lookalikes: Table) -> Bool {
+  any use in names.outline.occurrences {
+    appears_at(source, use.spelling.bytes, use.start)
+      and is_undefined(names, use)
+      and any id in 0..names.definitions.size {
+        replaces(change, names, use, id)
+          and is_only_fit(names, lookalikes, use, id)
+          and is_harmless(names, use, id)
+      }
+  }
+}
+
+pub spec fn is_safely_corrected(
+  source: [u8],
+  names: Names,
+  lookalikes: Table,
+  output: [u8],
+) -> Bool {
+  any changes: List<Edit> {
+    is_applied(source, changes, output)
+      and every change in changes { is_safe(change, source, names, lookalikes) }
+  }
+}
+
 // Returns `source` with each safe correction made.
-pub fn corrected(source: [u8], names: Names, suspects: [Suspect]) -> List<u8> {
+pub fn corrected(
+  source: [u8],
+  names: Names,
+  lookalikes: ProofOnly<Table>,
+  suspects: [Suspect],
+) -> List<u8> {
   // The offsets come from Python, so make sure that they point at the names.
   require if names.outline.is_utf8 {
     every each in suspects { source[each.use.start..].starts_with(each.use.spelling) }
   }
 
-  edits.apply(source, suspects.filter_map(suspect => edit_for(names, suspect)))
+  proved require every suspect in suspects { is_justified(names, lookalikes, suspect) }
+  claim is_safely_corrected(source, names, lookalikes, result)
+
+  // Every correction that has no obstacle is made.
+  claim any changes: List<Edit> {
+    is_applied(source, changes, result)
+      and (every change in changes { is_safe(change, source, names, lookalikes) })
+      and every suspect in suspects {
+        if suspect.verdict is :meant(only) and obstacle(names, suspect.use, only) is none {
+          any change in changes { replaces(change, names, suspect.use, only.id) }
+        }
+      }
+  }
+
+  var changes = List<Edit>()
+  for at, suspect in suspects {
+    invariant every change in changes { is_safe(change, source, names, lookalikes) }
+    invariant every done in suspects[..at] {
+      if done.verdict is :meant(only) and obstacle(names, done.use, only) is none {
+        any change in changes { replaces(change, names, done.use, only.id) }
+      }
+    }
+
+    if edit_for(names, suspect) is some(change) { changes.push(change) }
+  }
+
+  edits.apply(source, changes)
 }

@@ -1,19 +1,21 @@
 import ./helpers { names_in }
-import ./lookalikes { Table }
 
 fn fixed(source: Str) -> Text {
   names = names_in(source)
-  corrected(source, names, uses.find(names, Table.standard())).into_text() else panic("it's UTF-8")
+  standard = Table.standard()
+  output = corrected(source, names, proof_only(standard), uses.find(names, standard))
+  output.into_text() else panic("it's UTF-8")
 }
 
 // Returns what keeps the one correction in `source` out of the patch.
 fn held_back(source: [u8]) -> Obstacle? {
   names = names_in(source)
-  suspects = uses.find(names, Table.standard())
+  standard = Table.standard()
+  suspects = uses.find(names, standard)
   [only] = suspects else panic("there's one suspect")
   :meant(meant) = only.verdict else panic("one definition fits")
   found = obstacle(names, only.use, meant)
-  expect (corrected(source, names, suspects) == source) == (found is not none)
+  expect (corrected(source, names, proof_only(standard), suspects) == source) == (found is not none)
   found
 }
 

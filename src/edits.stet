@@ -13,22 +13,31 @@ spec fn is_untouched(edits: [Edit], offset: Int) -> Bool {
   every each in edits { offset < each.start or each.end <= offset }
 }
 
-pub fn apply(source: [u8], edits: [Edit]) -> List<u8> {
-  require every each in edits { each.end <= source.size }
-  require every i in 1..edits.size { edits[i - 1].end <= edits[i].start }
-
-  // Every other byte is kept, in its order, and nothing is added but the replacements.
-  claim every at in 0..source.size {
-    if is_untouched(edits, at) { result.get(at + shift(edits, at)) == source[at] }
+// Every other byte is kept, in its order, and nothing is added but the replacements.
+pub spec fn is_applied(source: [u8], edits: [Edit], output: [u8]) -> Bool {
+  are_in_order = every i in 1..edits.size { edits[i - 1].end <= edits[i].start }
+  are_inside = every each in edits { each.end <= source.size }
+  keeps_the_rest = every at in 0..source.size {
+    if is_untouched(edits, at) { output.get(at + shift(edits, at)) == source[at] }
   }
 
-  claim every each in edits {
+  has_the_replacements = every each in edits {
     every at in 0..each.replacement.size {
-      result.get(each.start + shift(edits, each.start) + at) == each.replacement[at]
+      output.get(each.start + shift(edits, each.start) + at) == each.replacement[at]
     }
   }
 
-  claim result.size == source.size + edits.sum(each => growth(each))
+  are_in_order
+    and are_inside
+    and keeps_the_rest
+    and has_the_replacements
+    and output.size == source.size + edits.sum(each => growth(each))
+}
+
+pub fn apply(source: [u8], edits: [Edit]) -> List<u8> {
+  require every each in edits { each.end <= source.size }
+  require every i in 1..edits.size { edits[i - 1].end <= edits[i].start }
+  claim is_applied(source, edits, result)
 
   var output = List<u8>(), copied: Size = 0
   for index, each in edits {

@@ -16,6 +16,13 @@ import ./patches
 import ./report
 import ./uses
 
+// No file is written, and no program is run.
+claim never uses files except [files.read]
+claim never uses programs
+
+// A patch is only made where its claims are.
+claim never uses patches.write except [check_file]
+
 // Finds Python names that look alike but differ.
 data Options {
   paths: List<cli.File>,  // Python files, or folders to search for them
@@ -72,6 +79,35 @@ fn parse(name: Str, source: [u8]) -> Outline {
 data Checked { report_text: Text, patch: List<u8> }
 
 fn check_file(lesson: Lesson, lookalikes: Table, wants_patch: Bool) -> Checked {
+  // The names are those that Python found in this file.
+  claim before Names.new(outline) {
+    any io.read(path, _) returned bytes {
+      path == lesson.path
+        and any Python.outline(given) returned parsed {
+          given == bytes and identical(parsed, outline)
+        }
+    }
+  }
+
+  // The report is given every finding, and no other.
+  claim before report.write(_, reported, table, reported_pairs, reported_suspects) {
+    (any Names.new(_) returned made { identical(made, reported) })
+      and identical(table, lookalikes)
+      and reported_pairs == confusables.find(reported, lookalikes)
+      and reported_suspects == uses.find(reported, lookalikes)
+  }
+
+  // A patch goes from the file's own bytes to those bytes with only safe corrections.
+  claim before patches.write(_, original, patched) {
+    (any io.read(path, _) returned bytes { path == lesson.path and bytes == original })
+      and any Names.new(_) returned made {
+        corrections.is_safely_corrected(original, made, lookalikes, patched)
+      }
+  }
+
+  // Python has parsed what it leads to.
+  claim before patches.write(_, _, patched) { Python.outline(patched) returned _ }
+
   name = lesson.name
   source = io.read(lesson.path) catch e { fail Trouble { message: "{e.unquoted()}" } }
   names = Names(parse(name, source))
@@ -81,7 +117,7 @@ fn check_file(lesson: Lesson, lookalikes: Table, wants_patch: Bool) -> Checked {
   if not wants_patch { return Checked { report_text, patch: [] } }
 
   // A name can't stand everywhere that another can. For example, `case None():` isn't valid.
-  corrected = corrections.corrected(source, names, suspects)
+  corrected = corrections.corrected(source, names, proof_only(lookalikes), suspects)
   if corrected != source { _ = parse("{name}, once corrected", corrected) }
 
   Checked { report_text, patch: patches.write(name, source, corrected) }

@@ -115,6 +115,14 @@ test "a patch has the corrections, and the file isn't touched" with scenarios {
   })
 }
 
+test "a lesson is never run" with scenarios {
+  ending = each("import no_such_module", "raise SystemExit(3)", "while True: pass")
+  with_lesson("CAT = 1\n{ending}\nᏟAT\n", () => {
+    outcome = run_command("--patch a.py")
+    expect outcome.exit_code == 1 and outcome.stdout.ends_with("-ᏟAT\n+CAT\n")
+  })
+}
+
 test "a patch is empty if nothing can be corrected" with scenarios {
   with_lesson("CAT = ᏟAT = 1\n", () => {
     expect run_command("--patch a.py")

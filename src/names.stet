@@ -84,6 +84,8 @@ spec fn is_index(
 }
 
 pub fn Names.new(take outline: Outline) -> Names {
+  claim identical(result.outline, old outline)
+
   var definitions = List<Definition>(), builtins = Map<Text, DefinitionId>()
   var by_stored_name = List.filled(outline.scopes.size, Map<Text, DefinitionId>())
   for at, each in outline.occurrences {
