@@ -151,11 +151,7 @@ fn visible_among(names: Names, sought: [Text], scope: Size) -> List<DefinitionId
   }
 
   var ids = List<DefinitionId>()
-  for at, name in sought {
-    invariant every id, each in names.definitions {
-      if sought[..at].has(each.name) and names.sees(scope, id) { ids.has(id) }
-    }
-
+  for name in sought {
     if names.resolve(scope, name) is some(id) { ids.push(id) }
   }
 

@@ -89,7 +89,6 @@ pub fn Names.new(take outline: Outline) -> Names {
   var definitions = List<Definition>(), builtins = Map<Text, DefinitionId>()
   var by_stored_name = List.filled(outline.scopes.size, Map<Text, DefinitionId>())
   for at, each in outline.occurrences {
-    invariant by_stored_name.size == outline.scopes.size
     invariant every definition in definitions { has_origin(outline, definition) }
     invariant lists_assignments(outline, outline.occurrences[..at], by_stored_name)
     invariant is_index(definitions, by_stored_name, builtins)

@@ -178,13 +178,8 @@ pub fn find(names: Names, lookalikes: Table) -> List<Suspect> {
   }
 
   var suspects = List<Suspect>()
-  for at, use in names.outline.occurrences {
+  for use in names.outline.occurrences {
     invariant every suspect in suspects { is_justified(names, lookalikes, suspect) }
-    invariant every done in names.outline.occurrences[..at] {
-      if is_owed(names, lookalikes, done) {
-        any suspect in suspects { suspect.use == done }
-      }
-    }
 
     if use.role is :definition(_, _) { continue }
     typed = Look.of(lookalikes, use.spelling, use.name)

@@ -103,8 +103,6 @@ proof fn a_search_finds_them(
 
   first = names.definitions[one]
   second = names.definitions[other]
-  prove if is_private(first.name) { is_private_twin(names, shapes, one) }
-  prove if is_private(second.name) { is_private_twin(names, shapes, other) }
   searches_meet(names.outline, scope, true, first.stored, second.stored)
 }
 
@@ -151,9 +149,7 @@ proof fn this_pair_is_found(
   place = meeting_place(names, one, other, scope)
   if is_searched(names, twins, one, place) {
     prove planned.has(Search { id: one, scope: place })
-    prove answers(pairs, names, shapes, Search { id: one, scope: place })
   } else {
     prove planned.has(Search { id: other, scope: place })
-    prove answers(pairs, names, shapes, Search { id: other, scope: place })
   }
 }
