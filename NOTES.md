@@ -7,6 +7,8 @@
 - **Does a lookalike outrank a slip?** Here it doesn't. `ᏟAT` gets no correction where both `CAT` and `HAT` are visible, since two
   definitions fit. Both are shown.
 - **Is the code between an f-string's braces part of the string?** Here it is. A slip there is reported, and left out of the patch.
+- **Do names that differ only by an invisible character look the same?** Python allows a few in names, such as the variation selector
+  U+FE00. Here only the table decides, so two such definitions aren't reported. A use with one extra is reported as a slip.
 
 ## Rules that must always hold
 1. My name is never flagged just because it's Cherokee or mixes scripts. There's always another name, visible in the same place,
@@ -21,7 +23,9 @@
 - Files are read as Python 3.11. One that Python or its tokenize module refuses is reported, and the others are still checked.
 - Spellings that Python reads as one name, such as `A` and a full-width `Ａ`, are one name. A name looks like its first definition's spelling.
 - A variable is one definition however often it's assigned, and one that's hidden by a nearer one isn't visible. Builtins are definitions.
-- `x += 1`, `del x`, `global x` and `nonlocal x` are uses. They neither define `x` nor hide an outer `x`.
+- `x += 1`, `del x`, `global x` and `nonlocal x` are uses, and don't define `x`. Only `global x` hides anything: an enclosing function's `x`.
+- Accents count, but not the order in which one above and one below a letter were typed. An accented letter that's in the table is
+  compared whole.
 - A slip needs two characters or more in both names. One-character names fit only if they look the same.
 - An undefined name that fits nothing isn't reported.
 - Two confusable definitions get no correction, since either could be the one that was meant.
@@ -31,7 +35,8 @@
   - the file's text isn't UTF-8
   - it's a `+=` or a `del` that would need a `global` or a `nonlocal` to reach the definition
   - it's a `+=` or a `del` of a name that's also in a `nonlocal` statement, anywhere in the file
-  - the use runs before the definition, as in `verbs = verb.split()`, or comes before its `global` or `nonlocal`
+  - the use runs before the definition, as in `verbs = verb.split()`, or comes before its `global` or `nonlocal`. A comprehension's
+    loops run before its item, and the `b` of `a if b else c` runs first. What an inner function assigns may be set at any time.
   - it's a slip toward a builtin that the file never uses, as from `word` to `ord`
 - If Python couldn't parse the corrected file, that's reported in place of the file's findings and patch.
 - In a folder, only `.py` files are checked. Links, hidden files and folders, and `site-packages` are skipped. No file is checked twice.

@@ -40,20 +40,49 @@ NOTES.md has the finer rules, such as when a correction is left for you to make 
 
 ## What's proved, and what's tested
 
-The proofs take as given where the names are, which definitions are visible, and which spellings look the same. Finding those is only
-tested. Given them, it's proved that:
+### Proved
+The proofs start from the *outline* that Python gives for a file: its scopes, and each name's spelling, place and role. They end at the
+list of findings and at the corrected file's bytes.
 
-- A definition is flagged only together with a different name that looks the same and is visible in the same scope.
-- A use is flagged only if it has no definition and a visible one fits it. Unless the file has an `import *`, every such use is flagged.
-- A use gets a correction only when exactly one visible definition fits, and without an `import *` it then always gets one.
-- Each edit covers exactly one such use, which isn't in an f-string, and puts the definition's spelling there.
-- Making the edits keeps every other byte, in order, and adds nothing else.
+- **What a name means.** The definitions are exactly the outline's variables and the builtins, each once. A name means the variable
+  that Python's scope rules give, as src/scoping.stet states them. That's never one from an unrelated function or a surrounding class.
+  A variable of the scope itself or of the file is never overlooked, and nor is an enclosing function's, unless a `global` skips it.
+- **What looks the same.** Once two spellings are split into letters, they look the same just when they differ only at letters that
+  the table groups together. A letter's script counts for nothing.
+- **Confusable definitions.** Two definitions are flagged just when they're different names that look the same and are visible
+  together in some scope, unless both are builtins.
+- **Uses.** A use is flagged only if it has no definition and a visible one fits it. It gets a correction only when exactly one fits.
+  Unless the file has an `import *`, every such use is flagged, and gets its correction if just one fits.
+- **The corrected file** is the bytes that were read, in order, except that some of those uses have their one definition's spelling.
+  Nothing else is added or dropped.
+- **A correction in the patch** isn't in an f-string or a declaration, and comes after its scope's `global` or `nonlocal` for the new
+  name. A corrected `+=` or `del` is in a scope that already owns or declares the new name, and no `nonlocal` has the old one. Every
+  correction that has none of NOTES.md's reasons for leaving it out, as the code judges them, is made.
+- **The command** gives its report exactly those findings, and makes a patch only from the file's bytes to the corrected ones. It
+  writes no file and starts no program.
 
-These proofs are about the functions that decide. Passing their answers along to the report and the patch is only tested. So are
-finding *every* confusable pair, the reasons for leaving a correction out of the patch, reading the table and searching folders.
-test/model.py compares the built program with a model on 1,000 generated lessons, learning what's visible by running each one.
+### Only tested
+- **That the outline is right,** and so that strings and comments are never taken for names, and that the scope rules are Python's.
+- **That every other name still means what it did** when Python compiles the corrected file. The conditions that should ensure it are
+  proved above.
+- Two of the reasons for leaving a correction out of the patch: that the use runs too early, and that the builtin is unused.
+- Reading the table, splitting a spelling into letters, and telling which names are private to a class.
+- The report's text, including the differing characters, the definitions that it lists, and that a pair is shown once.
+- Writing the diff, searching folders, and that Python never runs a lesson.
 
-Checked on every run: before a patch is printed, each edit has to point at its name's bytes, and Python has to parse the corrected
-file. The program's limits let it read only what the command line names and write no file, and its Python runs in a sandbox.
+Besides the examples in src/*.tests, three scripts each give the built program 1,000 generated lessons. Set SEED to try others in the
+first two, whose lessons have parameters, `global`, `nonlocal`, classes, lambdas, comprehensions, `:=`, `+=`, `del`, imports and
+f-strings. Decorators and annotations have only examples.
 
-A file of 50,000 lines with 1,000 slips takes a few seconds (test/large.py).
+| Script | What it checks |
+|-|-|
+| test/findings.py | Each finding, a lookalike's differing characters, each reason and the patched text, against a model that asks Python's compiler what's visible |
+| test/meanings.py | That the patched lesson compiles, that only names changed, and that no name which had a definition means anything else |
+| test/model.py | The findings and the patch on simpler lessons, learning what's visible by running each one |
+
+A file of 50,000 lines with 1,000 slips takes 10 to 15 seconds to patch (test/large.py).
+
+### Checked on every run
+The outline's scopes have to form a tree, with each name in one of them. Before a patch is printed, its edits have to be in order and
+point at their names' bytes, and Python has to parse the corrected file. The program's limits let it read only what the command line
+names, and its Python runs in a sandbox.
