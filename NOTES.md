@@ -9,6 +9,8 @@
 - **Is the code between an f-string's braces part of the string?** Here it is. A slip there is reported, and left out of the patch.
 - **Do names that differ only by an invisible character look the same?** Python allows a few in names, such as the variation selector
   U+FE00. Here only the table decides, so two such definitions aren't reported. A use with one extra is reported as a slip.
+- **Is a name that's made as the file runs defined?** Here it isn't, since files are never run. So one that comes from `exec` or
+  `globals()` can be corrected wrongly, as `shape` is to `Shape` in Python's own turtle.py.
 
 ## Rules that must always hold
 1. My name is never flagged just because it's Cherokee or mixes scripts. There's always another name, visible in the same place,
