@@ -90,3 +90,9 @@ test "a slip is corrected to a builtin only if the file uses that builtin" {
   expect held_back("print(1)\nprnt(2)") is none
   expect held_back("Ꭲrue") is none
 }
+
+test "a variable that's named like a builtin isn't a use of that builtin" {
+  expect held_back("class Deck:\n  def next(self): pass\nprint(text)") == :unused_builtin
+  expect held_back("def show(ord): print(ord)\nprint(word)") == :unused_builtin
+  expect held_back("def show(ord): pass\nprint(word, ord('Ꭰ'))") is none
+}

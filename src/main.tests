@@ -97,6 +97,14 @@ test "a correction that a patch can't make says why" with scenarios {
   })
 }
 
+test "a slip toward True is left for the author, with a reason that's so" with scenarios {
+  with_lesson("x = True\ny = Tree()\n", () => {
+    outcome = run_command("--patch a.py")
+    expect outcome.stdout.is_empty() and outcome.stderr.contains("correction by hand: True")
+    expect not outcome.stderr.contains("doesn't use")
+  })
+}
+
 test "a patch has the corrections, and the file isn't touched" with scenarios {
   lesson = "CAT = 1\nprint(ᏟAT, 'ᏟAT')  # ᏟAT\n"
   with_lesson(lesson, () => {
