@@ -3,7 +3,7 @@ import ./edits { Edit, is_applied }
 import ./lookalikes { Table }
 import ./names { Names }
 import ./outline { Occurrence }
-import ./scoping { declares, is_nonlocal, is_stored_as, owns, stored_name }
+import ./scoping { declares, is_nonlocal, is_stored_as, owns, reads_builtin, stored_name }
 import ./uses { Candidate, Suspect, is_justified, is_only_fit, is_undefined }
 
 // Why a correction is left for the author to make.
@@ -57,12 +57,15 @@ pub fn obstacle(names: Names, use: Occurrence, meant: Candidate) -> Obstacle? {
     is_harmless(names, use, meant.id)
   }
 
-  // A harmless lookup is held back only if it may come before the variable is set, or is a builtin.
+  // A harmless lookup is held back only if it may come before the variable is set. If it's of a
+  // builtin, it's held back just when it's a slip toward one that the file doesn't read.
   claim if use.role == :lookup and is_harmless(names, use, meant.id) {
     if names.definitions[meant.id].site is some(site) {
       result is none or use.runs_at < site.ready
     } else {
-      result is none or meant.fit is :slip(_)
+      (result is none)
+        == (meant.fit is :looks_same
+          or reads_builtin(names.outline, names.definitions[meant.id].name))
     }
   }
 

@@ -64,6 +64,16 @@ pub spec fn home_of(outline: Outline, from: Int, stored: Text) -> Int? {
   if owns(outline, end, stored) { end } else if owns(outline, 0, stored) { 0 } else { none }
 }
 
+// Is this name read anywhere that none of the file's own variables would answer to it?
+pub spec fn reads_builtin(outline: Outline, name: Text) -> Bool {
+  any each in outline.occurrences {
+    each.role == :lookup
+      and each.name == name
+      and outline.scopes.get(each.scope) is some(scope)
+      and home_of(outline, each.scope, stored_name(scope, name)) is none
+  }
+}
+
 // Is `inner` the scope `outer`, or somewhere inside it?
 pub spec fn is_inside(outline: Outline, inner: Int, outer: Int) -> Bool {
   decreases max(inner, 0)

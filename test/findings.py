@@ -137,13 +137,16 @@ class Model:
         definitions = self.definitions.get(meant, [])
         runs_with_owner = len(probe.function) <= len(meant.scope)
         may_be_set = any(index < probe.index or each.function != probe.function for index, each in definitions)
+        is_read = any(
+            other.kind in ("lookup", "f-string") and there.variables[other.name] == meant for other, there in self.probes.items()
+        )
         applies = {
             IN_STRING: use.kind == "f-string",
             DECLARATION: use.kind in ("global", "nonlocal"),
             OTHER_SCOPE: use.kind == "update" and not (definitions and (meant.scope == probe.scope or declared_on)),
             ALSO_NONLOCAL: use.kind == "update" and probe.variables[use.name].name in nonlocals,
             TOO_EARLY: any(line > use.line for line in declared_on) or (definitions and runs_with_owner and not may_be_set),
-            UNUSED_BUILTIN: not definitions and not looks_same(use.name, name) and name not in re.findall(r"\w+", self.source),
+            UNUSED_BUILTIN: not definitions and not looks_same(use.name, name) and not is_read,
         }
         return [reason for reason in applies if applies[reason]]
 
