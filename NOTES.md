@@ -39,7 +39,8 @@
   - it's a `+=` or a `del` of a name that's also in a `nonlocal` statement, anywhere in the file
   - the use runs before the definition, as in `verbs = verb.split()`, or comes before its `global` or `nonlocal`. A comprehension's
     loops run before its item, and the `b` of `a if b else c` runs first. What an inner function assigns may be set at any time.
-  - it's a slip toward a builtin that the file never uses, as from `word` to `ord`
+  - it's a slip toward `True`, `False` or `None`, or toward a builtin that the file never reads, as from `word` to `ord`. A variable
+    or a method of your own named `ord` doesn't count.
 - If Python couldn't parse the corrected file, that's reported in place of the file's findings and patch.
 - In a folder, only `.py` files are checked. Links, hidden files and folders, and `site-packages` are skipped. No file is checked twice.
 - `--table` replaces the standard table, and doesn't add to it.

@@ -14,7 +14,7 @@ pub table Obstacle | reason: Str {
   other_scope      | "updating it here needs a `global` or a `nonlocal`"
   also_nonlocal    | "a `nonlocal` has the same spelling, and has to change with it"
   too_early        | "it's defined or declared only further on"
-  unused_builtin   | "the file doesn't use that builtin, so this may be a coincidence"
+  unused_builtin   | "many words are one slip from a builtin, so this may be a coincidence"
 }
 
 // Does code in `scope` run while `home` is running, and not later, when a function is called?
@@ -87,10 +87,10 @@ pub fn obstacle(names: Names, use: Occurrence, meant: Candidate) -> Obstacle? {
   typed = stored_name(names.outline.scopes[use.scope], use.name)
   if use.role == :update and names.declarations.nonlocals.has(typed) { return :also_nonlocal }
 
-  // Many ordinary words are one slip from a builtin, as `word` is from `ord` and `text` from
-  // `next`.
+  // Many ordinary words are one slip from a builtin, as `word` is from `ord` and `Node` from
+  // `None`. True, False and None are keywords, so they never count as used.
   site = definition.site else {
-    is_likely = meant.fit is :looks_same or names.mentioned.has(definition.name)
+    is_likely = meant.fit is :looks_same or names.uses_builtin(definition.name)
     return if is_likely { none } else { :unused_builtin }
   }
 

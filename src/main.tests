@@ -38,7 +38,7 @@ test "each kind of slip is shown, with its correction" with scenarios {
         print (built in) is one slip away: one character is missing
           pr[]nt  nothing
           pr[i]nt  U+0069 LATIN SMALL LETTER I
-        correction by hand: print (the file doesn't use that builtin, so this may be a coincidence)
+        correction by hand: print (many words are one slip from a builtin, so this may be a coincidence)
       a.py:2:6: DᎹᏱ isn't defined here
         ᎠᎹᏱ (line 1) looks the same
           [D]ᎹᏱ  U+0044 LATIN CAPITAL LETTER D

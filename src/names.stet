@@ -1,7 +1,9 @@
 // A file's definitions, and which of them are visible in each scope.
 import ./declarations { Declarations }
 import ./outline { Occurrence, Outline }
-import ./scoping { assigns, home_of, is_stored_as, owns, search_end, stored_name, stores }
+import ./scoping {
+  assigns, home_of, is_stored_as, owns, reads_builtin, search_end, stored_name, stores,
+}
 
 // A position in `Names.definitions`.
 pub type DefinitionId = Size
@@ -19,9 +21,9 @@ pub spec fn Definition.has_home(self, home: Int?) -> Bool {
 pub type Names {
   pub readonly outline: Outline,
   pub readonly definitions: List<Definition>,
-  pub readonly mentioned: Set<Text>,              // Every name that's in the file.
   by_stored_name: List<Map<Text, DefinitionId>>,  // One for each scope.
   builtins: Map<Text, DefinitionId>,
+  lookups: Map<Text, Set<Size>>,  // The scopes that read each name.
   pub readonly declarations: Declarations,
 }
   // Every definition comes from the file or is a builtin, and none of those is left out.
@@ -30,6 +32,7 @@ pub type Names {
   claim lists_assignments(@outline, @outline.occurrences, @by_stored_name)
   claim every name in @outline.builtins { @builtins.has(name) }
   claim is_index(@definitions, @by_stored_name, @builtins)
+  claim lists_lookups(@outline.occurrences, @lookups)
   claim @declarations.are_those_of(@outline)
 
 spec fn has_origin(outline: Outline, definition: Definition) -> Bool {
@@ -83,6 +86,34 @@ spec fn is_index(
     }
 }
 
+spec fn lists_lookups(occurrences: [Occurrence], lookups: Map<Text, Set<Size>>) -> Bool {
+  (every each in occurrences {
+    if each.role == :lookup {
+      lookups.get(each.name) is some(scopes) and scopes.has(each.scope)
+    }
+  })
+    and every name, scopes in lookups {
+      every scope in scopes {
+        any each in occurrences {
+          each.role == :lookup and each.name == name and each.scope == scope
+        }
+      }
+    }
+}
+
+fn lookups_in(occurrences: [Occurrence]) -> Map<Text, Set<Size>> {
+  claim lists_lookups(occurrences, result)
+
+  var lookups = Map<Text, Set<Size>>()
+  for at, each in occurrences {
+    invariant lists_lookups(occurrences[..at], lookups)
+
+    if each.role == :lookup { lookups.get_or_insert(each.name, Set()).add(each.scope) }
+  }
+
+  lookups
+}
+
 pub fn Names.new(take outline: Outline) -> Names {
   claim identical(result.outline, old outline)
 
@@ -115,9 +146,9 @@ pub fn Names.new(take outline: Outline) -> Names {
     definitions.push(Definition { spelling: name, name, stored: name, site: none })
   }
 
-  mentioned = Set.of(outline.occurrences.map(each => each.name))
+  lookups = lookups_in(outline.occurrences)
   declarations = Declarations(outline)
-  Names { outline, definitions, mentioned, by_stored_name, builtins, declarations }
+  Names { outline, definitions, by_stored_name, builtins, lookups, declarations }
 }
 
 // Returns the definition that `name` would mean if it were written in the scope `from`.
@@ -181,6 +212,14 @@ pub fn Names.is_visible(self, id: DefinitionId, from: Size) -> Bool {
   claim result == @sees(from, id)
 
   @resolve(from, @definitions[id].name) == id
+}
+
+// Does the file read this builtin, and not just a variable of its own with the same name?
+pub fn Names.uses_builtin(self, name: Text) -> Bool {
+  claim result == reads_builtin(@outline, name)
+
+  scopes = @lookups.get(name) else return false
+  scopes.any(scope => not (@resolve(scope, name) is some(id) and @definitions[id].site is not none))
 }
 
 proof fn maps_agree(names: Names, stored: Text) {

@@ -23,7 +23,7 @@ DECLARATION = "a declaration changes what other names mean"
 OTHER_SCOPE = "updating it here needs a `global` or a `nonlocal`"
 ALSO_NONLOCAL = "a `nonlocal` has the same spelling, and has to change with it"
 TOO_EARLY = "it's defined or declared only further on"
-UNUSED_BUILTIN = "the file doesn't use that builtin, so this may be a coincidence"
+UNUSED_BUILTIN = "many words are one slip from a builtin, so this may be a coincidence"
 
 # `kind` is "lookup", "f-string", "update", "global" or "nonlocal". The column counts from 1.
 Use = namedtuple("Use", "kind name line column")
