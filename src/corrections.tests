@@ -96,3 +96,10 @@ test "a variable that's named like a builtin isn't a use of that builtin" {
   expect held_back("def show(ord): print(ord)\nprint(word)") == :unused_builtin
   expect held_back("def show(ord): pass\nprint(word, ord('Ꭰ'))") is none
 }
+
+test "an annotation alone doesn't give a variable its value" {
+  expect held_back("verbs: list\nverbs = verb.split()") == :too_early
+  expect held_back("class Card:\n  words: list\n  count = len(word)") == :too_early
+  expect held_back("verbs: list = []\nverb") is none
+  expect held_back("verbs: list\ndef f(): verb") is none
+}
