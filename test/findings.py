@@ -18,6 +18,9 @@ from lessons import FAMILIES, patch_lessons
 NAMES = {name for family in FAMILIES for name in family}
 BUILTIN = Variable((), "len")
 
+# What the model assigns in place of an annotation that has no value.
+UNSET = "unset"
+
 IN_STRING = "a patch never changes a string"
 DECLARATION = "a declaration changes what other names mean"
 OTHER_SCOPE = "updating it here needs a `global` or a `nonlocal`"
@@ -68,6 +71,13 @@ class Prober(ast.NodeTransformer):
     def visit_AugAssign(self, node):
         return [*self.update(node.target), ast.Expr(self.visit(node.value))]
 
+    def visit_AnnAssign(self, node):
+        # Python compiles nothing for `x: int` in a function, so both of its parts are written out.
+        annotation = ast.Expr(self.visit(node.annotation))
+        assignment = ast.copy_location(ast.Assign([node.target], self.visit(node.value) if node.value else ast.Constant(UNSET)), node)
+        # No variable is its own type, so the annotation counts as first. Otherwise its probe ends UNSET's reach.
+        return [annotation, assignment] if node.value else [assignment, annotation]
+
     def visit_Global(self, node):
         kind = type(node).__name__.lower()
         probe = self.probe(kind, node.names[0], node, skip=len(kind) + 1)
@@ -84,7 +94,12 @@ class Prober(ast.NodeTransformer):
         node.body[:0], self.declarations = self.declarations, outer
         return node
 
-    visit_FunctionDef = visit_ClassDef = visit_Module
+    def visit_FunctionDef(self, node):
+        # Decorators run first. Left in place, they'd give the parameters their line.
+        decorators, node.decorator_list = node.decorator_list, []
+        return [*(ast.Expr(self.visit(each)) for each in decorators), self.visit_Module(node)]
+
+    visit_ClassDef = visit_FunctionDef
 
 
 def probe_lesson(source, inert=()):
@@ -136,7 +151,9 @@ class Model:
         nonlocals = {there.variables[other.name].name for other, there in self.probes.items() if other.kind == "nonlocal"}
         definitions = self.definitions.get(meant, [])
         runs_with_owner = len(probe.function) <= len(meant.scope)
-        may_be_set = any(index < probe.index or each.function != probe.function for index, each in definitions)
+        may_be_set = any(
+            index < probe.index or each.function != probe.function for index, each in definitions if each.constant != UNSET
+        )
         is_read = any(
             other.kind in ("lookup", "f-string") and there.variables[other.name] == meant for other, there in self.probes.items()
         )
