@@ -39,6 +39,7 @@
   - it's a `+=` or a `del` of a name that's also in a `nonlocal` statement, anywhere in the file
   - the use runs before the definition, as in `verbs = verb.split()`, or comes before its `global` or `nonlocal`. A comprehension's
     loops run before its item, and the `b` of `a if b else c` runs first. What an inner function assigns may be set at any time.
+    An annotation runs before its value, and one with no value, as in `verbs: list`, sets nothing.
   - it's a slip toward `True`, `False` or `None`, or toward a builtin that the file never reads, as from `word` to `ord`. A variable
     or a method of your own named `ord` doesn't count.
 - If Python couldn't parse the corrected file, that's reported in place of the file's findings and patch.

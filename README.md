@@ -71,8 +71,8 @@ list of findings and at the corrected file's bytes.
 - Writing the diff, printing it and the report, searching folders, and that Python never runs a lesson.
 
 Besides the examples in src/*.tests, three scripts each give the built program 1,000 generated lessons. Set SEED to try others in the
-first two, whose lessons have parameters, `global`, `nonlocal`, classes, lambdas, comprehensions, `:=`, `+=`, `del`, imports and
-f-strings. Decorators and annotations have only examples.
+first two, whose lessons have parameters, `global`, `nonlocal`, classes, lambdas, comprehensions, `:=`, `+=`, `del`, imports,
+f-strings, decorators and annotations.
 
 | Script | What it checks |
 |-|-|

@@ -99,7 +99,7 @@ test "a variable that's named like a builtin isn't a use of that builtin" {
 
 test "an annotation alone doesn't give a variable its value" {
   expect held_back("verbs: list\nverbs = verb.split()") == :too_early
-  expect held_back("class Card:\n  words: list\n  count = len(word)") == :too_early
+  expect held_back("class Card:\n  verbs: list\n  count = len(verb)") == :too_early
   expect held_back("verbs: list = []\nverb") is none
   expect held_back("verbs: list\ndef f(): verb") is none
 }

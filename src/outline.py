@@ -266,7 +266,8 @@ class Walk:
     def visit_AnnAssign(self, node, context):
         # `(x): int` neither reads x nor defines it.
         if node.simple or node.value or not isinstance(node.target, ast.Name):
-            yield node.target, context._replace(ready=self.words.end(node))
+            # `x: int` defines x, but nowhere in the file has it set x.
+            yield node.target, context._replace(ready=self.words.end(node) if node.value else len(self.words.bytes))
         yield node.annotation, context._replace(is_unevaluated=self.has_lazy_annotations)
         yield node.value, context
 
