@@ -103,3 +103,8 @@ test "an annotation alone doesn't give a variable its value" {
   expect held_back("verbs: list = []\nverb") is none
   expect held_back("verbs: list\ndef f(): verb") is none
 }
+
+test "a name that the file makes as it runs isn't changed" {
+  source = "class Shape: pass\nexec('def shape(): pass', globals())\nshape()"
+  expect fixed(source) == source
+}
