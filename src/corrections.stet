@@ -29,8 +29,12 @@ fn runs_with(names: Names, scope: Size, home: Size) -> Bool {
   true
 }
 
+// Through these builtins, a file can make names that aren't in its text.
+const name_makers: List<Text> = ["exec", "globals", "locals", "vars"]
+
 // Can this definition's name be written at the use, and leave every scope with the variables that
 // it had? Reading a name makes no variable. Updating one does, unless its scope already has it.
+// In a file that can make names as it runs, no use is known to be a mistake.
 pub spec fn is_harmless(names: Names, use: Occurrence, id: Int) -> Bool {
   outline = names.outline
   meant = names.definitions.get(id) else return false
@@ -48,6 +52,7 @@ pub spec fn is_harmless(names: Names, use: Occurrence, id: Int) -> Bool {
 
   not use.is_in_string
     and outline.is_utf8
+    and not name_makers.any(maker => reads_builtin(outline, maker))
     and every_declaration_is_earlier
     and (use.role == :lookup or (use.role == :update and makes_no_variable and strands_no_nonlocal))
 }

@@ -108,3 +108,18 @@ test "a name that the file makes as it runs isn't changed" {
   source = "class Shape: pass\nexec('def shape(): pass', globals())\nshape()"
   expect fixed(source) == source
 }
+
+test "a lesson that runs isn't changed, however it makes its names" {
+  (made, written) = each(("shape", "Shape"), ("Ꭰ", "D"), ("ᎣᏏᏲ", "ᎣᏏ"))
+  making = each(
+    "exec('{made} = 1')",
+    "globals()['{made}'] = 1",
+    "vars().update({made}=1)",
+    "table = locals()\ntable['{made}'] = 1",
+    "def make(globals): pass\ndef load(): globals()['{made}'] = 1\nload()",
+  )
+
+  use = each("print({made})", "{made} += 1", "def show(): return {made}")
+  source = "{written} = 0\n{making}\n{use}"
+  expect fixed(source) == source
+}
