@@ -9,8 +9,8 @@
 - **Is the code between an f-string's braces part of the string?** Here it is. A slip there is reported, and left out of the patch.
 - **Do names that differ only by an invisible character look the same?** Python allows a few in names, such as the variation selector
   U+FE00. Here only the table decides, so two such definitions aren't reported. A use with one extra is reported as a slip.
-- **Is a name that's made as the file runs defined?** Here it isn't, since files are never run. So one that comes from `exec` or
-  `globals()` can be corrected wrongly, as `shape` is to `Shape` in Python's own turtle.py.
+- **Is a name that other code puts in the file defined?** Here it isn't, since files are read one at a time and never run. So one from
+  `gettext.install`, `builtins.x = 1` or a runner such as Pygame Zero can be corrected wrongly, as `pgettext` is to `gettext`.
 
 ## Rules that must always hold
 1. My name is never flagged just because it's Cherokee or mixes scripts. There's always another name, visible in the same place,
@@ -35,6 +35,7 @@
 - A correction is shown, but left out of the patch, if:
   - it's in an f-string, or in a `global` or `nonlocal` statement
   - the file's text isn't UTF-8
+  - the file reads the builtin `exec`, `globals`, `locals` or `vars` anywhere, since those can make names as it runs
   - it's a `+=` or a `del` that would need a `global` or a `nonlocal` to reach the definition
   - it's a `+=` or a `del` of a name that's also in a `nonlocal` statement, anywhere in the file
   - the use runs before the definition, as in `verbs = verb.split()`, or comes before its `global` or `nonlocal`. A comprehension's

@@ -10,6 +10,7 @@ import ./uses { Candidate, Suspect, is_justified, is_only_fit, is_undefined }
 pub table Obstacle | reason: Str {
   in_string        | "a patch never changes a string"
   not_utf8         | "the file isn't UTF-8"
+  may_be_made      | "`exec`, `globals`, `locals` or `vars` may make this name as the file runs"
   declaration      | "a declaration changes what other names mean"
   other_scope      | "updating it here needs a `global` or a `nonlocal`"
   also_nonlocal    | "a `nonlocal` has the same spelling, and has to change with it"
@@ -76,6 +77,7 @@ pub fn obstacle(names: Names, use: Occurrence, meant: Candidate) -> Obstacle? {
 
   if use.is_in_string { return :in_string }
   if not names.outline.is_utf8 { return :not_utf8 }
+  if name_makers.any(maker => names.uses_builtin(maker)) { return :may_be_made }
   if use.role == :declaration { return :declaration }
 
   // Python refuses a name that's used before its declaration.

@@ -106,7 +106,8 @@ test "an annotation alone doesn't give a variable its value" {
 
 test "a name that the file makes as it runs isn't changed" {
   source = "class Shape: pass\nexec('def shape(): pass', globals())\nshape()"
-  expect fixed(source) == source
+  expect held_back(source) == :may_be_made
+  expect held_back("def f(vars, CAT): return vars, ᏟAT") is none
 }
 
 test "a lesson that runs isn't changed, however it makes its names" {
