@@ -31,6 +31,16 @@ test "confusable definitions are shown with their differing characters" with sce
   })
 }
 
+test "definitions that differ by an invisible character are shown with it" with scenarios {
+  with_lesson("CAT = 1\nCA\u{fe0f}T = 2\n", () => {
+    expect run_command("a.py") == found("""
+      a.py:2:1: CA\u{fe0f}T looks like CAT (line 1), but is a different name
+          CA[\u{fe0f}]T  U+FE0F VARIATION SELECTOR-16
+        no correction: both are defined, so rename one by hand
+      """)
+  })
+}
+
 test "each kind of slip is shown, with its correction" with scenarios {
   with_lesson("ᎠᎹᏱ = 1\nprnt(DᎹᏱ, ᎠᎹᏯ,\n  ᎠᎹᎹᏱ, ᎹᎠᏱ)\n", () => {
     expect run_command("a.py") == found("""
