@@ -63,6 +63,9 @@ table Piece   | typed: Str | latin: Str {
   diaeresis   | "\u{308}"  | "\u{308}"
   dot_below   | "\u{323}"  | "\u{323}"
   line_below  | "\u{331}"  | "\u{331}"
+  selector    | "\u{fe0f}" | ""
+  joiner      | "\u{34f}"  | ""
+  filler      | "\u{3164}" | ""
 }
 
 test "a spelling's shape is its Latin letters and marks" (pieces: List<Piece>) {
@@ -71,9 +74,10 @@ test "a spelling's shape is its Latin letters and marks" (pieces: List<Piece>) {
   standard = Table.standard()
   expect standard.shape(typed) == unicode.nfd(latin).char_list()
 
-  // Different names have different letters, so a report always has some to show.
+  // Different names have different letters or an invisible character, so a report has some to show.
   letters = standard.letters(typed).map(letter => "{letter}").join("")
-  expect unicode.nfkc(letters) == unicode.nfkc(typed)
+  visible = pieces.filter(piece => piece.latin != "").map(piece => piece.typed).join("")
+  expect unicode.nfkc(letters) == unicode.nfkc(visible)
 }
 
 type Line = Int where 0 <= it <= 3
