@@ -7,8 +7,6 @@
 - **Does a lookalike outrank a slip?** Here it doesn't. `ᏟAT` gets no correction where both `CAT` and `HAT` are visible, since two
   definitions fit. Both are shown.
 - **Is the code between an f-string's braces part of the string?** Here it is. A slip there is reported, and left out of the patch.
-- **Do names that differ only by an invisible character look the same?** Python allows a few in names, such as the variation selector
-  U+FE00. Here only the table decides, so two such definitions aren't reported. A use with one extra is reported as a slip.
 - **Is a name that other code puts in the file defined?** Here it isn't, since files are read one at a time and never run. So one from
   `gettext.install`, `builtins.x = 1` or a runner such as Pygame Zero can be corrected wrongly, as `pgettext` is to `gettext`.
 
@@ -28,6 +26,8 @@
 - `x += 1`, `del x`, `global x` and `nonlocal x` are uses, and don't define `x`. Only `global x` hides anything: an enclosing function's `x`.
 - Accents count, but not the order in which one above and one below a letter were typed. An accented letter that's in the table is
   compared whole.
+- An invisible character, such as the variation selector U+FE0F, doesn't change how a name looks, unless it's in the table. The report
+  shows each one that a lookalike has.
 - A slip needs two characters or more in both names. One-character names fit only if they look the same.
 - An undefined name that fits nothing isn't reported.
 - Two confusable definitions get no correction, since either could be the one that was meant.

@@ -66,7 +66,7 @@ list of findings and at the corrected file's bytes.
 - **That every other name still means what it did** when Python compiles the corrected file. The conditions that should ensure it are
   proved above. A name that other code puts in the file, as `gettext.install` does, isn't seen, so read a patch before you apply it.
 - Two of the reasons for leaving a correction out of the patch: that the use runs too early, and that the builtin is unused.
-- Reading the table, splitting a spelling into letters, and telling which names are private to a class.
+- Reading the table, splitting a spelling into its visible letters, and telling which names are private to a class.
 - The report's text, including the differing characters, the definitions that it lists, and that a pair is shown once.
 - Writing the diff, printing it and the report, searching folders, and that Python never runs a lesson.
 

@@ -67,14 +67,24 @@ pub fn Table.standard() -> Table {
   Table.parse(standard_text) catch _ { panic("the standard table is valid") }
 }
 
+// Python allows a few characters in names that nothing is drawn for, such as variation selectors.
+pub fn Table.is_invisible(self, char: Char) -> Bool {
+  unicode.is_default_ignorable(char) and not @leaders.has(char)
+}
+
 // Splits a spelling into the letters that a reader sees. An accent is a letter of its own, so that
 // Á can be compared with an accented Ꭺ, and a variant such as a full-width Ａ counts as the plain
 // letter. A listed character is kept as it is, since it may not look like its plain form: ϲ is a
 // variant of ς.
 pub fn Table.letters(self, spelling: Str) -> List<Char> {
+  var visible = ""
+  for char in spelling.chars {
+    if not @is_invisible(char) { visible.push_char(char) }
+  }
+
   // A run of other characters is split as a whole, which puts a letter's accents in one order.
   var letters = List<Char>(), unlisted = ""
-  for char in unicode.nfc(spelling).chars {
+  for char in unicode.nfc(visible).chars {
     if @leaders.has(char) {
       letters += unicode.nfkd(unlisted).char_list()
       letters.push(char)

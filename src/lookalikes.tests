@@ -30,6 +30,11 @@ test "a listed accented letter is found however it's written" {
   expect custom.shape("e\u{301}") == custom.shape("è")
 }
 
+test "an invisible character that's listed is compared as a letter" {
+  custom = Table.parse("_ U+3164")
+  expect custom.shape("a\u{3164}b") == custom.shape("a_b")
+}
+
 test "a mistake in a table is reported with its line" {
   expect Table.parse("a b\nrn m") fails InvalidTable { line: 2, mistake: :not_a_character("rn") }
   expect Table.parse("a b\n\nc a") fails InvalidTable { line: 3, mistake: :listed_twice('a') }

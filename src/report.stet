@@ -24,7 +24,18 @@ fn marked_row(letters: [Char], at: Size, count: Size) -> Text {
   "    {word}  {description}\n"
 }
 
-// Two rows for each letter at which a pair of lookalikes differ.
+fn invisible_rows(lookalikes: Table, spelling: Str) -> Text {
+  chars = spelling.char_list()
+  var rows = ""
+  for at, char in chars {
+    if lookalikes.is_invisible(char) { rows += marked_row(chars, at, 1) }
+  }
+
+  rows
+}
+
+// Two rows for each letter at which a pair of lookalikes differ, and one for each invisible
+// character.
 fn lookalike_rows(lookalikes: Table, spelling: Str, other_spelling: Str) -> Text {
   letters = lookalikes.letters(spelling)
   others = lookalikes.letters(other_spelling)
@@ -35,7 +46,7 @@ fn lookalike_rows(lookalikes: Table, spelling: Str, other_spelling: Str) -> Text
     }
   }
 
-  rows
+  rows + invisible_rows(lookalikes, spelling) + invisible_rows(lookalikes, other_spelling)
 }
 
 // How to word a slip, and how many characters to mark in the typed name and in the one meant.
