@@ -25,6 +25,11 @@ test "a table has groups, codes and comments" {
   expect custom.shape("Ꭺ") != custom.shape("A")
 }
 
+test "a table's lines can end with CR, as a lesson's can" {
+  custom = Table.parse("# Ours\rA Ꭺ\rB Ᏼ\r")
+  expect custom.shape("Ꭺ") == custom.shape("A")
+}
+
 test "a listed accented letter is found however it's written" {
   custom = Table.parse("é è")
   expect custom.shape("e\u{301}") == custom.shape("è")
