@@ -42,7 +42,11 @@ test "an invisible character that's listed is compared as a letter" {
 
 test "a mistake in a table is reported with its line" {
   expect Table.parse("a b\nrn m") fails InvalidTable { line: 2, mistake: :not_a_character("rn") }
-  expect Table.parse("a b\n\nc a") fails InvalidTable { line: 3, mistake: :listed_twice('a') }
+  expect Table.parse(["a b", "", "c a"].join(each("\n", "\r\n", "\r"))) fails InvalidTable {
+    line: 3,
+    mistake: :listed_twice('a'),
+  }
+
   expect Table.parse("a # b") fails InvalidTable { line: 1, mistake: :alone('a') }
 
   code = each("U+", "U+D800", "U+110000", "U+FFFFFFFFFFFFFFFFF", "U+-41")
@@ -97,7 +101,8 @@ test "two characters look the same only if they're on one line" (lines: [Line; 8
   var rows: List<Text> = ["p q", "r s", "t u", "v w"]
   for at, line in lines { rows[line].add(" {chars[at]}") }
 
-  custom = Table.parse(rows.join("\n"))
+  separator = each("", " # a comment") + each("\n", "\r\n", "\r")
+  custom = Table.parse(rows.join(separator))
   for at, char in chars {
     expect custom.shape("{char}") != custom.shape("z")
     for other_at, other in chars {
