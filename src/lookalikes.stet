@@ -33,7 +33,8 @@ fn parse_character(word: Str) -> Char? {
 
 pub fn Table.parse(text: Str) -> Table {
   var leaders = Map<Char, Char>()
-  for index, row in text.trim_prefix("\u{feff}").lines() {
+  plain = text.trim_prefix("\u{feff}").replace("\r\n", "\n").replace("\r", "\n")
+  for index, row in plain.lines() {
     invariant leaders_are_listed(leaders)
 
     line = index + 1
