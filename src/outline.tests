@@ -47,6 +47,10 @@ test "a nonlocal that has no definition is a use, and doesn't make one" {
   expect Python.outline("nonlocal a") fails InvalidPython { line: 1, .. }
 }
 
+test "a private name in a nonlocal that has no definition is a use too" {
+  expect sketch("class C:\n  def f(__a):\n    def g(): nonlocal __b") == "C=0 f=1 __a=2 g=2 __b!3"
+}
+
 test "scopes on one line are told apart" {
   expect sketch("\{(lambda a: a): (lambda b: b) for c in (lambda d: d)}")
     == "a=4 a@4 b=3 b@3 c=2 d=1 d@1"
