@@ -51,6 +51,16 @@ test "a private name in a nonlocal that has no definition is a use too" {
   expect sketch("class C:\n  def f(__a):\n    def g(): nonlocal __b") == "C=0 f=1 __a=2 g=2 __b!3"
 }
 
+test "a nonlocal that has no definition is a use, whatever its name and wherever it is" {
+  name = each("Ꭺ", "\u{ff21}", "__Ꭺ", "___Ꭺ", "__Ꭺ__", "_C__Ꭺ")
+  header = each("def f():", "class C:", "class _C:", "class __:")
+  middle = each("def g(__a):", "class D:", "if a:")
+  declared = each(name, "{name}, __b__Ꭺ", "__b__Ꭺ, {name}")
+  source = "{header}\n {middle}\n  def h():\n   nonlocal {declared}\n   {name} = 1"
+  roles = Python.outline(source).occurrences.filter(it => it.spelling == name).map(it => it.role)
+  expect roles == [:declaration, :update]
+}
+
 test "scopes on one line are told apart" {
   expect sketch("\{(lambda a: a): (lambda b: b) for c in (lambda d: d)}")
     == "a=4 a@4 b=3 b@3 c=2 d=1 d@1"
