@@ -77,6 +77,26 @@ def normal_form(spelling):
     return unicodedata.normalize("NFKC", spelling)
 
 
+def prefix_of_class(name):
+    return "_" + name.lstrip("_") if name.strip("_") else ""
+
+
+def stored_name(name, private_prefix):
+    return private_prefix + name if name.startswith("__") and not name.endswith("__") else name
+
+
+def nonlocal_names(tree):
+    """Yields each `nonlocal` statement with each of its names, as it's written and as it's stored."""
+    stack = [(tree, "")]
+    while stack:
+        node, prefix = stack.pop()
+        if isinstance(node, ast.ClassDef):
+            prefix = prefix_of_class(node.name)
+        elif isinstance(node, ast.Nonlocal):
+            yield from ((node, name, stored_name(name, prefix)) for name in node.names)
+        stack += ((child, prefix) for child in ast.iter_child_nodes(node))
+
+
 def symbol_table(tree, words):
     """Returns symtable's table, and for each `nonlocal` statement, its names that have no definition.
 
@@ -90,13 +110,13 @@ def symbol_table(tree, words):
         except SyntaxError as error:
             match = re.fullmatch("no binding for nonlocal '(.+)' found", error.msg)
             culprits = match and [
-                node for node in ast.walk(tree)
-                if isinstance(node, ast.Nonlocal) and node.lineno == error.lineno and match[1] in {*node.names} - unbound[node]
+                (node, name) for node, name, stored in nonlocal_names(tree)
+                if node.lineno == error.lineno and stored == match[1] and name not in unbound[node]
             ]
             if not culprits:
                 raise
-        node = culprits[0]
-        unbound[node].add(match[1])
+        node, culprit = culprits[0]
+        unbound[node].add(culprit)
 
         # The new statement has as many lines and bytes as the old one, so that nothing else moves.
         start, end = words.start(node), words.end(node)
@@ -189,15 +209,12 @@ class Walk:
 
     def enter(self, node, name, kind, context):
         table = self.unvisited[context.scope][name, node.lineno].popleft()
-        prefix = self.scopes[context.scope].private_prefix
-        if kind == ScopeKind.class_body:
-            prefix = "_" + name.lstrip("_") if name.strip("_") else ""
+        prefix = prefix_of_class(name) if kind == ScopeKind.class_body else self.scopes[context.scope].private_prefix
         return context._replace(scope=self.add_scope(table, kind, context.scope, prefix), ready=0)
 
     def home(self, name, scope):
         """Returns the scope that owns the variable that an assignment in `scope` sets."""
-        if name.startswith("__") and not name.endswith("__"):
-            name = self.scopes[scope].private_prefix + name
+        name = stored_name(name, self.scopes[scope].private_prefix)
         while scope != 0:
             symbol = self.tables[scope].lookup(name)
             if symbol.is_declared_global():
