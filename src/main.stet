@@ -105,7 +105,16 @@ fn check_file(lesson: Lesson, lookalikes: Table, wants_patch: Bool) -> Checked {
       }
   }
 
-  // Python has parsed what it leads to.
+  // No finding is kept from the patch.
+  claim before patches.write(_, _, patched) {
+    any corrections.corrected(_, given_names, _, given_suspects) returned output {
+      output == patched
+        and (any Names.new(_) returned made { identical(made, given_names) })
+        and given_suspects == uses.find(given_names, lookalikes)
+    }
+  }
+
+  // Python has parsed what the patch leads to.
   claim before patches.write(_, _, patched) { Python.outline(patched) returned _ }
 
   name = lesson.name
