@@ -9,6 +9,15 @@
 - **Is the code between an f-string's braces part of the string?** Here it is. A slip there is reported, and left out of the patch.
 - **Is a name that other code puts in the file defined?** Here it isn't, since files are read one at a time and never run. So one from
   `gettext.install`, `builtins.x = 1` or a runner such as Pygame Zero can be corrected wrongly, as `pgettext` is to `gettext`.
+- **Should a slip toward a builtin ever be patched?** Here it is if the file reads that builtin. That mends `prnt`, but it also turns an
+  undefined `point` into `print`.
+- **Should attributes and keyword arguments be checked?** Here they aren't, since symtable has no scopes for them. So `self.ᏟAT`,
+  `f(ᏟAT=1)` and a method `__inіt__` with a Cyrillic `і` aren't reported.
+- **Should these be checked too?** Here `__class__`, `__module__` and `__qualname__` aren't compared with other names. After
+  `from __future__ import annotations`, nor is anything in an annotation's lambda or comprehension, for which symtable has no scope.
+- **Is a syllable with a tone mark one character?** Here it's two, so an undefined `Ꮉ́` is corrected to `Ꭰ́`, though `Ꮉ` isn't to `Ꭰ`.
+- **Should `--patch` refuse a path that's absolute, has `..` or goes through a link?** Here it writes the path as given, and
+  `git apply` then refuses the patch.
 
 ## Rules that must always hold
 1. My name is never flagged just because it's Cherokee or mixes scripts. There's always another name, visible in the same place,
@@ -20,7 +29,8 @@
 6. The command never writes to my files, and never runs them.
 
 ## Other rules
-- Files are read as Python 3.11. One that Python or its tokenize module refuses is reported, and the others are still checked.
+- Files are read as Python 3.11. One that its parser, tokenize or symtable refuses is reported, and the others are still checked. But a
+  `nonlocal` that has no definition is taken as a use, and other mistakes, such as a `return` outside a function, aren't looked for.
 - Spellings that Python reads as one name, such as `A` and a full-width `Ａ`, are one name. A name looks like its first definition's spelling.
 - A variable is one definition however often it's assigned, and one that's hidden by a nearer one isn't visible. Builtins are definitions.
 - `x += 1`, `del x`, `global x` and `nonlocal x` are uses, and don't define `x`. Only `global x` hides anything: an enclosing function's `x`.

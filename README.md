@@ -47,8 +47,8 @@ list of findings and at the corrected file's bytes.
 - **What a name means.** The definitions are exactly the outline's variables and the builtins, each once. A name means the variable
   that Python's scope rules give, as src/scoping.stet states them. That's never one from an unrelated function or a surrounding class.
   A variable of the scope itself or of the file is never overlooked, and nor is an enclosing function's, unless a `global` skips it.
-- **What looks the same.** Once two spellings are split into letters, they look the same just when they differ only at letters that
-  the table groups together. A letter's script counts for nothing.
+- **What looks the same.** Once two spellings are split into their visible letters, they look the same just when they differ only at
+  letters that the table groups together. A letter's script counts for nothing.
 - **Confusable definitions.** Two definitions are flagged just when they're different names that look the same and are visible
   together in some scope, unless both are builtins.
 - **Uses.** A use is flagged only if it has no definition and a visible one fits it. It gets a correction only when exactly one fits.
@@ -56,16 +56,18 @@ list of findings and at the corrected file's bytes.
 - **The corrected file** is the bytes that were read, in order, except that some of those uses have their one definition's spelling.
   Nothing else is added or dropped.
 - **A correction in the patch** isn't in an f-string or a declaration, and comes after its scope's `global` or `nonlocal` for the new
-  name. A corrected `+=` or `del` is in a scope that already owns or declares the new name, and no `nonlocal` has the old one. Every
-  correction that has none of NOTES.md's reasons for leaving it out, as the code judges them, is made.
-- **The command** gives its report exactly those findings, and makes a patch only from the file's bytes to the corrected ones. It
-  writes no file and starts no program.
+  name. A corrected `+=` or `del` is in a scope that already owns or declares the new name, and no `nonlocal` has the old one. Nothing is
+  patched in a file that reads `exec`, `globals`, `locals` or `vars`. Every correction that has none of NOTES.md's reasons for leaving
+  it out, as the code judges them, is made.
+- **The command** gives its report and its patch exactly those findings, and makes a patch only from the file's bytes to the corrected
+  ones. It writes no file and starts no program.
 
 ### Only tested
 - **That the outline is right,** and so that strings and comments are never taken for names, and that the scope rules are Python's.
 - **That every other name still means what it did** when Python compiles the corrected file. The conditions that should ensure it are
   proved above. A name that other code puts in the file, as `gettext.install` does, isn't seen, so read a patch before you apply it.
-- Two of the reasons for leaving a correction out of the patch: that the use runs too early, and that the builtin is unused.
+- That the patch leaves a correction out if the use runs too early or the builtin is unused, and leaves out no `+=` or `del` needlessly.
+- Whether a definition that fits is called a lookalike or a slip, and that lookalikes are still reported after an `import *`.
 - Reading the table, splitting a spelling into its visible letters, and telling which names are private to a class.
 - The report's text, including the differing characters, the definitions that it lists, and that a pair is shown once.
 - Writing the diff, printing it and the report, searching folders, and that Python never runs a lesson.
