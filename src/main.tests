@@ -207,3 +207,76 @@ test "lost output is trouble" with scenarios {
     expect process.wait_for_exit(1m) == 2
   })
 }
+
+test "a name that Pygame Zero supplies isn't corrected" with scenarios {
+  lesson = """
+    WORD = "ᎣᏏᏲ"
+
+    def draw():
+        screen.draw.text(WORD, (20, 20))
+
+    def on_key_down(key):
+        if key == keys.SPACE:
+            sounds.osiyo.play()
+    """
+
+  with_lesson("{lesson}\n", () => {
+    expected = found("""
+      a.py:7:15: keys isn't defined here
+        key (line 6) is one slip away: one character is extra
+          key[s]  U+0073 LATIN SMALL LETTER S
+          key[]  nothing
+        correction by hand: key (screen on line 4 isn't defined either, so other code may supply both)
+      """)
+
+    expect run_command("a.py") == expected
+    expect run_command("--patch a.py") == CommandResult { exit_code: 1, stderr: expected.stdout }
+  })
+}
+
+test "a stray holds back only the slips, and only in its own file" with scenarios {
+  hello = """
+    import gettext
+    gettext.install("lesson", names=["pgettext"])
+    WORD = "ᎣᏏᏲ"
+    print(pgettext("greeting", "Hello"), ᎳORD)
+    print(_("Goodbye"))
+    """
+
+  quiz = """
+    score = 0
+    class Quiz:
+        title = __qualname__
+        def show(self):
+            print(__class__, scroe)
+    """
+
+  patch = """
+    --- a/a.py
+    +++ b/a.py
+    @@ -1,5 +1,5 @@
+     import gettext
+     gettext.install("lesson", names=["pgettext"])
+     WORD = "ᎣᏏᏲ"
+    -print(pgettext("greeting", "Hello"), ᎳORD)
+    +print(pgettext("greeting", "Hello"), WORD)
+     print(_("Goodbye"))
+    --- a/quiz.py
+    +++ b/quiz.py
+    @@ -2,4 +2,4 @@
+     class Quiz:
+         title = __qualname__
+         def show(self):
+    -        print(__class__, scroe)
+    +        print(__class__, score)
+    """
+
+  with_lesson("{hello}\n", () => {
+    write_file("quiz.py", "{quiz}\n")
+    outcome = run_command("--patch a.py quiz.py")
+    expect outcome.exit_code == 1 and outcome.stdout == "{patch}\n"
+    expect outcome.stderr.contains(
+      "correction by hand: gettext (_ on line 5 isn't defined either, so other code may supply both)"
+    )
+  })
+}
