@@ -4,7 +4,7 @@ import ./lookalikes { Table }
 import ./names { Names }
 import ./outline { Occurrence }
 import ./scoping { declares, is_nonlocal, is_stored_as, owns, reads_builtin, stored_name }
-import ./uses { Candidate, Suspect, is_justified, is_only_fit, is_undefined }
+import ./uses { Candidate, Suspect, is_justified, is_only_fit, is_stray, is_undefined, looks_like }
 
 // Why a correction is left for the author to make.
 pub table Obstacle | reason: Str {
@@ -132,8 +132,15 @@ fn edit_for(names: Names, suspect: Suspect) -> Edit? {
   }
 }
 
+// Being one slip from a definition doesn't show that a use is a mistake, if other code may supply
+// names to the file.
+spec fn is_guess(names: Names, lookalikes: Table, use: Occurrence, id: Int) -> Bool {
+  not looks_like(names, lookalikes, use, id)
+    and any each in names.outline.occurrences { is_stray(names, lookalikes, each) }
+}
+
 // An edit replaces a name that has no definition with the only visible one that fits, and only
-// where that's harmless.
+// where that's harmless and isn't a guess.
 spec fn is_safe(change: Edit, source: [u8], names: Names, lookalikes: Table) -> Bool {
   any use in names.outline.occurrences {
     appears_at(source, use.spelling.bytes, use.start)
@@ -142,6 +149,7 @@ spec fn is_safe(change: Edit, source: [u8], names: Names, lookalikes: Table) -> 
         replaces(change, names, use, id)
           and is_only_fit(names, lookalikes, use, id)
           and is_harmless(names, use, id)
+          and not is_guess(names, lookalikes, use, id)
       }
   }
 }

@@ -121,11 +121,16 @@ fn examine(names: Names, looks: [Look], use: Occurrence, typed: Look) -> Suspect
   Suspect { use, candidates, verdict }
 }
 
+pub spec fn looks_like(names: Names, lookalikes: Table, use: Occurrence, id: Int) -> Bool {
+  names.definitions.get(id) is some(meant)
+    and lookalikes.shape(use.spelling) == lookalikes.shape(meant.spelling)
+}
+
 // Is this definition visible at the use, and does it look the same or differ by one slip?
 pub spec fn fits_use(names: Names, lookalikes: Table, use: Occurrence, id: Int) -> Bool {
   names.definitions.get(id) is some(meant)
     and names.sees(use.scope, id)
-    and (lookalikes.shape(use.spelling) == lookalikes.shape(meant.spelling)
+    and (looks_like(names, lookalikes, use, id)
       or is_one_slip(use.name.char_list(), meant.name.char_list()))
 }
 
@@ -135,6 +140,13 @@ pub spec fn is_only_fit(names: Names, lookalikes: Table, use: Occurrence, id: In
     and every other in 0..names.definitions.size {
       fits_use(names, lookalikes, use, other) == (other == id)
     }
+}
+
+// A stray is a use that has no definition, and that no visible one fits.
+pub spec fn is_stray(names: Names, lookalikes: Table, use: Occurrence) -> Bool {
+  use.role is not :definition(_, _)
+    and is_undefined(names, use)
+    and every id in 0..names.definitions.size { not fits_use(names, lookalikes, use, id) }
 }
 
 // A suspect is a use in the file that has no definition, though a visible one fits it. It has a

@@ -27,6 +27,7 @@ OTHER_SCOPE = "updating it here needs a `global` or a `nonlocal`"
 ALSO_NONLOCAL = "a `nonlocal` has the same spelling, and has to change with it"
 TOO_EARLY = "it's defined or declared only further on"
 UNUSED_BUILTIN = "many words are one slip from a builtin, so this may be a coincidence"
+SUPPLIED = "isn't defined either, so other code may supply both"
 
 # `kind` is "lookup", "f-string", "update", "global" or "nonlocal". The column counts from 1.
 Use = namedtuple("Use", "kind name line column")
@@ -122,6 +123,7 @@ class Model:
         probes, definitions = probe_lesson(source)
         inert = {use for use, probe in probes.items() if use.kind != "global" and probe.variables[use.name] not in definitions}
         self.source, (self.probes, self.definitions) = source, probe_lesson(source, inert)
+        self.strays = sorted(filter(self.is_stray, self.probes), key=lambda use: (use.line, use.column))
 
     def has_stray_local(self):
         """Python forbids a `:=` that sets a comprehension's loop variable, but misses one that's nested before the loop.
@@ -132,6 +134,9 @@ class Model:
 
     def visible(self, probe):
         return {name: each for name, each in probe.variables.items() if each in self.definitions or each == BUILTIN}
+
+    def is_stray(self, use):
+        return not any(name == use.name or fits(use.name, name) for name in self.visible(self.probes[use]))
 
     def mention(self, name, variable):
         """A name and the line of its first definition, which is 0 for a builtin."""
@@ -165,7 +170,10 @@ class Model:
             TOO_EARLY: any(line > use.line for line in declared_on) or (definitions and runs_with_owner and not may_be_set),
             UNUSED_BUILTIN: not definitions and not looks_same(use.name, name) and not is_read,
         }
-        return [reason for reason in applies if applies[reason]]
+        reasons = [reason for reason in applies if applies[reason]]
+        if not reasons and self.strays and not looks_same(use.name, name):
+            return [f"{self.strays[0].name} on line {self.strays[0].line} {SUPPLIED}"]
+        return reasons
 
     def suspects(self):
         """Yields each flagged use, the definitions that fit it, and the advice that would be true."""
@@ -236,5 +244,5 @@ for file, (before, after) in texts.items():
         raise SystemExit(f"{file}: {error}\n{before}")
 
 assert len(unjudged) <= 3, f"the model has no answer for {unjudged}"
-for wording in ["looks like", "  correction:", "definitions fit", IN_STRING, DECLARATION, OTHER_SCOPE, ALSO_NONLOCAL, TOO_EARLY, UNUSED_BUILTIN]:
+for wording in ["looks like", "  correction:", "definitions fit", IN_STRING, DECLARATION, OTHER_SCOPE, ALSO_NONLOCAL, TOO_EARLY, UNUSED_BUILTIN, SUPPLIED]:
     assert wording in report, f"no lesson gave '{wording}'"

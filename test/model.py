@@ -51,28 +51,42 @@ def make_lesson(rng, file):
     lines = []
     add_scope(rng, lines, 0)
     seen = visible_at_each_use(lines)
+    typed_on = {number: rng.choice(NAMES) for number in seen}
+
+    # A global declaration is a use too. Its scope ends with the next USE at its depth.
+    declarations = {}
+    for number, line in enumerate(lines, 1):
+        if declaration := re.fullmatch(r"( *)global (.*)", line):
+            indent, typed = declaration.groups()
+            declarations[number] = typed, seen[min(end for end in seen if end > number and lines[end - 1] == f"{indent}USE")]
+
+    uses = [*((typed_on[number], seen[number]) for number in seen), *declarations.values()]
+    has_stray = any(typed not in visible and not any(fits(typed, name) for name in visible) for typed, visible in uses)
+
     patched, findings = list(lines), set()
     for number, visible in seen.items():
         for (a, line_a), (b, line_b) in combinations(sorted(visible.items(), key=lambda item: item[1]), 2):
             if looks_same(a, b):
                 findings.add((file, line_b, b, ((a, line_a),), "no correction"))
 
-        typed = corrected = rng.choice(NAMES)
+        typed = corrected = typed_on[number]
         fitting = sorted((name, line) for name, line in visible.items() if fits(typed, name))
         if typed not in visible and fitting:
-            corrected = fitting[0][0] if len(fitting) == 1 else typed
-            findings.add((file, number, typed, tuple(fitting), "correction" if len(fitting) == 1 else "no correction"))
+            if len(fitting) > 1:
+                advice = "no correction"
+            elif has_stray and not looks_same(typed, fitting[0][0]):
+                advice = "correction by hand"
+            else:
+                advice, corrected = "correction", fitting[0][0]
+            findings.add((file, number, typed, tuple(fitting), advice))
         template = lines[number - 1].replace("USE", f"print({{}}, '{typed}')  # {typed}")
         lines[number - 1], patched[number - 1] = template.format(typed), template.format(corrected)
 
-    # A global declaration is a use too, and is never patched. Its scope ends with the next USE at its depth.
-    for number, line in enumerate(lines, 1):
-        if declaration := re.fullmatch(r"( *)global (.*)", line):
-            indent, typed = declaration.groups()
-            visible = seen[min(end for end in seen if end > number and lines[end - 1].startswith(f"{indent}print"))]
-            fitting = sorted((name, line) for name, line in visible.items() if fits(typed, name))
-            if typed not in visible and fitting:
-                findings.add((file, number, typed, tuple(fitting), "correction by hand" if len(fitting) == 1 else "no correction"))
+    # A declaration is never patched.
+    for number, (typed, visible) in declarations.items():
+        fitting = sorted((name, line) for name, line in visible.items() if fits(typed, name))
+        if typed not in visible and fitting:
+            findings.add((file, number, typed, tuple(fitting), "correction by hand" if len(fitting) == 1 else "no correction"))
     return "\n".join(lines) + "\n", "\n".join(patched) + "\n", findings
 
 
