@@ -7,8 +7,6 @@
 - **Does a lookalike outrank a slip?** Here it doesn't. `ᏟAT` gets no correction where both `CAT` and `HAT` are visible, since two
   definitions fit. Both are shown.
 - **Is the code between an f-string's braces part of the string?** Here it is. A slip there is reported, and left out of the patch.
-- **Is a name that other code puts in the file defined?** Here it isn't, since files are read one at a time and never run. So one from
-  `gettext.install`, `builtins.x = 1` or a runner such as Pygame Zero can be corrected wrongly, as `pgettext` is to `gettext`.
 - **Should a slip toward a builtin ever be patched?** Here it is if the file reads that builtin. That mends `prnt`, but it also turns an
   undefined `point` into `print`.
 - **Should attributes and keyword arguments be checked?** Here they aren't, since symtable has no scopes for them. So `self.ᏟAT`,
@@ -27,6 +25,8 @@
 4. A patch changes only the names that it corrects. My strings, comments and all other text stay exactly as they were.
 5. A patch never changes a name that already has a definition, or what any other name means.
 6. The command never writes to my files, and never runs them.
+7. A patch never corrects a mere slip in a file that has a stray.
+8. Leaving a correction out of the patch never hides its finding, and every other safe correction is still made.
 
 ## Other rules
 - Files are read as Python 3.11. One that its parser, tokenize or symtable refuses is reported, and the others are still checked. But a
@@ -39,7 +39,8 @@
 - An invisible character, such as the variation selector U+FE0F, doesn't change how a name looks, unless it's in the table. The report
   shows each one that a lookalike has.
 - A slip needs two characters or more in both names. One-character names fit only if they look the same.
-- An undefined name that fits nothing isn't reported.
+- A *stray* is a use that has no definition and that no visible definition fits. It isn't reported. `__class__`, `__module__` and
+  `__qualname__` are never strays.
 - Two confusable definitions get no correction, since either could be the one that was meant.
 - In a file with `import *`, a use is reported only if it looks the same as a definition, and is never corrected.
 - A correction is shown, but left out of the patch, if:
@@ -53,6 +54,8 @@
     An annotation runs before its value, and one with no value, as in `verbs: list`, sets nothing.
   - it's a slip toward `True`, `False` or `None`, or toward a builtin that the file never reads, as from `word` to `ord`. A variable
     or a method of your own named `ord` doesn't count.
+  - it's a mere slip, and the file has a stray anywhere. The reason names the first stray in the text, and is given only if no other
+    applies. A use that looks the same as its definition is still patched.
 - If Python couldn't parse the corrected file, that's reported in place of the file's findings and patch.
 - In a folder, only `.py` files are checked. Links, hidden files and folders, and `site-packages` are skipped. No file is checked twice.
 - `--table` replaces the standard table, and doesn't add to it.

@@ -29,6 +29,10 @@ read the patch, and apply it with `patch -p1` or `git apply`:
     tmp/main --patch examples > names.patch
     patch -p1 < names.patch
 
+Other code can supply names to a lesson, as Pygame Zero supplies `screen` and `keys`. So if a file has a *stray*, which is a use that
+has no definition and fits none, its mere slips are shown but left out of the patch. In a file with no stray, a supplied name can still
+be corrected wrongly, as `keys` would be to `key`.
+
 The standard table of lookalikes, src/lookalikes.txt, has Cherokee, Greek and Cyrillic letters that resemble Latin ones. Fonts differ,
 so you can edit a copy. Each line is a group of characters that look the same:
 
@@ -57,19 +61,19 @@ list of findings and at the corrected file's bytes.
   Nothing else is added or dropped.
 - **A correction in the patch** isn't in an f-string or a declaration, and comes after its scope's `global` or `nonlocal` for the new
   name. A corrected `+=` or `del` is in a scope that already owns or declares the new name, and no `nonlocal` has the old one. Nothing is
-  patched in a file that reads `exec`, `globals`, `locals` or `vars`. Every correction that has none of NOTES.md's reasons for leaving
-  it out, as the code judges them, is made.
+  patched in a file that reads `exec`, `globals`, `locals` or `vars`. In a file with a stray, only a use that looks the same as its
+  definition is patched. Every correction that has none of NOTES.md's reasons for leaving it out, as the code judges them, is made.
 - **The command** gives its report and its patch exactly those findings, and makes a patch only from the file's bytes to the corrected
   ones. It writes no file and starts no program.
 
 ### Only tested
 - **That the outline is right,** and so that strings and comments are never taken for names, and that the scope rules are Python's.
 - **That every other name still means what it did** when Python compiles the corrected file. The conditions that should ensure it are
-  proved above. A name that other code puts in the file, as `gettext.install` does, isn't seen, so read a patch before you apply it.
+  proved above.
 - That the patch leaves a correction out if the use runs too early or the builtin is unused, and leaves out no `+=` or `del` needlessly.
-- Whether a definition that fits is called a lookalike or a slip, and that lookalikes are still reported after an `import *`.
+- Whether each of several definitions that fit is called a lookalike or a slip, and that lookalikes are reported after an `import *`.
 - Reading the table, splitting a spelling into its visible letters, and telling which names are private to a class.
-- The report's text, including the differing characters, the definitions that it lists, and that a pair is shown once.
+- The report's text, including the differing characters, the definitions and reasons that it gives, and that a pair is shown once.
 - Writing the diff, printing it and the report, searching folders, and that Python never runs a lesson.
 
 Besides the examples in src/*.tests, three scripts each give the built program 1,000 generated lessons. Set SEED to try others in the

@@ -4,18 +4,36 @@ import ./lookalikes { Table }
 import ./names { Names }
 import ./outline { Occurrence }
 import ./scoping { declares, is_nonlocal, is_stored_as, owns, reads_builtin, stored_name }
-import ./uses { Candidate, Suspect, is_justified, is_only_fit, is_stray, is_undefined, looks_like }
+import ./uses {
+  Candidate, Suspect, Undefined, is_first_stray, is_justified, is_only_fit, is_stray, is_undefined,
+  looks_like,
+}
 
 // Why a correction is left for the author to make.
-pub table Obstacle | reason: Str {
-  in_string        | "a patch never changes a string"
-  not_utf8         | "the file isn't UTF-8"
-  may_be_made      | "`exec`, `globals`, `locals` or `vars` may make this name as the file runs"
-  declaration      | "a declaration changes what other names mean"
-  other_scope      | "updating it here needs a `global` or a `nonlocal`"
-  also_nonlocal    | "a `nonlocal` has the same spelling, and has to change with it"
-  too_early        | "it's defined or declared only further on"
-  unused_builtin   | "many words are one slip from a builtin, so this may be a coincidence"
+pub type Obstacle =
+  | in_string
+  | not_utf8
+  | may_be_made
+  | declaration
+  | other_scope
+  | also_nonlocal
+  | too_early
+  | unused_builtin
+  | may_be_supplied(stray: Occurrence)
+
+pub fn Obstacle.reason(self) -> Text {
+  match self {
+    :in_string => "a patch never changes a string"
+    :not_utf8 => "the file isn't UTF-8"
+    :may_be_made => "`exec`, `globals`, `locals` or `vars` may make this name as the file runs"
+    :declaration => "a declaration changes what other names mean"
+    :other_scope => "updating it here needs a `global` or a `nonlocal`"
+    :also_nonlocal => "a `nonlocal` has the same spelling, and has to change with it"
+    :too_early => "it's defined or declared only further on"
+    :unused_builtin => "many words are one slip from a builtin, so this may be a coincidence"
+    :may_be_supplied(stray) =>
+      "{stray.spelling} on line {stray.line} isn't defined either, so other code may supply both"
+  }
 }
 
 // Does code in `scope` run while `home` is running, and not later, when a function is called?
@@ -58,14 +76,22 @@ pub spec fn is_harmless(names: Names, use: Occurrence, id: Int) -> Bool {
     and (use.role == :lookup or (use.role == :update and makes_no_variable and strands_no_nonlocal))
 }
 
-pub fn obstacle(names: Names, use: Occurrence, meant: Candidate) -> Obstacle? {
+pub fn obstacle(
+  names: Names,
+  first_stray: Occurrence?,
+  use: Occurrence,
+  meant: Candidate,
+) -> Obstacle? {
   claim if result is none and use.role is not :definition(_, _) {
     is_harmless(names, use, meant.id)
   }
 
-  // A harmless lookup is held back only if it may come before the variable is set. If it's of a
-  // builtin, it's held back just when it's a slip toward one that the file doesn't read.
-  claim if use.role == :lookup and is_harmless(names, use, meant.id) {
+  spec is_doubtful = meant.fit is :slip(_) and first_stray is not none
+  claim if is_doubtful { result is not none }
+
+  // Any other harmless lookup is held back only if it may come before the variable is set. If it's
+  // of a builtin, it's held back just when it's a slip toward one that the file doesn't read.
+  claim if use.role == :lookup and is_harmless(names, use, meant.id) and not is_doubtful {
     if names.definitions[meant.id].site is some(site) {
       result is none or use.runs_at < site.ready
     } else {
@@ -96,13 +122,20 @@ pub fn obstacle(names: Names, use: Occurrence, meant: Candidate) -> Obstacle? {
 
   // Many ordinary words are one slip from a builtin, as `word` is from `ord` and `Node` from
   // `None`. True, False and None are keywords, so they never count as used.
-  site = definition.site else {
-    is_likely = meant.fit is :looks_same or names.uses_builtin(definition.name)
-    return if is_likely { none } else { :unused_builtin }
+  is_slip = meant.fit is :slip(_)
+  if is_slip and definition.site is none and not names.uses_builtin(definition.name) {
+    return :unused_builtin
   }
 
   // In `verbs = verb.split()`, the author didn't mean `verbs`.
-  if use.runs_at < site.ready and runs_with(names, use.scope, site.home) { return :too_early }
+  if definition.site is some(site)
+      and use.runs_at < site.ready
+      and runs_with(names, use.scope, site.home) {
+    return :too_early
+  }
+
+  // Whatever supplies `screen` may supply `keys` too. Any other reason is better, so this is last.
+  if is_slip and first_stray is some(stray) { return :may_be_supplied(stray) }
 
   none
 }
@@ -115,8 +148,9 @@ spec fn replaces(change: Edit, names: Names, use: Occurrence, id: Int) -> Bool {
     and change.replacement == meant.spelling
 }
 
-fn edit_for(names: Names, suspect: Suspect) -> Edit? {
-  claim if suspect.verdict is :meant(only) and obstacle(names, suspect.use, only) is none {
+fn edit_for(names: Names, first_stray: Occurrence?, suspect: Suspect) -> Edit? {
+  claim if suspect.verdict is :meant(only)
+      and obstacle(names, first_stray, suspect.use, only) is none {
     result is some(change) and replaces(change, names, suspect.use, only.id)
   } else {
     result is none
@@ -124,7 +158,7 @@ fn edit_for(names: Names, suspect: Suspect) -> Edit? {
 
   use = suspect.use
   :meant(only) = suspect.verdict else return none
-  if obstacle(names, use, only) is not none { return none }
+  if obstacle(names, first_stray, use, only) is not none { return none }
   Edit {
     start: use.start,
     end: use.start + use.spelling.size,
@@ -171,37 +205,40 @@ pub fn corrected(
   source: [u8],
   names: Names,
   lookalikes: ProofOnly<Table>,
-  suspects: [Suspect],
+  undefined: Undefined,
 ) -> List<u8> {
   // The offsets come from Python, so make sure that they point at the names.
   require if names.outline.is_utf8 {
-    every each in suspects { source[each.use.start..].starts_with(each.use.spelling) }
+    every each in undefined.suspects { source[each.use.start..].starts_with(each.use.spelling) }
   }
 
-  proved require every suspect in suspects { is_justified(names, lookalikes, suspect) }
+  proved require every suspect in undefined.suspects { is_justified(names, lookalikes, suspect) }
+  proved require is_first_stray(names, lookalikes, names.outline.occurrences, undefined.first_stray)
   claim is_safely_corrected(source, names, lookalikes, result)
 
   // Every correction that has no obstacle is made.
   claim any changes: List<Edit> {
     is_applied(source, changes, result)
       and (every change in changes { is_safe(change, source, names, lookalikes) })
-      and every suspect in suspects {
-        if suspect.verdict is :meant(only) and obstacle(names, suspect.use, only) is none {
+      and every suspect in undefined.suspects {
+        if suspect.verdict is :meant(only)
+            and obstacle(names, undefined.first_stray, suspect.use, only) is none {
           any change in changes { replaces(change, names, suspect.use, only.id) }
         }
       }
   }
 
   var changes = List<Edit>()
-  for at, suspect in suspects {
+  for at, suspect in undefined.suspects {
     invariant every change in changes { is_safe(change, source, names, lookalikes) }
-    invariant every done in suspects[..at] {
-      if done.verdict is :meant(only) and obstacle(names, done.use, only) is none {
+    invariant every done in undefined.suspects[..at] {
+      if done.verdict is :meant(only)
+          and obstacle(names, undefined.first_stray, done.use, only) is none {
         any change in changes { replaces(change, names, done.use, only.id) }
       }
     }
 
-    if edit_for(names, suspect) is some(change) { changes.push(change) }
+    if edit_for(names, undefined.first_stray, suspect) is some(change) { changes.push(change) }
   }
 
   edits.apply(source, changes)

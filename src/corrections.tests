@@ -11,11 +11,12 @@ fn fixed(source: Str) -> Text {
 fn held_back(source: [u8]) -> Obstacle? {
   names = names_in(source)
   standard = Table.standard()
-  suspects = uses.find(names, standard)
-  [only] = suspects else panic("there's one suspect")
+  undefined = uses.find(names, standard)
+  [only] = undefined.suspects else panic("there's one suspect")
   :meant(meant) = only.verdict else panic("one definition fits")
-  found = obstacle(names, only.use, meant)
-  expect (corrected(source, names, proof_only(standard), suspects) == source) == (found is not none)
+  found = obstacle(names, undefined.first_stray, only.use, meant)
+  expect (corrected(source, names, proof_only(standard), undefined) == source)
+    == (found is not none)
   found
 }
 
@@ -123,4 +124,23 @@ test "a lesson that runs isn't changed, however it makes its names" {
   use = each("print({made})", "{made} += 1", "def show(): return {made}")
   source = "{written} = 0\n{making}\n{use}"
   expect fixed(source) == source
+}
+
+test "a use of any kind can be a stray" {
+  stray = each("screen", "screen += 1", "del screen", "def f(): global screen", "f'\{screen}'")
+  expect held_back("score = 0\nscroe\n{stray}") is :may_be_supplied(first)
+    and first.spelling == "screen"
+    and first.line == 3
+  expect held_back("CAT = 0\nᏟAT\n{stray}") is none
+}
+
+test "a class's own variables, and a use that several definitions fit, aren't strays" {
+  other = each("__class__", "__module__", "__qualname__", "CAT = HAT = BAT; score.screen(keys=1)")
+  expect fixed("score = 0\nscroe\n{other}") == "score = 0\nscore\n{other}"
+}
+
+test "any other reason is given before a stray" {
+  expect held_back("screen\nverbs = verb.split()") == :too_early
+  expect held_back("screen\nscore = f'\{scroe}'") == :in_string
+  expect held_back("screen\nscore = vars()\nscroe") == :may_be_made
 }

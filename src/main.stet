@@ -90,11 +90,11 @@ fn check_file(lesson: Lesson, lookalikes: Table, wants_patch: Bool) -> Checked {
   }
 
   // The report is given every finding, and no other.
-  claim before report.write(_, reported, table, reported_pairs, reported_suspects) {
+  claim before report.write(_, reported, table, reported_pairs, reported_uses) {
     (any Names.new(_) returned made { identical(made, reported) })
       and identical(table, lookalikes)
       and reported_pairs == confusables.find(reported, lookalikes)
-      and reported_suspects == uses.find(reported, lookalikes)
+      and reported_uses == uses.find(reported, lookalikes)
   }
 
   // A patch goes from the file's own bytes to those bytes with only safe corrections.
@@ -107,10 +107,10 @@ fn check_file(lesson: Lesson, lookalikes: Table, wants_patch: Bool) -> Checked {
 
   // No finding is kept from the patch.
   claim before patches.write(_, _, patched) {
-    any corrections.corrected(_, given_names, _, given_suspects) returned output {
+    any corrections.corrected(_, given_names, _, given_uses) returned output {
       output == patched
         and (any Names.new(_) returned made { identical(made, given_names) })
-        and given_suspects == uses.find(given_names, lookalikes)
+        and given_uses == uses.find(given_names, lookalikes)
     }
   }
 
@@ -121,12 +121,13 @@ fn check_file(lesson: Lesson, lookalikes: Table, wants_patch: Bool) -> Checked {
   source = io.read(lesson.path) catch e { fail Trouble { message: "{e.unquoted()}" } }
   names = Names(parse(name, source))
   pairs = confusables.find(names, lookalikes)
-  suspects = uses.find(names, lookalikes)
-  report_text = report.write(printf.replace_control_chars(name), names, lookalikes, pairs, suspects)
+  undefined = uses.find(names, lookalikes)
+  report_text =
+    report.write(printf.replace_control_chars(name), names, lookalikes, pairs, undefined)
   if not wants_patch { return Checked { report_text, patch: [] } }
 
   // A name can't stand everywhere that another can. For example, `case None():` isn't valid.
-  corrected = corrections.corrected(source, names, proof_only(lookalikes), suspects)
+  corrected = corrections.corrected(source, names, proof_only(lookalikes), undefined)
   if corrected != source { _ = parse("{name}, once corrected", corrected) }
 
   Checked { report_text, patch: patches.write(name, source, corrected) }

@@ -5,7 +5,7 @@ import ./lookalikes { Table, code_of }
 import ./names { Definition, Names }
 import ./outline { Occurrence, Python }
 import ./slips { SlipKind }
-import ./uses { Candidate, Suspect }
+import ./uses { Candidate, Suspect, Undefined }
 
 // One finding's lines, and the place in the file that they're about.
 data Entry { start: Size, line: Size, text: Text }
@@ -87,23 +87,29 @@ fn candidate_lines(names: Names, lookalikes: Table, use: Occurrence, candidate: 
   }
 }
 
-fn advice(names: Names, suspect: Suspect) -> Text {
+fn advice(names: Names, first_stray: Occurrence?, suspect: Suspect) -> Text {
   match suspect.verdict {
     :meant(only) => {
       spelling = names.definitions[only.id].spelling
-      obstacle = corrections.obstacle(names, suspect.use, only) else return "correction: {spelling}"
-      "correction by hand: {spelling} ({obstacle.reason})"
+      obstacle = corrections.obstacle(names, first_stray, suspect.use, only)
+        else return "correction: {spelling}"
+      "correction by hand: {spelling} ({obstacle.reason()})"
     }
     :several_fit => "no correction: {suspect.candidates.size} definitions fit"
     :may_be_imported => "no correction: an `import *` may define this name, or another like it"
   }
 }
 
-fn suspect_entry(names: Names, lookalikes: Table, suspect: Suspect) -> Entry {
+fn suspect_entry(
+  names: Names,
+  lookalikes: Table,
+  first_stray: Occurrence?,
+  suspect: Suspect,
+) -> Entry {
   use = suspect.use
   text = "{use.spelling} isn't defined here\n"
     + suspect.candidates.map(each => candidate_lines(names, lookalikes, use, each)).join("")
-    + "  {advice(names, suspect)}\n"
+    + "  {advice(names, first_stray, suspect)}\n"
 
   Entry { start: use.start, line: use.line, text }
 }
@@ -120,10 +126,12 @@ pub fn write(
   names: Names,
   lookalikes: Table,
   pairs: [Pair],
-  suspects: [Suspect],
+  undefined: Undefined,
 ) -> Text {
   var entries = pairs.map(pair => pair_entry(names, lookalikes, pair))
-  entries += suspects.map(suspect => suspect_entry(names, lookalikes, suspect))
+  entries += undefined.suspects.map(
+    suspect => suspect_entry(names, lookalikes, undefined.first_stray, suspect)
+  )
   entries.sort_by_int(entry => entry.start)
   entries
     .map(entry => "{file}:{entry.line}:{column_at(names.outline.text, entry.start)}: {entry.text}")

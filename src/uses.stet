@@ -31,6 +31,7 @@ spec fn fits(typed: Look, meant: Look) -> Bool {
 
 fn fit_of(typed: Look, meant: Look) -> Fit? {
   claim (result is not none) == fits(typed, meant)
+  claim (result is some(:looks_same)) == (typed.shape == meant.shape)
 
   if typed.shape == meant.shape { return :looks_same }
   if min(typed.chars.size, meant.chars.size) < min_slip_size { return none }
@@ -46,7 +47,9 @@ pub data Candidate { id: DefinitionId, fit: Fit }
 // Lists the definitions that are visible in `scope` and fit. `looks` has one for each definition.
 fn candidates_for(names: Names, looks: [Look], typed: Look, scope: Size) -> List<Candidate> {
   claim every each in result {
-    each.id < looks.size and is_candidate(names, looks, typed, scope, each.id)
+    each.id < looks.size
+      and is_candidate(names, looks, typed, scope, each.id)
+      and (each.fit is :looks_same) == (typed.shape == looks[each.id].shape)
   }
 
   claim every id in 0..looks.size {
@@ -75,26 +78,32 @@ pub spec fn is_undefined(names: Names, use: Occurrence) -> Bool {
   every id in 0..names.definitions.size { not names.means(use.scope, use.name, id) }
 }
 
-fn examine(names: Names, looks: [Look], use: Occurrence, typed: Look) -> Suspect? {
+type Standing = suspect(Suspect) | stray | ordinary
+
+fn examine(names: Names, looks: [Look], use: Occurrence, typed: Look) -> Standing {
   // A use is flagged only if it has no definition, and there's a visible one that it fits.
-  claim if result is some(suspect) {
+  claim if result is :suspect(suspect) {
     suspect.use == use
       and is_undefined(names, use)
       and any id in 0..looks.size { is_candidate(names, looks, typed, use.scope, id) }
   }
 
   // A correction is the one and only visible definition that fits.
-  claim if result is some(suspect) and suspect.verdict is :meant(only) {
+  claim if result is :suspect(suspect) and suspect.verdict is :meant(only) {
     not names.outline.has_star_import and only.id < looks.size and every id in 0..looks.size {
       is_candidate(names, looks, typed, use.scope, id) == (id == only.id)
     }
+  }
+
+  claim if result is :suspect(suspect) and suspect.verdict is :meant(only) {
+    (only.fit is :looks_same) == (typed.shape == looks[only.id].shape)
   }
 
   // Unless there's a star import, no such use is missed, and none is refused its only correction.
   claim if not names.outline.has_star_import and is_undefined(names, use) {
     every id in 0..looks.size {
       if is_candidate(names, looks, typed, use.scope, id) {
-        result is some(suspect)
+        result is :suspect(suspect)
           and (suspect.verdict is :meant(_) or any other in 0..looks.size {
             other != id and is_candidate(names, looks, typed, use.scope, other)
           })
@@ -102,23 +111,23 @@ fn examine(names: Names, looks: [Look], use: Occurrence, typed: Look) -> Suspect
     }
   }
 
-  if names.resolve(use.scope, use.name) is not none { return none }
+  claim (result is :stray)
+    == (is_undefined(names, use)
+      and every id in 0..looks.size { not is_candidate(names, looks, typed, use.scope, id) })
+
+  if names.resolve(use.scope, use.name) is not none { return :ordinary }
   candidates = candidates_for(names, looks, typed, use.scope)
+  if candidates.is_empty() { return :stray }
 
   // `from turtle import *` may define this name, or another that fits. So nothing is corrected, and
   // being one slip from a definition isn't enough to be reported.
   if names.outline.has_star_import {
-    if not candidates.any(each => each.fit is :looks_same) { return none }
-    return Suspect { use, candidates, verdict: :may_be_imported }
+    if not candidates.any(each => each.fit is :looks_same) { return :ordinary }
+    return :suspect(Suspect { use, candidates, verdict: :may_be_imported })
   }
 
-  verdict: Verdict = match candidates {
-    [] => return none
-    [only] => :meant(only)
-    else => :several_fit
-  }
-
-  Suspect { use, candidates, verdict }
+  verdict: Verdict = if candidates is [only] { :meant(only) } else { :several_fit }
+  :suspect(Suspect { use, candidates, verdict })
 }
 
 pub spec fn looks_like(names: Names, lookalikes: Table, use: Occurrence, id: Int) -> Bool {
@@ -149,6 +158,20 @@ pub spec fn is_stray(names: Names, lookalikes: Table, use: Occurrence) -> Bool {
     and every id in 0..names.definitions.size { not fits_use(names, lookalikes, use, id) }
 }
 
+// Is `first` the first stray among these occurrences, or none if there's no stray?
+pub spec fn is_first_stray(
+  names: Names,
+  lookalikes: Table,
+  occurrences: [Occurrence],
+  first: Occurrence?,
+) -> Bool {
+  stray = first else return every each in occurrences { not is_stray(names, lookalikes, each) }
+  is_stray(names, lookalikes, stray) and any at in 0..occurrences.size {
+    occurrences[at] == stray
+      and every before in 0..at { not is_stray(names, lookalikes, occurrences[before]) }
+  }
+}
+
 // A suspect is a use in the file that has no definition, though a visible one fits it. It has a
 // correction just when that's the only one.
 pub spec fn is_justified(names: Names, lookalikes: Table, suspect: Suspect) -> Bool {
@@ -159,6 +182,7 @@ pub spec fn is_justified(names: Names, lookalikes: Table, suspect: Suspect) -> B
     and (any id in 0..names.definitions.size { fits_use(names, lookalikes, use, id) })
     and if suspect.verdict is :meant(only) {
       is_only_fit(names, lookalikes, use, only.id)
+        and (only.fit is :looks_same) == looks_like(names, lookalikes, use, only.id)
     } else {
       every id in 0..names.definitions.size { not is_only_fit(names, lookalikes, use, id) }
     }
@@ -173,14 +197,21 @@ spec fn is_owed(names: Names, lookalikes: Table, use: Occurrence) -> Bool {
     and any id in 0..names.definitions.size { fits_use(names, lookalikes, use, id) }
 }
 
-// Returns the suspects in the order of the text.
-pub fn find(names: Names, lookalikes: Table) -> List<Suspect> {
-  claim every suspect in result { is_justified(names, lookalikes, suspect) }
+// A file's uses that have no definition.
+pub data Undefined {
+  suspects: List<Suspect>,  // In the order of the text.
+  first_stray: Occurrence?,
+}
+
+pub fn find(names: Names, lookalikes: Table) -> Undefined {
+  claim every suspect in result.suspects { is_justified(names, lookalikes, suspect) }
   claim every use in names.outline.occurrences {
     if is_owed(names, lookalikes, use) {
-      any suspect in result { suspect.use == use }
+      any suspect in result.suspects { suspect.use == use }
     }
   }
+
+  claim is_first_stray(names, lookalikes, names.outline.occurrences, result.first_stray)
 
   looks = names.definitions.map(each => Look.of(lookalikes, each.spelling, each.name))
   prove every id, each in names.definitions {
@@ -189,9 +220,10 @@ pub fn find(names: Names, lookalikes: Table) -> List<Suspect> {
       and looks[id].chars == each.name.char_list()
   }
 
-  var suspects = List<Suspect>()
-  for use in names.outline.occurrences {
+  var suspects = List<Suspect>(), first_stray: Occurrence? = none
+  for at, use in names.outline.occurrences {
     invariant every suspect in suspects { is_justified(names, lookalikes, suspect) }
+    invariant is_first_stray(names, lookalikes, names.outline.occurrences[..at], first_stray)
 
     if use.role is :definition(_, _) { continue }
     typed = Look.of(lookalikes, use.spelling, use.name)
@@ -199,8 +231,12 @@ pub fn find(names: Names, lookalikes: Table) -> List<Suspect> {
       is_candidate(names, looks, typed, use.scope, id) == fits_use(names, lookalikes, use, id)
     }
 
-    if examine(names, looks, use, typed) is some(suspect) { suspects.push(suspect) }
+    match examine(names, looks, use, typed) {
+      :suspect(suspect) => suspects.push(suspect)
+      :stray => if first_stray is none { first_stray = use }
+      :ordinary => {}
+    }
   }
 
-  suspects
+  Undefined { suspects, first_stray }
 }

@@ -3,7 +3,7 @@ import ./helpers { names_in }
 // Writes `typed>meant` for a correction, and otherwise `typed?` and the definitions that fit.
 fn suspects_in(source: Str) -> Text {
   names = names_in(source)
-  find(names, Table.standard())
+  find(names, Table.standard()).suspects
     .map(suspect => match suspect.verdict {
       :meant(only) => "{suspect.use.spelling}>{names.definitions[only.id].spelling}"
       :several_fit | :may_be_imported => "{suspect.use.spelling}?"
