@@ -280,3 +280,39 @@ test "a stray holds back only the slips, and only in its own file" with scenario
     )
   })
 }
+
+test "a name that I forgot to define isn't patched to a builtin" with scenarios {
+  with_lesson("score = 1\nprint(point)\n", () => {
+    expected = found("""
+      a.py:2:7: point isn't defined here
+        print (built in) is one slip away: one character is different
+          p[o]int  U+006F LATIN SMALL LETTER O
+          p[r]int  U+0072 LATIN SMALL LETTER R
+        correction by hand: print (many words are one slip from a builtin, so this may be a coincidence)
+      """)
+
+    expect run_command("a.py") == expected
+    expect run_command("--patch a.py") == CommandResult { exit_code: 1, stderr: expected.stdout }
+  })
+}
+
+test "a builtin's lookalike is patched, and a slip toward it is a coincidence" with scenarios {
+  patch = """
+    --- a/a.py
+    +++ b/a.py
+    @@ -1,4 +1,4 @@
+     print("ᎣᏏᏲ")
+     prnt("ᏩᏙ")
+    -prᎥnt("ᎠᎹ")
+    +print("ᎠᎹ")
+     screen.clear()
+    """
+
+  with_lesson("print(\"ᎣᏏᏲ\")\nprnt(\"ᏩᏙ\")\nprᎥnt(\"ᎠᎹ\")\nscreen.clear()\n", () => {
+    outcome = run_command("--patch a.py")
+    expect outcome.exit_code == 1 and outcome.stdout == "{patch}\n"
+    expect outcome.stderr.contains(
+      "correction by hand: print (many words are one slip from a builtin, so this may be a coincidence)"
+    )
+  })
+}
