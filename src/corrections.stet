@@ -166,11 +166,12 @@ fn edit_for(names: Names, first_stray: Occurrence?, suspect: Suspect) -> Edit? {
   }
 }
 
-// Being one slip from a definition doesn't show that a use is a mistake, if other code may supply
-// names to the file.
+// Being one slip from a definition doesn't show that it was meant, if it's a builtin or if other
+// code may supply names to the file.
 spec fn is_guess(names: Names, lookalikes: Table, use: Occurrence, id: Int) -> Bool {
-  not looks_like(names, lookalikes, use, id)
-    and any each in names.outline.occurrences { is_stray(names, lookalikes, each) }
+  is_builtin = names.definitions.get(id) is some(meant) and meant.site is none
+  has_stray = any each in names.outline.occurrences { is_stray(names, lookalikes, each) }
+  not looks_like(names, lookalikes, use, id) and (is_builtin or has_stray)
 }
 
 // An edit replaces a name that has no definition with the only visible one that fits, and only

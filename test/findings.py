@@ -26,7 +26,7 @@ DECLARATION = "a declaration changes what other names mean"
 OTHER_SCOPE = "updating it here needs a `global` or a `nonlocal`"
 ALSO_NONLOCAL = "a `nonlocal` has the same spelling, and has to change with it"
 TOO_EARLY = "it's defined or declared only further on"
-UNUSED_BUILTIN = "many words are one slip from a builtin, so this may be a coincidence"
+COINCIDENCE = "many words are one slip from a builtin, so this may be a coincidence"
 SUPPLIED = "isn't defined either, so other code may supply both"
 
 # `kind` is "lookup", "f-string", "update", "global" or "nonlocal". The column counts from 1.
@@ -159,16 +159,13 @@ class Model:
         may_be_set = any(
             index < probe.index or each.function != probe.function for index, each in definitions if each.constant != UNSET
         )
-        is_read = any(
-            other.kind in ("lookup", "f-string") and there.variables[other.name] == meant for other, there in self.probes.items()
-        )
         applies = {
             IN_STRING: use.kind == "f-string",
             DECLARATION: use.kind in ("global", "nonlocal"),
             OTHER_SCOPE: use.kind == "update" and not (definitions and (meant.scope == probe.scope or declared_on)),
             ALSO_NONLOCAL: use.kind == "update" and probe.variables[use.name].name in nonlocals,
             TOO_EARLY: any(line > use.line for line in declared_on) or (definitions and runs_with_owner and not may_be_set),
-            UNUSED_BUILTIN: not definitions and not looks_same(use.name, name) and not is_read,
+            COINCIDENCE: not definitions and not looks_same(use.name, name),
         }
         reasons = [reason for reason in applies if applies[reason]]
         if not reasons and self.strays and not looks_same(use.name, name):
@@ -244,5 +241,5 @@ for file, (before, after) in texts.items():
         raise SystemExit(f"{file}: {error}\n{before}")
 
 assert len(unjudged) <= 3, f"the model has no answer for {unjudged}"
-for wording in ["looks like", "  correction:", "definitions fit", IN_STRING, DECLARATION, OTHER_SCOPE, ALSO_NONLOCAL, TOO_EARLY, UNUSED_BUILTIN, SUPPLIED]:
+for wording in ["looks like", "  correction:", "definitions fit", IN_STRING, DECLARATION, OTHER_SCOPE, ALSO_NONLOCAL, TOO_EARLY, COINCIDENCE, SUPPLIED]:
     assert wording in report, f"no lesson gave '{wording}'"
