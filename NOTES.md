@@ -7,8 +7,6 @@
 - **Does a lookalike outrank a slip?** Here it doesn't. `ᏟAT` gets no correction where both `CAT` and `HAT` are visible, since two
   definitions fit. Both are shown.
 - **Is the code between an f-string's braces part of the string?** Here it is. A slip there is reported, and left out of the patch.
-- **Should a slip toward a builtin ever be patched?** Here it is if the file reads that builtin. That mends `prnt`, but it also turns an
-  undefined `point` into `print`.
 - **Should attributes and keyword arguments be checked?** Here they aren't, since symtable has no scopes for them. So `self.ᏟAT`,
   `f(ᏟAT=1)` and a method `__inіt__` with a Cyrillic `і` aren't reported.
 - **Should these be checked too?** Here `__class__`, `__module__` and `__qualname__` aren't compared with other names. After
@@ -25,7 +23,7 @@
 4. A patch changes only the names that it corrects. My strings, comments and all other text stay exactly as they were.
 5. A patch never changes a name that already has a definition, or what any other name means.
 6. The command never writes to my files, and never runs them.
-7. A patch never corrects a mere slip in a file that has a stray.
+7. A patch never corrects a mere slip toward a builtin, or in a file that has a stray.
 8. Leaving a correction out of the patch never hides its finding, and every other safe correction is still made.
 
 ## Other rules
@@ -52,8 +50,7 @@
   - the use runs before the definition, as in `verbs = verb.split()`, or comes before its `global` or `nonlocal`. A comprehension's
     loops run before its item, and the `b` of `a if b else c` runs first. What an inner function assigns may be set at any time.
     An annotation runs before its value, and one with no value, as in `verbs: list`, sets nothing.
-  - it's a slip toward `True`, `False` or `None`, or toward a builtin that the file never reads, as from `word` to `ord`. A variable
-    or a method of your own named `ord` doesn't count.
+  - it's a mere slip toward a builtin, `True`, `False` or `None`, as from `point` to `print`. A use that looks the same as one is patched.
   - it's a mere slip, and the file has a stray anywhere. The reason names the first stray in the text, and is given only if no other
     applies. A use that looks the same as its definition is still patched.
 - If Python couldn't parse the corrected file, that's reported in place of the file's findings and patch.

@@ -61,8 +61,8 @@ list of findings and at the corrected file's bytes.
   Nothing else is added or dropped.
 - **A correction in the patch** isn't in an f-string or a declaration, and comes after its scope's `global` or `nonlocal` for the new
   name. A corrected `+=` or `del` is in a scope that already owns or declares the new name, and no `nonlocal` has the old one. Nothing is
-  patched in a file that reads `exec`, `globals`, `locals` or `vars`. In a file with a stray, only a use that looks the same as its
-  definition is patched. Every correction that has none of NOTES.md's reasons for leaving it out, as the code judges them, is made.
+  patched in a file that reads `exec`, `globals`, `locals` or `vars`. A mere slip is never patched toward a builtin, or in a file that
+  has a stray. Every correction that has none of NOTES.md's reasons for leaving it out, as the code judges them, is made.
 - **The command** gives its report and its patch exactly those findings, and makes a patch only from the file's bytes to the corrected
   ones. It writes no file and starts no program.
 
@@ -70,7 +70,7 @@ list of findings and at the corrected file's bytes.
 - **That the outline is right,** and so that strings and comments are never taken for names, and that the scope rules are Python's.
 - **That every other name still means what it did** when Python compiles the corrected file. The conditions that should ensure it are
   proved above.
-- That the patch leaves a correction out if the use runs too early or the builtin is unused, and leaves out no `+=` or `del` needlessly.
+- That the patch leaves a correction out if the use runs too early, and leaves out no `+=` or `del` needlessly.
 - Whether each of several definitions that fit is called a lookalike or a slip, and that lookalikes are reported after an `import *`.
 - Reading the table, splitting a spelling into its visible letters, and telling which names are private to a class.
 - The report's text, including the differing characters, the definitions and reasons that it gives, and that a pair is shown once.

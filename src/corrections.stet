@@ -18,7 +18,7 @@ pub type Obstacle =
   | other_scope
   | also_nonlocal
   | too_early
-  | unused_builtin
+  | may_be_coincidence
   | may_be_supplied(stray: Occurrence)
 
 pub fn Obstacle.reason(self) -> Text {
@@ -30,7 +30,7 @@ pub fn Obstacle.reason(self) -> Text {
     :other_scope => "updating it here needs a `global` or a `nonlocal`"
     :also_nonlocal => "a `nonlocal` has the same spelling, and has to change with it"
     :too_early => "it's defined or declared only further on"
-    :unused_builtin => "many words are one slip from a builtin, so this may be a coincidence"
+    :may_be_coincidence => "many words are one slip from a builtin, so this may be a coincidence"
     :may_be_supplied(stray) =>
       "{stray.spelling} on line {stray.line} isn't defined either, so other code may supply both"
   }
@@ -86,19 +86,13 @@ pub fn obstacle(
     is_harmless(names, use, meant.id)
   }
 
-  spec is_doubtful = meant.fit is :slip(_) and first_stray is not none
+  spec meant_site = names.definitions.get(meant.id)?.site
+  spec is_doubtful = meant.fit is :slip(_) and (meant_site is none or first_stray is not none)
   claim if is_doubtful { result is not none }
 
-  // Any other harmless lookup is held back only if it may come before the variable is set. If it's
-  // of a builtin, it's held back just when it's a slip toward one that the file doesn't read.
+  // Any other harmless lookup is held back only if it may come before the variable is set.
   claim if use.role == :lookup and is_harmless(names, use, meant.id) and not is_doubtful {
-    if names.definitions[meant.id].site is some(site) {
-      result is none or use.runs_at < site.ready
-    } else {
-      (result is none)
-        == (meant.fit is :looks_same
-          or reads_builtin(names.outline, names.definitions[meant.id].name))
-    }
+    result is none or (meant_site is some(site) and use.runs_at < site.ready)
   }
 
   if use.is_in_string { return :in_string }
@@ -120,19 +114,12 @@ pub fn obstacle(
   typed = stored_name(names.outline.scopes[use.scope], use.name)
   if use.role == :update and names.declarations.nonlocals.has(typed) { return :also_nonlocal }
 
-  // Many ordinary words are one slip from a builtin, as `word` is from `ord` and `Node` from
-  // `None`. True, False and None are keywords, so they never count as used.
+  // Many ordinary words are one slip from a builtin, as `point` is from `print`.
   is_slip = meant.fit is :slip(_)
-  if is_slip and definition.site is none and not names.uses_builtin(definition.name) {
-    return :unused_builtin
-  }
+  site = definition.site else return if is_slip { :may_be_coincidence } else { none }
 
   // In `verbs = verb.split()`, the author didn't mean `verbs`.
-  if definition.site is some(site)
-      and use.runs_at < site.ready
-      and runs_with(names, use.scope, site.home) {
-    return :too_early
-  }
+  if use.runs_at < site.ready and runs_with(names, use.scope, site.home) { return :too_early }
 
   // Whatever supplies `screen` may supply `keys` too. Any other reason is better, so this is last.
   if is_slip and first_stray is some(stray) { return :may_be_supplied(stray) }

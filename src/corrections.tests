@@ -86,16 +86,17 @@ test "what comes first is judged by the order in which the code runs" {
   expect held_back("def f():\n  global verbs\n  verbs = 1\nverb") is none
 }
 
-test "a slip is corrected to a builtin only if the file uses that builtin" {
-  expect held_back("print(word)") == :unused_builtin
-  expect held_back("print(1)\nprnt(2)") is none
+test "a slip toward a builtin is never patched, and a lookalike of one is" {
+  expect held_back("print(word)") == :may_be_coincidence
+  expect held_back("print(1)\nprnt(2)") == :may_be_coincidence
   expect held_back("Ꭲrue") is none
 }
 
-test "a variable that's named like a builtin isn't a use of that builtin" {
-  expect held_back("class Deck:\n  def next(self): pass\nprint(text)") == :unused_builtin
-  expect held_back("def show(ord): print(ord)\nprint(word)") == :unused_builtin
-  expect held_back("def show(ord): pass\nprint(word, ord('Ꭰ'))") is none
+test "a variable that's named like a builtin counts only where it's visible" {
+  expect held_back("class Deck:\n  def next(self): pass\nprint(text)") == :may_be_coincidence
+  expect held_back("def show(ord): print(ord)\nprint(word)") == :may_be_coincidence
+  expect held_back("def show(ord): pass\nprint(word, ord('Ꭰ'))") == :may_be_coincidence
+  expect held_back("def show(ord): print(word)") is none
 }
 
 test "an annotation alone doesn't give a variable its value" {
