@@ -316,3 +316,32 @@ test "a builtin's lookalike is patched, and a slip toward it is a coincidence" w
     )
   })
 }
+
+test "a path with .. is refused for a patch, and the others are checked" with scenarios {
+  lesson = "WORD = \"ᎠᎹ\"\nprint(ᎳORD)\n".bytes
+  files = [("water.py", lesson), ("unit/more..words.py", lesson)]
+  patch = """
+    --- a/unit/more..words.py
+    +++ b/unit/more..words.py
+    @@ -1,2 +1,2 @@
+     WORD = "ᎠᎹ"
+    -print(ᎳORD)
+    +print(WORD)
+    """
+
+  scenarios.run(main, autostart: false, files: files, () => {
+    expect run_command("unit/../water.py") == found("""
+      unit/../water.py:2:7: ᎳORD isn't defined here
+        WORD (line 1) looks the same
+          [Ꮃ]ORD  U+13B3 CHEROKEE LETTER LA
+          [W]ORD  U+0057 LATIN CAPITAL LETTER W
+        correction: WORD
+      """)
+
+    outcome = run_command("--patch unit/../water.py unit/more..words.py")
+    expect outcome.exit_code == 2 and outcome.stdout == "{patch}\n"
+    expect outcome.stderr.starts_with(
+      "lookalike: unit/../water.py: with --patch, name it by a path below the current folder\n"
+    )
+  })
+}
