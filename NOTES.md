@@ -12,8 +12,6 @@
 - **Should these be checked too?** Here `__class__`, `__module__` and `__qualname__` aren't compared with other names. After
   `from __future__ import annotations`, nor is anything in an annotation's lambda or comprehension, for which symtable has no scope.
 - **Is a syllable with a tone mark one character?** Here it's two, so an undefined `Ꮉ́` is corrected to `Ꭰ́`, though `Ꮉ` isn't to `Ꭰ`.
-- **Should `--patch` refuse a path that's absolute, has `..` or goes through a link?** Here it writes the path as given, and
-  `git apply` then refuses the patch.
 
 ## Rules that must always hold
 1. My name is never flagged just because it's Cherokee or mixes scripts. There's always another name, visible in the same place,

@@ -23,11 +23,15 @@ tmp/main.foreign, which has to stay beside it. Give it files or folders:
 
 It exits with 0 if it found nothing, 1 if it found something, and 2 if something couldn't be checked.
 
-`--patch` prints the corrections as a patch, and moves the report to standard error. Name files by paths below the current folder,
-read the patch, and apply it with `patch -p1` or `git apply`:
+`--patch` prints the corrections as a patch, and moves the report to standard error. Read the patch, and apply it with `patch -p1` or
+`git apply`:
 
     tmp/main --patch examples > names.patch
     patch -p1 < names.patch
+
+With `--patch`, name lessons by paths below the current folder. A path that's absolute or has `..` as a part is refused, whatever it
+holds. The other paths are still checked, and the exit code is 2. A path through a link isn't refused, but its patch may not apply, so
+name the file itself.
 
 Other code can supply names to a lesson, as Pygame Zero supplies `screen` and `keys`. So if a file has a *stray*, which is a use that
 has no definition and fits none, its mere slips are shown but left out of the patch. In a file with no stray, a supplied name can still
@@ -74,7 +78,7 @@ list of findings and at the corrected file's bytes.
 - Whether each of several definitions that fit is called a lookalike or a slip, and that lookalikes are reported after an `import *`.
 - Reading the table, splitting a spelling into its visible letters, and telling which names are private to a class.
 - The report's text, including the differing characters, the definitions and reasons that it gives, and that a pair is shown once.
-- Writing the diff, printing it and the report, searching folders, and that Python never runs a lesson.
+- Writing the diff, printing it and the report, refusing paths, searching folders, and that Python never runs a lesson.
 
 Besides the examples in src/*.tests, three scripts each give the built program 1,000 generated lessons. Set SEED to try others in the
 first two, whose lessons have parameters, `global`, `nonlocal`, classes, lambdas, comprehensions, `:=`, `+=`, `del`, imports,
@@ -86,6 +90,7 @@ f-strings, decorators and annotations.
 | test/meanings.py | That the patched lesson compiles, that only names changed, and that no name which had a definition means anything else |
 | test/model.py | The findings and the patch on simpler lessons, learning what's visible by running each one |
 
+test/paths.py names lessons by each kind of path, and applies their patches with both tools.
 A file of 50,000 lines with 1,000 slips takes 10 to 15 seconds to patch (test/large.py).
 
 ### Checked on every run

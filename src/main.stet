@@ -161,8 +161,16 @@ fn run(options: Options) -> Outcome {
     Table.standard()
   }
 
-  var outcome = Outcome.clean
-  found = lessons.find(options.paths, error => { outcome = complain("{error.unquoted()}") })
+  var outcome = Outcome.clean, accepted = List<cli.File>()
+  for path in options.paths {
+    if options.patch and not patches.can_name(path.text()) {
+      outcome = complain("{path.text()}: with --patch, name it by a path below the current folder")
+    } else {
+      accepted.push(path)
+    }
+  }
+
+  found = lessons.find(accepted, error => { outcome = complain("{error.unquoted()}") })
   for lesson in found {
     outcome = worse(outcome, print_file(lesson, chosen_table, options.patch))
   }

@@ -345,3 +345,19 @@ test "a path with .. is refused for a patch, and the others are checked" with sc
     )
   })
 }
+
+test "a path that a patch can't name is refused even if nothing is there" with scenarios {
+  path = each("../lessons", "/lessons", "no/..")
+  with_lesson("", () => {
+    expect run_command("--patch {path}")
+      == trouble("{path}: with --patch, name it by a path below the current folder")
+  })
+}
+
+test "a patch's table can be named by any path" with scenarios {
+  with_lesson("Ꮎ = 1\nᏫ\n", () => {
+    write_file("unit/ours.txt", "Ꮎ Ꮻ\n")
+    outcome = run_command("--patch --table unit/../unit/ours.txt a.py")
+    expect outcome.exit_code == 1 and outcome.stdout.ends_with("-Ꮻ\n+Ꮎ\n")
+  })
+}

@@ -2,6 +2,9 @@
 import diff
 import system
 
+// Those tools take only a path that leads down from the current folder.
+pub fn can_name(path: Str) -> Bool { not path.starts_with("/") and not path.split('/').has("..") }
+
 // Writes a file's name as git does. A tab ends a name that has spaces in it, and a name with
 // stranger characters is quoted as in C.
 fn label(side: Str, name: Str) -> List<u8> {
