@@ -361,3 +361,25 @@ test "a patch's table can be named by any path" with scenarios {
     expect outcome.exit_code == 1 and outcome.stdout.ends_with("-Ꮻ\n+Ꮎ\n")
   })
 }
+
+test "one syllable with a tone mark isn't corrected to another" with scenarios {
+  with_lesson("Ꭰ\u{301} = 1\nprint(Ꮉ\u{301})\n", () => {
+    expect run_command("--patch a.py") == CommandResult {}
+  })
+}
+
+test "a missing tone mark in a longer name is a slip" with scenarios {
+  patch = """
+    --- a/a.py
+    +++ b/a.py
+    @@ -1,2 +1,2 @@
+     ᎠᎹ\u{301} = "water"
+    -print(ᎠᎹ)
+    +print(ᎠᎹ\u{301})
+    """
+
+  with_lesson("ᎠᎹ\u{301} = \"water\"\nprint(ᎠᎹ)\n", () => {
+    outcome = run_command("--patch a.py")
+    expect outcome.exit_code == 1 and outcome.stdout == "{patch}\n"
+  })
+}
