@@ -1,4 +1,5 @@
 // Finds uses that have no definition, and works out which one the author meant.
+import unicode
 import ./lookalikes { Table }
 import ./names { DefinitionId, Names }
 import ./outline { Occurrence }
@@ -19,10 +20,17 @@ pub type Fit = looks_same | slip(Slip)
 // Any one-character name is a slip from every other, so there a slip is no evidence.
 const min_slip_size = 2
 
+// A combining mark, such as a tone mark, belongs to the character before it.
+fn is_mark(char: Char) -> Bool {
+  unicode.category(char) is :nonspacing_mark | :spacing_mark | :enclosing_mark
+}
+
 spec fn is_one_slip(typed: [Char], meant: [Char]) -> Bool {
-  typed.size >= 2 and meant.size >= 2 and any kind: SlipKind {
-    any at in 0..=meant.size { explains(kind, at, typed, meant) }
-  }
+  typed.count(char => not is_mark(char)) >= 2
+    and meant.count(char => not is_mark(char)) >= 2
+    and any kind: SlipKind {
+      any at in 0..=meant.size { explains(kind, at, typed, meant) }
+    }
 }
 
 spec fn fits(typed: Look, meant: Look) -> Bool {

@@ -26,6 +26,17 @@ test "one slip is corrected, and two aren't" {
 
 test "a one-character name is never a slip" { expect suspects_in("Ꮻ = ᏩᏙ = 1\nᏩ, ᏫᎹ, _") == "" }
 
+test "marks don't make a name long enough for a slip, but they can be the slip" {
+  // Two tone marks, a variation selector and a mark that takes up space.
+  mark = each("\u{301}", "\u{331}", "\u{fe0f}", "\u{903}")
+  expect suspects_in("Ꭰ{mark} = 1\nᎹ{mark}, Ꭰ\u{300}, Ꭰ{mark}\u{300}, Ꭰ{mark}Ꮉ, ᎠᎹ") == ""
+  expect suspects_in("ᎠᎹ = 1\nᎠ{mark}") == ""
+  expect suspects_in("Ꭰ{mark} = 1\nD{mark}") == "D{mark}>Ꭰ{mark}"
+
+  (typed, meant) = each((mark, ""), ("", mark), (mark, "\u{300}"))
+  expect suspects_in("ᎠᎹ{meant} = 1\nᎠᎹ{typed}") == "ᎠᎹ{typed}>ᎠᎹ{meant}"
+}
+
 test "an update and a declaration are uses" {
   expect suspects_in("SUM = 0\nᏚUM += 1\ndel ᏚUM\ndef f(): global ᏚUM") == "ᏚUM>SUM ᏚUM>SUM ᏚUM>SUM"
 }

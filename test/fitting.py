@@ -1,4 +1,5 @@
 """The models' plain version of which names look the same, and which are one slip apart."""
+import unicodedata
 from functools import cache
 
 AS_LATIN = str.maketrans("ᏟᎪᎢᎠᏏе", "CATDbe")
@@ -16,6 +17,10 @@ def slips_of(name, letters):
         yield before + after[1:2] + after[:1] + after[2:]
 
 
+def size_without_marks(name):
+    return sum(not unicodedata.category(char).startswith("M") for char in name)
+
+
 @cache
 def fits(typed, meant):
-    return looks_same(typed, meant) or (min(len(typed), len(meant)) > 1 and typed in slips_of(meant, typed))
+    return looks_same(typed, meant) or (min(size_without_marks(typed), size_without_marks(meant)) > 1 and typed in slips_of(meant, typed))

@@ -13,6 +13,7 @@ from pathlib import Path
 from fitting import fits, looks_same
 
 NAMES = ["CAT", "ᏟAT", "CᎪᎢ", "HAT", "CATS", "ACT", "ᎠᎹ", "DᎹ", "ᎠᏓ", "ᎣᏏᏲ", "ᎣᏏ", "A", "Ꭺ", "B"]
+NAMES += ["Ꭰ\u0301", "Ꮉ\u0301", "Ꭰ\u0331\u0301", "ᎠᎹ\u0301", "ᎠᎹ\u0300"]
 
 
 def add_scope(rng, lines, depth):
