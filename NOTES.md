@@ -11,7 +11,6 @@
   `f(ᏟAT=1)` and a method `__inіt__` with a Cyrillic `і` aren't reported.
 - **Should these be checked too?** Here `__class__`, `__module__` and `__qualname__` aren't compared with other names. After
   `from __future__ import annotations`, nor is anything in an annotation's lambda or comprehension, for which symtable has no scope.
-- **Is a syllable with a tone mark one character?** Here it's two, so an undefined `Ꮉ́` is corrected to `Ꭰ́`, though `Ꮉ` isn't to `Ꭰ`.
 
 ## Rules that must always hold
 1. My name is never flagged just because it's Cherokee or mixes scripts. There's always another name, visible in the same place,
@@ -34,7 +33,8 @@
   compared whole.
 - An invisible character, such as the variation selector U+FE0F, doesn't change how a name looks, unless it's in the table. The report
   shows each one that a lookalike has.
-- A slip needs two characters or more in both names. One-character names fit only if they look the same.
+- A slip needs two characters or more in both names, not counting combining marks (Unicode's category M). So a name such as `Ꭰ` or `Ꭰ́`
+  fits another only if they look the same. In longer names, a wrong, missing or extra mark is a slip.
 - A *stray* is a use that has no definition and that no visible definition fits. It isn't reported. `__class__`, `__module__` and
   `__qualname__` are never strays.
 - Two confusable definitions get no correction, since either could be the one that was meant.

@@ -76,7 +76,8 @@ list of findings and at the corrected file's bytes.
   proved above.
 - That the patch leaves a correction out if the use runs too early, and leaves out no `+=` or `del` needlessly.
 - Whether each of several definitions that fit is called a lookalike or a slip, and that lookalikes are reported after an `import *`.
-- Reading the table, splitting a spelling into its visible letters, and telling which names are private to a class.
+- Reading the table, splitting a spelling into its visible letters, and telling which characters are marks and which names are private
+  to a class.
 - The report's text, including the differing characters, the definitions and reasons that it gives, and that a pair is shown once.
 - Writing the diff, printing it and the report, refusing paths, searching folders, and that Python never runs a lesson.
 
@@ -88,7 +89,7 @@ f-strings, decorators and annotations.
 |-|-|
 | test/findings.py | Each finding, a lookalike's differing characters, each reason and the patched text, against a model that asks Python's compiler what's visible |
 | test/meanings.py | That the patched lesson compiles, that only names changed, and that no name which had a definition means anything else |
-| test/model.py | The findings and the patch on simpler lessons, learning what's visible by running each one |
+| test/model.py | The findings and the patch on simpler lessons, some with tone marks, learning what's visible by running each one |
 
 test/paths.py names lessons by each kind of path, and applies their patches with both tools.
 A file of 50,000 lines with 1,000 slips takes 10 to 15 seconds to patch (test/large.py).

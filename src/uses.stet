@@ -25,6 +25,8 @@ fn is_mark(char: Char) -> Bool {
   unicode.category(char) is :nonspacing_mark | :spacing_mark | :enclosing_mark
 }
 
+fn size_without_marks(chars: [Char]) -> Int { chars.count(char => not is_mark(char)) }
+
 spec fn is_one_slip(typed: [Char], meant: [Char]) -> Bool {
   typed.count(char => not is_mark(char)) >= 2
     and meant.count(char => not is_mark(char)) >= 2
@@ -42,8 +44,12 @@ fn fit_of(typed: Look, meant: Look) -> Fit? {
   claim (result is some(:looks_same)) == (typed.shape == meant.shape)
 
   if typed.shape == meant.shape { return :looks_same }
-  if min(typed.chars.size, meant.chars.size) < min_slip_size { return none }
-  :slip(try slips.between(typed.chars, meant.chars))
+  slip = try slips.between(typed.chars, meant.chars)
+  if min(size_without_marks(typed.chars), size_without_marks(meant.chars)) < min_slip_size {
+    return none
+  }
+
+  :slip(slip)
 }
 
 spec fn is_candidate(names: Names, looks: [Look], typed: Look, scope: Size, id: Size) -> Bool {
