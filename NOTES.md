@@ -1,17 +1,5 @@
 # Notes
 
-## Open questions
-- **What is "one keyboard slip"?** SPEC.md doesn't say, and names no keyboard layout. Here a use that has no definition fits a
-  definition if the two look the same by the table, or if one character is wrong, missing or extra, or two neighbors are swapped.
-  A whole syllable typed in Latin letters (`tsa` for `Ꮳ`) is more than one slip.
-- **Does a lookalike outrank a slip?** Here it doesn't. `ᏟAT` gets no correction where both `CAT` and `HAT` are visible, since two
-  definitions fit. Both are shown.
-- **Is the code between an f-string's braces part of the string?** Here it is. A slip there is reported, and left out of the patch.
-- **Should attributes and keyword arguments be checked?** Here they aren't, since symtable has no scopes for them. So `self.ᏟAT`,
-  `f(ᏟAT=1)` and a method `__inіt__` with a Cyrillic `і` aren't reported.
-- **Should these be checked too?** Here `__class__`, `__module__` and `__qualname__` aren't compared with other names. After
-  `from __future__ import annotations`, nor is anything in an annotation's lambda or comprehension, for which symtable has no scope.
-
 ## Rules that must always hold
 1. My name is never flagged just because it's Cherokee or mixes scripts. There's always another name, visible in the same place,
    that it could be taken for.
@@ -29,10 +17,18 @@
 - Spellings that Python reads as one name, such as `A` and a full-width `Ａ`, are one name. A name looks like its first definition's spelling.
 - A variable is one definition however often it's assigned, and one that's hidden by a nearer one isn't visible. Builtins are definitions.
 - `x += 1`, `del x`, `global x` and `nonlocal x` are uses, and don't define `x`. Only `global x` hides anything: an enclosing function's `x`.
+- Attributes and keyword arguments aren't checked, so `self.ᏟAT`, `f(ᏟAT=1)` and a method `__inіt__` with a Cyrillic `і` aren't reported.
+- `__class__`, `__module__` and `__qualname__` aren't compared with other names. After `from __future__ import annotations`, nor is
+  anything in an annotation's lambda or comprehension.
+- The code between an f-string's braces is part of the string. A use there is reported, and left out of the patch.
 - Accents count, but not the order in which one above and one below a letter were typed. An accented letter that's in the table is
   compared whole.
 - An invisible character, such as the variation selector U+FE0F, doesn't change how a name looks, unless it's in the table. The report
   shows each one that a lookalike has.
+- A use that has no definition *fits* a definition if the two look the same by the table, or are one *slip* apart: one character is
+  wrong, missing or extra, or two neighbors are swapped. A whole syllable typed in Latin letters (`tsa` for `Ꮳ`) is more than one slip.
+  A *mere slip* is one that doesn't also look the same.
+- A lookalike doesn't outrank a slip. `ᏟAT` gets no correction where both `CAT` and `HAT` are visible, and both are shown.
 - A slip needs two characters or more in both names, not counting combining marks (Unicode's category M). So a name such as `Ꭰ` or `Ꭰ́`
   fits another only if they look the same. In longer names, a wrong, missing or extra mark is a slip.
 - A *stray* is a use that has no definition and that no visible definition fits. It isn't reported. `__class__`, `__module__` and
@@ -51,6 +47,7 @@
   - it's a mere slip toward a builtin, `True`, `False` or `None`, as from `point` to `print`. A use that looks the same as one is patched.
   - it's a mere slip, and the file has a stray anywhere. The reason names the first stray in the text, and is given only if no other
     applies. A use that looks the same as its definition is still patched.
-- If Python couldn't parse the corrected file, that's reported in place of the file's findings and patch.
+- If Python couldn't parse the corrected file, that's reported in place of the file's findings and patch. This is the one exception
+  to rule 8.
 - In a folder, only `.py` files are checked. Links, hidden files and folders, and `site-packages` are skipped. No file is checked twice.
 - `--table` replaces the standard table, and doesn't add to it.
