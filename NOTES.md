@@ -1,5 +1,10 @@
 # Notes
 
+## Open questions
+- Should a static method's first parameter count as `self`? It can be any object, so for now its attributes aren't checked.
+- Should `*rest` or `**options` in a call hold back a keyword's correction? What they give isn't known, so for now only the arguments
+  that are written out can give a parameter twice.
+
 ## Rules that must always hold
 1. My name is never flagged just because it's Cherokee or mixes scripts. There's always another name, visible in the same place,
    that it could be taken for.
@@ -10,6 +15,11 @@
 6. The command never writes to my files, and never runs them.
 7. A patch never corrects a mere slip toward a builtin, or in a file that has a stray.
 8. Leaving a correction out of the patch never hides its finding, and every other safe correction is still made.
+9. A member's use is corrected only to a member of its own owner, and never if that owner is open.
+10. With `--members`, a patch never spreads the spelling of an import that's in doubt.
+11. The order in which I name files changes no file's findings.
+
+Rules 1 to 8 cover members too.
 
 ## Other rules
 - Files are read as Python 3.11. One that its parser, tokenize or symtable refuses is reported, and the others are still checked. But a
@@ -17,7 +27,7 @@
 - Spellings that Python reads as one name, such as `A` and a full-width `Ａ`, are one name. A name looks like its first definition's spelling.
 - A variable is one definition however often it's assigned, and one that's hidden by a nearer one isn't visible. Builtins are definitions.
 - `x += 1`, `del x`, `global x` and `nonlocal x` are uses, and don't define `x`. Only `global x` hides anything: an enclosing function's `x`.
-- Attributes and keyword arguments aren't checked, so `self.ᏟAT`, `f(ᏟAT=1)` and a method `__inіt__` with a Cyrillic `і` aren't reported.
+- Attributes and keyword arguments are checked only with `--members`. A method `__inіt__` with a Cyrillic `і` is never reported.
 - `__class__`, `__module__` and `__qualname__` aren't compared with other names. After `from __future__ import annotations`, nor is
   anything in an annotation's lambda or comprehension.
 - The code between an f-string's braces is part of the string. A use there is reported, and left out of the patch.
@@ -51,3 +61,33 @@
   to rule 8.
 - In a folder, only `.py` files are checked. Links, hidden files and folders, and `site-packages` are skipped. No file is checked twice.
 - `--table` replaces the standard table, and doesn't add to it.
+
+## Rules for `--members`
+- A use is compared with the *members* of its *owner* alone. It's reported if it's no member and one fits it, and it's never a stray.
+  Assigning an attribute isn't a use, but `+=` and `del` are. Names that begin with two underscores aren't compared.
+- A *sibling* owns `words.X`, `from words import X` and `from .words import X`. Its members are its top-level definitions. It's the
+  words.py in the same folder, if that's being checked and can be read.
+  - A file is in the folder that I name it by, and in the one that its links lead to. If those have different files called words.py,
+    neither is its sibling.
+- A class owns `self.X`, where `self` is a method's first parameter, by any name, and is never set again. A method is a `def` in the
+  class's body. The members are the body's definitions and each `self.X` that's assigned or annotated. Two that look the same are
+  reported once, as a pair, even if the class is open.
+- A function owns the keywords in `ask(...)` and `words.ask(...)`. Its members are the parameters that a keyword can give. Calling a class
+  goes by its own `__init__`, less `self`, if that's set just once, by `def`. Otherwise its keywords aren't checked.
+- A name leads to an owner only if its variable is set just once: by `def`, `class`, `import words` or an import from a sibling, with or
+  without `as`, through any chain of siblings.
+  - `+=` sets a variable. `del`, an annotation with no value, and `words.ask = ...` don't.
+  - A name leads nowhere while it still means something else: a global or a builtin before a class's body sets it, or a builtin before
+    the file does.
+  - `from . import words`, `kit.words.X`, `Card.X` and the keywords of `self.show(...)` aren't checked.
+- An owner is *open* to a use in the cases below. Then the use is reported only if it looks the same as a member, and is never corrected.
+  - The owner, or the `__init__` called, has a decorator, a base class (even `object`), a metaclass, `__getattr__` or a `**` parameter.
+  - Its file or the use's has `import *`, or reads the builtin `exec`, `globals`, `locals`, `vars` or `setattr`.
+  - The use isn't a keyword, and any checked file assigns an attribute of that name, or defines it in a class's body.
+- If exactly one member fits, it's patched. But it's left out of the patch, with the first reason that applies, if:
+  - it's in an f-string, or the file isn't UTF-8. A file of plain ASCII that declares another encoding takes only ASCII corrections.
+  - it's an import without `as`
+  - it's a mere slip
+  - it's a keyword, and the call would give that parameter twice once all of its keywords were corrected, by hand or not
+- The variable of a reported import that has no `as` is *in doubt*. So is one that's imported from it under the same name, through any
+  chain of siblings. A use, of a member or not, whose correction would be such a variable gets none, and I'm told to mend the import.
