@@ -13,10 +13,14 @@ import tokenize
 import unicodedata
 import warnings
 from bisect import bisect_left, bisect_right
-from collections import defaultdict, deque, namedtuple
+from collections import Counter, defaultdict, deque, namedtuple
 from keyword import iskeyword
 
-from stet import InvalidPython, Occurrence, Outline, Role, Scope, ScopeKind
+import stet
+from stet import (
+    Assignment, Attribute, Call, Header, Import, InvalidPython, Links, Occurrence, Outline, Parameter, Reference, Role, Scope, ScopeKind,
+    Value,
+)
 
 # Besides the builtins of this process, a lesson has those from the site module and from Windows,
 # and the variables that every module gets.
@@ -46,6 +50,14 @@ warnings.simplefilter("ignore")
 
 
 def outline(source):
+    return read(source, Walk)
+
+
+def outline_with_links(source):
+    return read(source, LinkWalk)
+
+
+def read(source, walk_class):
     # Other versions arrange symtable's scopes differently, and would give wrong answers.
     if sys.version_info[:2] != (3, 11):
         raise RuntimeError("this command has to be built with Python 3.11")
@@ -64,9 +76,9 @@ def outline(source):
     except (RecursionError, MemoryError):
         raise InvalidPython(None, "it's nested too deeply for Python")
 
-    walk = Walk(words, tree, table, unbound)
+    walk = walk_class(words, tree, table, unbound)
     occurrences = sorted(walk.occurrences, key=lambda each: each.start)
-    return Outline(text, text.encode() == source, walk.scopes, occurrences, BUILTINS, walk.has_star_import)
+    return Outline(text, text.encode() == source, walk.scopes, occurrences, BUILTINS, walk.has_star_import, walk.links())
 
 
 def character_name(char):
@@ -162,9 +174,9 @@ class Words:
     def before(self, offset):
         return self.words[bisect_left(self.starts, offset) - 1]
 
-    def in_f_string(self, f_string, node, name):
+    def in_f_string(self, f_string, line, column, name):
         """Finds a name that tokenize doesn't see. The parser can misplace it, and then the nearest match is used."""
-        hint = self.line_starts[min(node.lineno, len(self.line_starts)) - 1] + node.col_offset
+        hint = self.line_starts[min(line, len(self.line_starts)) - 1] + column
         if f_string not in self.f_strings:
             by_name = self.f_strings[f_string] = defaultdict(list)
             for match in WORD.finditer(self.bytes, self.start(f_string), self.end(f_string)):
@@ -197,6 +209,9 @@ class Walk:
                 case (ast.AST() as node, context):
                     visit = getattr(self, f"visit_{type(node).__name__}", self.visit_children)
                     stack.append(iter(visit(node, context) or ()))
+
+    def links(self):
+        return Links([], [], [], [], {}, {})
 
     def add_scope(self, table, kind, parent, private_prefix):
         symbols = [] if parent is None else table.get_symbols()
@@ -254,7 +269,7 @@ class Walk:
 
     def word_of(self, node, name, context):
         if context.f_string:
-            return self.words.in_f_string(context.f_string, node, name)
+            return self.words.in_f_string(context.f_string, node.lineno, node.col_offset, name)
         return self.words.after(self.words.start(node))
 
     def visit_children(self, node, context):
@@ -375,6 +390,109 @@ class Walk:
             yield from ((child, body._replace(scope=loops.scope)) for child in items)
 
     visit_SetComp = visit_DictComp = visit_GeneratorExp = visit_ListComp
+
+
+class LinkWalk(Walk):
+    """Also collects the names that may be members, and what leads to their owners."""
+
+    def __init__(self, *arguments):
+        self.attributes, self.assignments, self.imports, self.calls = [], [], [], []
+        self.values, self.times_set, self.headers, self.updated = {}, Counter(), {}, set()
+        super().__init__(*arguments)
+
+    def links(self):
+        values = {variable: value for variable, value in self.values.items() if variable and self.times_set[variable] == 1}
+        return Links(self.attributes, self.assignments, self.imports, self.calls, values, self.headers)
+
+    def stored(self, name, context):
+        return stored_name(name, self.scopes[context.scope].private_prefix)
+
+    def variable(self, name, context):
+        """Returns the home and the stored name of the variable that an assignment would set."""
+        return None if name in CLASS_VARIABLES else (self.home(name, context.scope), self.stored(name, context))
+
+    def reference(self, name, node, context):
+        return Reference(name, context.scope, self.words.start(context.f_string or node) + context.delay)
+
+    def member_word(self, word, name):
+        assert normal_form(word.spelling) == name, f"expected {name} on line {self.words.line(word.start)}"
+        return stet.Word(word.spelling, name, word.start, self.words.line(word.start), word.is_in_string)
+
+    def define(self, word, name, context, ready):
+        self.times_set[self.variable(name, context)] += 1
+        super().define(word, name, context, ready)
+
+    def enter(self, node, name, kind, context):
+        inside = super().enter(node, name, kind, context)
+        if isinstance(node, ast.ClassDef):
+            self.values[self.variable(name, context)] = Value.class_object(inside.scope)
+            is_open = bool(node.decorator_list or node.bases or node.keywords)
+            self.headers[inside.scope] = Header(self.word_of(node, name, context).spelling, is_open, [])
+        elif isinstance(node, (ast.FunctionDef, ast.AsyncFunctionDef)):
+            self.add_function(node, context, inside)
+        return inside
+
+    def add_function(self, node, context, inside):
+        args = node.args
+        by_keyword = [Parameter(each.arg, at) for at, each in enumerate(args.args, len(args.posonlyargs))]
+        by_keyword += (Parameter(each.arg, None) for each in args.kwonlyargs)
+        is_open = bool(node.decorator_list or args.kwarg)
+        self.headers[inside.scope] = Header(self.word_of(node, node.name, context).spelling, is_open, by_keyword)
+        self.values[self.variable(node.name, context)] = Value.function(inside.scope)
+
+        is_static = any(isinstance(each, ast.Name) and each.id == "staticmethod" for each in node.decorator_list)
+        positional = args.posonlyargs + args.args
+        if self.scopes[context.scope].kind == ScopeKind.class_body and positional and not is_static:
+            self.values[self.variable(positional[0].arg, inside)] = Value.instance(context.scope)
+
+    def visit_AnnAssign(self, node, context):
+        # `x: int` defines x, but doesn't set it.
+        if node.simple and not node.value:
+            self.times_set[self.variable(node.target.id, context)] -= 1
+        return super().visit_AnnAssign(node, context)
+
+    def visit_AugAssign(self, node, context):
+        self.updated.add(node.target)
+        if isinstance(node.target, ast.Name):
+            self.times_set[self.variable(node.target.id, context)] += 1
+        return super().visit_AugAssign(node, context)
+
+    def visit_Attribute(self, node, context):
+        if context.f_string:
+            found = self.words.in_f_string(context.f_string, node.end_lineno, node.end_col_offset - len(node.attr.encode()), node.attr)
+        else:
+            found = self.words.before(self.words.end(node))
+        word = self.member_word(found, node.attr)
+        receiver = self.reference(node.value.id, node, context) if isinstance(node.value, ast.Name) else None
+        if isinstance(node.ctx, ast.Store) and node not in self.updated:
+            self.assignments.append(Assignment(receiver, word, self.stored(node.attr, context)))
+        elif receiver:
+            self.attributes.append(Attribute(receiver, word))
+        return self.visit_children(node, context)
+
+    def visit_Call(self, node, context):
+        callee, attribute = node.func, None
+        if isinstance(callee, ast.Attribute):
+            callee, attribute = callee.value, self.stored(callee.attr, context)
+        keywords = [self.member_word(self.word_of(each, each.arg, context), each.arg) for each in node.keywords if each.arg]
+        if keywords and isinstance(callee, ast.Name):
+            count = sum(not isinstance(each, ast.Starred) for each in node.args)
+            self.calls.append(Call(self.reference(callee.id, node, context), attribute, count, keywords))
+        return self.visit_children(node, context)
+
+    def visit_Import(self, node, context):
+        for alias in node.names:
+            if "." not in alias.name:
+                self.values[self.variable(alias.asname or alias.name, context)] = Value.module(alias.name)
+        return self.visit_children(node, context)
+
+    def visit_ImportFrom(self, node, context):
+        for alias in node.names:
+            if node.level <= 1 and node.module and "." not in node.module and alias.name != "*":
+                name, word = alias.asname or alias.name, self.member_word(self.word_of(alias, alias.name, context), alias.name)
+                self.imports.append(Import(node.module, word, self.reference(name, alias, context), bool(alias.asname)))
+                self.values[self.variable(name, context)] = Value.imported(node.module, self.stored(alias.name, context))
+        return self.visit_children(node, context)
 
 
 def parameters(function):

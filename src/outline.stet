@@ -30,6 +30,52 @@ pub data Occurrence {
   is_in_string: Bool,  // It's between an f-string's braces.
 }
 
+// One appearance of a name that may be a member: an attribute, a keyword or what's imported.
+pub data Word { spelling: Text, name: Text, start: Size, line: Size, is_in_string: Bool }
+
+// A variable's name, with the scope and the `runs_at` of its occurrence.
+pub data Reference { name: Text, scope: Size, runs_at: Size }
+
+// `receiver.word`, where it's read, updated or deleted.
+pub data Attribute { receiver: Reference, word: Word }
+
+// `receiver.word = ...`. There's no receiver unless it's a plain name.
+pub data Assignment { receiver: Reference?, word: Word, stored: Text }
+
+// `from module import word`, with or without `as variable`.
+pub data Import { module: Text, word: Word, variable: Reference, has_as: Bool }
+
+// `callee(...)` or `callee.attribute(...)`. A `*rest` isn't counted as positional.
+pub data Call { callee: Reference, attribute: Text?, positional_count: Size, keywords: List<Word> }
+
+// What a variable is set to.
+pub type Value =
+  | function(scope: Size)
+  | class_object(scope: Size)
+  | instance(scope: Size)  // It's the `self` of a method of this class.
+  | module(name: Text)
+  | imported(module: Text, stored: Text)
+
+// A parameter that a keyword can give. It has a position if it can also be given that way.
+pub data Parameter { name: Text, position: Size? }
+
+// The head of a `def` or a `class`.
+pub data Header {
+  spelling: Text,
+  is_open: Bool,  // It has a decorator, a base class, a metaclass or a `**` parameter.
+  parameters: List<Parameter>,
+}
+
+// What's needed to check a file's members.
+pub data Links {
+  attributes: List<Attribute>,
+  assignments: List<Assignment>,
+  imports: List<Import>,
+  calls: List<Call>,
+  values: Map<(Size, Text), Value>,  // By home and stored name, if the variable is set just once.
+  headers: Map<Size, Header>,        // By the scope that each one heads.
+}
+
 // The file's scope is first, and a parent is before its children.
 pub type Scopes = List<Scope>
   where it.size > 0
@@ -45,6 +91,7 @@ pub data Outline {
   occurrences: List<Occurrence>,  // In the order of the text.
   builtins: List<Text>,
   has_star_import: Bool,
+  links: Links,  // These are empty unless they're asked for.
 } where every each in occurrences { each.is_within(scopes.size) }
 
 fn Occurrence.is_within(self, scope_count: Size) -> Bool {
@@ -56,6 +103,7 @@ pub data InvalidPython { line: Size?, message: Text }
 
 pub port Python {
   outline(source: [u8]) readonly -> Outline fails InvalidPython | glue.LibraryError
+  outline_with_links(source: [u8]) readonly -> Outline fails InvalidPython | glue.LibraryError
 
   // Such as CHEROKEE LETTER TLI.
   character_name(char: Char) readonly -> Text?

@@ -105,3 +105,80 @@ test "a long expression is read, and one that Python can't read is refused" {
   expect Python.outline("# coding: runes") fails InvalidPython { .. }
   expect Python.outline("# coding: hex") fails InvalidPython { .. }
 }
+
+fn links_in(source: Str) -> Links {
+  outline = Python.outline_with_links(source) catch e { panic("{e}") }
+  outline.links
+}
+
+// Writes each variable that's set just once to something that may lead to an owner.
+fn values_in(source: Str) -> Text {
+  links_in(source).values.map(((home, name), value) => "{name}@{home}={value}").join(" ")
+}
+
+test "links are found only if they're asked for" {
+  links = Python.outline("from a import b\ndef c(): b.d = b.e(f=1)").links
+  expect links.attributes.is_empty() and links.assignments.is_empty() and links.imports.is_empty()
+  expect links.calls.is_empty() and links.values.is_empty() and links.headers.is_empty()
+}
+
+test "an attribute is used unless it's assigned" {
+  links = links_in("a.b.c = a.d = (a).e\na.f += 1\ndel a . g\nfor a.h in a().i: a.j: int")
+  expect links.attributes.map(each => each.word.name).join(" ") == "b e f g"
+  expect links.assignments.map(each => each.word.name).join(" ") == "c d h j"
+}
+
+test "an attribute or a keyword in an f-string is told from the text around it" {
+  links = links_in("f'b \{aaaa.b} c \{c(c=1)}'")
+  expect links.attributes.map(each => (each.word.start, each.word.is_in_string)) == [(10, true)]
+  expect links.calls[0].keywords.map(each => (each.start, each.is_in_string)) == [(18, true)]
+}
+
+test "only an import that could be from a sibling is listed" {
+  source = "from a import b, c as d\nfrom .e import f\nfrom ..g import h\nfrom i.j import k"
+  imports = links_in("{source}\nfrom . import l\nfrom m import *").imports
+  expect imports.map(each => "{each.module}.{each.word.name}>{each.variable.name}").join(" ")
+    == "a.b>b a.c>d e.f>f"
+  expect imports.map(each => each.has_as) == [false, true, false]
+}
+
+test "a call lists its keywords, and counts the arguments that are written out" {
+  [call] = links_in("a.b(1, *c, 2, d=3, **e), a(1), a.b.c(d=1)").calls else panic("one call")
+  expect call.callee.name == "a" and call.attribute == "b" and call.positional_count == 2
+  expect call.keywords.map(each => each.name) == ["d"]
+}
+
+test "a variable has a value only if it's set just once" {
+  expect values_in("import a, b as c, d.e\nfrom f import g as h")
+    == `a@0=module("a") c@0=module("b") h@0=imported("f", "g")`
+
+  again = each("a = 1", "a += 1", "import a", "for a in b: pass", "class B:\n  global a\n  a = 1")
+  expect not values_in("import a\n{again}").contains("a@0")
+  harmless = each("del a", "a: int", "[0 for a in b]", "lambda a: 0")
+  expect values_in("import a\n{harmless}") == `a@0=module("a")`
+}
+
+test "a method's first parameter is an instance, unless it's static or set again" {
+  method = each("def f(me, you): pass", "async def f(me, /): pass", "@a\n  def f(me): pass")
+  expect values_in("class C:\n  {method}") == "C@0=class_object(1) f@1=function(2) me@2=instance(1)"
+
+  other = each(
+    "@staticmethod\n  def f(me): pass",
+    "def f(*me): pass",
+    "f = lambda me: 0",
+    "def f(me): me = 1",
+    "def f():\n    def g(me): pass",
+    "def f(me):\n    def g():\n      nonlocal me\n      me += 1",
+  )
+
+  expect not values_in("class C:\n  {other}").contains("instance")
+}
+
+test "a header lists the parameters that a keyword can give" {
+  header = links_in("def f(a, /, b, *c, d): pass").headers[1]
+  expect header.parameters.map(each => (each.name, each.position)) == [("b", 1), ("d", none)]
+  expect not header.is_open and not links_in("class C(): pass").headers[1].is_open
+
+  head = each("@a\ndef f()", "def f(**a)", "@a\nclass C", "class C(a)", "class C(metaclass=a)")
+  expect links_in("{head}: pass").headers[1].is_open
+}
