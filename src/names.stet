@@ -214,6 +214,9 @@ pub fn Names.is_visible(self, id: DefinitionId, from: Size) -> Bool {
   @resolve(from, @definitions[id].name) == id
 }
 
+// Returns the variables that this scope owns, in the order of the text.
+pub fn Names.defined_in(self, scope: Size) -> List<DefinitionId> { @by_stored_name[scope].values() }
+
 // Does the file read this builtin, and not just a variable of its own with the same name?
 pub fn Names.uses_builtin(self, name: Text) -> Bool {
   claim result == reads_builtin(@outline, name)
