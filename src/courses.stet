@@ -1,5 +1,5 @@
 // The files that are checked together, and where a name in one of them leads.
-import ./names { DefinitionId, Names }
+import ./names { Definition, DefinitionId, Names }
 import ./outline { Links, Reference }
 
 // A position in `Course.files`.
@@ -18,17 +18,52 @@ pub type TargetKind = sibling | instance | function | class_object
 // is the name in that import.
 pub data Target { kind: TargetKind, file: FileId, scope: Size, module: Text? }
 
-pub type Course { pub readonly files: List<File>, by_place: Map<Text, FileId> }
+pub type Course {
+  pub readonly files: List<File>,
+  by_place: Map<Text, FileId>,
+  attributes: Set<Text>,
+}
+  claim every name: Text {
+    @attributes.has(name) == any file in @files { file.sets_attribute(name) }
+  }
+
+// Does the file assign an attribute of this name, or define it in a class's body?
+spec fn File.sets_attribute(self, name: Text) -> Bool {
+  (any each in @names.outline.links.assignments { each.stored == name })
+    or any each in @names.definitions { each.stored == name and is_in_class(@names, each) }
+}
+
+fn is_in_class(names: Names, definition: Definition) -> Bool {
+  definition.site is some(site) and names.outline.scopes.get(site.home)?.kind == :class_body
+}
+
+fn File.attributes(self) -> List<Text> {
+  claim every name: Text { result.has(name) == @sets_attribute(name) }
+
+  in_classes = @names.definitions.filter(each => is_in_class(@names, each))
+  @links().assignments.map(each => each.stored) + in_classes.map(each => each.stored)
+}
 
 pub fn Course.new(take files: List<File>) -> Course {
   claim identical(result.files, old files)
 
-  var by_place = Map<Text, FileId>()
+  var by_place = Map<Text, FileId>(), attributes = Set<Text>()
   for id, file in files {
     for place in file.places { by_place[place] = id }
+    attributes.extend(file.attributes())
   }
 
-  Course { files, by_place }
+  Course { files, by_place, attributes }
+}
+
+pub spec fn Course.sets_attribute(self, name: Text) -> Bool {
+  any file in @files { file.sets_attribute(name) }
+}
+
+pub fn Course.has_attribute(self, name: Text) -> Bool {
+  claim result == @sets_attribute(name)
+
+  @attributes.has(name)
 }
 
 fn beside(place: Str, name: Str) -> Text {

@@ -8,7 +8,7 @@ import ./slips { Slip, SlipKind, explains }
 // The two things that are compared: how a name looks, and the characters that Python reads.
 pub data Look { shape: List<Char>, chars: List<Char> }
 
-fn Look.of(lookalikes: Table, spelling: Str, name: Str) -> Look {
+pub fn Look.of(lookalikes: Table, spelling: Str, name: Str) -> Look {
   claim lookalikes.shape(spelling) returns _ and result.shape == lookalikes.shape(spelling)
   claim result.chars == name.char_list()
 
@@ -27,7 +27,7 @@ fn is_mark(char: Char) -> Bool {
 
 fn size_without_marks(chars: [Char]) -> Int { chars.count(char => not is_mark(char)) }
 
-spec fn is_one_slip(typed: [Char], meant: [Char]) -> Bool {
+pub spec fn is_one_slip(typed: [Char], meant: [Char]) -> Bool {
   typed.count(char => not is_mark(char)) >= 2
     and meant.count(char => not is_mark(char)) >= 2
     and any kind: SlipKind {
@@ -35,11 +35,11 @@ spec fn is_one_slip(typed: [Char], meant: [Char]) -> Bool {
     }
 }
 
-spec fn fits(typed: Look, meant: Look) -> Bool {
+pub spec fn fits(typed: Look, meant: Look) -> Bool {
   typed.shape == meant.shape or is_one_slip(typed.chars, meant.chars)
 }
 
-fn fit_of(typed: Look, meant: Look) -> Fit? {
+pub fn fit_of(typed: Look, meant: Look) -> Fit? {
   claim (result is not none) == fits(typed, meant)
   claim (result is some(:looks_same)) == (typed.shape == meant.shape)
 
