@@ -8,6 +8,7 @@ import printf
 import system
 import ./confusables
 import ./corrections
+import ./courses { Course, File, FileId }
 import ./lessons { Lesson }
 import ./lookalikes { InvalidTable, Table }
 import ./names { Names }
@@ -75,23 +76,28 @@ fn parse(name: Str, source: [u8]) -> Outline {
   }
 }
 
+fn load(lesson: Lesson) -> File {
+  // The bytes are this file's, and the names are those that Python found in them.
+  claim if succeeds {
+    result.name == lesson.name
+      and (any io.read(path, _) returned bytes { path == lesson.path and bytes == result.source })
+      and any Python.outline(given) returned parsed {
+        given == result.source and identical(parsed, result.names.outline)
+      }
+  }
+
+  source = io.read(lesson.path) catch e { fail Trouble { message: "{e.unquoted()}" } }
+  names = Names(parse(lesson.name, source))
+  File { name: lesson.name, source, names, places: [] }
+}
+
 // What to print about one file.
 data Checked { report_text: Text, patch: List<u8> }
 
-fn check_file(lesson: Lesson, lookalikes: Table, wants_patch: Bool) -> Checked {
-  // The names are those that Python found in this file.
-  claim before Names.new(outline) {
-    any io.read(path, _) returned bytes {
-      path == lesson.path
-        and any Python.outline(given) returned parsed {
-          given == bytes and identical(parsed, outline)
-        }
-    }
-  }
-
+fn check_file(course: Course, id: FileId, lookalikes: Table, wants_patch: Bool) -> Checked {
   // The report is given every finding, and no other.
   claim before report.write(_, reported, table, reported_pairs, reported_uses) {
-    (any Names.new(_) returned made { identical(made, reported) })
+    identical(reported, course.files[id].names)
       and identical(table, lookalikes)
       and reported_pairs == confusables.find(reported, lookalikes)
       and reported_uses == uses.find(reported, lookalikes)
@@ -99,27 +105,25 @@ fn check_file(lesson: Lesson, lookalikes: Table, wants_patch: Bool) -> Checked {
 
   // A patch goes from the file's own bytes to those bytes with only safe corrections.
   claim before patches.write(_, original, patched) {
-    (any io.read(path, _) returned bytes { path == lesson.path and bytes == original })
-      and any Names.new(_) returned made {
-        corrections.is_safely_corrected(original, made, lookalikes, patched)
-      }
+    original == course.files[id].source
+      and corrections.is_safely_corrected(original, course.files[id].names, lookalikes, patched)
   }
 
   // No finding is kept from the patch.
   claim before patches.write(_, _, patched) {
     any corrections.corrected(_, given_names, _, given_uses) returned output {
       output == patched
-        and (any Names.new(_) returned made { identical(made, given_names) })
+        and identical(given_names, course.files[id].names)
         and given_uses == uses.find(given_names, lookalikes)
     }
   }
 
   // Python has parsed what the patch leads to.
-  claim before patches.write(_, _, patched) { Python.outline(patched) returned _ }
+  claim before patches.write(_, _, patched) {
+    patched == course.files[id].source or Python.outline(patched) returned _
+  }
 
-  name = lesson.name
-  source = io.read(lesson.path) catch e { fail Trouble { message: "{e.unquoted()}" } }
-  names = Names(parse(name, source))
+  File { name, source, names, .. } = course.files[id]
   pairs = confusables.find(names, lookalikes)
   undefined = uses.find(names, lookalikes)
   report_text =
@@ -133,8 +137,8 @@ fn check_file(lesson: Lesson, lookalikes: Table, wants_patch: Bool) -> Checked {
   Checked { report_text, patch: patches.write(name, source, corrected) }
 }
 
-fn print_file(lesson: Lesson, lookalikes: Table, wants_patch: Bool) -> Outcome {
-  checked = check_file(lesson, lookalikes, wants_patch) catch trouble {
+fn print_file(course: Course, id: FileId, lookalikes: Table, wants_patch: Bool) -> Outcome {
+  checked = check_file(course, id, lookalikes, wants_patch) catch trouble {
     return complain(trouble.message)
   }
 
@@ -147,6 +151,31 @@ fn print_file(lesson: Lesson, lookalikes: Table, wants_patch: Bool) -> Outcome {
   }
 
   :found
+}
+
+// Checks these lessons as one course.
+fn print_course(group: [Lesson], lookalikes: Table, options: Options) -> Outcome {
+  // Only files that were just read are checked.
+  claim before check_file(course, _, _, _) {
+    every file in course.files {
+      any load(_) returned loaded { identical(loaded, file) }
+    }
+  }
+
+  var outcome = Outcome.clean, files = List<File>()
+  for lesson in group {
+    files.push(load(lesson) catch trouble {
+      outcome = complain(trouble.message)
+      continue
+    })
+  }
+
+  course = Course(files)
+  for id in 0..course.files.size {
+    outcome = worse(outcome, print_file(course, id, lookalikes, options.patch))
+  }
+
+  outcome
 }
 
 fn run(options: Options) -> Outcome {
@@ -171,8 +200,8 @@ fn run(options: Options) -> Outcome {
   }
 
   found = lessons.find(accepted, error => { outcome = complain("{error.unquoted()}") })
-  for lesson in found {
-    outcome = worse(outcome, print_file(lesson, chosen_table, options.patch))
+  for group in found.chunks(1) {
+    outcome = worse(outcome, print_course(group, chosen_table, options))
   }
 
   outcome
