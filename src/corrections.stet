@@ -1,6 +1,8 @@
 // Decides which corrections are safe to put in a patch, and makes them.
+import ./courses { Course, FileId }
 import ./edits { Edit, is_applied }
 import ./lookalikes { Table }
+import ./members { Findings }
 import ./names { Names }
 import ./outline { Occurrence }
 import ./scoping { declares, is_nonlocal, is_stored_as, owns, reads_builtin, stored_name }
@@ -20,6 +22,8 @@ pub type Obstacle =
   | too_early
   | may_be_coincidence
   | may_be_supplied(stray: Occurrence)
+  | names_variable
+  | member_slip
 
 pub fn Obstacle.reason(self) -> Text {
   match self {
@@ -33,6 +37,8 @@ pub fn Obstacle.reason(self) -> Text {
     :may_be_coincidence => "many words are one slip from a builtin, so this may be a coincidence"
     :may_be_supplied(stray) =>
       "{stray.spelling} on line {stray.line} isn't defined either, so other code may supply both"
+    :names_variable => "it also names a variable here"
+    :member_slip => "only a lookalike of a member is patched"
   }
 }
 
@@ -127,6 +133,26 @@ pub fn obstacle(
   none
 }
 
+pub fn member_obstacle(
+  course: Course,
+  findings: Findings,
+  suspect: members.Suspect,
+  meant: Candidate,
+) -> Obstacle? {
+  use = suspect.use
+  outline = course.files[use.file].names.outline
+  if use.word.is_in_string { return :in_string }
+
+  // The member may be in another file, and have letters that this one's encoding would garble.
+  is_garbled =
+    outline.has_other_encoding and not findings.member(suspect, meant).spelling.is_ascii()
+  if not outline.is_utf8 or is_garbled { return :not_utf8 }
+  if use.form is :plain_import(_) { return :names_variable }
+  if meant.fit is :slip(_) { return :member_slip }
+
+  none
+}
+
 // Does this edit cover exactly the use, and put the definition's own spelling there?
 spec fn replaces(change: Edit, names: Names, use: Occurrence, id: Int) -> Bool {
   change.start == use.start
@@ -176,25 +202,93 @@ spec fn is_safe(change: Edit, source: [u8], names: Names, lookalikes: Table) -> 
   }
 }
 
-pub spec fn is_safely_corrected(
-  source: [u8],
-  names: Names,
-  lookalikes: Table,
-  output: [u8],
-) -> Bool {
-  any changes: List<Edit> {
-    is_applied(source, changes, output)
-      and every change in changes { is_safe(change, source, names, lookalikes) }
+// Does this edit cover exactly the suspect's word, and put that member's own spelling there?
+spec fn replaces_word(change: Edit, findings: Findings, suspect: members.Suspect, id: Int) -> Bool {
+  change.start == suspect.use.word.start
+    and change.end - change.start == suspect.use.word.spelling.size
+    and findings.owners.get(suspect.owner) is some(owner)
+    and owner.members.get(id) is some(meant)
+    and change.replacement == meant.spelling
+}
+
+fn member_edit(course: Course, findings: Findings, suspect: members.Suspect) -> Edit? {
+  claim if suspect.verdict is :meant(only)
+      and member_obstacle(course, findings, suspect, only) is none {
+    result is some(change) and replaces_word(change, findings, suspect, only.id)
+  } else {
+    result is none
+  }
+
+  word = suspect.use.word
+  :meant(only) = suspect.verdict else return none
+  if member_obstacle(course, findings, suspect, only) is not none { return none }
+  Edit {
+    start: word.start,
+    end: word.start + word.spelling.size,
+    replacement: findings.member(suspect, only).spelling,
   }
 }
 
-// Returns `source` with each safe correction made.
-pub fn corrected(
+// An edit replaces a use that's no member with the only member of its own owner that fits, and only
+// if that owner is closed and that member looks the same. It changes no string, and no variable's
+// name.
+spec fn is_safe_for_member(
+  change: Edit,
+  course: Course,
+  id: Int,
+  lookalikes: Table,
+  findings: Findings,
+) -> Bool {
+  file = course.files.get(id) else return false
+  any suspect in findings.suspects {
+    use = suspect.use
+    findings.owners.get(suspect.owner) is some(owner)
+      and owner.uses.has(use)
+      and use.file == id
+      and appears_at(file.source, use.word.spelling.bytes, use.word.start)
+      and members.is_unknown(owner, use)
+      and suspect.verdict is :meant(only)
+      and replaces_word(change, findings, suspect, only.id)
+      and members.is_meant(course, lookalikes, owner, use, only.id)
+      and members.looks_like(lookalikes, owner, use, only.id)
+      and not use.word.is_in_string
+      and use.form is not :plain_import(_)
+      and file.names.outline.is_utf8
+      and (change.replacement.is_ascii() or not file.names.outline.has_other_encoding)
+  }
+}
+
+spec fn are_safe(
+  changes: [Edit],
+  course: Course,
+  id: Int,
+  lookalikes: Table,
+  findings: Findings,
+) -> Bool {
+  course.files.get(id) is some(file) and every change in changes {
+    is_safe(change, file.source, file.names, lookalikes)
+      or is_safe_for_member(change, course, id, lookalikes, findings)
+  }
+}
+
+pub spec fn is_safely_corrected(
+  course: Course,
+  id: Int,
+  lookalikes: Table,
+  findings: Findings,
+  output: [u8],
+) -> Bool {
+  course.files.get(id) is some(file) and any changes: List<Edit> {
+    is_applied(file.source, changes, output) and are_safe(changes, course, id, lookalikes, findings)
+  }
+}
+
+fn variable_edits(
   source: [u8],
   names: Names,
   lookalikes: ProofOnly<Table>,
   undefined: Undefined,
-) -> List<u8> {
+) -> List<Edit> {
   // The offsets come from Python, so make sure that they point at the names.
   require if names.outline.is_utf8 {
     every each in undefined.suspects { source[each.use.start..].starts_with(each.use.spelling) }
@@ -202,18 +296,12 @@ pub fn corrected(
 
   proved require every suspect in undefined.suspects { is_justified(names, lookalikes, suspect) }
   proved require is_first_stray(names, lookalikes, names.outline.occurrences, undefined.first_stray)
-  claim is_safely_corrected(source, names, lookalikes, result)
-
-  // Every correction that has no obstacle is made.
-  claim any changes: List<Edit> {
-    is_applied(source, changes, result)
-      and (every change in changes { is_safe(change, source, names, lookalikes) })
-      and every suspect in undefined.suspects {
-        if suspect.verdict is :meant(only)
-            and obstacle(names, undefined.first_stray, suspect.use, only) is none {
-          any change in changes { replaces(change, names, suspect.use, only.id) }
-        }
-      }
+  claim every change in result { is_safe(change, source, names, lookalikes) }
+  claim every suspect in undefined.suspects {
+    if suspect.verdict is :meant(only)
+        and obstacle(names, undefined.first_stray, suspect.use, only) is none {
+      any change in result { replaces(change, names, suspect.use, only.id) }
+    }
   }
 
   var changes = List<Edit>()
@@ -229,5 +317,80 @@ pub fn corrected(
     if edit_for(names, undefined.first_stray, suspect) is some(change) { changes.push(change) }
   }
 
-  edits.apply(source, changes)
+  changes
+}
+
+fn member_edits(
+  course: Course,
+  id: FileId,
+  lookalikes: ProofOnly<Table>,
+  findings: Findings,
+) -> List<Edit> {
+  require id < course.files.size
+  require if course.files[id].names.outline.is_utf8 {
+    every each in findings.suspects {
+      each.use.file != id
+        or course.files[id].source[each.use.word.start..].starts_with(each.use.word.spelling)
+    }
+  }
+
+  proved require members.are_found(course, lookalikes, findings)
+  claim every change in result { is_safe_for_member(change, course, id, lookalikes, findings) }
+  claim every suspect in findings.suspects {
+    if suspect.use.file == id
+        and suspect.verdict is :meant(only)
+        and member_obstacle(course, findings, suspect, only) is none {
+      any change in result { replaces_word(change, findings, suspect, only.id) }
+    }
+  }
+
+  var changes = List<Edit>()
+  for suspect in findings.suspects {
+    if suspect.use.file == id and member_edit(course, findings, suspect) is some(change) {
+      changes.push(change)
+    }
+  }
+
+  changes
+}
+
+// Returns the file's source with each safe correction made.
+pub fn corrected(
+  course: Course,
+  id: FileId,
+  lookalikes: ProofOnly<Table>,
+  undefined: Undefined,
+  findings: Findings,
+) -> List<u8> {
+  require id < course.files.size
+  spec names = course.files[id].names
+  proved require every suspect in undefined.suspects { is_justified(names, lookalikes, suspect) }
+  proved require is_first_stray(names, lookalikes, names.outline.occurrences, undefined.first_stray)
+  proved require members.are_found(course, lookalikes, findings)
+  claim is_safely_corrected(course, id, lookalikes, findings, result)
+
+  // Every correction that has no obstacle is made.
+  claim any changes: List<Edit> {
+    is_applied(course.files[id].source, changes, result)
+      and are_safe(changes, course, id, lookalikes, findings)
+      and (every suspect in undefined.suspects {
+        if suspect.verdict is :meant(only)
+            and obstacle(names, undefined.first_stray, suspect.use, only) is none {
+          any change in changes { replaces(change, names, suspect.use, only.id) }
+        }
+      })
+      and every suspect in findings.suspects {
+        if suspect.use.file == id
+            and suspect.verdict is :meant(only)
+            and member_obstacle(course, findings, suspect, only) is none {
+          any change in changes { replaces_word(change, findings, suspect, only.id) }
+        }
+      }
+  }
+
+  file = course.files[id]
+  var changes = variable_edits(file.source, file.names, lookalikes, undefined)
+  changes += member_edits(course, id, lookalikes, findings)
+  changes.sort_by_int(change => change.start)
+  edits.apply(file.source, changes)
 }

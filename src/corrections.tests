@@ -1,11 +1,14 @@
-import ./helpers { names_in }
+import ./helpers { course_of, names_in }
 
-fn fixed(source: Str) -> Text {
-  names = names_in(source)
+// Corrects a file as the command does without --members.
+fn fixed_bytes(source: [u8]) -> List<u8> {
+  course = Course([courses.File { name: "a.py", source, names: names_in(source), places: [] }])
   standard = Table.standard()
-  output = corrected(source, names, proof_only(standard), uses.find(names, standard))
-  output.into_text() else panic("it's UTF-8")
+  undefined = uses.find(course.files[0].names, standard)
+  corrected(course, 0, proof_only(standard), undefined, members.find(course, standard))
 }
+
+fn fixed(source: Str) -> Text { fixed_bytes(source).into_text() else panic("it's UTF-8") }
 
 // Returns what keeps the one correction in `source` out of the patch.
 fn held_back(source: [u8]) -> Obstacle? {
@@ -15,8 +18,7 @@ fn held_back(source: [u8]) -> Obstacle? {
   [only] = undefined.suspects else panic("there's one suspect")
   :meant(meant) = only.verdict else panic("one definition fits")
   found = obstacle(names, undefined.first_stray, only.use, meant)
-  expect (corrected(source, names, proof_only(standard), undefined) == source)
-    == (found is not none)
+  expect (fixed_bytes(source) == source) == (found is not none)
   found
 }
 
@@ -144,4 +146,43 @@ test "any other reason is given before a stray" {
   expect held_back("screen\nverbs = verb.split()") == :too_early
   expect held_back("screen\nscore = f'\{scroe}'") == :in_string
   expect held_back("screen\nscore = vars()\nscroe") == :may_be_made
+}
+
+// Corrects quiz.py as the command does with --members.
+fn fixed_quiz(quiz: Str, words: Str = "", kit: Str = "") -> Text {
+  course = course_of(quiz, words, kit)
+  standard = Table.standard()
+  undefined = uses.find(course.files[0].names, standard)
+  output = corrected(course, 0, proof_only(standard), undefined, members.find(course, standard))
+  output.into_text() else panic("it's UTF-8")
+}
+
+// Returns what keeps the last member's correction out of the patch.
+fn member_held_back(quiz: [u8], words: Str = "", kit: Str = "") -> Obstacle? {
+  course = course_of(quiz, words, kit)
+  findings = members.find(course, Table.standard())
+  suspect = findings.suspects.last_where(each => each.use.file == 0) else panic("there's a suspect")
+  :meant(only) = suspect.verdict else panic("one member fits")
+  member_obstacle(course, findings, suspect, only)
+}
+
+test "members and variables are corrected together, and a member's use is no stray" {
+  quiz = "import words\nfrom words import ᏟAT as score\nwords.ᏟAT += scroe\ndel words.ᏟAT, words.x"
+  expect fixed_quiz(quiz, "CAT = 1") == quiz.replace("Ꮯ", "C").replace("scroe", "score")
+}
+
+test "a member's correction is left to the author for the first reason that applies" {
+  words = "CAT = 1"
+  expect member_held_back("import words\nf'\{words.CTA}'", words) == :in_string
+  expect member_held_back(concat(["# coding: latin-1\nfrom words import CTA # ", [0xe9]]), words)
+    == :not_utf8
+  expect member_held_back("from words import CTA", words) == :names_variable
+  expect member_held_back("from words import CTA as CTA", words) == :member_slip
+  expect member_held_back("import words\nscreen, words.ᏟAT", words) is none
+}
+
+test "a file of plain ASCII in another encoding isn't given a sibling's Cherokee" {
+  quiz = "import words\nwords.CAT"
+  expect member_held_back("# coding: latin-1\n{quiz}", "ᏟAT = 1") == :not_utf8
+  expect member_held_back("{each("# coding: utf8\n", "\u{feff}")}{quiz}", "ᏟAT = 1") is none
 }

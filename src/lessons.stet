@@ -3,8 +3,24 @@ import cli
 import io
 import system
 
-// `name` is for messages and patches.
-pub data Lesson { name: Text, path: Path }
+// One way to reach a file. `name` is for messages and patches.
+pub data Route { name: Text, path: Path }
+
+// A file, with its first route's name and path, and every route that the command line gives to it.
+pub data Lesson { name: Text, path: Path, routes: List<Route> = [] }
+
+// Returns the paths that say which folder the lesson is in: each as it was named, and as it is once
+// links are followed. A pipe has only the first kind.
+pub fn Lesson.places(self) -> List<Text> {
+  var places = List<Text>()
+  for route in @routes {
+    root = if route.name.starts_with("/") { "/" } else { "" }
+    places.push(root + route.name.split('/').filter(part => part != "" and part != ".").join("/"))
+    places.push(io.real_path(route.path) catch io.Error { reason: :missing, .. } { continue })
+  }
+
+  places
+}
 
 // Hidden files and installed packages aren't the author's lessons.
 fn is_skipped(relative: Str) -> Bool {
@@ -21,18 +37,19 @@ pub fn find(operands: [cli.File], on_failure: fn(io.Error)) -> List<Lesson> {
       continue
     }
 
-    for (stat, lesson) in found {
-      _ = by_identity.get_or_insert((stat.device, stat.inode), lesson)
+    for (stat, route) in found {
+      first = Lesson { name: route.name, path: route.path }
+      by_identity.get_or_insert((stat.device, stat.inode), first).routes.push(route)
     }
   }
 
   by_identity.values()
 }
 
-fn in_operand(operand: cli.File, on_failure: fn(io.Error)) -> List<(system.Stat, Lesson)> {
+fn in_operand(operand: cli.File, on_failure: fn(io.Error)) -> List<(system.Stat, Route)> {
   path = operand.path()
   stat = io.stat(path) else fail io.error(path, :missing)
-  if stat.kind != :folder { return [(stat, Lesson { name: operand.text(), path })] }
+  if stat.kind != :folder { return [(stat, Route { name: operand.text(), path })] }
 
   folder = operand.text().trim_suffix("/")
   io
@@ -42,5 +59,5 @@ fn in_operand(operand: cli.File, on_failure: fn(io.Error)) -> List<(system.Stat,
         and entry.name.ends_with(".py")
         and not is_skipped(entry.name)
     )
-    .map(entry => (entry.stat, Lesson { name: "{folder}/{entry.name}", path: entry.path }))
+    .map(entry => (entry.stat, Route { name: "{folder}/{entry.name}", path: entry.path }))
 }

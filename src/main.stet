@@ -1,16 +1,16 @@
-// lookalike [--patch] [--table FILE] PATH...
+// lookalike [--members] [--patch] [--table FILE] PATH...
 //
 // Exits with 0 if it found nothing, 1 if it found something, and 2 if it couldn't check everything.
 import cli
 import glue
 import io
-import printf
 import system
 import ./confusables
 import ./corrections
 import ./courses { Course, File, FileId }
 import ./lessons { Lesson }
 import ./lookalikes { InvalidTable, Table }
+import ./members { Findings }
 import ./names { Names }
 import ./outline { InvalidPython, Outline, Python }
 import ./patches
@@ -27,6 +27,7 @@ claim never uses patches.write except [check_file]
 // Finds Python names that look alike but differ.
 data Options {
   paths: List<cli.File>,  // Python files, or folders to search for them
+  members: Bool,          // also check imports, attributes and keyword arguments
   patch: Bool,            // print the corrections as a patch, and the report on standard error
   table_file: cli.File?,  // use this table of lookalikes in place of the standard one
   print_table: Bool,      // print the standard table, to start your own from
@@ -64,8 +65,8 @@ fn read_table(file: cli.File) -> Table {
   }
 }
 
-fn parse(name: Str, source: [u8]) -> Outline {
-  Python.outline(source) catch e {
+fn parse(name: Str, source: [u8], wants_links: Bool = false) -> Outline {
+  (if wants_links { Python.outline_with_links(source) } else { Python.outline(source) }) catch e {
     fail match e {
       InvalidPython(error) => {
         place = if error.line is some(line) { "{name}:{line}" } else { name }
@@ -76,45 +77,68 @@ fn parse(name: Str, source: [u8]) -> Outline {
   }
 }
 
-fn load(lesson: Lesson) -> File {
+fn load(lesson: Lesson, wants_members: Bool) -> File {
   // The bytes are this file's, and the names are those that Python found in them.
   claim if succeeds {
     result.name == lesson.name
       and (any io.read(path, _) returned bytes { path == lesson.path and bytes == result.source })
-      and any Python.outline(given) returned parsed {
-        given == result.source and identical(parsed, result.names.outline)
+      and if wants_members {
+        any Python.outline_with_links(given) returned parsed {
+          given == result.source and identical(parsed, result.names.outline)
+        }
+      } else {
+        any Python.outline(given) returned parsed {
+          given == result.source and identical(parsed, result.names.outline)
+        }
       }
   }
 
   source = io.read(lesson.path) catch e { fail Trouble { message: "{e.unquoted()}" } }
-  names = Names(parse(lesson.name, source))
-  File { name: lesson.name, source, names, places: [] }
+  names = Names(parse(lesson.name, source, wants_members))
+  if not wants_members { return File { name: lesson.name, source, names, places: [] } }
+
+  places = lesson.places() catch e { fail Trouble { message: "{e.unquoted()}" } }
+  File { name: lesson.name, source, names, places }
 }
 
 // What to print about one file.
 data Checked { report_text: Text, patch: List<u8> }
 
-fn check_file(course: Course, id: FileId, lookalikes: Table, wants_patch: Bool) -> Checked {
+fn check_file(
+  course: Course,
+  id: FileId,
+  lookalikes: Table,
+  findings: Findings,
+  wants_patch: Bool,
+) -> Checked {
+  proved require members.are_found(course, lookalikes, findings)
+
   // The report is given every finding, and no other.
-  claim before report.write(_, reported, table, reported_pairs, reported_uses) {
-    identical(reported, course.files[id].names)
+  claim before report.write(
+    reported, reported_id, table, reported_pairs, reported_uses, reported_members,
+  ) {
+    identical(reported, course)
+      and reported_id == id
       and identical(table, lookalikes)
-      and reported_pairs == confusables.find(reported, lookalikes)
-      and reported_uses == uses.find(reported, lookalikes)
+      and reported_pairs == confusables.find(course.files[id].names, lookalikes)
+      and reported_uses == uses.find(course.files[id].names, lookalikes)
+      and identical(reported_members, findings)
   }
 
   // A patch goes from the file's own bytes to those bytes with only safe corrections.
   claim before patches.write(_, original, patched) {
     original == course.files[id].source
-      and corrections.is_safely_corrected(original, course.files[id].names, lookalikes, patched)
+      and corrections.is_safely_corrected(course, id, lookalikes, findings, patched)
   }
 
   // No finding is kept from the patch.
   claim before patches.write(_, _, patched) {
-    any corrections.corrected(_, given_names, _, given_uses) returned output {
+    any corrections.corrected(given, given_id, _, given_uses, given_members) returned output {
       output == patched
-        and identical(given_names, course.files[id].names)
-        and given_uses == uses.find(given_names, lookalikes)
+        and identical(given, course)
+        and given_id == id
+        and given_uses == uses.find(course.files[id].names, lookalikes)
+        and identical(given_members, findings)
     }
   }
 
@@ -126,19 +150,26 @@ fn check_file(course: Course, id: FileId, lookalikes: Table, wants_patch: Bool) 
   File { name, source, names, .. } = course.files[id]
   pairs = confusables.find(names, lookalikes)
   undefined = uses.find(names, lookalikes)
-  report_text =
-    report.write(printf.replace_control_chars(name), names, lookalikes, pairs, undefined)
+  report_text = report.write(course, id, lookalikes, pairs, undefined, findings)
   if not wants_patch { return Checked { report_text, patch: [] } }
 
   // A name can't stand everywhere that another can. For example, `case None():` isn't valid.
-  corrected = corrections.corrected(source, names, proof_only(lookalikes), undefined)
+  corrected = corrections.corrected(course, id, proof_only(lookalikes), undefined, findings)
   if corrected != source { _ = parse("{name}, once corrected", corrected) }
 
   Checked { report_text, patch: patches.write(name, source, corrected) }
 }
 
-fn print_file(course: Course, id: FileId, lookalikes: Table, wants_patch: Bool) -> Outcome {
-  checked = check_file(course, id, lookalikes, wants_patch) catch trouble {
+fn print_file(
+  course: Course,
+  id: FileId,
+  lookalikes: Table,
+  findings: Findings,
+  wants_patch: Bool,
+) -> Outcome {
+  proved require members.are_found(course, lookalikes, findings)
+
+  checked = check_file(course, id, lookalikes, findings, wants_patch) catch trouble {
     return complain(trouble.message)
   }
 
@@ -156,23 +187,24 @@ fn print_file(course: Course, id: FileId, lookalikes: Table, wants_patch: Bool) 
 // Checks these lessons as one course.
 fn print_course(group: [Lesson], lookalikes: Table, options: Options) -> Outcome {
   // Only files that were just read are checked.
-  claim before check_file(course, _, _, _) {
+  claim before check_file(course, _, _, _, _) {
     every file in course.files {
-      any load(_) returned loaded { identical(loaded, file) }
+      any load(_, _) returned loaded { identical(loaded, file) }
     }
   }
 
   var outcome = Outcome.clean, files = List<File>()
   for lesson in group {
-    files.push(load(lesson) catch trouble {
+    files.push(load(lesson, options.members) catch trouble {
       outcome = complain(trouble.message)
       continue
     })
   }
 
   course = Course(files)
+  findings = members.find(course, lookalikes)
   for id in 0..course.files.size {
-    outcome = worse(outcome, print_file(course, id, lookalikes, options.patch))
+    outcome = worse(outcome, print_file(course, id, lookalikes, findings, options.patch))
   }
 
   outcome
@@ -200,8 +232,14 @@ fn run(options: Options) -> Outcome {
   }
 
   found = lessons.find(accepted, error => { outcome = complain("{error.unquoted()}") })
-  for group in found.chunks(1) {
-    outcome = worse(outcome, print_course(group, chosen_table, options))
+
+  // A member's use depends on the other files. Without --members, only one is held at a time.
+  if options.members {
+    return worse(outcome, print_course(found, chosen_table, options))
+  }
+
+  for alone in found.chunks(1) {
+    outcome = worse(outcome, print_course(alone, chosen_table, options))
   }
 
   outcome

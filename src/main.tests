@@ -383,3 +383,160 @@ test "a missing tone mark in a longer name is a slip" with scenarios {
     expect outcome.exit_code == 1 and outcome.stdout == "{patch}\n"
   })
 }
+
+// Runs a test's commands on a machine that has these files, each with a newline added.
+fn with_course(lessons: [(Str, Str)], scene: fn()) {
+  scenarios.run(main, autostart: false, () => {
+    for (name, text) in lessons { write_file(name, "{text}\n") }
+    scene()
+  })
+}
+
+const words_lesson = """
+  WORDS = ["ᎣᏏᏲ", "ᏩᏙ"]
+  ᎠᎹ = "water"
+
+  def ask(ᎠᏓ, tries=3):
+      return ᎠᏓ
+  """
+
+test "an open owner's lookalikes are reported, and not corrected" with scenarios {
+  game = """
+    from pygame.sprite import Sprite
+
+    class Tile(Sprite):
+        def show(self, ᎠᏓ):
+            self.WORD = ᎠᏓ
+            print(self.ᎳORD, self.WORDS)
+
+    class Board:
+        SIZE = 4
+        def show(self):
+            print(self.ᏚIZE, self.SIZES)
+
+    def say(ᎠᏓ, **style):
+        board = Board()
+        board.ᏚIZE = board.SIZES = 5
+
+    say(DᏓ=1, ᎠᎹ=2)
+    """
+
+  with_course([("game.py", game)], () => {
+    expect run_command("--members game.py") == found("""
+      game.py:6:20: ᎳORD isn't defined in Tile
+        WORD (line 5) looks the same
+          [Ꮃ]ORD  U+13B3 CHEROKEE LETTER LA
+          [W]ORD  U+0057 LATIN CAPITAL LETTER W
+        no correction: Tile may have other members
+      game.py:11:20: ᏚIZE isn't defined in Board
+        SIZE (line 9) looks the same
+          [Ꮪ]IZE  U+13DA CHEROKEE LETTER DU
+          [S]IZE  U+0053 LATIN CAPITAL LETTER S
+        no correction: Board may have other members
+      game.py:17:5: DᏓ isn't a parameter of say
+        ᎠᏓ (line 13) looks the same
+          [D]Ꮣ  U+0044 LATIN CAPITAL LETTER D
+          [Ꭰ]Ꮣ  U+13A0 CHEROKEE LETTER A
+        no correction: say may have other members
+      """)
+  })
+}
+
+test "other attributes and keywords stay unchecked" with scenarios {
+  quiz = """
+    import words, other
+    from words import ask
+    ask = print
+    ask(DᏓ=1)
+    print(other.ᎳORDS, words.prnt, words.nothing)
+
+    class Card:
+        def __init__(self, ᎠᏓ):
+            self.__WORD = self.SCORE = ᎠᏓ
+        def beats(self, rival):
+            return rival.ᏚCORE, self.__ᎳORD
+
+    class Deck:
+        def total(self):
+            return self.ᏚCORE
+
+    Card(ᎠᏓ=1, sеlf=2)
+    """
+
+  with_course(
+    [("quiz.py", quiz), ("words.py", words_lesson), ("old/other.py", "WORDS = []")],
+    () => { expect run_command("--members .") == CommandResult {} },
+  )
+}
+
+test "a file that's unreadable or not being checked is no sibling" with scenarios {
+  a = """
+    import broken, words
+    from b import ask, ᏟAT
+    ask(DᏓ=broken.ᎳORD, tries=words.DᎹ)
+    """
+
+  b = """
+    from a import ask
+    CAT = 1
+    """
+
+  output = """
+    a.py:2:20: ᏟAT isn't defined in b
+      CAT (b.py line 2) looks the same
+        [Ꮯ]AT  U+13DF CHEROKEE LETTER TLI
+        [C]AT  U+0043 LATIN CAPITAL LETTER C
+      correction by hand: CAT (it also names a variable here)
+    """
+
+  with_course(
+    [("a.py", a), ("b.py", b), ("broken.py", "WORD = ("), ("words.py", words_lesson)],
+    () => {
+      outcome = run_command("--members a.py b.py broken.py")
+      expect outcome.exit_code == 2 and outcome.stdout == "{output}\n"
+      expect outcome.stderr.contains("broken.py:1: Python can't read this file")
+    },
+  )
+}
+
+test "without --members, attributes and keywords aren't checked" with scenarios {
+  quiz = """
+    import words
+    WORD = words.DᎹ
+    words.ask(DᏓ=ᎳORD)
+    """
+
+  output = """
+    --- a/quiz.py
+    +++ b/quiz.py
+    @@ -1,3 +1,3 @@
+     import words
+     WORD = words.DᎹ
+    -words.ask(DᏓ=ᎳORD)
+    +words.ask(DᏓ=WORD)
+    """
+
+  with_course([("quiz.py", quiz), ("words.py", words_lesson)], () => {
+    outcome = run_command("--patch quiz.py words.py")
+    expect outcome.exit_code == 1 and outcome.stdout == "{output}\n"
+  })
+}
+
+test "a sibling is found however its folder is spelled" with scenarios {
+  quiz = each("unit/quiz.py", "./unit//quiz.py", "unit/../unit/quiz.py", "/here/unit/quiz.py")
+  with_course([("unit/quiz.py", "import words\nwords.DᎹ"), ("unit/words.py", words_lesson)], () => {
+    outcome = run_command("--members {quiz} unit/words.py")
+    expect outcome.stdout.starts_with("{quiz}:2:7: DᎹ isn't defined in words\n")
+    expect run_command("--members unit/words.py {quiz}") == outcome
+  })
+}
+
+test "an owner has its own name, and a member has its own file's" with scenarios {
+  quiz = "import kit as k\nk.say(DᏓ=k.sаy)"
+  kit = "from words import ask as say"
+  with_course([("quiz.py", quiz), ("kit.py", kit), ("words.py", words_lesson)], () => {
+    report = run_command("--members .").stdout
+    expect report.contains("DᏓ isn't a parameter of ask\n  ᎠᏓ (words.py line 4) looks the same")
+    expect report.contains("sаy isn't defined in kit\n  say (kit.py line 1) looks the same")
+  })
+}

@@ -175,18 +175,26 @@ fn suspects_of(
 // What's wrong with the members of a whole course.
 pub data Findings { owners: List<Owner>, suspects: List<Suspect> }
 
-pub fn find(course: Course, lookalikes: Table) -> Findings {
-  claim every suspect in result.suspects {
-    is_justified(course, lookalikes, result.owners, suspect)
-  }
+pub fn Findings.member(self, suspect: Suspect, candidate: Candidate) -> read Member {
+  @owners[suspect.owner].members[candidate.id]
+}
 
-  claim every id, owner in result.owners {
-    every use in owner.uses {
-      if is_owed(course, lookalikes, owner, use) {
-        any suspect in result.suspects { suspect.owner == id and suspect.use == use }
+// Are the suspects just the owners' uses that have to be reported, each with its right verdict?
+pub spec fn are_found(course: Course, lookalikes: Table, findings: Findings) -> Bool {
+  (every suspect in findings.suspects {
+    is_justified(course, lookalikes, findings.owners, suspect)
+  })
+    and every id, owner in findings.owners {
+      every use in owner.uses {
+        if is_owed(course, lookalikes, owner, use) {
+          any suspect in findings.suspects { suspect.owner == id and suspect.use == use }
+        }
       }
     }
-  }
+}
+
+pub fn find(course: Course, lookalikes: Table) -> Findings {
+  claim are_found(course, lookalikes, result)
 
   all_owners = owners.find(course)
   var suspects = List<Suspect>()

@@ -5,6 +5,7 @@ positions, so a walk over the syntax tree joins the two.
 """
 import ast
 import builtins
+import codecs
 import io
 import re
 import symtable
@@ -78,7 +79,8 @@ def read(source, walk_class):
 
     walk = walk_class(words, tree, table, unbound)
     occurrences = sorted(walk.occurrences, key=lambda each: each.start)
-    return Outline(text, text.encode() == source, walk.scopes, occurrences, BUILTINS, walk.has_star_import, walk.links())
+    has_other_encoding = codecs.lookup(encoding).name not in ("utf-8", "utf-8-sig")
+    return Outline(text, text.encode() == source, has_other_encoding, walk.scopes, occurrences, BUILTINS, walk.has_star_import, walk.links())
 
 
 def character_name(char):

@@ -86,7 +86,8 @@ pub type Scopes = List<Scope>
 
 pub data Outline {
   text: Text,
-  is_utf8: Bool,  // The text is the file's own bytes, and wasn't decoded from others.
+  is_utf8: Bool,             // The text is the file's own bytes, and wasn't decoded from others.
+  has_other_encoding: Bool,  // It declares one that isn't UTF-8, even if its text is plain ASCII.
   scopes: Scopes,
   occurrences: List<Occurrence>,  // In the order of the text.
   builtins: List<Text>,

@@ -1,11 +1,15 @@
 // Words a file's findings for its author.
+import printf
 import ./confusables { Pair }
-import ./corrections
+import ./corrections { Obstacle }
+import ./courses { Course, FileId }
 import ./lookalikes { Table, code_of }
+import ./members { Findings }
 import ./names { Definition, Names }
 import ./outline { Occurrence, Python }
+import ./owners { Owner }
 import ./slips { SlipKind }
-import ./uses { Candidate, Suspect, Undefined }
+import ./uses { Fit, Suspect, Undefined }
 
 // One finding's lines, and the place in the file that they're about.
 data Entry { start: Size, line: Size, text: Text }
@@ -57,43 +61,61 @@ table slip_style(kind: SlipKind) -> (Str, Size, Size) {
   :swapped => ("two characters are swapped", 2, 2)
 }
 
-fn mention(definition: Definition) -> Text {
+// A definition or a member, and where it's defined.
+data Mention { spelling: Text, name: Text, place: Text }
+
+fn Mention.text(self) -> Text { "{@spelling} ({@place})" }
+
+fn mention(definition: Definition) -> Mention {
   place = if definition.site is some(site) { "line {site.line}" } else { "built in" }
-  "{definition.spelling} ({place})"
+  Mention { spelling: definition.spelling, name: definition.name, place }
+}
+
+fn member_mention(owner: Owner, id: Size, from: FileId) -> Mention {
+  member = owner.members[id]
+  file = if owner.target.module is some(module) and owner.target.file != from {
+    "{module}.py "
+  } else {
+    ""
+  }
+
+  Mention { spelling: member.spelling, name: member.name, place: "{file}line {member.line}" }
 }
 
 fn pair_entry(names: Names, lookalikes: Table, pair: Pair) -> Entry {
   first = names.definitions[pair.first]
   second = names.definitions[pair.second]
   site = second.site else panic("a builtin is never the second of a pair")
-  text = "{second.spelling} looks like {mention(first)}, but is a different name\n"
+  text = "{second.spelling} looks like {mention(first).text()}, but is a different name\n"
     + lookalike_rows(lookalikes, second.spelling, first.spelling)
     + "  no correction: both are defined, so rename one by hand\n"
 
   Entry { start: site.start, line: site.line, text }
 }
 
-fn candidate_lines(names: Names, lookalikes: Table, use: Occurrence, candidate: Candidate) -> Text {
-  meant = names.definitions[candidate.id]
-  match candidate.fit {
-    :looks_same => "  {mention(meant)} looks the same\n"
-      + lookalike_rows(lookalikes, use.spelling, meant.spelling)
+fn candidate_lines(lookalikes: Table, spelling: Str, name: Str, meant: Mention, fit: Fit) -> Text {
+  match fit {
+    :looks_same =>
+      "  {meant.text()} looks the same\n" + lookalike_rows(lookalikes, spelling, meant.spelling)
     :slip(slip) => {
       (wording, typed_count, meant_count) = slip_style(slip.kind)
-      "  {mention(meant)} is one slip away: {wording}\n"
-        + marked_row(use.name.char_list(), slip.at, typed_count)
+      "  {meant.text()} is one slip away: {wording}\n"
+        + marked_row(name.char_list(), slip.at, typed_count)
         + marked_row(meant.name.char_list(), slip.at, meant_count)
     }
   }
+}
+
+fn offer(spelling: Str, obstacle: Obstacle?) -> Text {
+  found = obstacle else return "correction: {spelling}"
+  "correction by hand: {spelling} ({found.reason()})"
 }
 
 fn advice(names: Names, first_stray: Occurrence?, suspect: Suspect) -> Text {
   match suspect.verdict {
     :meant(only) => {
       spelling = names.definitions[only.id].spelling
-      obstacle = corrections.obstacle(names, first_stray, suspect.use, only)
-        else return "correction: {spelling}"
-      "correction by hand: {spelling} ({obstacle.reason()})"
+      offer(spelling, corrections.obstacle(names, first_stray, suspect.use, only))
     }
     :several_fit => "no correction: {suspect.candidates.size} definitions fit"
     :may_be_imported => "no correction: an `import *` may define this name, or another like it"
@@ -108,10 +130,51 @@ fn suspect_entry(
 ) -> Entry {
   use = suspect.use
   text = "{use.spelling} isn't defined here\n"
-    + suspect.candidates.map(each => candidate_lines(names, lookalikes, use, each)).join("")
+    + suspect.candidates
+      .map(
+        each => candidate_lines(
+          lookalikes,
+          use.spelling,
+          use.name,
+          mention(names.definitions[each.id]),
+          each.fit,
+        )
+      )
+      .join("")
     + "  {advice(names, first_stray, suspect)}\n"
 
   Entry { start: use.start, line: use.line, text }
+}
+
+fn member_advice(course: Course, findings: Findings, suspect: members.Suspect) -> Text {
+  match suspect.verdict {
+    :meant(only) => {
+      spelling = findings.member(suspect, only).spelling
+      offer(spelling, corrections.member_obstacle(course, findings, suspect, only))
+    }
+    :several_fit => "no correction: {suspect.candidates.size} definitions fit"
+    :may_have_others =>
+      "no correction: {findings.owners[suspect.owner].name} may have other members"
+  }
+}
+
+fn member_entry(
+  course: Course,
+  lookalikes: Table,
+  findings: Findings,
+  suspect: members.Suspect,
+) -> Entry {
+  owner = findings.owners[suspect.owner]
+  word = suspect.use.word
+  relation = if suspect.use.form is :keyword(_) { "a parameter of" } else { "defined in" }
+  var text = "{word.spelling} isn't {relation} {owner.name}\n"
+  for each in suspect.candidates {
+    meant = member_mention(owner, each.id, suspect.use.file)
+    text += candidate_lines(lookalikes, word.spelling, word.name, meant, each.fit)
+  }
+
+  text += "  {member_advice(course, findings, suspect)}\n"
+  Entry { start: word.start, line: word.line, text }
 }
 
 // Counts characters from 1, as an editor does.
@@ -122,16 +185,25 @@ fn column_at(text: Str, offset: Size) -> Int {
 }
 
 pub fn write(
-  file: Str,
-  names: Names,
+  course: Course,
+  id: FileId,
   lookalikes: Table,
   pairs: [Pair],
   undefined: Undefined,
+  findings: Findings,
 ) -> Text {
+  file = printf.replace_control_chars(course.files[id].name)
+  names = course.files[id].names
   var entries = pairs.map(pair => pair_entry(names, lookalikes, pair))
   entries += undefined.suspects.map(
     suspect => suspect_entry(names, lookalikes, undefined.first_stray, suspect)
   )
+  for suspect in findings.suspects {
+    if suspect.use.file == id {
+      entries.push(member_entry(course, lookalikes, findings, suspect))
+    }
+  }
+
   entries.sort_by_int(entry => entry.start)
   entries
     .map(entry => "{file}:{entry.line}:{column_at(names.outline.text, entry.start)}: {entry.text}")
