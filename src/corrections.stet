@@ -24,6 +24,7 @@ pub type Obstacle =
   | may_be_supplied(stray: Occurrence)
   | names_variable
   | member_slip
+  | given_twice
 
 pub fn Obstacle.reason(self) -> Text {
   match self {
@@ -39,6 +40,7 @@ pub fn Obstacle.reason(self) -> Text {
       "{stray.spelling} on line {stray.line} isn't defined either, so other code may supply both"
     :names_variable => "it also names a variable here"
     :member_slip => "only a lookalike of a member is patched"
+    :given_twice => "the call would give it twice"
   }
 }
 
@@ -133,6 +135,22 @@ pub fn obstacle(
   none
 }
 
+// Would the call give this parameter twice, once all of its keywords were corrected?
+fn is_given_twice(
+  course: Course,
+  findings: Findings,
+  suspect: members.Suspect,
+  meant: Candidate,
+) -> Bool {
+  use = suspect.use
+  :keyword(at) = use.form else return false
+  call = course.files[use.file].links().calls[at]
+  parameter = findings.member(suspect, meant)
+  (parameter.position is some(position) and position < call.positional_count)
+    or call.keywords.any(each => each.name == parameter.stored)
+    or findings.times_meant[(use.file, at, meant.id)] > 1
+}
+
 pub fn member_obstacle(
   course: Course,
   findings: Findings,
@@ -149,6 +167,7 @@ pub fn member_obstacle(
   if not outline.is_utf8 or is_garbled { return :not_utf8 }
   if use.form is :plain_import(_) { return :names_variable }
   if meant.fit is :slip(_) { return :member_slip }
+  if is_given_twice(course, findings, suspect, meant) { return :given_twice }
 
   none
 }

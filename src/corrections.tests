@@ -186,3 +186,24 @@ test "a file of plain ASCII in another encoding isn't given a sibling's Cherokee
   expect member_held_back("# coding: latin-1\n{quiz}", "ᏟAT = 1") == :not_utf8
   expect member_held_back("{each("# coding: utf8\n", "\u{feff}")}{quiz}", "ᏟAT = 1") is none
 }
+
+test "a keyword is held back just if its parameter is given another way" {
+  words = "def f(a, /, CAT, *b, DOG): pass\nclass C:\n  def __init__(self, a, CAT): pass"
+  twice = each(
+    "f(1, 2, ᏟAT=1)",
+    "f(*a, 1, 2, ᏟAT=1)",
+    "f(ᏟAT=1, \u{ff23}AT=1)",
+    "f(CTA=1, ᏟAT=1)",
+    "C(1, 2, ᏟAT=1)",
+  )
+
+  expect member_held_back("import words\nwords.{twice}", words) == :given_twice
+
+  once = each("f(1, ᏟAT=f(CAT=1))", "f(1, 2, 3, ᎠOG=1)", "f(*a, ᏟAT=1, **b)", "C(1, ᏟAT=1)")
+  expect member_held_back("import words\nwords.{once}", words) is none
+}
+
+test "two keywords aren't both corrected to one parameter" {
+  quiz = "def f(CAT, DOG): pass\nf(ᏟAT=1, CᎪT=2, ᎠOG=3), f(CAᎢ=4)"
+  expect fixed_quiz(quiz) == "def f(CAT, DOG): pass\nf(ᏟAT=1, CᎪT=2, DOG=3), f(CAT=4)"
+}

@@ -540,3 +540,37 @@ test "an owner has its own name, and a member has its own file's" with scenarios
     expect report.contains("sаy isn't defined in kit\n  say (kit.py line 1) looks the same")
   })
 }
+
+test "a keyword isn't patched if the call would give it twice" with scenarios {
+  ask = """
+    def ask(ᎠᏓ, CAT=0, HAT=0):
+        return ᎠᏓ
+
+    ask("wood", DᏓ=1)
+    ask(ᎠᏓ="wood", DᏓ=1)
+    ask("wood", ᏟAT=1)
+    """
+
+  with_course([("ask.py", ask)], () => {
+    expect run_command("--members ask.py") == found("""
+      ask.py:4:13: DᏓ isn't a parameter of ask
+        ᎠᏓ (line 1) looks the same
+          [D]Ꮣ  U+0044 LATIN CAPITAL LETTER D
+          [Ꭰ]Ꮣ  U+13A0 CHEROKEE LETTER A
+        correction by hand: ᎠᏓ (the call would give it twice)
+      ask.py:5:16: DᏓ isn't a parameter of ask
+        ᎠᏓ (line 1) looks the same
+          [D]Ꮣ  U+0044 LATIN CAPITAL LETTER D
+          [Ꭰ]Ꮣ  U+13A0 CHEROKEE LETTER A
+        correction by hand: ᎠᏓ (the call would give it twice)
+      ask.py:6:13: ᏟAT isn't a parameter of ask
+        CAT (line 1) looks the same
+          [Ꮯ]AT  U+13DF CHEROKEE LETTER TLI
+          [C]AT  U+0043 LATIN CAPITAL LETTER C
+        HAT (line 1) is one slip away: one character is different
+          [Ꮯ]AT  U+13DF CHEROKEE LETTER TLI
+          [H]AT  U+0048 LATIN CAPITAL LETTER H
+        no correction: 2 definitions fit
+      """)
+  })
+}

@@ -173,10 +173,26 @@ fn suspects_of(
 }
 
 // What's wrong with the members of a whole course.
-pub data Findings { owners: List<Owner>, suspects: List<Suspect> }
+pub data Findings {
+  owners: List<Owner>,
+  suspects: List<Suspect>,
+  times_meant: Map<(FileId, Size, Size), Int>,  // By file, call and the parameter that's meant.
+}
 
 pub fn Findings.member(self, suspect: Suspect, candidate: Candidate) -> read Member {
   @owners[suspect.owner].members[candidate.id]
+}
+
+// Counts the keywords in each call that would be corrected to each parameter.
+fn count_meant(suspects: [Suspect]) -> Map<(FileId, Size, Size), Int> {
+  var counts = Map<(FileId, Size, Size), Int>()
+  for each in suspects {
+    if each.use.form is :keyword(call) and each.verdict is :meant(only) {
+      counts.increment((each.use.file, call, only.id))
+    }
+  }
+
+  counts
 }
 
 // Are the suspects just the owners' uses that have to be reported, each with its right verdict?
@@ -199,5 +215,6 @@ pub fn find(course: Course, lookalikes: Table) -> Findings {
   all_owners = owners.find(course)
   var suspects = List<Suspect>()
   for id in 0..all_owners.size { suspects += suspects_of(course, lookalikes, all_owners, id) }
-  Findings { owners: all_owners, suspects }
+  times_meant = count_meant(suspects)
+  Findings { owners: all_owners, suspects, times_meant }
 }
