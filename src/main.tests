@@ -574,3 +574,43 @@ test "a keyword isn't patched if the call would give it twice" with scenarios {
       """)
   })
 }
+
+test "a class's members are checked, and paired" with scenarios {
+  card = """
+    class Card:
+        LIMIT = 3
+
+        def __init__(self, ᏣᎳᎩ):
+            self.ᏣᎳᎩ = ᏣᎳᎩ
+            self.SCORE = 0
+
+        def right(self):
+            self.ᏚCORE = self.SCORE + 1
+            self.ᏞIMIT -= 1
+            print(f"\{self.ᏣWᎩ}", self.rihgt, self.hint)
+    """
+
+  with_course([("card.py", card)], () => {
+    expect run_command("--members card.py") == found("""
+      card.py:9:14: ᏚCORE looks like SCORE (line 6), but is a different name
+          [Ꮪ]CORE  U+13DA CHEROKEE LETTER DU
+          [S]CORE  U+0053 LATIN CAPITAL LETTER S
+        no correction: both are defined, so rename one by hand
+      card.py:10:14: ᏞIMIT isn't defined in Card
+        LIMIT (line 2) looks the same
+          [Ꮮ]IMIT  U+13DE CHEROKEE LETTER TLE
+          [L]IMIT  U+004C LATIN CAPITAL LETTER L
+        correction: LIMIT
+      card.py:11:23: ᏣWᎩ isn't defined in Card
+        ᏣᎳᎩ (line 5) looks the same
+          Ꮳ[W]Ꭹ  U+0057 LATIN CAPITAL LETTER W
+          Ꮳ[Ꮃ]Ꭹ  U+13B3 CHEROKEE LETTER LA
+        correction by hand: ᏣᎳᎩ (a patch never changes a string)
+      card.py:11:35: rihgt isn't defined in Card
+        right (line 8) is one slip away: two characters are swapped
+          ri[hg]t  U+0068 LATIN SMALL LETTER H, U+0067 LATIN SMALL LETTER G
+          ri[gh]t  U+0067 LATIN SMALL LETTER G, U+0068 LATIN SMALL LETTER H
+        correction by hand: right (only a lookalike of a member is patched)
+      """)
+  })
+}

@@ -1,20 +1,16 @@
 // Finds uses that are no member of their owner, and works out which member the author meant.
 import ./courses { Course, FileId }
 import ./lookalikes { Table }
+import ./member_pairs { Pair }
 import ./names { Names }
-import ./owners { Member, Owner, Use }
+import ./owners { Member, Owner, OwnerId, Use, is_compared }
 import ./scoping { reads_builtin }
 import ./uses { Candidate, Look, fit_of, fits, is_one_slip }
-
-// A position in a course's list of owners.
-pub type OwnerId = Size
 
 pub type Verdict = meant(Candidate) | several_fit | may_have_others
 
 // A use that's no member, with those that fit it. A candidate's id is its position among them all.
 pub data Suspect { owner: OwnerId, use: Use, candidates: List<Candidate>, verdict: Verdict }
-
-pub fn is_compared(name: Str) -> Bool { not name.starts_with("__") }
 
 // Through these builtins, a file can make members that aren't in its text.
 const member_makers: List<Text> = ["exec", "globals", "locals", "vars", "setattr"]
@@ -175,6 +171,7 @@ fn suspects_of(
 // What's wrong with the members of a whole course.
 pub data Findings {
   owners: List<Owner>,
+  pairs: List<Pair>,
   suspects: List<Suspect>,
   times_meant: Map<(FileId, Size, Size), Int>,  // By file, call and the parameter that's meant.
 }
@@ -211,10 +208,12 @@ pub spec fn are_found(course: Course, lookalikes: Table, findings: Findings) -> 
 
 pub fn find(course: Course, lookalikes: Table) -> Findings {
   claim are_found(course, lookalikes, result)
+  claim result.pairs == member_pairs.find(course, lookalikes, result.owners)
 
   all_owners = owners.find(course)
   var suspects = List<Suspect>()
   for id in 0..all_owners.size { suspects += suspects_of(course, lookalikes, all_owners, id) }
+  pairs = member_pairs.find(course, lookalikes, all_owners)
   times_meant = count_meant(suspects)
-  Findings { owners: all_owners, suspects, times_meant }
+  Findings { owners: all_owners, pairs, suspects, times_meant }
 }

@@ -3,6 +3,11 @@ import ./courses { Course, FileId, Target, TargetKind }
 import ./names { DefinitionId, Names }
 import ./outline { Assignment, Call, Reference, Word }
 
+// A position in a course's list of owners.
+pub type OwnerId = Size
+
+pub fn is_compared(name: Str) -> Bool { not name.starts_with("__") }
+
 // A member, as it's first defined.
 pub data Member {
   spelling: Text,

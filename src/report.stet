@@ -4,6 +4,7 @@ import ./confusables { Pair }
 import ./corrections { Obstacle }
 import ./courses { Course, FileId }
 import ./lookalikes { Table, code_of }
+import ./member_pairs
 import ./members { Findings }
 import ./names { Definition, Names }
 import ./outline { Occurrence, Python }
@@ -82,15 +83,27 @@ fn member_mention(owner: Owner, id: Size, from: FileId) -> Mention {
   Mention { spelling: member.spelling, name: member.name, place: "{file}line {member.line}" }
 }
 
+fn pair_text(lookalikes: Table, first: Mention, second: Str) -> Text {
+  "{second} looks like {first.text()}, but is a different name\n"
+    + lookalike_rows(lookalikes, second, first.spelling)
+    + "  no correction: both are defined, so rename one by hand\n"
+}
+
 fn pair_entry(names: Names, lookalikes: Table, pair: Pair) -> Entry {
-  first = names.definitions[pair.first]
   second = names.definitions[pair.second]
   site = second.site else panic("a builtin is never the second of a pair")
-  text = "{second.spelling} looks like {mention(first).text()}, but is a different name\n"
-    + lookalike_rows(lookalikes, second.spelling, first.spelling)
-    + "  no correction: both are defined, so rename one by hand\n"
-
+  text = pair_text(lookalikes, mention(names.definitions[pair.first]), second.spelling)
   Entry { start: site.start, line: site.line, text }
+}
+
+fn member_pair_entry(lookalikes: Table, owner: Owner, pair: member_pairs.Pair) -> Entry {
+  first = member_mention(owner, pair.first, owner.target.file)
+  second = owner.members[pair.second]
+  Entry {
+    start: second.start,
+    line: second.line,
+    text: pair_text(lookalikes, first, second.spelling),
+  }
 }
 
 fn candidate_lines(lookalikes: Table, spelling: Str, name: Str, meant: Mention, fit: Fit) -> Text {
@@ -198,6 +211,11 @@ pub fn write(
   entries += undefined.suspects.map(
     suspect => suspect_entry(names, lookalikes, undefined.first_stray, suspect)
   )
+  for pair in findings.pairs {
+    owner = findings.owners[pair.owner]
+    if owner.target.file == id { entries.push(member_pair_entry(lookalikes, owner, pair)) }
+  }
+
   for suspect in findings.suspects {
     if suspect.use.file == id {
       entries.push(member_entry(course, lookalikes, findings, suspect))
