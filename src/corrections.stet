@@ -1,5 +1,5 @@
 // Decides which corrections are safe to put in a patch, and makes them.
-import ./courses { Course, FileId }
+import ./courses { Course, File, FileId }
 import ./edits { Edit, is_applied }
 import ./lookalikes { Table }
 import ./members { Findings }
@@ -13,6 +13,7 @@ import ./uses {
 
 // Why a correction is left for the author to make.
 pub type Obstacle =
+  | in_doubt
   | in_string
   | not_utf8
   | may_be_made
@@ -26,8 +27,10 @@ pub type Obstacle =
   | member_slip
   | given_twice
 
-pub fn Obstacle.reason(self) -> Text {
+// `meant` is the correction's spelling.
+pub fn Obstacle.reason(self, meant: Str) -> Text {
   match self {
+    :in_doubt => "mend the import of {meant} first"
     :in_string => "a patch never changes a string"
     :not_utf8 => "the file isn't UTF-8"
     :may_be_made => "`exec`, `globals`, `locals` or `vars` may make this name as the file runs"
@@ -135,6 +138,19 @@ pub fn obstacle(
   none
 }
 
+// With --members, a variable that's in doubt comes before any other obstacle.
+pub fn variable_obstacle(
+  course: Course,
+  id: FileId,
+  findings: Findings,
+  first_stray: Occurrence?,
+  use: Occurrence,
+  meant: Candidate,
+) -> Obstacle? {
+  if findings.doubts(id, meant.id) { return :in_doubt }
+  obstacle(course.files[id].names, first_stray, use, meant)
+}
+
 // Would the call give this parameter twice, once all of its keywords were corrected?
 fn is_given_twice(
   course: Course,
@@ -159,11 +175,15 @@ pub fn member_obstacle(
 ) -> Obstacle? {
   use = suspect.use
   outline = course.files[use.file].names.outline
+  member = findings.member(suspect, meant)
+  if findings.doubts(findings.owners[suspect.owner].target.file, member.variable) {
+    return :in_doubt
+  }
+
   if use.word.is_in_string { return :in_string }
 
   // The member may be in another file, and have letters that this one's encoding would garble.
-  is_garbled =
-    outline.has_other_encoding and not findings.member(suspect, meant).spelling.is_ascii()
+  is_garbled = outline.has_other_encoding and not member.spelling.is_ascii()
   if not outline.is_utf8 or is_garbled { return :not_utf8 }
   if use.form is :plain_import(_) { return :names_variable }
   if meant.fit is :slip(_) { return :member_slip }
@@ -180,21 +200,28 @@ spec fn replaces(change: Edit, names: Names, use: Occurrence, id: Int) -> Bool {
     and change.replacement == meant.spelling
 }
 
-fn edit_for(names: Names, first_stray: Occurrence?, suspect: Suspect) -> Edit? {
+fn edit_for(
+  course: Course,
+  id: FileId,
+  findings: Findings,
+  first_stray: Occurrence?,
+  suspect: Suspect,
+) -> Edit? {
+  require id < course.files.size
   claim if suspect.verdict is :meant(only)
-      and obstacle(names, first_stray, suspect.use, only) is none {
-    result is some(change) and replaces(change, names, suspect.use, only.id)
+      and variable_obstacle(course, id, findings, first_stray, suspect.use, only) is none {
+    result is some(change) and replaces(change, course.files[id].names, suspect.use, only.id)
   } else {
     result is none
   }
 
   use = suspect.use
   :meant(only) = suspect.verdict else return none
-  if obstacle(names, first_stray, use, only) is not none { return none }
+  if variable_obstacle(course, id, findings, first_stray, use, only) is not none { return none }
   Edit {
     start: use.start,
     end: use.start + use.spelling.size,
-    replacement: names.definitions[only.id].spelling,
+    replacement: course.files[id].names.definitions[only.id].spelling,
   }
 }
 
@@ -207,8 +234,15 @@ spec fn is_guess(names: Names, lookalikes: Table, use: Occurrence, id: Int) -> B
 }
 
 // An edit replaces a name that has no definition with the only visible one that fits, and only
-// where that's harmless and isn't a guess.
-spec fn is_safe(change: Edit, source: [u8], names: Names, lookalikes: Table) -> Bool {
+// where that's harmless and isn't a guess, and that variable isn't in doubt.
+spec fn is_safe(
+  change: Edit,
+  course: Course,
+  file: FileId,
+  lookalikes: Table,
+  findings: Findings,
+) -> Bool {
+  File { source, names, .. } = course.files.get(file) else return false
   any use in names.outline.occurrences {
     appears_at(source, use.spelling.bytes, use.start)
       and is_undefined(names, use)
@@ -217,6 +251,7 @@ spec fn is_safe(change: Edit, source: [u8], names: Names, lookalikes: Table) -> 
           and is_only_fit(names, lookalikes, use, id)
           and is_harmless(names, use, id)
           and not is_guess(names, lookalikes, use, id)
+          and not findings.doubts(file, id)
       }
   }
 }
@@ -249,12 +284,12 @@ fn member_edit(course: Course, findings: Findings, suspect: members.Suspect) -> 
 }
 
 // An edit replaces a use that's no member with the only member of its own owner that fits, and only
-// if that owner is closed and that member looks the same. It changes no string, and no variable's
-// name.
+// if that owner is closed and that member looks the same and isn't in doubt. It changes no string,
+// and no variable's name.
 spec fn is_safe_for_member(
   change: Edit,
   course: Course,
-  id: Int,
+  id: FileId,
   lookalikes: Table,
   findings: Findings,
 ) -> Bool {
@@ -270,6 +305,7 @@ spec fn is_safe_for_member(
       and replaces_word(change, findings, suspect, only.id)
       and members.is_meant(course, lookalikes, owner, use, only.id)
       and members.looks_like(lookalikes, owner, use, only.id)
+      and not findings.doubts(owner.target.file, owner.members[only.id].variable)
       and not use.word.is_in_string
       and use.form is not :plain_import(_)
       and file.names.outline.is_utf8
@@ -280,19 +316,19 @@ spec fn is_safe_for_member(
 spec fn are_safe(
   changes: [Edit],
   course: Course,
-  id: Int,
+  id: FileId,
   lookalikes: Table,
   findings: Findings,
 ) -> Bool {
-  course.files.get(id) is some(file) and every change in changes {
-    is_safe(change, file.source, file.names, lookalikes)
+  every change in changes {
+    is_safe(change, course, id, lookalikes, findings)
       or is_safe_for_member(change, course, id, lookalikes, findings)
   }
 }
 
 pub spec fn is_safely_corrected(
   course: Course,
-  id: Int,
+  id: FileId,
   lookalikes: Table,
   findings: Findings,
   output: [u8],
@@ -303,37 +339,47 @@ pub spec fn is_safely_corrected(
 }
 
 fn variable_edits(
-  source: [u8],
-  names: Names,
+  course: Course,
+  id: FileId,
   lookalikes: ProofOnly<Table>,
   undefined: Undefined,
+  findings: Findings,
 ) -> List<Edit> {
+  require id < course.files.size
+
   // The offsets come from Python, so make sure that they point at the names.
-  require if names.outline.is_utf8 {
-    every each in undefined.suspects { source[each.use.start..].starts_with(each.use.spelling) }
+  require if course.files[id].names.outline.is_utf8 {
+    every each in undefined.suspects {
+      course.files[id].source[each.use.start..].starts_with(each.use.spelling)
+    }
   }
 
+  spec names = course.files[id].names
   proved require every suspect in undefined.suspects { is_justified(names, lookalikes, suspect) }
   proved require is_first_stray(names, lookalikes, names.outline.occurrences, undefined.first_stray)
-  claim every change in result { is_safe(change, source, names, lookalikes) }
+  claim every change in result { is_safe(change, course, id, lookalikes, findings) }
   claim every suspect in undefined.suspects {
     if suspect.verdict is :meant(only)
-        and obstacle(names, undefined.first_stray, suspect.use, only) is none {
+        and variable_obstacle(course, id, findings, undefined.first_stray, suspect.use, only)
+          is none {
       any change in result { replaces(change, names, suspect.use, only.id) }
     }
   }
 
   var changes = List<Edit>()
   for at, suspect in undefined.suspects {
-    invariant every change in changes { is_safe(change, source, names, lookalikes) }
+    invariant every change in changes { is_safe(change, course, id, lookalikes, findings) }
     invariant every done in undefined.suspects[..at] {
       if done.verdict is :meant(only)
-          and obstacle(names, undefined.first_stray, done.use, only) is none {
+          and variable_obstacle(course, id, findings, undefined.first_stray, done.use, only)
+            is none {
         any change in changes { replaces(change, names, done.use, only.id) }
       }
     }
 
-    if edit_for(names, undefined.first_stray, suspect) is some(change) { changes.push(change) }
+    if edit_for(course, id, findings, undefined.first_stray, suspect) is some(change) {
+      changes.push(change)
+    }
   }
 
   changes
@@ -394,7 +440,8 @@ pub fn corrected(
       and are_safe(changes, course, id, lookalikes, findings)
       and (every suspect in undefined.suspects {
         if suspect.verdict is :meant(only)
-            and obstacle(names, undefined.first_stray, suspect.use, only) is none {
+            and variable_obstacle(course, id, findings, undefined.first_stray, suspect.use, only)
+              is none {
           any change in changes { replaces(change, names, suspect.use, only.id) }
         }
       })
@@ -407,9 +454,8 @@ pub fn corrected(
       }
   }
 
-  file = course.files[id]
-  var changes = variable_edits(file.source, file.names, lookalikes, undefined)
+  var changes = variable_edits(course, id, lookalikes, undefined, findings)
   changes += member_edits(course, id, lookalikes, findings)
   changes.sort_by_int(change => change.start)
-  edits.apply(file.source, changes)
+  edits.apply(course.files[id].source, changes)
 }

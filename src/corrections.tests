@@ -207,3 +207,37 @@ test "two keywords aren't both corrected to one parameter" {
   quiz = "def f(CAT, DOG): pass\nf(ᏟAT=1, CᎪT=2, ᎠOG=3), f(CAᎢ=4)"
   expect fixed_quiz(quiz) == "def f(CAT, DOG): pass\nf(ᏟAT=1, CᎪT=2, DOG=3), f(CAT=4)"
 }
+
+test "no kind of use is corrected to the variable of a reported import" {
+  words = each("CAT = 1", "CAT = HAT = 1", "CAT = globals()", "ᏟAB = 1")
+  quiz = each(
+    "from words import ᏟAT\nCAT, CᎪT",
+    "def f():\n  global ᏟAT\n  from words import ᏟAT\nCAT",
+    "def f(ᏟAT):\n  from words import ᏟAT\nf(CAT=1)",
+    "import kit\nkit.CAT",
+    "from kit import CAT as pet",
+  )
+
+  expect fixed_quiz(quiz, words, "from words import ᏟAT") == quiz
+}
+
+// The body defines the name, which opens the sibling to it. So only a lookalike is reported.
+test "an import in a class's body puts that member in doubt, if it's reported" {
+  quiz = "class C:\n  from words import ᏟAT\n  def f(self): self.CAT"
+  expect fixed_quiz(quiz, each("CAT = 1", "CAT = HAT = 1", "CAT = globals()")) == quiz
+  expect fixed_quiz(quiz, "ᏟAB = 1").ends_with("self.ᏟAT")
+}
+
+test "doubt follows a spelling through the siblings that import it" {
+  quiz = "from kit import {each("ᏟAT", "ᏟAT as ᏟAT")}\nCAT"
+  kit = "from words import ᏟAT\n" + each("", "from quiz import ᏟAT")
+  expect fixed_quiz(quiz, "CAT = 1", kit) == quiz
+}
+
+test "doubt holds back no other correction" {
+  (words, kit) = ("CAT = 1", "from words import ᏟAT")
+  expect fixed_quiz("from kit import ᏟAT as DOG\nᎠOG", words, kit).ends_with("\nDOG")
+  expect fixed_quiz("{kit}\ndef f(ᏟAT): CAT", words).ends_with(": ᏟAT")
+  expect fixed_quiz("from other import ᏟAT\nCAT", words, kit).ends_with("\nᏟAT")
+  expect fixed_quiz("from words import CAT as ᏟAT\nCAT", words, kit).ends_with("\nᏟAT")
+}

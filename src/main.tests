@@ -614,3 +614,109 @@ test "a class's members are checked, and paired" with scenarios {
       """)
   })
 }
+
+test "imports, attributes and keywords are checked against a sibling" with scenarios {
+  quiz = """
+    import words
+    from words import ᎳORDS, ask
+    print(WORDS, words.DᎹ)
+    ask(DᏓ="wood", trise=1)
+    """
+
+  with_course([("unit/quiz.py", quiz), ("unit/words.py", words_lesson)], () => {
+    expect run_command("--members unit/quiz.py unit/words.py") == found("""
+      unit/quiz.py:2:19: ᎳORDS isn't defined in words
+        WORDS (words.py line 1) looks the same
+          [Ꮃ]ORDS  U+13B3 CHEROKEE LETTER LA
+          [W]ORDS  U+0057 LATIN CAPITAL LETTER W
+        correction by hand: WORDS (it also names a variable here)
+      unit/quiz.py:3:7: WORDS isn't defined here
+        ᎳORDS (line 2) looks the same
+          [W]ORDS  U+0057 LATIN CAPITAL LETTER W
+          [Ꮃ]ORDS  U+13B3 CHEROKEE LETTER LA
+        no correction: mend the import of ᎳORDS first
+      unit/quiz.py:3:20: DᎹ isn't defined in words
+        ᎠᎹ (words.py line 2) looks the same
+          [D]Ꮉ  U+0044 LATIN CAPITAL LETTER D
+          [Ꭰ]Ꮉ  U+13A0 CHEROKEE LETTER A
+        correction: ᎠᎹ
+      unit/quiz.py:4:5: DᏓ isn't a parameter of ask
+        ᎠᏓ (words.py line 4) looks the same
+          [D]Ꮣ  U+0044 LATIN CAPITAL LETTER D
+          [Ꭰ]Ꮣ  U+13A0 CHEROKEE LETTER A
+        correction: ᎠᏓ
+      unit/quiz.py:4:16: trise isn't a parameter of ask
+        tries (words.py line 4) is one slip away: two characters are swapped
+          tri[se]  U+0073 LATIN SMALL LETTER S, U+0065 LATIN SMALL LETTER E
+          tri[es]  U+0065 LATIN SMALL LETTER E, U+0073 LATIN SMALL LETTER S
+        correction by hand: tries (only a lookalike of a member is patched)
+      """)
+  })
+}
+
+test "members are patched through siblings, and an import in doubt isn't spread" with scenarios {
+  quiz = """
+    import words as w
+    from kit import Flash
+    from words import ᎳORDS
+    card = Flash(ᏣWᎩ=w.DᎹ)  # w.DᎹ
+    w.ask(DᏓ=WORDS, tries="DᏓ=")
+    """
+
+  kit = """
+    from .cards import Card as Flash
+    from words import ᎳORDS as ALL
+    """
+
+  cards = """
+    class Card:
+        def __init__(self, ᏣᎳᎩ):
+            self.ᏣᎳᎩ = ᏣᎳᎩ
+            self.show = lambda: screen.write(self.ᏣWᎩ)
+    """
+
+  output = """
+    --- a/quiz.py
+    +++ b/quiz.py
+    @@ -1,5 +1,5 @@
+     import words as w
+     from kit import Flash
+     from words import ᎳORDS
+    -card = Flash(ᏣWᎩ=w.DᎹ)  # w.DᎹ
+    -w.ask(DᏓ=WORDS, tries="DᏓ=")
+    +card = Flash(ᏣᎳᎩ=w.ᎠᎹ)  # w.DᎹ
+    +w.ask(ᎠᏓ=WORDS, tries="DᏓ=")
+    --- a/kit.py
+    +++ b/kit.py
+    @@ -1,2 +1,2 @@
+     from .cards import Card as Flash
+    -from words import ᎳORDS as ALL
+    +from words import WORDS as ALL
+    --- a/cards.py
+    +++ b/cards.py
+    @@ -1,4 +1,4 @@
+     class Card:
+         def __init__(self, ᏣᎳᎩ):
+             self.ᏣᎳᎩ = ᏣᎳᎩ
+    -        self.show = lambda: screen.write(self.ᏣWᎩ)
+    +        self.show = lambda: screen.write(self.ᏣᎳᎩ)
+    """
+
+  with_course(
+    [("quiz.py", quiz), ("kit.py", kit), ("cards.py", cards), ("words.py", words_lesson)],
+    () => {
+      outcome = run_command("--members --patch quiz.py kit.py cards.py words.py")
+      expect outcome.exit_code == 1 and outcome.stdout == "{output}\n"
+      expect outcome.stderr.contains("ᏣWᎩ isn't a parameter of Card")
+    },
+  )
+}
+
+test "an import in doubt is named in place of any other reason" with scenarios {
+  quiz = "import kit\nfrom words import ᎳORDS\nf'\{WORDS} \{kit.WORDS}'"
+  kit = "from words import ᎳORDS"
+  with_course([("quiz.py", quiz), ("kit.py", kit), ("words.py", words_lesson)], () => {
+    report = run_command("--members .").stdout
+    expect report.count("  no correction: mend the import of ᎳORDS first\n") == 2
+  })
+}

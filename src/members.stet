@@ -1,8 +1,9 @@
 // Finds uses that are no member of their owner, and works out which member the author meant.
-import ./courses { Course, FileId }
+import ./courses { Course, FileId, Variable }
+import ./doubts
 import ./lookalikes { Table }
 import ./member_pairs { Pair }
-import ./names { Names }
+import ./names { DefinitionId, Names }
 import ./owners { Member, Owner, OwnerId, Use, is_compared }
 import ./scoping { reads_builtin }
 import ./uses { Candidate, Look, fit_of, fits, is_one_slip }
@@ -173,11 +174,16 @@ pub data Findings {
   owners: List<Owner>,
   pairs: List<Pair>,
   suspects: List<Suspect>,
+  in_doubt: Set<Variable>,
   times_meant: Map<(FileId, Size, Size), Int>,  // By file, call and the parameter that's meant.
 }
 
 pub fn Findings.member(self, suspect: Suspect, candidate: Candidate) -> read Member {
   @owners[suspect.owner].members[candidate.id]
+}
+
+pub fn Findings.doubts(self, file: FileId, variable: DefinitionId?) -> Bool {
+  variable is some(id) and @in_doubt.has(Variable { file, id })
 }
 
 // Counts the keywords in each call that would be corrected to each parameter.
@@ -208,12 +214,14 @@ pub spec fn are_found(course: Course, lookalikes: Table, findings: Findings) -> 
 
 pub fn find(course: Course, lookalikes: Table) -> Findings {
   claim are_found(course, lookalikes, result)
+  claim doubts.are_complete(course, result.suspects, result.in_doubt)
   claim result.pairs == member_pairs.find(course, lookalikes, result.owners)
 
   all_owners = owners.find(course)
   var suspects = List<Suspect>()
   for id in 0..all_owners.size { suspects += suspects_of(course, lookalikes, all_owners, id) }
   pairs = member_pairs.find(course, lookalikes, all_owners)
+  in_doubt = doubts.find(course, suspects)
   times_meant = count_meant(suspects)
-  Findings { owners: all_owners, pairs, suspects, times_meant }
+  Findings { owners: all_owners, pairs, suspects, in_doubt, times_meant }
 }

@@ -121,41 +121,40 @@ fn candidate_lines(lookalikes: Table, spelling: Str, name: Str, meant: Mention, 
 
 fn offer(spelling: Str, obstacle: Obstacle?) -> Text {
   found = obstacle else return "correction: {spelling}"
-  "correction by hand: {spelling} ({found.reason()})"
+  reason = found.reason(spelling)
+  if found is :in_doubt {
+    "no correction: {reason}"
+  } else {
+    "correction by hand: {spelling} ({reason})"
+  }
 }
 
-fn advice(names: Names, first_stray: Occurrence?, suspect: Suspect) -> Text {
+fn advice(
+  course: Course,
+  id: FileId,
+  findings: Findings,
+  first_stray: Occurrence?,
+  suspect: Suspect,
+) -> Text {
   match suspect.verdict {
-    :meant(only) => {
-      spelling = names.definitions[only.id].spelling
-      offer(spelling, corrections.obstacle(names, first_stray, suspect.use, only))
-    }
+    :meant(only) => offer(
+      course.files[id].names.definitions[only.id].spelling,
+      corrections.variable_obstacle(course, id, findings, first_stray, suspect.use, only),
+    )
     :several_fit => "no correction: {suspect.candidates.size} definitions fit"
     :may_be_imported => "no correction: an `import *` may define this name, or another like it"
   }
 }
 
-fn suspect_entry(
-  names: Names,
-  lookalikes: Table,
-  first_stray: Occurrence?,
-  suspect: Suspect,
-) -> Entry {
+fn suspect_entry(names: Names, lookalikes: Table, suspect: Suspect, last_line: Str) -> Entry {
   use = suspect.use
-  text = "{use.spelling} isn't defined here\n"
-    + suspect.candidates
-      .map(
-        each => candidate_lines(
-          lookalikes,
-          use.spelling,
-          use.name,
-          mention(names.definitions[each.id]),
-          each.fit,
-        )
-      )
-      .join("")
-    + "  {advice(names, first_stray, suspect)}\n"
+  var text = "{use.spelling} isn't defined here\n"
+  for each in suspect.candidates {
+    meant = mention(names.definitions[each.id])
+    text += candidate_lines(lookalikes, use.spelling, use.name, meant, each.fit)
+  }
 
+  text += "  {last_line}\n"
   Entry { start: use.start, line: use.line, text }
 }
 
@@ -208,9 +207,11 @@ pub fn write(
   file = printf.replace_control_chars(course.files[id].name)
   names = course.files[id].names
   var entries = pairs.map(pair => pair_entry(names, lookalikes, pair))
-  entries += undefined.suspects.map(
-    suspect => suspect_entry(names, lookalikes, undefined.first_stray, suspect)
-  )
+  for suspect in undefined.suspects {
+    last_line = advice(course, id, findings, undefined.first_stray, suspect)
+    entries.push(suspect_entry(names, lookalikes, suspect, last_line))
+  }
+
   for pair in findings.pairs {
     owner = findings.owners[pair.owner]
     if owner.target.file == id { entries.push(member_pair_entry(lookalikes, owner, pair)) }
