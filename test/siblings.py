@@ -1,0 +1,32 @@
+#!/usr/bin/env python3
+"""Reaches lessons through links, in every order, to see that the same siblings are found."""
+import os
+import re
+import subprocess
+from itertools import permutations
+from pathlib import Path
+
+for file, text in {"unit/quiz.py": "import words\nwords.ᏟAT\n", "shared/vocab.py": "CAT = 1\n", "old/words.py": "CᎪᎢ = 1\n"}.items():
+    Path(file).parent.mkdir()
+    Path(file).write_text(text, encoding="utf-8")
+Path("unit/words.py").symlink_to("../shared/vocab.py")
+Path("shared/words.py").hardlink_to("shared/vocab.py")
+Path("shared/quiz.py").hardlink_to("unit/quiz.py")
+Path("old/quiz.py").symlink_to("../unit/quiz.py")
+Path("archive").symlink_to("old")
+
+
+def expect_corrections(paths, expected):
+    for order in permutations(paths.split()):
+        run = subprocess.run([os.environ["PROGRAM"], "--members", *order], capture_output=True)
+        assert not run.stderr and re.findall("correction: (.*)", run.stdout.decode()) == expected, f"{order}: {run}"
+
+
+expect_corrections("unit/quiz.py shared/vocab.py old/words.py", [])
+expect_corrections("unit/quiz.py unit/words.py shared/vocab.py", ["CAT"])
+expect_corrections("unit/quiz.py shared", ["CAT"])
+expect_corrections("unit/quiz.py old/quiz.py old/words.py", ["CᎪᎢ"])
+expect_corrections("archive/quiz.py ./archive/words.py", ["CᎪᎢ"])
+
+# The quiz is in two folders, which have different words.
+expect_corrections("unit/quiz.py unit/words.py old/quiz.py old/words.py", [])
