@@ -30,7 +30,12 @@ pub type Course {
 // Does the file assign an attribute of this name, or define it in a class's body?
 spec fn File.sets_attribute(self, name: Text) -> Bool {
   (any each in @names.outline.links.assignments { each.stored == name })
-    or any each in @names.definitions { each.stored == name and is_in_class(@names, each) }
+    or any each in @names.definitions {
+      each.stored == name
+        and each.site is some(site)
+        and @names.outline.scopes.get(site.home) is some(scope)
+        and scope.kind == :class_body
+    }
 }
 
 fn is_in_class(names: Names, definition: Definition) -> Bool {

@@ -37,19 +37,47 @@ pub spec fn are_complete(course: Course, suspects: [Suspect], doubts: Set<Variab
 pub fn find(course: Course, suspects: [Suspect]) -> Set<Variable> {
   claim are_complete(course, suspects, result)
 
-  var heirs = Map<Variable, List<Variable>>()
+  with_heirs(suspects.filter_map(suspect => doubted_by(course, suspect)), heirs_in(course))
+}
+
+// The variables that each one passes its spelling on to.
+type Heirs = Map<Variable, List<Variable>>
+
+spec fn lists_handovers(heirs: Heirs, course: Course, file: FileId, imports: [Import]) -> Bool {
+  every each in imports {
+    if handover(course, file, each) is some(step) {
+      heirs.get(step.from) is some(next) and next.has(step.to)
+    }
+  }
+}
+
+fn heirs_in(course: Course) -> Heirs {
+  claim every id, file in course.files { lists_handovers(result, course, id, file.links().imports) }
+
+  var heirs = Heirs()
   for id, file in course.files {
-    for each in file.links().imports {
+    invariant every done in 0..id {
+      lists_handovers(heirs, course, done, course.files[done].links().imports)
+    }
+
+    imports = file.links().imports
+    for at, each in imports {
+      invariant every done in 0..id {
+        lists_handovers(heirs, course, done, course.files[done].links().imports)
+      }
+
+      invariant lists_handovers(heirs, course, id, imports[..at])
+
       if handover(course, id, each) is some(step) {
         heirs.get_or_insert(step.from, []).push(step.to)
       }
     }
   }
 
-  with_heirs(suspects.filter_map(suspect => doubted_by(course, suspect)), heirs)
+  heirs
 }
 
-fn with_heirs(first: List<Variable>, heirs: Map<Variable, List<Variable>>) -> Set<Variable> {
+fn with_heirs(first: List<Variable>, heirs: Heirs) -> Set<Variable> {
   claim every each in first { result.has(each) }
   claim every from, next in heirs {
     if result.has(from) {
@@ -58,7 +86,15 @@ fn with_heirs(first: List<Variable>, heirs: Map<Variable, List<Variable>>) -> Se
   }
 
   var found = Set<Variable>(), waiting = copy first
-  while waiting.pop() is some(variable) {
+  while not waiting.is_empty() {
+    invariant every each in first { found.has(each) or waiting.has(each) }
+    invariant every from, next in heirs {
+      if found.has(from) {
+        every each in next { found.has(each) or waiting.has(each) }
+      }
+    }
+
+    variable = waiting.remove(waiting.size - 1)
     if found.add(variable) and heirs.get(variable) is some(next) { waiting += next }
   }
 

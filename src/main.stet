@@ -193,6 +193,11 @@ fn print_course(group: [Lesson], lookalikes: Table, options: Options) -> Outcome
     }
   }
 
+  // Each is checked against all that was found about the course's members.
+  claim before check_file(course, _, table, findings, _) {
+    identical(table, lookalikes) and identical(findings, members.find(course, lookalikes))
+  }
+
   var outcome = Outcome.clean, files = List<File>()
   for lesson in group {
     files.push(load(lesson, options.members) catch trouble {

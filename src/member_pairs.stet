@@ -19,7 +19,11 @@ spec fn is_pair(course: Course, lookalikes: Table, all_owners: [Owner], pair: Pa
     and not one.name.starts_with("__")
     and not other.name.starts_with("__")
     and lookalikes.shape(one.spelling) == lookalikes.shape(other.spelling)
-    and not are_paired_in_body(file.names, lookalikes, one, other)
+    and not (one.variable is some(first)
+      and other.variable is some(second)
+      and file.names.definitions.get(first) is some(earlier)
+      and file.names.definitions.get(second) is some(later)
+      and lookalikes.shape(earlier.spelling) == lookalikes.shape(later.spelling))
 }
 
 fn are_paired_in_body(names: Names, lookalikes: Table, one: Member, other: Member) -> Bool {
@@ -49,9 +53,38 @@ fn pairs_of(course: Course, lookalikes: Table, all_owners: [Owner], id: OwnerId)
   names = course.files[owner.target.file].names
   var pairs = List<Pair>(), by_shape = Map<List<Char>, List<Size>>()
   for second, member in owner.members {
+    invariant every shape, positions in by_shape {
+      every at in positions {
+        at < second
+          and is_compared(owner.members[at].name)
+          and lookalikes.shape(owner.members[at].spelling) == shape
+      }
+    }
+
+    invariant every at in 0..second {
+      if is_compared(owner.members[at].name) {
+        by_shape.get(lookalikes.shape(owner.members[at].spelling)) is some(positions)
+          and positions.has(at)
+      }
+    }
+
+    invariant every pair: Pair {
+      pairs.has(pair)
+        == (pair.owner == id
+          and pair.second < second
+          and is_pair(course, lookalikes, all_owners, pair))
+    }
+
     if not is_compared(member.name) { continue }
     edit earlier = by_shape.get_or_insert(lookalikes.shape(member.spelling), [])
-    for first in earlier {
+    for at, first in earlier {
+      invariant every pair: Pair {
+        pairs.has(pair)
+          == (pair.owner == id
+            and is_pair(course, lookalikes, all_owners, pair)
+            and (pair.second < second or (pair.second == second and earlier[..at].has(pair.first))))
+      }
+
       if not are_paired_in_body(names, lookalikes, owner.members[first], member) {
         pairs.push(Pair { owner: id, first, second })
       }

@@ -19,7 +19,11 @@ const member_makers: List<Text> = ["exec", "globals", "locals", "vars", "setattr
 spec fn may_make_members(course: Course, file: Int) -> Bool {
   course.files.get(file) is some(each)
     and (each.names.outline.has_star_import
-      or member_makers.any(maker => reads_builtin(each.names.outline, maker)))
+      or reads_builtin(each.names.outline, "exec")
+      or reads_builtin(each.names.outline, "globals")
+      or reads_builtin(each.names.outline, "locals")
+      or reads_builtin(each.names.outline, "vars")
+      or reads_builtin(each.names.outline, "setattr"))
 }
 
 fn makes_members(names: Names) -> Bool {
@@ -157,13 +161,38 @@ fn suspects_of(
   owner = all_owners[id]
   known = Set.of(owner.members.map(each => each.stored))
   looks = owner.members.map(each => Look.of(lookalikes, each.spelling, each.name))
+  prove every at, each in owner.members {
+    lookalikes.shape(each.spelling) returns _
+      and looks[at].shape == lookalikes.shape(each.spelling)
+      and looks[at].chars == each.name.char_list()
+  }
+
   var suspects = List<Suspect>()
-  for use in owner.uses {
+  for at, use in owner.uses {
+    invariant every suspect in suspects { is_justified(course, lookalikes, all_owners, suspect) }
+    invariant every done in owner.uses[..at] {
+      if is_owed(course, lookalikes, owner, done) {
+        any suspect in suspects { suspect.owner == id and suspect.use == done }
+      }
+    }
+
     word = use.word
+    prove is_unknown(owner, use) == (not known.has(word.name) and is_compared(word.name))
     if known.has(word.name) or not is_compared(word.name) { continue }
-    candidates = candidates_for(owner, looks, Look.of(lookalikes, word.spelling, word.name))
-    verdict = verdict_for(candidates, is_open(course, owner, use)) else continue
-    suspects.push(Suspect { owner: id, use, candidates, verdict })
+    typed = Look.of(lookalikes, word.spelling, word.name)
+    prove every each in 0..looks.size {
+      is_candidate(owner, looks, typed, each) == fits_use(lookalikes, owner, use, each)
+        and (is_candidate(owner, looks, typed, each) and typed.shape == looks[each].shape)
+          == looks_like(lookalikes, owner, use, each)
+    }
+
+    candidates = candidates_for(owner, looks, typed)
+    found = verdict_for(candidates, is_open(course, owner, use))
+    prove (found is not none) == is_owed(course, lookalikes, owner, use)
+    verdict = found else continue
+    suspect = Suspect { owner: id, use, candidates, verdict }
+    prove is_justified(course, lookalikes, all_owners, suspect)
+    suspects.push(suspect)
   }
 
   suspects
@@ -183,6 +212,8 @@ pub fn Findings.member(self, suspect: Suspect, candidate: Candidate) -> read Mem
 }
 
 pub fn Findings.doubts(self, file: FileId, variable: DefinitionId?) -> Bool {
+  claim result == any each in @in_doubt { each.file == file and variable == each.id }
+
   variable is some(id) and @in_doubt.has(Variable { file, id })
 }
 
@@ -213,6 +244,7 @@ pub spec fn are_found(course: Course, lookalikes: Table, findings: Findings) -> 
 }
 
 pub fn find(course: Course, lookalikes: Table) -> Findings {
+  claim identical(result.owners, owners.find(course))
   claim are_found(course, lookalikes, result)
   claim doubts.are_complete(course, result.suspects, result.in_doubt)
   claim result.pairs == member_pairs.find(course, lookalikes, result.owners)
