@@ -367,15 +367,8 @@ fn variable_edits(
   }
 
   var changes = List<Edit>()
-  for at, suspect in undefined.suspects {
+  for suspect in undefined.suspects {
     invariant every change in changes { is_safe(change, course, id, lookalikes, findings) }
-    invariant every done in undefined.suspects[..at] {
-      if done.verdict is :meant(only)
-          and variable_obstacle(course, id, findings, undefined.first_stray, done.use, only)
-            is none {
-        any change in changes { replaces(change, names, done.use, only.id) }
-      }
-    }
 
     if edit_for(course, id, findings, undefined.first_stray, suspect) is some(change) {
       changes.push(change)

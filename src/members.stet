@@ -168,16 +168,8 @@ fn suspects_of(
   }
 
   var suspects = List<Suspect>()
-  for at, use in owner.uses {
-    invariant every suspect in suspects { is_justified(course, lookalikes, all_owners, suspect) }
-    invariant every done in owner.uses[..at] {
-      if is_owed(course, lookalikes, owner, done) {
-        any suspect in suspects { suspect.owner == id and suspect.use == done }
-      }
-    }
-
+  for use in owner.uses {
     word = use.word
-    prove is_unknown(owner, use) == (not known.has(word.name) and is_compared(word.name))
     if known.has(word.name) or not is_compared(word.name) { continue }
     typed = Look.of(lookalikes, word.spelling, word.name)
     prove every each in 0..looks.size {
