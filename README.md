@@ -6,8 +6,8 @@ definition the author meant. It reports two things:
 - different definitions that look the same and are visible in the same place
 - uses that have no definition, but look the same as a visible one or are one keyboard slip from it
 
-It checks variables, functions, classes, parameters and imported names, one file at a time. It doesn't check attributes
-(`lesson.WORD`) or keyword arguments. It never changes or runs your files.
+It checks variables, functions, classes, parameters and imported names, one file at a time. With `--members`, it also checks imports,
+attributes and keyword arguments. It never changes or runs your files.
 
 ## Running it
 
@@ -46,6 +46,28 @@ so you can edit a copy. Each line is a group of characters that look the same:
 
 NOTES.md has the finer rules, such as when a correction is left for you to make by hand.
 
+### Imports, attributes and keyword arguments
+
+`--members` also compares each of these uses with the *members* of its *owner*. Name all of a unit's files in one run, or their folder.
+
+| The use | Its owner | The members |
+|-|-|-|
+| `words.X`, `from words import X`, `from .words import X` | The *sibling* words.py, if it's in the same folder and is being checked | Its top-level definitions |
+| `self.X` | The method's class | Its body's definitions, and each `self.X` that's assigned |
+| `ask(X=1)`, `words.ask(X=1)`, `Card(X=1)` | The function, or the class by its own `__init__` | The parameters that a keyword can give |
+
+Only a lookalike of a member is patched, and a mere slip is left to you. If an owner may have other members, as a class with a base class
+may, only lookalikes are reported and none is corrected. After a faulty `from words import ᎳORDS`, nothing is corrected to `ᎳORDS`. Mend
+the import by hand, and run the command again.
+
+It has these limits:
+- Other attributes and keywords stay unchecked, such as `card.X`, `Card.X`, `self.show(X=1)` and those of a library. So do names that
+  begin with two underscores, and uses through a variable that's set more than once.
+- A sibling is taken for any library of the same name. If you check a random.py, `random.X` in its folder is compared with that file.
+- A member that's made in a way that NOTES.md doesn't list, such as through `__dict__` or by a file that isn't checked, is unknown.
+  So a correct use of it can be taken for a known member.
+- All of the files are held in memory at once. Python's standard library, with its tests, takes about 650 MB and a minute.
+
 ## What's proved, and what's tested
 
 ### Proved
@@ -62,11 +84,20 @@ list of findings and at the corrected file's bytes.
 - **Uses.** A use is flagged only if it has no definition and a visible one fits it. It gets a correction only when exactly one fits.
   Unless the file has an `import *`, every such use is flagged, and gets its correction if just one fits.
 - **The corrected file** is the bytes that were read, in order, except that some of those uses have their one definition's spelling.
-  Nothing else is added or dropped.
-- **A correction in the patch** isn't in an f-string or a declaration, and comes after its scope's `global` or `nonlocal` for the new
+  With `--members`, so may some members' uses. Nothing else is added or dropped.
+- **A variable's correction in the patch** isn't in an f-string or a declaration, and comes after its scope's `global` or `nonlocal` for the new
   name. A corrected `+=` or `del` is in a scope that already owns or declares the new name, and no `nonlocal` has the old one. Nothing is
   patched in a file that reads `exec`, `globals`, `locals` or `vars`. A mere slip is never patched toward a builtin, or in a file that
   has a stray. Every correction that has none of NOTES.md's reasons for leaving it out, as the code judges them, is made.
+- **Members,** given each owner's lists of members and uses. A use is flagged just when it's no member and one fits it, which has to
+  look the same if the owner is open. It gets a correction just when its owner isn't open and exactly one of that owner's members fits.
+  An owner is open if its own definition says so, or for the reasons in NOTES.md that come from its file, the use's, or any other.
+  Two members of a class are paired just when they look the same, unless they're already a pair in its body. Names that begin with two
+  underscores are left out of all this.
+- **A member's correction in the patch** looks the same as the use, isn't in an f-string or an import without `as`, and suits the file's
+  encoding. Every one that has no reason for leaving it out, as the code judges them, is made.
+- **Imports in doubt.** The variable of a reported import without `as` is in doubt, and so is each that's imported from such a variable
+  under the same name. No correction in the patch is to one of them. Finding the variables that an import reads and sets is only tested.
 - **The command** gives its report and its patch exactly those findings, and makes a patch only from the file's bytes to the corrected
   ones. It writes no file and starts no program.
 
@@ -75,6 +106,10 @@ list of findings and at the corrected file's bytes.
 - **That every other name still means what it did** when Python compiles the corrected file. The conditions that should ensure it are
   proved above.
 - That the patch leaves a correction out if the use runs too early, and leaves out no `+=` or `del` needlessly.
+- **Which owner a use has, what its members are, and whether its own definition makes it open.** That includes finding siblings, telling
+  that a variable is set just once, and following it through imports.
+- **That the order of the files changes no file's findings.**
+- That a patched call gives no parameter twice, that nothing is needlessly in doubt, and that no member is checked without `--members`.
 - Whether each of several definitions that fit is called a lookalike or a slip, and that lookalikes are reported after an `import *`.
 - Reading the table, splitting a spelling into its visible letters, and telling which characters are marks and which names are private
   to a class.
@@ -91,8 +126,12 @@ f-strings, decorators and annotations.
 | test/meanings.py | That the patched lesson compiles, that only names changed, and that no name which had a definition means anything else |
 | test/model.py | The findings and the patch on simpler lessons, some with tone marks, learning what's visible by running each one |
 
+test/members.py compares the report and the patch for `--members` with a model's, on about 300 generated courses of three files, each
+named in two orders. It takes SEED too. test/siblings.py reaches siblings through links, in every order.
+
 test/paths.py names lessons by each kind of path, and applies their patches with both tools.
-A file of 50,000 lines with 1,000 slips takes 10 to 15 seconds to patch (test/large.py).
+A file of 50,000 lines with 1,000 slips takes 10 to 15 seconds to patch (test/large.py). With `--members`, a course of that size with
+a chain of 1,000 siblings takes about 20 (test/large_course.py).
 
 ### Checked on every run
 The outline's scopes have to form a tree, with each name in one of them. Before a patch is printed, its edits have to be in order and
