@@ -1,9 +1,8 @@
 # Notes
 
 ## Open questions
-- Should a static method's first parameter count as `self`? It can be any object, so for now its attributes aren't checked.
-- Should `*rest` or `**options` in a call hold back a keyword's correction? What they give isn't known, so for now only the arguments
-  that are written out can give a parameter twice.
+- Should a lookalike import be patched even where that changes what another name means, as when `from words import ᎳORDS` is followed by
+  `print(ᎳORDS)` or `WORDS = []`? Rule 5 forbids it, so for now such an import is left to me. The last rule below lists the cases.
 
 ## Rules that must always hold
 1. My name is never flagged just because it's Cherokee or mixes scripts. There's always another name, visible in the same place,
@@ -18,8 +17,10 @@
 9. A member's use is corrected only to a member of its own owner, and never if that owner is open.
 10. With `--members`, a patch never spreads the spelling of an import that's in doubt.
 11. The order in which I name files changes no file's findings.
+12. An import is corrected only to a member of its own sibling that looks the same.
+13. A patch adds no `as`, and leaves an import's layout and comments as they were.
 
-Rules 1 to 8 cover members too.
+Rules 1 to 8 cover members too. Under rule 5, a corrected import may give a definition to a name that had none.
 
 ## Other rules
 - Files are read as Python 3.11. One that its parser, tokenize or symtable refuses is reported, and the others are still checked. But a
@@ -70,8 +71,8 @@ Rules 1 to 8 cover members too.
   - A file is in the folder that I name it by, and in the one that its links lead to. If those have different files called words.py,
     neither is its sibling.
 - A class owns `self.X`, where `self` is a method's first parameter, by any name, and is never set again. A method is a `def` in the
-  class's body. The members are the body's definitions and each `self.X` that's assigned or annotated. Two that look the same are
-  reported once, as a pair, even if the class is open.
+  class's body that isn't static. The members are the body's definitions and each `self.X` that's assigned or annotated. Two that look
+  the same are reported once, as a pair, even if the class is open.
 - A function owns the keywords in `ask(...)` and `words.ask(...)`. Its members are the parameters that a keyword can give. Calling a class
   goes by its own `__init__`, less `self`, if that's set just once, by `def`. Otherwise its keywords aren't checked.
 - A name leads to an owner only if its variable is set just once: by `def`, `class`, `import words` or an import from a sibling, with or
@@ -86,8 +87,18 @@ Rules 1 to 8 cover members too.
   - The use isn't a keyword, and any checked file assigns an attribute of that name, or defines it in a class's body.
 - If exactly one member fits, it's patched. But it's left out of the patch, with the first reason that applies, if:
   - it's in an f-string, or the file isn't UTF-8. A file of plain ASCII that declares another encoding takes only ASCII corrections.
-  - it's an import without `as`
   - it's a mere slip
-  - it's a keyword, and the call would give that parameter twice once all of its keywords were corrected, by hand or not
-- The variable of a reported import that has no `as` is *in doubt*. So is one that's imported from it under the same name, through any
-  chain of siblings. A use, of a member or not, whose correction would be such a variable gets none, and I'm told to mend the import.
+  - it's an import without `as`, and renaming its variable could change what another name means (see the last rule)
+  - it's a keyword, and the call would give that parameter twice once all of its keywords were corrected, by hand or not. Only the
+    arguments that are written out count, and not `*rest` or `**options`.
+- The variable of a reported import that has no `as` is *in doubt* for that run, patched or not. So is one that's imported from it under
+  the same name, through any chain of siblings. A use, of a member or not, whose correction would be such a variable gets none, and I'm
+  told to mend the import.
+- Correcting `from words import ᎳORDS` renames its variable to `WORDS`. It's left to me, as "it also names a variable here", if:
+  - the file uses, declares or sets that variable anywhere else, except in imports that get the same correction
+  - the import would set a `WORDS` that's already defined, unless that's set just once, by importing the same member
+  - the import would hide an outer or builtin `WORDS` from a use of it, even one that the patch itself corrects to `WORDS`
+  - two different variables would become one, and their imports aren't all from one sibling
+  - a sibling imports that variable, or uses it as `quiz.ᎳORDS`
+  - a sibling gets the variable by `import *`, through any chain, and has a `ᎳORDS` that may mean it, or a top-level or builtin `WORDS`.
+    If any of those siblings has a second `import *`, a `WORDS` with no definition counts too.
