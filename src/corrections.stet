@@ -185,8 +185,8 @@ pub fn member_obstacle(
   // The member may be in another file, and have letters that this one's encoding would garble.
   is_garbled = outline.has_other_encoding and not member.spelling.is_ascii()
   if not outline.is_utf8 or is_garbled { return :not_utf8 }
-  if use.form is :plain_import(_) { return :names_variable }
   if meant.fit is :slip(_) { return :member_slip }
+  if use.form is :plain_import(_) { return :names_variable }
   if is_given_twice(course, findings, suspect, meant) { return :given_twice }
 
   none

@@ -176,7 +176,8 @@ test "a member's correction is left to the author for the first reason that appl
   expect member_held_back("import words\nf'\{words.CTA}'", words) == :in_string
   expect member_held_back(concat(["# coding: latin-1\nfrom words import CTA # ", [0xe9]]), words)
     == :not_utf8
-  expect member_held_back("from words import CTA", words) == :names_variable
+  expect member_held_back("from words import CTA\nCTA", words) == :member_slip
+  expect member_held_back("from words import ᏟAT\nᏟAT", words) == :names_variable
   expect member_held_back("from words import CTA as CTA", words) == :member_slip
   expect member_held_back("import words\nscreen, words.ᏟAT", words) is none
 }

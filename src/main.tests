@@ -720,3 +720,40 @@ test "an import in doubt is named in place of any other reason" with scenarios {
     expect report.count("  no correction: mend the import of ᎳORDS first\n") == 2
   })
 }
+
+test "an import that's a slip, fits two members or has an open sibling isn't patched"
+    with scenarios {
+  lessons = [
+    ("quiz.py", "from words import WRODS\nfrom pets import ᏟAT\nfrom more import ᏚIZE"),
+    ("words.py", words_lesson),
+    ("pets.py", "CAT = 1\nHAT = 2"),
+    ("more.py", "from turtle import *\nSIZE = 4"),
+  ]
+
+  with_course(lessons, () => {
+    expected = found("""
+      quiz.py:1:19: WRODS isn't defined in words
+        WORDS (words.py line 1) is one slip away: two characters are swapped
+          W[RO]DS  U+0052 LATIN CAPITAL LETTER R, U+004F LATIN CAPITAL LETTER O
+          W[OR]DS  U+004F LATIN CAPITAL LETTER O, U+0052 LATIN CAPITAL LETTER R
+        correction by hand: WORDS (only a lookalike of a member is patched)
+      quiz.py:2:18: ᏟAT isn't defined in pets
+        CAT (pets.py line 1) looks the same
+          [Ꮯ]AT  U+13DF CHEROKEE LETTER TLI
+          [C]AT  U+0043 LATIN CAPITAL LETTER C
+        HAT (pets.py line 2) is one slip away: one character is different
+          [Ꮯ]AT  U+13DF CHEROKEE LETTER TLI
+          [H]AT  U+0048 LATIN CAPITAL LETTER H
+        no correction: 2 definitions fit
+      quiz.py:3:18: ᏚIZE isn't defined in more
+        SIZE (more.py line 2) looks the same
+          [Ꮪ]IZE  U+13DA CHEROKEE LETTER DU
+          [S]IZE  U+0053 LATIN CAPITAL LETTER S
+        no correction: more may have other members
+      """)
+
+    expect run_command("--members quiz.py words.py pets.py more.py") == expected
+    expect run_command("--members --patch quiz.py words.py pets.py more.py")
+      == CommandResult { exit_code: 1, stderr: expected.stdout }
+  })
+}

@@ -187,8 +187,8 @@ class Model:
             given += sum(each.arg == meant.name or self.fitting(each.arg, use.owner) == [meant] for each in call.keywords if each.arg)
         reasons = {
             "a patch never changes a string": use.is_in_string,
-            "it also names a variable here": isinstance(use.parent, ast.alias) and not use.parent.asname,
             "only a lookalike of a member is patched": not looks_same(use.name, meant.name),
+            "it also names a variable here": isinstance(use.parent, ast.alias) and not use.parent.asname,
             "the call would give it twice": given > 1,
         }
         return next((f"correction by hand: {meant.name} ({each})" for each in reasons if reasons[each]), f"correction: {meant.name}")
