@@ -1,0 +1,157 @@
+// Correcting an import that has no `as` renames its variable. This finds the variables that can be
+// renamed without changing what any other name means.
+import ./corrections
+import ./courses { Course, FileId, Variable }
+import ./lookalikes { Table }
+import ./members { Suspect }
+import ./names { DefinitionId, Names }
+import ./outline { Outline }
+import ./owners { Owner }
+import ./uses
+
+// An import that would be corrected to a lookalike, and the variable that it sets today.
+data Rename {
+  variable: Variable,
+  scope: Size,
+  start: Size,
+  sibling: FileId,
+  spelling: Text,  // These two are the member's.
+  name: Text,
+}
+
+fn rename_for(
+  course: Course,
+  all_owners: [Owner],
+  in_doubt: Set<Variable>,
+  suspect: Suspect,
+) -> Rename? {
+  use = suspect.use
+  :plain_import(reference) = use.form else return none
+  :meant(only) = suspect.verdict else return none
+  owner = all_owners[suspect.owner]
+  member = owner.members[only.id]
+  sibling = owner.target.file
+  if only.fit is :slip(_) or in_doubt.has(Variable { file: sibling, id: try member.variable }) {
+    return none
+  }
+
+  Rename {
+    variable: try course.variable(use.file, reference.scope, reference.name),
+    scope: reference.scope,
+    start: use.word.start,
+    sibling,
+    spelling: member.spelling,
+    name: member.name,
+  }
+}
+
+// The scope that would own the renamed variable.
+fn Rename.home(self, outline: Outline) -> Size {
+  if outline.scopes[@scope].globals.has(@name) { 0 } else { @scope }
+}
+
+// A name in a file, and a definition that it means.
+data Meaning { start: Size, scope: Size, id: DefinitionId }
+
+fn meanings_in(names: Names) -> List<Meaning> {
+  var meanings = List<Meaning>()
+  for each in names.outline.occurrences {
+    id = names.resolve(each.scope, each.name) else continue
+    meanings.push(Meaning { start: each.start, scope: each.scope, id })
+
+    // Until a class's body sets its own variable, it reads the global or the builtin.
+    if each.role == :lookup
+        and names.outline.scopes[each.scope].kind == :class_body
+        and names.definitions[id].site?.home == each.scope
+        and names.resolve(0, each.name) is some(outer) {
+      meanings.push(Meaning { start: each.start, scope: 0, id: outer })
+    }
+  }
+
+  meanings
+}
+
+// What each use that the patch corrects is to mean.
+fn corrected_meanings(
+  names: Names,
+  file: FileId,
+  lookalikes: Table,
+  in_doubt: Set<Variable>,
+) -> List<Meaning> {
+  undefined = uses.find(names, lookalikes)
+  undefined.suspects.filter_map(suspect => {
+    use = suspect.use
+    :meant(only) = suspect.verdict else return none
+    if in_doubt.has(Variable { file, id: only.id }) { return none }
+    if corrections.obstacle(names, undefined.first_stray, use, only) is not none { return none }
+    Meaning { start: use.start, scope: use.scope, id: only.id }
+  })
+}
+
+// Does anything mean the variable, besides the imports that get the same correction?
+fn is_mentioned(meanings: [Meaning], in_file: [Rename], rename: Rename) -> Bool {
+  alike = Set.of(in_file.filter(each => each.spelling == rename.spelling).map(each => each.start))
+  meanings.any(each => each.id == rename.variable.id and not alike.has(each.start))
+}
+
+// Would a search for `name` that starts at `from` get as far as `home`, if no variable ended it?
+fn passes_through(outline: Outline, from: Size, home: Size, name: Text) -> Bool {
+  var at = from
+  while at != home {
+    scope = outline.scopes[at]
+    if (at == from or scope.kind != :class_body) and scope.globals.has(name) { return home == 0 }
+    at = scope.parent else return false
+  }
+
+  true
+}
+
+// Would the import set or hide a definition that some name means?
+fn captures(names: Names, meanings: [Meaning], rename: Rename) -> Bool {
+  taken = names.resolve(rename.scope, rename.name) else return false
+  home = rename.home(names.outline)
+  meanings.any(
+    each => each.id == taken and passes_through(names.outline, each.scope, home, rename.name)
+  )
+}
+
+// Is the new variable there already, and set just once, to the same member?
+fn is_repeat(course: Course, rename: Rename) -> Bool {
+  file = rename.variable.file
+  outline = course.files[file].names.outline
+  outline.links.values.get((rename.home(outline), rename.name)) is some(:imported(module, member))
+    and member == rename.name
+    and course.sibling(file, module) == rename.sibling
+}
+
+// The answer is the same for every import that sets one variable.
+fn is_safe(course: Course, meanings: [Meaning], in_file: [Rename], rename: Rename) -> Bool {
+  names = course.files[rename.variable.file].names
+  home = rename.home(names.outline)
+  merged = in_file.filter(each => each.name == rename.name and each.home(names.outline) == home)
+  has_one_sibling = merged.all(each => each.sibling == rename.sibling)
+  not is_mentioned(meanings, in_file, rename)
+    and (has_one_sibling or merged.all(each => each.variable == rename.variable))
+    and (not captures(names, meanings, rename) or (has_one_sibling and is_repeat(course, rename)))
+}
+
+// Returns the variables whose imports can be corrected.
+pub fn find(
+  course: Course,
+  lookalikes: Table,
+  all_owners: [Owner],
+  suspects: [Suspect],
+  in_doubt: Set<Variable>,
+) -> Set<Variable> {
+  wanted = suspects.filter_map(suspect => rename_for(course, all_owners, in_doubt, suspect))
+  var safe = Set<Variable>()
+  for file, in_file in wanted.group_by(each => each.variable.file) {
+    names = course.files[file].names
+    meanings = meanings_in(names) + corrected_meanings(names, file, lookalikes, in_doubt)
+    for rename in in_file {
+      if is_safe(course, meanings, in_file, rename) { safe.add(rename.variable) }
+    }
+  }
+
+  safe
+}

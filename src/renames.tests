@@ -1,0 +1,103 @@
+import ./helpers { course_of }
+
+// Returns the lines that first define those of quiz.py's variables that can be renamed.
+fn renamed_lines(quiz: Str, kit: Str = "", words: Str = "CAT = open = 1") -> List<Int> {
+  course = course_of(quiz, words, kit)
+  standard = Table.standard()
+  found = members.find(course, standard)
+  find(course, standard, found.owners, found.suspects, found.in_doubt)
+    .filter(each => each.file == 0)
+    .filter_map(each => course.files[0].names.definitions[each.id].site?.line)
+    .sorted()
+}
+
+const faulty = "from words import ᏟAT"
+
+test "a variable is renamed only to a lookalike that's not in doubt" {
+  expect renamed_lines(faulty) == [1]
+  expect renamed_lines(each("from words import CTA", "{faulty} as ᏟAT")) == []
+  expect renamed_lines(faulty, words: each("CAT = HAT = 1", "CAT = globals()")) == []
+  expect renamed_lines("from kit import CAT", faulty) == []
+}
+
+test "a variable isn't renamed if anything else means it" {
+  other = each(
+    "ᏟAT",
+    "f'\{ᏟAT}'",
+    "ᏟAT = []",
+    "ᏟAT: list",
+    "ᏟAT += 1",
+    "del ᏟAT",
+    "def f(): return ᏟAT",
+    "def f(): global ᏟAT",
+    "from other import ᏟAT",
+    "from words import CAT as ᏟAT",
+  )
+
+  expect renamed_lines("{faulty}\n{other}") == []
+}
+
+test "a function's import isn't renamed if its variable is a parameter, or is declared" {
+  head = each("def f(ᏟAT):", "def f():\n  global ᏟAT", "def f():\n  def g(): nonlocal ᏟAT")
+  expect renamed_lines("{head}\n  {faulty}") == []
+}
+
+test "the same spelling is no obstacle where it means something else" {
+  other = each("def f(ᏟAT): ᏟAT", "[ᏟAT for ᏟAT in 'ᏟAT']  # ᏟAT", "print(card.ᏟAT, ᏟAT=1)")
+  expect renamed_lines("{faulty}\n{other}") == [1]
+  expect renamed_lines("ᏟAT = 1\ndef f(): {faulty}\nᏟAT") == [2]
+}
+
+test "all of a variable's imports are corrected, or none" {
+  twice = "try: {faulty}\nexcept ImportError: from kit import ᏟAT"
+  expect renamed_lines(twice, "CAT = 2") == [1]
+  expect renamed_lines(twice, each("", "ᏟAT = 2", "CᎪT = 2", "from words import CᎪT")) == []
+  expect renamed_lines("from words import CAT\n{twice}", "CAT = 2") == []
+}
+
+test "an import isn't made to set a variable that's there already" {
+  quiz = each(
+    "CAT = 2\n{faulty}",
+    "{faulty}\ndef CAT(): pass",
+    "from kit import CAT\n{faulty}",
+    "from words import open as CAT\n{faulty}",
+    "from words import CAT\nCAT += 1\n{faulty}",
+    "def f(CAT): {faulty}",
+    "CAT = 2\ndef f():\n  global CAT\n  {faulty}",
+    "def f(CAT):\n  def g():\n    nonlocal CAT\n    {faulty}",
+  )
+
+  expect renamed_lines(quiz, "CAT = 2") == []
+}
+
+test "an import may repeat one of the same member" {
+  expect renamed_lines("from .words import CAT\n{faulty}\nCAT") == [2]
+}
+
+test "an import doesn't hide an outer definition from a use" {
+  use = each("CAT", "lambda: CAT", "class C: CAT", "CAB")  // The patch corrects CAB to CAT.
+  expect renamed_lines("CAT = 2\ndef f():\n  {faulty}\n  {use}") == []
+}
+
+test "an import doesn't hide a builtin from a use" {
+  use = each("open", "def f(): open", "class C: open = open")
+  expect renamed_lines("from words import οpen\n{use}") == []
+  expect renamed_lines("from words import οpen\ndef f(open): open\nopn") == [1]
+}
+
+test "a definition is no obstacle if the import hides it from no use" {
+  inner = each("pass", "lambda CAT: CAT", "def g():\n    global CAT\n    CAT")
+  expect renamed_lines("CAT = 2\ndef f():\n  {faulty}\n  {inner}\ndef h(): CAT") == [3]
+}
+
+test "a use that had no definition may get one" {
+  expect renamed_lines("{faulty}\nCAT\ndef f(): CAT") == [1]
+  expect renamed_lines("def f():\n  global CAT\n  {faulty}\nCAT") == [3]
+}
+
+test "two variables become one only if they're from the same sibling" {
+  expect renamed_lines("{faulty}\nfrom words import CᎪT") == [1, 2]
+  expect renamed_lines("{faulty}\nfrom kit import CᎪT", "CAT = 2") == []
+  expect renamed_lines("{faulty}\ndef f(): from kit import CᎪT", "CAT = 2") == [1, 2]
+  expect renamed_lines("{faulty}\ndef f():\n  global CAT\n  from kit import CᎪT", "CAT = 2") == []
+}
