@@ -213,7 +213,7 @@ class Walk:
                     stack.append(iter(visit(node, context) or ()))
 
     def links(self):
-        return Links([], [], [], [], {}, {})
+        return Links([], [], [], [], [], {}, {})
 
     def add_scope(self, table, kind, parent, private_prefix):
         symbols = [] if parent is None else table.get_symbols()
@@ -398,13 +398,13 @@ class LinkWalk(Walk):
     """Also collects the names that may be members, and what leads to their owners."""
 
     def __init__(self, *arguments):
-        self.attributes, self.assignments, self.imports, self.calls = [], [], [], []
+        self.attributes, self.assignments, self.imports, self.star_imports, self.calls = [], [], [], [], []
         self.values, self.times_set, self.headers, self.updated = {}, Counter(), {}, set()
         super().__init__(*arguments)
 
     def links(self):
         values = {variable: value for variable, value in self.values.items() if variable and self.times_set[variable] == 1}
-        return Links(self.attributes, self.assignments, self.imports, self.calls, values, self.headers)
+        return Links(self.attributes, self.assignments, self.imports, self.star_imports, self.calls, values, self.headers)
 
     def stored(self, name, context):
         return stored_name(name, self.scopes[context.scope].private_prefix)
@@ -489,8 +489,11 @@ class LinkWalk(Walk):
         return self.visit_children(node, context)
 
     def visit_ImportFrom(self, node, context):
+        may_be_sibling = node.level <= 1 and node.module and "." not in node.module
         for alias in node.names:
-            if node.level <= 1 and node.module and "." not in node.module and alias.name != "*":
+            if alias.name == "*":
+                self.star_imports.append(node.module if may_be_sibling else None)
+            elif may_be_sibling:
                 name, word = alias.asname or alias.name, self.member_word(self.word_of(alias, alias.name, context), alias.name)
                 self.imports.append(Import(node.module, word, self.reference(name, alias, context), bool(alias.asname)))
                 self.values[self.variable(name, context)] = Value.imported(node.module, self.stored(alias.name, context))

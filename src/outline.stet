@@ -71,6 +71,7 @@ pub data Links {
   attributes: List<Attribute>,
   assignments: List<Assignment>,
   imports: List<Import>,
+  star_imports: List<Text?>,  // The module of each `import *`, if that could be a sibling.
   calls: List<Call>,
   values: Map<(Size, Text), Value>,  // By home and stored name, if the variable is set just once.
   headers: Map<Size, Header>,        // By the scope that each one heads.

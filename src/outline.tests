@@ -142,6 +142,11 @@ test "only an import that could be from a sibling is listed" {
   expect imports.map(each => each.has_as) == [false, true, false]
 }
 
+test "each import * is listed, with its module if that could be a sibling" {
+  links = links_in("from a import *\nfrom .b import *\nfrom c.d import *\nfrom . import *")
+  expect links.star_imports.map(each => each else "?").join(" ") == "a b ? ?"
+}
+
 test "a call lists its keywords, and counts the arguments that are written out" {
   [call] = links_in("a.b(1, *c, 2, d=3, **e), a(1), a.b.c(d=1)").calls else panic("one call")
   expect call.callee.name == "a" and call.attribute == "b" and call.positional_count == 2

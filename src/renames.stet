@@ -1,5 +1,6 @@
 // Correcting an import that has no `as` renames its variable. This finds the variables that can be
 // renamed without changing what any other name means.
+import ./borrowers { Borrowers }
 import ./corrections
 import ./courses { Course, FileId, Variable }
 import ./lookalikes { Table }
@@ -125,7 +126,7 @@ fn is_repeat(course: Course, rename: Rename) -> Bool {
 }
 
 // The answer is the same for every import that sets one variable.
-fn is_safe(course: Course, meanings: [Meaning], in_file: [Rename], rename: Rename) -> Bool {
+fn suits_file(course: Course, meanings: [Meaning], in_file: [Rename], rename: Rename) -> Bool {
   names = course.files[rename.variable.file].names
   home = rename.home(names.outline)
   merged = in_file.filter(each => each.name == rename.name and each.home(names.outline) == home)
@@ -133,6 +134,17 @@ fn is_safe(course: Course, meanings: [Meaning], in_file: [Rename], rename: Renam
   not is_mentioned(meanings, in_file, rename)
     and (has_one_sibling or merged.all(each => each.variable == rename.variable))
     and (not captures(names, meanings, rename) or (has_one_sibling and is_repeat(course, rename)))
+}
+
+// Could renaming the variable change what a name in another file means?
+fn disturbs_sibling(course: Course, borrowers: Borrowers, rename: Rename) -> Bool {
+  Variable { file, id } = rename.variable
+  names = course.files[file].names
+  typed = names.definitions[id]
+  (typed.site?.home == 0 and borrowers.would_lose(course, file, typed.stored))
+    or (rename.home(names.outline) == 0
+      and course.variable(file, 0, rename.name) is none
+      and borrowers.would_be_overridden(course, file, rename.name))
 }
 
 // Returns the variables whose imports can be corrected.
@@ -145,11 +157,17 @@ pub fn find(
 ) -> Set<Variable> {
   wanted = suspects.filter_map(suspect => rename_for(course, all_owners, in_doubt, suspect))
   var safe = Set<Variable>()
+  if wanted.is_empty() { return safe }
+
+  borrowers = Borrowers(course)
   for file, in_file in wanted.group_by(each => each.variable.file) {
     names = course.files[file].names
     meanings = meanings_in(names) + corrected_meanings(names, file, lookalikes, in_doubt)
     for rename in in_file {
-      if is_safe(course, meanings, in_file, rename) { safe.add(rename.variable) }
+      if suits_file(course, meanings, in_file, rename)
+          and not disturbs_sibling(course, borrowers, rename) {
+        safe.add(rename.variable)
+      }
     }
   }
 

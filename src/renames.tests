@@ -1,8 +1,8 @@
-import ./helpers { course_of }
+import ./helpers { course_of, file_of }
 
 // Returns the lines that first define those of quiz.py's variables that can be renamed.
 fn renamed_lines(quiz: Str, kit: Str = "", words: Str = "CAT = open = 1") -> List<Int> {
-  course = course_of(quiz, words, kit)
+  course = Course(course_of(quiz, words, kit).files + [file_of("pets.py", "CAT = 1")])
   standard = Table.standard()
   found = members.find(course, standard)
   find(course, standard, found.owners, found.suspects, found.in_doubt)
@@ -100,4 +100,50 @@ test "two variables become one only if they're from the same sibling" {
   expect renamed_lines("{faulty}\nfrom kit import CᎪT", "CAT = 2") == []
   expect renamed_lines("{faulty}\ndef f(): from kit import CᎪT", "CAT = 2") == [1, 2]
   expect renamed_lines("{faulty}\ndef f():\n  global CAT\n  from kit import CᎪT", "CAT = 2") == []
+}
+
+test "a variable isn't renamed if a sibling uses it" {
+  kit = each(
+    "from quiz import ᏟAT",
+    "def f(): from .quiz import ᏟAT as pet",
+    "import quiz as q\nq.ᏟAT",
+    "from . import quiz\nquiz.ᏟAT",
+    "from quiz import *\ndef f(): ᏟAT",
+    "from quiz import *\nᏟAT = ᏟAT[0]",
+  )
+
+  expect renamed_lines(faulty, kit) == []
+  expect renamed_lines("def f(): {faulty}", kit) == [1]
+}
+
+test "a sibling's other names are no obstacle" {
+  kit = each(
+    "from quiz import CAT",
+    "import quiz, words\nquiz.CAT, words.ᏟAT, card.ᏟAT",
+    faulty,
+    "ᏟAT = CAT = 2",
+    "from quiz import *\nCAT",
+    "from quiz import *\ndef f(CAT, ᏟAT): CAT, ᏟAT",
+    "from other import *\nᏟAT",
+  )
+
+  expect renamed_lines(faulty, kit) == [1]
+}
+
+test "an import * isn't made to override a sibling's own name" {
+  kit = each("CAT = 2\nfrom quiz import *", "from other.pets import *\nfrom quiz import *\nCAT")
+  expect renamed_lines(faulty, kit) == []
+  expect renamed_lines("def f():\n  global CAT\n  {faulty}", kit) == []
+  expect renamed_lines("def f(): {faulty}", kit) == [1]
+  expect renamed_lines("from words import CAT\n{faulty}", kit) == [2]
+
+  use = each("open", "class C: open = open")
+  expect renamed_lines("from words import οpen", "from quiz import *\n{use}") == []
+}
+
+test "import * is followed through any chain, even round a circle" {
+  (quiz, kit) = ("from pets import ᏟAT", "from quiz import *\nfrom words import *")
+  words = each("from kit import *\nᏟAT", "from kit import ᏟAT", "CAT = 2\nfrom kit import *")
+  expect renamed_lines(quiz, kit, words) == []
+  expect renamed_lines(quiz, kit, "from kit import *") == [1]
 }
