@@ -186,7 +186,11 @@ pub fn member_obstacle(
   is_garbled = outline.has_other_encoding and not member.spelling.is_ascii()
   if not outline.is_utf8 or is_garbled { return :not_utf8 }
   if meant.fit is :slip(_) { return :member_slip }
-  if use.form is :plain_import(_) { return :names_variable }
+  if use.form is :plain_import(imported)
+      and not findings.can_rename(course.variable(use.file, imported.scope, imported.name)) {
+    return :names_variable
+  }
+
   if is_given_twice(course, findings, suspect, meant) { return :given_twice }
 
   none
@@ -285,7 +289,7 @@ fn member_edit(course: Course, findings: Findings, suspect: members.Suspect) -> 
 
 // An edit replaces a use that's no member with the only member of its own owner that fits, and only
 // if that owner is closed and that member looks the same and isn't in doubt. It changes no string,
-// and no variable's name.
+// and renames no variable but one that can be renamed.
 spec fn is_safe_for_member(
   change: Edit,
   course: Course,
@@ -307,7 +311,9 @@ spec fn is_safe_for_member(
       and members.looks_like(lookalikes, owner, use, only.id)
       and not findings.doubts(owner.target.file, owner.members[only.id].variable)
       and not use.word.is_in_string
-      and use.form is not :plain_import(_)
+      and (if use.form is :plain_import(imported) {
+        findings.can_rename(course.variable(id, imported.scope, imported.name))
+      })
       and file.names.outline.is_utf8
       and (change.replacement.is_ascii() or not file.names.outline.has_other_encoding)
   }

@@ -182,8 +182,14 @@ test "a member's correction is left to the author for the first reason that appl
   expect member_held_back("import words\nscreen, words.ᏟAT", words) is none
 }
 
+test "only an import's name changes" {
+  quiz = "from . words\timport a,\\\r\n ᏟAT ; b = 1\r\nfrom words import(ᎠOG ,#ᏟAT\r\n)"
+  expect fixed_quiz(quiz, "a = CAT = DOG = 1")
+    == "from . words\timport a,\\\r\n CAT ; b = 1\r\nfrom words import(DOG ,#ᏟAT\r\n)"
+}
+
 test "a file of plain ASCII in another encoding isn't given a sibling's Cherokee" {
-  quiz = "import words\nwords.CAT"
+  quiz = each("import words\nwords.CAT", "from words import CAT")
   expect member_held_back("# coding: latin-1\n{quiz}", "ᏟAT = 1") == :not_utf8
   expect member_held_back("{each("# coding: utf8\n", "\u{feff}")}{quiz}", "ᏟAT = 1") is none
 }
@@ -219,7 +225,9 @@ test "no kind of use is corrected to the variable of a reported import" {
     "from kit import CAT as pet",
   )
 
-  expect fixed_quiz(quiz, words, "from words import ᏟAT") == quiz
+  is_import_patched = words == "CAT = 1" and quiz.starts_with("from words")
+  expect fixed_quiz(quiz, words, "from words import ᏟAT")
+    == if is_import_patched { "from words import CAT\nCAT, CᎪT" } else { quiz }
 }
 
 // The body defines the name, which opens the sibling to it. So only a lookalike is reported.

@@ -486,7 +486,7 @@ test "a file that's unreadable or not being checked is no sibling" with scenario
       CAT (b.py line 2) looks the same
         [Ꮯ]AT  U+13DF CHEROKEE LETTER TLI
         [C]AT  U+0043 LATIN CAPITAL LETTER C
-      correction by hand: CAT (it also names a variable here)
+      correction: CAT
     """
 
   with_course(
@@ -629,7 +629,7 @@ test "imports, attributes and keywords are checked against a sibling" with scena
         WORDS (words.py line 1) looks the same
           [Ꮃ]ORDS  U+13B3 CHEROKEE LETTER LA
           [W]ORDS  U+0057 LATIN CAPITAL LETTER W
-        correction by hand: WORDS (it also names a variable here)
+        correction: WORDS
       unit/quiz.py:3:7: WORDS isn't defined here
         ᎳORDS (line 2) looks the same
           [W]ORDS  U+0057 LATIN CAPITAL LETTER W
@@ -681,9 +681,10 @@ test "members are patched through siblings, and an import in doubt isn't spread"
     @@ -1,5 +1,5 @@
      import words as w
      from kit import Flash
-     from words import ᎳORDS
+    -from words import ᎳORDS
     -card = Flash(ᏣWᎩ=w.DᎹ)  # w.DᎹ
     -w.ask(DᏓ=WORDS, tries="DᏓ=")
+    +from words import WORDS
     +card = Flash(ᏣᎳᎩ=w.ᎠᎹ)  # w.DᎹ
     +w.ask(ᎠᏓ=WORDS, tries="DᏓ=")
     --- a/kit.py
@@ -755,5 +756,150 @@ test "an import that's a slip, fits two members or has an open sibling isn't pat
     expect run_command("--members quiz.py words.py pets.py more.py") == expected
     expect run_command("--members --patch quiz.py words.py pets.py more.py")
       == CommandResult { exit_code: 1, stderr: expected.stdout }
+  })
+}
+
+test "a lookalike import is patched" with scenarios {
+  quiz = """
+    from words import ᎳORDS
+
+    for word in WORDS:
+        print(word)
+    """
+
+  output = """
+    --- a/quiz.py
+    +++ b/quiz.py
+    @@ -1,4 +1,4 @@
+    -from words import ᎳORDS
+    +from words import WORDS
+    \u{20}
+     for word in WORDS:
+         print(word)
+    """
+
+  with_course([("quiz.py", quiz), ("words.py", words_lesson)], () => {
+    outcome = run_command("--members --patch quiz.py words.py")
+    expect outcome.exit_code == 1 and outcome.stdout == "{output}\n"
+    expect outcome.stderr.contains("correction: WORDS")
+  })
+}
+
+test "each name in an import is corrected, and its variable is still in doubt" with scenarios {
+  quiz = """
+    from .words import ᎳORDS, DᎹ, ask
+    ask(WORDS[0])
+    ask(ᎠᎹ)
+    """
+
+  output = """
+    quiz.py:1:20: ᎳORDS isn't defined in words
+      WORDS (words.py line 1) looks the same
+        [Ꮃ]ORDS  U+13B3 CHEROKEE LETTER LA
+        [W]ORDS  U+0057 LATIN CAPITAL LETTER W
+      correction: WORDS
+    quiz.py:1:27: DᎹ isn't defined in words
+      ᎠᎹ (words.py line 2) looks the same
+        [D]Ꮉ  U+0044 LATIN CAPITAL LETTER D
+        [Ꭰ]Ꮉ  U+13A0 CHEROKEE LETTER A
+      correction: ᎠᎹ
+    quiz.py:2:5: WORDS isn't defined here
+      ᎳORDS (line 1) looks the same
+        [W]ORDS  U+0057 LATIN CAPITAL LETTER W
+        [Ꮃ]ORDS  U+13B3 CHEROKEE LETTER LA
+      no correction: mend the import of ᎳORDS first
+    quiz.py:3:5: ᎠᎹ isn't defined here
+      DᎹ (line 1) looks the same
+        [Ꭰ]Ꮉ  U+13A0 CHEROKEE LETTER A
+        [D]Ꮉ  U+0044 LATIN CAPITAL LETTER D
+      no correction: mend the import of DᎹ first
+    """
+
+  with_course([("quiz.py", quiz), ("words.py", words_lesson)], () => {
+    expect run_command("--members quiz.py words.py") == found(output)
+  })
+}
+
+test "an import keeps its layout and comments, and is patched in a function too" with scenarios {
+  quiz = """
+    from words import (
+        ask,
+        ᎳORDS ,  # ᎳORDS is the list
+    )
+
+    def drink():
+        from .words import DᎹ
+        return ask(ᎠᎹ), WORDS, "DᎹ"
+    """
+
+  output = """
+    --- a/unit/quiz.py
+    +++ b/unit/quiz.py
+    @@ -1,8 +1,8 @@
+     from words import (
+         ask,
+    -    ᎳORDS ,  # ᎳORDS is the list
+    +    WORDS ,  # ᎳORDS is the list
+     )
+    \u{20}
+     def drink():
+    -    from .words import DᎹ
+    +    from .words import ᎠᎹ
+         return ask(ᎠᎹ), WORDS, "DᎹ"
+    """
+
+  with_course([("unit/quiz.py", quiz), ("unit/words.py", words_lesson)], () => {
+    outcome = run_command("--members --patch unit/quiz.py unit/words.py")
+    expect outcome.exit_code == 1 and outcome.stdout == "{output}\n"
+    expect outcome.stderr.contains("correction: ᎠᎹ")
+  })
+}
+
+test "a patched import's spelling isn't spread, and a slip beside it is left" with scenarios {
+  game = """
+    from quiz import WORDS
+    print(WORDS)
+    """
+
+  quiz = """
+    from words import ᎳORDS, aks
+    print(WORDS)
+    """
+
+  output = """
+    --- a/quiz.py
+    +++ b/quiz.py
+    @@ -1,2 +1,2 @@
+    -from words import ᎳORDS, aks
+    +from words import WORDS, aks
+     print(WORDS)
+    """
+
+  with_course([("game.py", game), ("quiz.py", quiz), ("words.py", words_lesson)], () => {
+    outcome = run_command("--members --patch game.py quiz.py words.py")
+    expect outcome.exit_code == 1 and outcome.stdout == "{output}\n"
+    expect outcome.stderr.contains("only a lookalike of a member is patched")
+  })
+}
+
+test "without --members, an import isn't checked" with scenarios {
+  quiz = """
+    from words import ᎳORDS
+    print("ᎣᏏᏲ")
+    """
+
+  with_course([("quiz.py", quiz), ("words.py", words_lesson)], () => {
+    expect run_command("--patch quiz.py words.py") == CommandResult {}
+  })
+}
+
+test "an import is left to me if correcting it would change what another name means"
+    with scenarios {
+  (rest, game) = each(("print(ᎳORDS)", ""), ("WORDS = []", ""), ("", "from quiz import ᎳORDS"))
+  quiz = "from words import ᎳORDS\n{rest}"
+  with_course([("quiz.py", quiz), ("game.py", game), ("words.py", words_lesson)], () => {
+    outcome = run_command("--members --patch .")
+    expect outcome.exit_code == 1 and outcome.stdout.is_empty()
+    expect outcome.stderr.contains("correction by hand: WORDS (it also names a variable here)\n")
   })
 }

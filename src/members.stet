@@ -5,6 +5,7 @@ import ./lookalikes { Table }
 import ./member_pairs { Pair }
 import ./names { DefinitionId, Names }
 import ./owners { Member, Owner, OwnerId, Use, is_compared }
+import ./renames
 import ./scoping { reads_builtin }
 import ./uses { Candidate, Look, fit_of, fits, is_one_slip }
 
@@ -196,6 +197,7 @@ pub data Findings {
   pairs: List<Pair>,
   suspects: List<Suspect>,
   in_doubt: Set<Variable>,
+  renamable: Set<Variable>,
   times_meant: Map<(FileId, Size, Size), Int>,  // By file, call and the parameter that's meant.
 }
 
@@ -207,6 +209,11 @@ pub fn Findings.doubts(self, file: FileId, variable: DefinitionId?) -> Bool {
   claim result == any each in @in_doubt { each.file == file and variable == each.id }
 
   variable is some(id) and @in_doubt.has(Variable { file, id })
+}
+
+// Can the import that sets this variable be corrected, without changing what another name means?
+pub fn Findings.can_rename(self, variable: Variable?) -> Bool {
+  variable is some(each) and @renamable.has(each)
 }
 
 // Counts the keywords in each call that would be corrected to each parameter.
@@ -246,6 +253,7 @@ pub fn find(course: Course, lookalikes: Table) -> Findings {
   for id in 0..all_owners.size { suspects += suspects_of(course, lookalikes, all_owners, id) }
   pairs = member_pairs.find(course, lookalikes, all_owners)
   in_doubt = doubts.find(course, suspects)
+  renamable = renames.find(course, lookalikes, all_owners, suspects, in_doubt)
   times_meant = count_meant(suspects)
-  Findings { owners: all_owners, pairs, suspects, in_doubt, times_meant }
+  Findings { owners: all_owners, pairs, suspects, in_doubt, renamable, times_meant }
 }

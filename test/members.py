@@ -40,6 +40,9 @@ class Scope:
             scope = scope.parent
         return scope
 
+    def is_inside(self, outer):
+        return self is outer or bool(self.parent and self.parent.is_inside(outer))
+
     def members(self):
         return [Member(name, *place, (self, name)) for name, place in self.defined.items()]
 
@@ -173,7 +176,45 @@ class Model:
             found |= {(use.scope, use.name) for use in imports if (self.files[use.owner.module], use.name) in found}
         return found
 
-    def advice(self, use, doubts):
+    def new_name(self, use, doubts):
+        """Returns the lookalike that an import without `as` would be corrected to."""
+        if isinstance(use.parent, ast.alias) and not use.parent.asname and not self.is_open_to(use):
+            match self.fitting(use.name, use.owner):
+                case [meant] if looks_same(use.name, meant.name) and meant.variable not in doubts:
+                    return meant.name
+
+    def disturbs(self, use, doubts, corrected):
+        """Would renaming the import's variable affect another name? `corrected` has the scopes and names of patched variables.
+
+        These courses have no `global`, and no `import *` from a sibling. test/imports.py has both.
+        """
+        scope, new = use.scope, self.new_name(use, doubts)
+        alike = [each for each in self.uses() if each.scope is scope and self.new_name(each, doubts) == new]
+        siblings = {each.owner.module for each in alike}
+        names = corrected + [(where, node.id) for node, where, _, _ in self.nodes if isinstance(node, ast.Name)]
+        meaning_it = [name for where, name in names if name == use.name and where.home(name) is scope]
+        if meaning_it or len(scope.settings[use.name]) > sum(each.name == use.name for each in alike):
+            return True
+        if len(siblings) > 1 and len({each.name for each in alike}) > 1:
+            return True
+        if scope.parent is None and (scope.module, use.name) in self.borrowed():
+            return True
+        if new in scope.defined:
+            return [("from", each, new) for each in siblings] != scope.settings[new]
+        return any(name == new and where.is_inside(scope) and where.home(new) is scope.home(new) is not None for where, name in names)
+
+    def borrowed(self):
+        for node, scope, parent, _ in self.nodes:
+            if isinstance(node, ast.alias) and isinstance(parent, ast.ImportFrom):
+                yield self.source_of(parent), node.name
+            elif isinstance(node, ast.Attribute) and isinstance(node.value, ast.Name):
+                match self.lead(node.value, scope):
+                    case ("sibling", target):
+                        yield target.module, node.attr
+                    case None:
+                        yield node.value.id, node.attr
+
+    def advice(self, use, doubts, corrected):
         meant, *others = self.fitting(use.name, use.owner)
         if self.is_open_to(use):
             return f"no correction: {use.owner.name} may have other members"
@@ -188,7 +229,7 @@ class Model:
         reasons = {
             "a patch never changes a string": use.is_in_string,
             "only a lookalike of a member is patched": not looks_same(use.name, meant.name),
-            "it also names a variable here": isinstance(use.parent, ast.alias) and not use.parent.asname,
+            "it also names a variable here": self.new_name(use, doubts) and self.disturbs(use, doubts, corrected),
             "the call would give it twice": given > 1,
         }
         return next((f"correction by hand: {meant.name} ({each})" for each in reasons if reasons[each]), f"correction: {meant.name}")
@@ -208,12 +249,13 @@ class Model:
                 advice = f"no correction: mend the import of {match[1]} first"
             found.append((line, column, title, mentions, advice))
 
+        corrected = [(scopes[line, column], advice.split()[1]) for line, column, _, _, advice in found if advice.startswith("correction: ")]
         for use in self.uses():
             if use.scope.module == module and self.is_reported(use):
                 file = "" if use.owner.module == module else f"{use.owner.module}.py "
                 title = f"{use.name} isn't {'a parameter of' if isinstance(use.parent, ast.Call) else 'defined in'} {use.owner.name}"
                 mentions = [f"{each.name} ({file}line {each.line})" for each in self.fitting(use.name, use.owner)]
-                found.append((use.line, self.column(module, use.line, use.end) - len(use.name), title, mentions, self.advice(use, doubts)))
+                found.append((use.line, self.column(module, use.line, use.end) - len(use.name), title, mentions, self.advice(use, doubts, corrected)))
 
         for scope in self.classes:
             for a, b in combinations(self.instance(scope).members if scope.module == module else [], 2):
