@@ -96,9 +96,9 @@ Rules 1 to 8 cover members too. Under rule 5, a corrected import may give a defi
   told to mend the import.
 - Correcting `from words import ᎳORDS` renames its variable to `WORDS`. It's left to me, as "it also names a variable here", if:
   - the file uses, declares or sets that variable anywhere else, except in imports that get the same correction
-  - the import would set a `WORDS` that's already defined, unless that's set just once, by importing the same member
+  - the import would set a `WORDS` that's already defined, unless that's set just once, by importing the same member, and is no builtin's name
   - the import would hide an outer or builtin `WORDS` from a use of it, even one that the patch itself corrects to `WORDS`
   - two different variables would become one, and their imports aren't all from one sibling
-  - a sibling imports that variable, or uses it as `quiz.ᎳORDS`
+  - a sibling imports that variable, or uses it as `quiz.ᎳORDS`, even after `from . import quiz`
   - a sibling gets the variable by `import *`, through any chain, and has a `ᎳORDS` that may mean it, or a top-level or builtin `WORDS`.
     If any of those siblings has a second `import *`, a `WORDS` with no definition counts too.

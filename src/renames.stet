@@ -116,13 +116,15 @@ fn captures(names: Names, meanings: [Meaning], rename: Rename) -> Bool {
   )
 }
 
-// Is the new variable there already, and set just once, to the same member?
+// Is the new variable there already, and set just once, to the same member? A builtin's name never
+// counts, since a use may run before that import does.
 fn is_repeat(course: Course, rename: Rename) -> Bool {
   file = rename.variable.file
   outline = course.files[file].names.outline
   outline.links.values.get((rename.home(outline), rename.name)) is some(:imported(module, member))
     and member == rename.name
     and course.sibling(file, module) == rename.sibling
+    and not outline.builtins.has(rename.name)
 }
 
 // The answer is the same for every import that sets one variable.
@@ -143,7 +145,6 @@ fn disturbs_sibling(course: Course, borrowers: Borrowers, rename: Rename) -> Boo
   typed = names.definitions[id]
   (typed.site?.home == 0 and borrowers.would_lose(course, file, typed.stored))
     or (rename.home(names.outline) == 0
-      and course.variable(file, 0, rename.name) is none
       and borrowers.would_be_overridden(course, file, rename.name))
 }
 

@@ -72,6 +72,7 @@ test "an import isn't made to set a variable that's there already" {
 
 test "an import may repeat one of the same member" {
   expect renamed_lines("from .words import CAT\n{faulty}\nCAT") == [2]
+  expect renamed_lines("from words import οpen\nopen\nfrom words import open") == []
 }
 
 test "an import doesn't hide an outer definition from a use" {
@@ -135,7 +136,7 @@ test "an import * isn't made to override a sibling's own name" {
   expect renamed_lines(faulty, kit) == []
   expect renamed_lines("def f():\n  global CAT\n  {faulty}", kit) == []
   expect renamed_lines("def f(): {faulty}", kit) == [1]
-  expect renamed_lines("from words import CAT\n{faulty}", kit) == [2]
+  expect renamed_lines("if 0: from words import CAT\n{faulty}", kit) == []
 
   use = each("open", "class C: open = open")
   expect renamed_lines("from words import οpen", "from quiz import *\n{use}") == []

@@ -1,0 +1,110 @@
+#!/usr/bin/env python3
+"""Runs generated courses with and without their imports' corrections, to see that those did no harm.
+
+This has no opinion on which imports should be corrected. Set SEED to try other courses.
+"""
+import builtins
+import os
+import random
+import re
+import subprocess
+from pathlib import Path
+from types import ModuleType
+
+from fitting import looks_same
+
+LIBRARIES, LESSONS = ["words", "pets"], ["kit", "quiz", "game"]
+
+# Each family begins with the libraries' member. One of those is also a builtin.
+FAMILIES = [["CAT", "ᏟAT", "ᏟAT", "CᎪᎢ"], ["CAT", "ᏟAT", "ᏟAT", "CAB"], ["open", "opеn"]]
+
+# <n> is a name, <l> a library, <e> an earlier lesson and <i> a number that's used nowhere else.
+ANYWHERE = ["from <l> import <n>"] * 3 + ["from <l> import (<n> ,<n>,)  # <n>", "print(<i>, <n>)", "print(<i>, <n>)", "<n> = <i>"]
+FROM_LESSON = ["from <e> import *", "from <e> import *", "from <e> import <n>", "print(<i>, <e>.<n>)"]
+HEADS = ["def f():", "def f():", "def f(<n>=<i>):", "def f():\nglobal <n>", "def f():\nnonlocal <n>", "class f:"]
+
+
+def block(rng, choices, depth=0):
+    for _ in range(rng.randrange(1, 4)):
+        if depth < 2 and rng.random() < 0.3:
+            # A name that any class defined would open the siblings of every course in the run.
+            head = rng.choice(HEADS)
+            body = block(rng, ["print(<i>, <n>)"] if head == "class f:" else ANYWHERE, depth + 1)
+            yield "\n".join([head, *body]).replace("\n", "\n  ") + "\nf()"
+        else:
+            yield f"try: {rng.choice(choices)}\nexcept Exception: pass"
+
+
+def course(rng):
+    """Returns each module's text. A statement that Python refuses is left out."""
+    family, numbers = rng.choice(FAMILIES), iter(range(1000))
+    texts = {each: f"{family[0]} = '{each}'\n" for each in LIBRARIES}
+    for at, module in enumerate(LESSONS):
+        choices = {"<n>": family, "<l>": LIBRARIES, "<e>": LESSONS[:at]}
+        texts[module] = "".join(f"import {each}\n" for each in LESSONS[:at])
+        for template in block(rng, ANYWHERE + FROM_LESSON * at):
+            statement = re.sub("<[nlei]>", lambda it: str(next(numbers)) if it[0] == "<i>" else rng.choice(choices[it[0]]), template)
+            try:
+                compile(statement, "<lesson>", "exec")
+                texts[module] += statement + "\n"
+            except SyntaxError:
+                pass
+    return texts
+
+
+def printed(texts):
+    """Returns what each `print` that ran was given.
+
+    A library answers to its member's lookalikes, so that a faulty import sets its variable too. What a lesson lacks is None.
+    """
+    modules, values = {}, {}
+    supplied = vars(builtins) | {"print": values.__setitem__, "__import__": lambda name, *_: modules[name]}
+    for name, text in texts.items():
+        module = modules[name] = ModuleType(name)
+        module.__builtins__, module.__getattr__ = supplied, lambda name: getattr(object(), name) if name == "__all__" else None
+        exec(text, vars(module))
+        if name in LIBRARIES:
+            vars(module).update({each: name for family in FAMILIES for each in family if looks_same(each, text.split()[0])})
+    return values
+
+
+def words_in(text):
+    return set(re.findall(r"\w+", text))
+
+
+def count_safe_corrections(before, after):
+    count, with_old_imports = 0, {}
+    for module, text in before.items():
+        lines = []
+        for old, new in zip(text.split("\n"), after[module].split("\n"), strict=True):
+            is_import = " import " in old
+            lines.append(old if is_import else new)
+            if is_import and old != new:
+                count += 1
+                assert looks_same(old, new) and old.partition("#")[2] == new.partition("#")[2], f"more than a lookalike changed in {old}"
+                assert words_in(new) - words_in(old) <= words_in(before[old.split()[2]]), f"the sibling has no such name: {new}"
+        with_old_imports[module] = "\n".join(lines)
+
+    now = printed(after)
+    for number, value in printed(with_old_imports).items():
+        assert value is None or now.get(number) == value, f"print {number} was given {value}, and now {now.get(number)}"
+    return count
+
+
+rng, total = random.Random(int(os.environ.get("SEED", 1))), 0
+courses = {Path(str(index)): course(rng) for index in range(1000)}
+for folder, texts in courses.items():
+    folder.mkdir()
+    for module, text in texts.items():
+        (folder / f"{module}.py").write_text(text, encoding="utf-8")
+
+run = subprocess.run([os.environ["PROGRAM"], "--members", "--patch", "."], capture_output=True)
+assert run.returncode == 1, run.stderr.decode()[-1000:]
+subprocess.run(["patch", "-s", "-p1"], input=run.stdout, check=True)
+for folder, before in courses.items():
+    after = {module: (folder / f"{module}.py").read_text(encoding="utf-8") for module in before}
+    try:
+        total += count_safe_corrections(before, after)
+    except (AssertionError, SyntaxError) as error:
+        raise SystemExit(f"{error}\n" + "".join(f"# {each}.py\n{before[each]}# became\n{after[each]}" for each in LESSONS))
+assert total > 500, f"only {total} imports were corrected"
