@@ -246,6 +246,11 @@ pub fn find(course: Course, lookalikes: Table) -> Findings {
   claim identical(result.owners, owners.find(course))
   claim are_found(course, lookalikes, result)
   claim doubts.are_complete(course, result.suspects, result.in_doubt)
+  claim renames.are_harmless(
+    course,
+    renames.wanted_by(course, result.owners, result.suspects, result.in_doubt),
+    result.renamable,
+  )
   claim result.pairs == member_pairs.find(course, lookalikes, result.owners)
 
   all_owners = owners.find(course)

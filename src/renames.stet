@@ -8,10 +8,11 @@ import ./members { Suspect }
 import ./names { DefinitionId, Names }
 import ./outline { Outline }
 import ./owners { Owner }
+import ./scoping { is_inside, search_end }
 import ./uses
 
 // An import that would be corrected to a lookalike, and the variable that it sets today.
-data Rename {
+pub data Rename {
   variable: Variable,
   scope: Size,
   start: Size,
@@ -46,6 +47,15 @@ fn rename_for(
   }
 }
 
+pub fn wanted_by(
+  course: Course,
+  all_owners: [Owner],
+  suspects: [Suspect],
+  in_doubt: Set<Variable>,
+) -> List<Rename> {
+  suspects.filter_map(suspect => rename_for(course, all_owners, in_doubt, suspect))
+}
+
 // The scope that would own the renamed variable.
 fn Rename.home(self, outline: Outline) -> Size {
   if outline.scopes[@scope].globals.has(@name) { 0 } else { @scope }
@@ -54,7 +64,19 @@ fn Rename.home(self, outline: Outline) -> Size {
 // A name in a file, and a definition that it means.
 data Meaning { start: Size, scope: Size, id: DefinitionId }
 
+spec fn lists_meanings(names: Names, meanings: [Meaning]) -> Bool {
+  every each in names.outline.occurrences {
+    every id in 0..names.definitions.size {
+      if names.means(each.scope, each.name, id) {
+        meanings.has(Meaning { start: each.start, scope: each.scope, id })
+      }
+    }
+  }
+}
+
 fn meanings_in(names: Names) -> List<Meaning> {
+  claim lists_meanings(names, result)
+
   var meanings = List<Meaning>()
   for each in names.outline.occurrences {
     id = names.resolve(each.scope, each.name) else continue
@@ -91,14 +113,35 @@ fn corrected_meanings(
 
 // Does anything mean the variable, besides the imports that get the same correction?
 fn is_mentioned(meanings: [Meaning], in_file: [Rename], rename: Rename) -> Bool {
+  claim result or every each in meanings {
+    if each.id == rename.variable.id {
+      any other in in_file {
+        other.start == each.start and other.spelling == rename.spelling
+      }
+    }
+  }
+
   alike = Set.of(in_file.filter(each => each.spelling == rename.spelling).map(each => each.start))
   meanings.any(each => each.id == rename.variable.id and not alike.has(each.start))
 }
 
+// By Python's rules, would `name` in the scope `from` mean a new variable of `home`, and not one
+// that's further out?
+spec fn would_find(outline: Outline, from: Int, home: Int, name: Text) -> Bool {
+  home == 0 or (is_inside(outline, from, home) and search_end(outline, from, true, name) <= home)
+}
+
 // Would a search for `name` that starts at `from` get as far as `home`, if no variable ended it?
 fn passes_through(outline: Outline, from: Size, home: Size, name: Text) -> Bool {
+  claim if would_find(outline, from, home, name) { result }
+
   var at = from
   while at != home {
+    invariant at <= from
+    invariant if is_inside(outline, from, home) { is_inside(outline, at, home) }
+    invariant at == from
+      or search_end(outline, at, false, name) <= search_end(outline, from, true, name)
+
     scope = outline.scopes[at]
     if (at == from or scope.kind != :class_body) and scope.globals.has(name) { return home == 0 }
     at = scope.parent else return false
@@ -109,6 +152,8 @@ fn passes_through(outline: Outline, from: Size, home: Size, name: Text) -> Bool 
 
 // Would the import set or hide a definition that some name means?
 fn captures(names: Names, meanings: [Meaning], rename: Rename) -> Bool {
+  claim if lists_meanings(names, meanings) and not result { takes_nothing(names, rename) }
+
   taken = names.resolve(rename.scope, rename.name) else return false
   home = rename.home(names.outline)
   meanings.any(
@@ -127,8 +172,44 @@ fn is_repeat(course: Course, rename: Rename) -> Bool {
     and not outline.builtins.has(rename.name)
 }
 
+// No name in the file is left without its variable: each that means it gets the same correction.
+spec fn strands_nothing(names: Names, wanted: [Rename], rename: Rename) -> Bool {
+  every each in names.outline.occurrences {
+    if names.means(each.scope, each.name, rename.variable.id) {
+      any other in wanted {
+        other.variable.file == rename.variable.file
+          and other.start == each.start
+          and other.spelling == rename.spelling
+      }
+    }
+  }
+}
+
+// No name in the file has a definition that the import would set, or hide from it.
+spec fn takes_nothing(names: Names, rename: Rename) -> Bool {
+  every each in names.outline.occurrences {
+    every id in 0..names.definitions.size {
+      not (names.means(each.scope, each.name, id)
+        and names.means(rename.scope, rename.name, id)
+        and would_find(names.outline, each.scope, rename.home(names.outline), rename.name))
+    }
+  }
+}
+
+spec fn is_harmless(course: Course, wanted: [Rename], rename: Rename) -> Bool {
+  course.files.get(rename.variable.file) is some(file)
+    and strands_nothing(file.names, wanted, rename)
+    and (takes_nothing(file.names, rename) or is_repeat(course, rename))
+}
+
 // The answer is the same for every import that sets one variable.
 fn suits_file(course: Course, meanings: [Meaning], in_file: [Rename], rename: Rename) -> Bool {
+  claim if result
+      and lists_meanings(course.files[rename.variable.file].names, meanings)
+      and in_file.all(each => each.variable.file == rename.variable.file) {
+    is_harmless(course, in_file, rename)
+  }
+
   names = course.files[rename.variable.file].names
   home = rename.home(names.outline)
   merged = in_file.filter(each => each.name == rename.name and each.home(names.outline) == home)
@@ -148,6 +229,15 @@ fn disturbs_sibling(course: Course, borrowers: Borrowers, rename: Rename) -> Boo
       and borrowers.would_be_overridden(course, file, rename.name))
 }
 
+// Is each of these variables set by a lookalike import whose correction does its file no harm?
+pub spec fn are_harmless(course: Course, wanted: [Rename], renamed: Set<Variable>) -> Bool {
+  every variable in renamed {
+    any rename in wanted {
+      rename.variable == variable and is_harmless(course, wanted, rename)
+    }
+  }
+}
+
 // Returns the variables whose imports can be corrected.
 pub fn find(
   course: Course,
@@ -156,17 +246,26 @@ pub fn find(
   suspects: [Suspect],
   in_doubt: Set<Variable>,
 ) -> Set<Variable> {
-  wanted = suspects.filter_map(suspect => rename_for(course, all_owners, in_doubt, suspect))
+  claim are_harmless(course, wanted_by(course, all_owners, suspects, in_doubt), result)
+
+  wanted = wanted_by(course, all_owners, suspects, in_doubt)
   var safe = Set<Variable>()
   if wanted.is_empty() { return safe }
 
   borrowers = Borrowers(course)
   for file, in_file in wanted.group_by(each => each.variable.file) {
+    invariant are_harmless(course, wanted, safe)
+
+    prove every each in in_file { wanted.has(each) and each.variable.file == file }
     names = course.files[file].names
     meanings = meanings_in(names) + corrected_meanings(names, file, lookalikes, in_doubt)
+    prove lists_meanings(names, meanings)
     for rename in in_file {
+      invariant are_harmless(course, wanted, safe)
+
       if suits_file(course, meanings, in_file, rename)
           and not disturbs_sibling(course, borrowers, rename) {
+        prove is_harmless(course, wanted, rename)
         safe.add(rename.variable)
       }
     }

@@ -77,6 +77,7 @@ pub spec fn reads_builtin(outline: Outline, name: Text) -> Bool {
 // Is `inner` the scope `outer`, or somewhere inside it?
 pub spec fn is_inside(outline: Outline, inner: Int, outer: Int) -> Bool {
   decreases max(inner, 0)
+  claim if result { outer <= inner }
 
   inner == outer
     or (outline.scopes.get(inner) is some(scope)
