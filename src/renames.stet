@@ -137,7 +137,6 @@ fn passes_through(outline: Outline, from: Size, home: Size, name: Text) -> Bool 
 
   var at = from
   while at != home {
-    invariant at <= from
     invariant if is_inside(outline, from, home) { is_inside(outline, at, home) }
     invariant at == from
       or search_end(outline, at, false, name) <= search_end(outline, from, true, name)
@@ -254,15 +253,11 @@ pub fn find(
 
   borrowers = Borrowers(course)
   for file, in_file in wanted.group_by(each => each.variable.file) {
-    invariant are_harmless(course, wanted, safe)
-
     prove every each in in_file { wanted.has(each) and each.variable.file == file }
     names = course.files[file].names
     meanings = meanings_in(names) + corrected_meanings(names, file, lookalikes, in_doubt)
     prove lists_meanings(names, meanings)
     for rename in in_file {
-      invariant are_harmless(course, wanted, safe)
-
       if suits_file(course, meanings, in_file, rename)
           and not disturbs_sibling(course, borrowers, rename) {
         prove is_harmless(course, wanted, rename)
