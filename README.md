@@ -57,8 +57,11 @@ NOTES.md has the finer rules, such as when a correction is left for you to make 
 | `ask(X=1)`, `words.ask(X=1)`, `Card(X=1)` | The function, or the class by its own `__init__` | The parameters that a keyword can give |
 
 Only a lookalike of a member is patched, and a mere slip is left to you. If an owner may have other members, as a class with a base class
-may, only lookalikes are reported and none is corrected. After a faulty `from words import ᎳORDS`, nothing is corrected to `ᎳORDS`. Mend
-the import by hand, and run the command again.
+may, only lookalikes are reported and none is corrected.
+
+`from words import ᎳORDS` is patched too, which renames its variable. So it's left to you if that could change what another name means,
+as when the file goes on to use `ᎳORDS`, or has a `WORDS` of its own. Either way, nothing is corrected to `ᎳORDS` in that run. Run the
+command again once the import is mended.
 
 It has these limits:
 - Other attributes and keywords stay unchecked, such as `card.X`, `Card.X`, `self.show(X=1)` and those of a library. So do names that
@@ -66,6 +69,8 @@ It has these limits:
 - A sibling is taken for any library of the same name. If you check a random.py, `random.X` in its folder is compared with that file.
 - A member that's made in a way that NOTES.md doesn't list, such as through `__dict__` or by a file that isn't checked, is unknown.
   So a correct use of it can be taken for a known member.
+- Only checked siblings can hold back an import's correction. If another file takes the misspelled variable from quiz.py, or a sibling does
+  so in an unchecked way such as `from unit.quiz import ᎳORDS`, mend that by hand.
 - All of the files are held in memory at once. Python's standard library, with its tests, takes about 650 MB and a minute.
 
 ## What's proved, and what's tested
@@ -94,8 +99,10 @@ list of findings and at the corrected file's bytes.
   An owner is open if its own definition says so, or for the reasons in NOTES.md that come from its file, the use's, or any other.
   Two members of a class are paired just when they look the same, unless they're already a pair in its body. Names that begin with two
   underscores are left out of all this.
-- **A member's correction in the patch** looks the same as the use, isn't in an f-string or an import without `as`, and suits the file's
-  encoding. Every one that has no reason for leaving it out, as the code judges them, is made.
+- **A member's correction in the patch** replaces just the use, with a member of its owner that looks the same. It isn't in an
+  f-string, and suits the file's encoding. Every one that has no reason for leaving it out, as the code judges them, is made.
+- **An import without `as`** is patched only if each name in its file that means its variable is an import with the same correction. And
+  no name there has a definition that the import would then set or hide, unless the code finds that it repeats an import of that member.
 - **Imports in doubt.** The variable of a reported import without `as` is in doubt, and so is each that's imported from such a variable
   under the same name. No correction in the patch is to one of them. Finding the variables that an import reads and sets is only tested.
 - **The command** gives its report and its patch exactly those findings, and makes a patch only from the file's bytes to the corrected
@@ -109,6 +116,8 @@ list of findings and at the corrected file's bytes.
 - **Which owner a use has, what its members are, and whether its own definition makes it open.** That includes finding siblings, telling
   that a variable is set just once, and following it through imports.
 - **That the order of the files changes no file's findings.**
+- That a corrected import changes no name in a sibling, hides nothing from another correction or from a class's body that reads a global
+  before setting its own, and merges no variables from different siblings. Also that no import is held back but as NOTES.md says.
 - That a patched call gives no parameter twice, that nothing is needlessly in doubt, and that no member is checked without `--members`.
 - Whether each of several definitions that fit is called a lookalike or a slip, and that lookalikes are reported after an `import *`.
 - Reading the table, splitting a spelling into its visible letters, and telling which characters are marks and which names are private
@@ -127,10 +136,11 @@ f-strings, decorators and annotations.
 | test/model.py | The findings and the patch on simpler lessons, some with tone marks, learning what's visible by running each one |
 
 test/members.py compares the report and the patch for `--members` with a model's, on about 300 generated courses of three files, each
-named in two orders. It takes SEED too. test/siblings.py reaches siblings through links, in every order.
+named in two orders. It takes SEED too. test/siblings.py reaches siblings through links, in every order. test/imports.py runs 1,000
+generated courses with and without their imports' corrections, to see that every name that had a value keeps it, and takes SEED.
 
 test/paths.py names lessons by each kind of path, and applies their patches with both tools.
-A file of 50,000 lines with 1,000 slips takes 10 to 15 seconds to patch (test/large.py). With `--members`, a course of that size with
+A file of 50,000 lines with 1,000 slips takes 10 to 15 seconds to patch (test/large.py). With `--members`, a course of 60,000 lines with
 a chain of 1,000 siblings takes about 20 (test/large_course.py).
 
 ### Checked on every run
