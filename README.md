@@ -90,34 +90,47 @@ list of findings and at the corrected file's bytes.
   Unless the file has an `import *`, every such use is flagged, and gets its correction if just one fits.
 - **The corrected file** is the bytes that were read, in order, except that some of those uses have their one definition's spelling.
   With `--members`, so may some members' uses. Nothing else is added or dropped.
-- **A variable's correction in the patch** isn't in an f-string or a declaration, and comes after its scope's `global` or `nonlocal` for the new
-  name. A corrected `+=` or `del` is in a scope that already owns or declares the new name, and no `nonlocal` has the old one. Nothing is
-  patched in a file that reads `exec`, `globals`, `locals` or `vars`. A mere slip is never patched toward a builtin, or in a file that
-  has a stray. Every correction that has none of NOTES.md's reasons for leaving it out, as the code judges them, is made.
-- **Members,** given each owner's lists of members and uses. A use is flagged just when it's no member and one fits it, which has to
-  look the same if the owner is open. It gets a correction just when its owner isn't open and exactly one of that owner's members fits.
-  An owner is open if its own definition says so, or for the reasons in NOTES.md that come from its file, the use's, or any other.
-  Two members of a class are paired just when they look the same, unless they're already a pair in its body. Names that begin with two
-  underscores are left out of all this.
+- **A variable's correction in the patch** is never:
+  - in an f-string, or in a `global` or `nonlocal` statement
+  - ahead of its scope's `global` or `nonlocal` for the new name
+  - a `+=` or a `del`, unless its scope already owns or declares the new name, and no `nonlocal` has the old one
+  - in a file that reads `exec`, `globals`, `locals` or `vars`
+  - a mere slip toward a builtin, or a mere slip in a file that has a stray
+- **Every correction is made,** a variable's or a member's, unless the code finds a reason to leave it out. That it finds only the reasons
+  in NOTES.md is mostly just tested.
+- **Each file's report and patch** are given exactly that file's findings, and the patch is made from its bytes and the corrected ones.
+  The command's Stet code writes no file and starts no program.
+
+The proofs for `--members` take three things as given, which are only tested: which owner each use has, what that owner's members are,
+and which variable an import reads and sets, before and after its correction. Names that begin with two underscores are left out.
+
+- **Members' uses.** A use is flagged just when it's no member and a member fits it. It gets a correction just when exactly one fits and
+  the owner isn't *open*, which means that it may have other members. If it's open, only a lookalike is flagged.
+- **Open owners.** An owner is open to a use if either one's file has `import *`, or reads `exec`, `globals`, `locals`, `vars` or `setattr`.
+  It's also open to an attribute or an import if any checked file sets an attribute of that name. Otherwise it's open only if its own
+  definition makes it so, as a base class does.
+- **Confusable members.** Two members of a class are flagged just when they look the same.
 - **A member's correction in the patch** replaces just the use, with a member of its owner that looks the same. It isn't in an
-  f-string, and suits the file's encoding. Every one that has no reason for leaving it out, as the code judges them, is made.
-- **An import without `as`** is patched only if each name in its file that means its variable is an import with the same correction. And
-  no name there has a definition that the import would then set or hide, unless the code finds that it repeats an import of that member.
-- **Imports in doubt.** The variable of a reported import without `as` is in doubt, and so is each that's imported from such a variable
-  under the same name. No correction in the patch is to one of them. Finding the variables that an import reads and sets is only tested.
-- **The command** gives its report and its patch exactly those findings, and makes a patch only from the file's bytes to the corrected
-  ones. It writes no file and starts no program.
+  f-string, and suits the file's encoding.
+- **An import without `as`** isn't patched if its file mentions its variable anywhere but in imports that get the same correction. Nor is
+  it patched if it would overwrite or hide a definition that the file's other names mean, unless the code finds that this is another
+  import of the same member.
+- **Imports in doubt.** The patch corrects nothing to the variable of a reported import without `as`, nor to one that siblings import from
+  it by that name. This doesn't hold once the name has passed through an `import *` (see REVIEWS.md).
 
 ### Only tested
 - **That the outline is right,** and so that strings and comments are never taken for names, and that the scope rules are Python's.
-- **That every other name still means what it did** when Python compiles the corrected file. The conditions that should ensure it are
-  proved above.
+- **That every other name still means what it did** when Python compiles the corrected file. Only some of the conditions for that
+  are proved above.
 - That the patch leaves a correction out if the use runs too early, and leaves out no `+=` or `del` needlessly.
 - **Which owner a use has, what its members are, and whether its own definition makes it open.** That includes finding siblings, telling
   that a variable is set just once, and following it through imports.
+- **That every file that you name is checked, and that the exit code is right.**
 - **That the order of the files changes no file's findings.**
-- That a corrected import changes no name in a sibling, hides nothing from another correction or from a class's body that reads a global
-  before setting its own, and merges no variables from different siblings. Also that no import is held back but as NOTES.md says.
+- That a corrected import changes no name in a sibling, and hides nothing from another correction, or from a class's body that reads a
+  global before setting its own.
+- That corrected imports merge no variables from different siblings. Through a `nonlocal`, they can (see REVIEWS.md).
+- That no import is held back but as NOTES.md says.
 - That a patched call gives no parameter twice, that nothing is needlessly in doubt, and that no member is checked without `--members`.
 - Whether each of several definitions that fit is called a lookalike or a slip, and that lookalikes are reported after an `import *`.
 - Reading the table, splitting a spelling into its visible letters, and telling which characters are marks and which names are private
