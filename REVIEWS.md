@@ -84,3 +84,76 @@ README.md or NOTES.md allows each of these. I saw each one happen, and each coul
    there is patched to words.py's `WORDS`, and then fails.
 7. **Should a folder with nothing to check say so?** One that's empty, or whose lessons are all links, prints nothing and exits with 0,
    just as a clean one does.
+
+## 2027-01-07, second review, at 3f6c053
+
+I found three more bugs. None needs `--members`. The code hasn't changed since the review above, so its bugs and questions still stand,
+and the numbers below go on from its own.
+
+### What I tried
+- About 60 small lessons and courses, many run before and after their patch: tone marks on Latin letters, `__init__.py`, lazy annotations,
+  subclasses, `import *`, corrections that affect each other, one unit inside another, and edited tables.
+- 1,340 generated lessons with f-strings that are nested, joined or on several lines. Every use had the right line and column.
+- About 13,000 files of Python's standard library and installed packages, as they are. Nothing was patched, and no check broke.
+- Odd settings of Python's environment variables, and deep nesting. A chain of 2,900 `elif`s is checked, and one that's too deep for
+  Python is refused while the next file is still checked.
+- Large input: a line with 50,000 entries, a string of 200,000 lines, 20 MB of bytes and a class of 10,000 methods each took under
+  5 seconds. 40,000 definitions that use names from an `import *` took 20.
+
+### Bugs
+Each was checked with `--patch .`, with or without `--members`.
+
+**4. The patch breaks a working `__init__.py` that uses one of its package's modules by name.**
+
+    # unit/card.py
+    LIMIT = 3
+    class Card:
+        LIMIT = 10
+    # unit/__init__.py
+    from .card import Card
+    print(card.LIMIT)
+
+- Right: nothing is patched. In an `__init__.py`, that import defines `card` as well as `Card`, and `import unit` prints 3. Rule 5 says
+  that a patch never changes a name that has a definition. README.md's limit is for names that other code supplies, but this one comes
+  from the file's own import.
+- Seen: `card isn't defined here`, with `correction: Card`. After the patch, `import unit` prints 10, with no error. Likewise
+  `__all__ = card.__all__` is patched and then fails, and `del card` becomes `del Card`, which breaks `from unit import Card`.
+
+**5. A wrong or missing tone mark on a Latin letter isn't always a slip, so it's missed, or patched to another word.**
+
+    # a.py, where the marks are U+030B, U+0300 and U+0301
+    ama̋ = 'water'
+    amà = 'salt'
+    print(amá)
+
+- Right: both are shown, with `no correction: 2 definitions fit`. NOTES.md says that "a wrong, missing or extra mark is a slip", and
+  rule 3 allows a correction only if exactly one definition fits. That's the answer for `ᎠᎹ̋`, `ᎠᎹ̀` and `ᎠᎹ́`, which have the same marks.
+- Seen: only `amà` is shown, and the patch makes the lesson print `salt`. It's the same whether `á` is typed as one character or two.
+- Without the line for `amà`, nothing is reported and the exit code is 0. So it is for a missing dot (`áma` for `ạ́ma`), for a wrong
+  letter under the right mark (`sági` for `sv́gi`), and, even with `--members`, for `from words import amá` where words.py has `ama̋`.
+
+**6. A safe correction in an annotation that never runs is left out of the patch.**
+
+    from __future__ import annotations
+    class Card:
+        def copy(self) -> Ꮯard:
+            return self
+
+- Right: `correction: Card`, and it's patched. NOTES.md holds a use back if it "runs before the definition", but this one never runs, and
+  rule 8 says that every other safe correction is made. Naming a class inside itself is a main use of that import.
+- Seen: `correction by hand: Card (it's defined or declared only further on)`, and no patch. The harm is slight, since it's reported.
+
+### For the owner to decide
+README.md or NOTES.md allows each of these. I saw each one happen, and each could hurt a user.
+
+8. **Should `--members` look through a sibling's `import *`?** With `from words import *` and `print(ᎳORDS)`, the lesson stops with a
+   NameError, but nothing is reported and the exit code is 0, though words.py is being checked. Of these four, a user is likeliest to
+   meet this one.
+9. **Should a lookalike of an inherited or a sibling's member be reported?** A class sets `self.SCORE` and has a method `show`. Its
+   subclass in the same file reads or sets `self.ᏚCORE`, or defines `shоw` (Cyrillic `о`), and nothing is reported. Nor is
+   `words.ᎳORDS = 2` beside words.py's `WORDS`. The assignments and the method give no error when they run, so nothing else shows them.
+10. **Should a lookalike of `globals` or `setattr` count as the builtin that it's corrected to?** With `glоbals()['score'] = 3` (Cyrillic
+    `о`), `scores = [1]` and `print(score)`, one patch mends `globals` and changes `score` to `scores`, so the lesson prints `[1]` for `3`.
+    With `globals` spelled correctly, that slip is left by hand. A misspelled `setattr` likewise leaves its class closed.
+11. **Should a mere slip be patched under `except NameError`?** With `song = 'x'`, a working `try: integer = long` that falls back to
+    `integer = int` is patched to `integer = song`.
