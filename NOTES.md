@@ -1,8 +1,7 @@
 # Notes
 
 ## Open questions
-- Should a lookalike import be patched even where that changes what another name means, as when `from words import ᎳORDS` is followed by
-  `print(ᎳORDS)` or `WORDS = []`? Rule 5 forbids it, so for now such an import is left to me. The last rule below lists the cases.
+None.
 
 ## Rules that must always hold
 1. My name is never flagged just because it's Cherokee or mixes scripts. There's always another name, visible in the same place,
