@@ -903,3 +903,35 @@ test "an import is left to me if correcting it would change what another name me
     expect outcome.stderr.contains("correction by hand: WORDS (it also names a variable here)\n")
   })
 }
+
+test "a package's own import defines its module's name" with scenarios {
+  init = "from .card import Card\nprint(card.LIMIT)"
+  card = "LIMIT = 3\n\nclass Card:\n    LIMIT = 10"
+  with_course([("unit/__init__.py", init), ("unit/card.py", card)], () => {
+    expect run_command("{each("", "--members ")}--patch unit") == CommandResult {}
+  })
+}
+
+test "in a package, a mere slip is left to me and a lookalike is patched" with scenarios {
+  init = """
+    from unit.card import Card
+    from .hand.deck import deal
+    print(card.LIMIT)
+    print(Ꮒand.SIZE)
+    """
+
+  with_course([("unit/__init__.py", init)], () => {
+    expect run_command("unit/__init__.py") == found("""
+      unit/__init__.py:3:7: card isn't defined here
+        Card (line 1) is one slip away: one character is different
+          [c]ard  U+0063 LATIN SMALL LETTER C
+          [C]ard  U+0043 LATIN CAPITAL LETTER C
+        correction by hand: Card (a package's modules can supply names here)
+      unit/__init__.py:4:7: Ꮒand isn't defined here
+        hand (line 2) looks the same
+          [Ꮒ]and  U+13C2 CHEROKEE LETTER NI
+          [h]and  U+0068 LATIN SMALL LETTER H
+        correction: hand
+      """)
+  })
+}
