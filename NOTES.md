@@ -1,7 +1,8 @@
 # Notes
 
 ## Open questions
-None.
+- Should a lookalike in unit/\_\_init\_\_.py be patched even if the file's own import defines it, as `from unit.ᏟAT import x` defines `ᏟAT`?
+  The ticket says that a lookalike is still patched, but that would break a working package, against rules 5 and 14. So it's left to me.
 
 ## Rules that must always hold
 1. My name is never flagged just because it's Cherokee or mixes scripts. There's always another name, visible in the same place,
@@ -18,6 +19,7 @@ None.
 11. The order in which I name files changes no file's findings.
 12. An import is corrected only to a member of its own sibling that looks the same.
 13. A patch adds no `as`, and leaves an import's layout and comments as they were.
+14. A patch never changes a use of a name that the file's own imports define.
 
 Rules 1 to 8 cover members too. Under rule 5, a corrected import may give a definition to a name that had none.
 
@@ -27,6 +29,8 @@ Rules 1 to 8 cover members too. Under rule 5, a corrected import may give a defi
 - Spellings that Python reads as one name, such as `A` and a full-width `Ａ`, are one name. A name looks like its first definition's spelling.
 - A variable is one definition however often it's assigned, and one that's hidden by a nearer one isn't visible. Builtins are definitions.
 - `x += 1`, `del x`, `global x` and `nonlocal x` are uses, and don't define `x`. Only `global x` hides anything: an enclosing function's `x`.
+- In an `__init__.py`, an import from `.card` or `.card.deck`, in any scope, also defines `card` at the top level, unless the file defines
+  that name there itself. A file is an `__init__.py` if I name it so, or if its links lead to one.
 - Attributes and keyword arguments are checked only with `--members`. A method `__inіt__` with a Cyrillic `і` is never reported.
 - `__class__`, `__module__` and `__qualname__` aren't compared with other names. After `from __future__ import annotations`, nor is
   anything in an annotation's lambda or comprehension.
@@ -55,8 +59,10 @@ Rules 1 to 8 cover members too. Under rule 5, a corrected import may give a defi
     loops run before its item, and the `b` of `a if b else c` runs first. What an inner function assigns may be set at any time.
     An annotation runs before its value, and one with no value, as in `verbs: list`, sets nothing.
   - it's a mere slip toward a builtin, `True`, `False` or `None`, as from `point` to `print`. A use that looks the same as one is patched.
-  - it's a mere slip, and the file has a stray anywhere. The reason names the first stray in the text, and is given only if no other
-    applies. A use that looks the same as its definition is still patched.
+  - it's a mere slip, and the file has a stray anywhere. The reason names the first stray in the text, and is given only if none
+    above applies. A use that looks the same as its definition is still patched.
+  - it's in an `__init__.py`, and is a mere slip or has the name of a module that the file's other imports may load from its own package,
+    as `from unit.card import Card` and `from . import card as c` do. This reason too is given only if none above applies.
 - If Python couldn't parse the corrected file, that's reported in place of the file's findings and patch. This is the one exception
   to rule 8.
 - In a folder, only `.py` files are checked. Links, hidden files and folders, and `site-packages` are skipped. No file is checked twice.
@@ -96,6 +102,7 @@ Rules 1 to 8 cover members too. Under rule 5, a corrected import may give a defi
 - Correcting `from words import ᎳORDS` renames its variable to `WORDS`. It's left to me, as "it also names a variable here", if:
   - the file uses, declares or sets that variable anywhere else, except in imports that get the same correction
   - the import would set a `WORDS` that's already defined, unless that's set just once, by importing the same member, and is no builtin's name
+  - it's in an `__init__.py` whose other imports may load a module `WORDS` from its own package
   - the import would hide an outer or builtin `WORDS` from a use of it, even one that the patch itself corrects to `WORDS`
   - two different variables would become one, and their imports aren't all from one sibling
   - a sibling imports that variable, or uses it as `quiz.ᎳORDS`, even after `from . import quiz`

@@ -35,7 +35,8 @@ name the file itself.
 
 Other code can supply names to a lesson, as Pygame Zero supplies `screen` and `keys`. So if a file has a *stray*, which is a use that
 has no definition and fits none, its mere slips are shown but left out of the patch. In a file with no stray, a supplied name can still
-be corrected wrongly, as `keys` would be to `key`.
+be corrected wrongly, as `keys` would be to `key`. A package's modules supply names to its `__init__.py`, so a mere slip there is
+never patched. A lookalike is, even if it's the name of a module that only some other file imports.
 
 The standard table of lookalikes, src/lookalikes.txt, has Cherokee, Greek and Cyrillic letters that resemble Latin ones. Fonts differ,
 so you can edit a copy. Each line is a group of characters that look the same:
@@ -95,7 +96,7 @@ list of findings and at the corrected file's bytes.
   - ahead of its scope's `global` or `nonlocal` for the new name
   - a `+=` or a `del`, unless its scope already owns or declares the new name, and no `nonlocal` has the old one
   - in a file that reads `exec`, `globals`, `locals` or `vars`
-  - a mere slip toward a builtin, or a mere slip in a file that has a stray
+  - a mere slip toward a builtin, or a mere slip in a file that has a stray or that the outline calls a package
 - **Every correction is made,** a variable's or a member's, unless the code finds a reason to leave it out. That it finds only the reasons
   in NOTES.md is mostly just tested.
 - **Each file's report and patch** are given exactly that file's findings, and the patch is made from its bytes and the corrected ones.
@@ -122,6 +123,7 @@ and which variable an import reads and sets, before and after its correction. Na
 - **That the outline is right,** and so that strings and comments are never taken for names, and that the scope rules are Python's.
 - **That every other name still means what it did** when Python compiles the corrected file. Only some of the conditions for that
   are proved above.
+- Telling that a file is a package's `__init__.py`, and which names its imports define there.
 - That the patch leaves a correction out if the use runs too early, and leaves out no `+=` or `del` needlessly.
 - **Which owner a use has, what its members are, and whether its own definition makes it open.** That includes finding siblings, telling
   that a variable is set just once, and following it through imports.
@@ -151,6 +153,7 @@ f-strings, decorators and annotations.
 test/members.py compares the report and the patch for `--members` with a model's, on about 300 generated courses of three files, each
 named in two orders. It takes SEED too. test/siblings.py reaches siblings through links, in every order. test/imports.py runs 1,000
 generated courses with and without their imports' corrections, to see that every name that had a value keeps it, and takes SEED.
+test/packages.py does the same for the whole patch, by having Python import 1,000 generated packages.
 
 test/paths.py names lessons by each kind of path, and applies their patches with both tools.
 A file of 50,000 lines with 1,000 slips takes 10 to 15 seconds to patch (test/large.py). With `--members`, a course of 60,000 lines with

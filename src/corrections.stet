@@ -23,6 +23,7 @@ pub type Obstacle =
   | too_early
   | may_be_coincidence
   | may_be_supplied(stray: Occurrence)
+  | in_package
   | names_variable
   | member_slip
   | given_twice
@@ -41,6 +42,7 @@ pub fn Obstacle.reason(self, meant: Str) -> Text {
     :may_be_coincidence => "many words are one slip from a builtin, so this may be a coincidence"
     :may_be_supplied(stray) =>
       "{stray.spelling} on line {stray.line} isn't defined either, so other code may supply both"
+    :in_package => "a package's modules can supply names here"
     :names_variable => "it also names a variable here"
     :member_slip => "only a lookalike of a member is patched"
     :given_twice => "the call would give it twice"
@@ -64,7 +66,8 @@ const name_makers: List<Text> = ["exec", "globals", "locals", "vars"]
 
 // Can this definition's name be written at the use, and leave every scope with the variables that
 // it had? Reading a name makes no variable. Updating one does, unless its scope already has it.
-// In a file that can make names as it runs, no use is known to be a mistake.
+// In a file that can make names as it runs, no use is known to be a mistake. Nor is one that names
+// a module which the package's imports may load.
 pub spec fn is_harmless(names: Names, use: Occurrence, id: Int) -> Bool {
   outline = names.outline
   meant = names.definitions.get(id) else return false
@@ -83,6 +86,7 @@ pub spec fn is_harmless(names: Names, use: Occurrence, id: Int) -> Bool {
   not use.is_in_string
     and outline.is_utf8
     and not name_makers.any(maker => reads_builtin(outline, maker))
+    and not outline.submodules.has(use.name)
     and every_declaration_is_earlier
     and (use.role == :lookup or (use.role == :update and makes_no_variable and strands_no_nonlocal))
 }
@@ -98,7 +102,8 @@ pub fn obstacle(
   }
 
   spec meant_site = names.definitions.get(meant.id)?.site
-  spec is_doubtful = meant.fit is :slip(_) and (meant_site is none or first_stray is not none)
+  spec is_doubtful = meant.fit is :slip(_)
+    and (meant_site is none or first_stray is not none or names.outline.is_package)
   claim if is_doubtful { result is not none }
 
   // Any other harmless lookup is held back only if it may come before the variable is set.
@@ -127,13 +132,22 @@ pub fn obstacle(
 
   // Many ordinary words are one slip from a builtin, as `point` is from `print`.
   is_slip = meant.fit is :slip(_)
-  site = definition.site else return if is_slip { :may_be_coincidence } else { none }
+  if is_slip and definition.site is none { return :may_be_coincidence }
 
   // In `verbs = verb.split()`, the author didn't mean `verbs`.
-  if use.runs_at < site.ready and runs_with(names, use.scope, site.home) { return :too_early }
+  if definition.site is some(site)
+      and use.runs_at < site.ready
+      and runs_with(names, use.scope, site.home) {
+    return :too_early
+  }
 
-  // Whatever supplies `screen` may supply `keys` too. Any other reason is better, so this is last.
+  // Whatever supplies `screen` may supply `keys` too.
   if is_slip and first_stray is some(stray) { return :may_be_supplied(stray) }
+
+  // Any file that imports `unit.card` gives unit/__init__.py a `card`.
+  if (is_slip and names.outline.is_package) or names.outline.submodules.has(use.name) {
+    return :in_package
+  }
 
   none
 }
@@ -234,7 +248,8 @@ fn edit_for(
 spec fn is_guess(names: Names, lookalikes: Table, use: Occurrence, id: Int) -> Bool {
   is_builtin = names.definitions.get(id) is some(meant) and meant.site is none
   has_stray = any each in names.outline.occurrences { is_stray(names, lookalikes, each) }
-  not looks_like(names, lookalikes, use, id) and (is_builtin or has_stray)
+  not looks_like(names, lookalikes, use, id)
+    and (is_builtin or has_stray or names.outline.is_package)
 }
 
 // An edit replaces a name that has no definition with the only visible one that fits, and only

@@ -3,11 +3,14 @@ import ./names { Names }
 import ./outline { Python }
 
 pub fn names_in(source: [u8]) -> Names {
-  Names(Python.outline(source) catch e { panic("the test's Python is valid: {e}") })
+  Names(Python.outline(source, []) catch e { panic("the test's Python is valid: {e}") })
 }
 
 pub fn file_of(name: Str, source: [u8]) -> File {
-  outline = Python.outline_with_links(source) catch e { panic("the test's Python is valid: {e}") }
+  outline = Python.outline_with_links(source, []) catch e {
+    panic("the test's Python is valid: {e}")
+  }
+
   File { name, source, names: Names(outline), places: [name] }
 }
 

@@ -22,6 +22,14 @@ pub fn Lesson.places(self) -> List<Text> {
   places
 }
 
+// Returns the names of the folders whose __init__.py is at one of these places.
+pub fn packages_at(places: [Text]) -> List<Text> {
+  places.filter_map(place => {
+    [.., folder, "__init__.py"] = "/{place}".split('/').list() else return none
+    Text(folder)
+  })
+}
+
 // Hidden files and installed packages aren't the author's lessons.
 fn is_skipped(relative: Str) -> Bool {
   relative.split('/').any(part => part.starts_with(".") or part == "site-packages")

@@ -65,8 +65,12 @@ fn read_table(file: cli.File) -> Table {
   }
 }
 
-fn parse(name: Str, source: [u8], wants_links: Bool = false) -> Outline {
-  (if wants_links { Python.outline_with_links(source) } else { Python.outline(source) }) catch e {
+fn parse(name: Str, source: [u8], packages: [Text] = [], wants_links: Bool = false) -> Outline {
+  (if wants_links {
+    Python.outline_with_links(source, packages)
+  } else {
+    Python.outline(source, packages)
+  }) catch e {
     fail match e {
       InvalidPython(error) => {
         place = if error.line is some(line) { "{name}:{line}" } else { name }
@@ -83,22 +87,22 @@ fn load(lesson: Lesson, wants_members: Bool) -> File {
     result.name == lesson.name
       and (any io.read(path, _) returned bytes { path == lesson.path and bytes == result.source })
       and if wants_members {
-        any Python.outline_with_links(given) returned parsed {
+        any Python.outline_with_links(given, _) returned parsed {
           given == result.source and identical(parsed, result.names.outline)
         }
       } else {
-        any Python.outline(given) returned parsed {
+        any Python.outline(given, _) returned parsed {
           given == result.source and identical(parsed, result.names.outline)
         }
       }
   }
 
   source = io.read(lesson.path) catch e { fail Trouble { message: "{e.unquoted()}" } }
-  names = Names(parse(lesson.name, source, wants_members))
-  if not wants_members { return File { name: lesson.name, source, names, places: [] } }
-
   places = lesson.places() catch e { fail Trouble { message: "{e.unquoted()}" } }
-  File { name: lesson.name, source, names, places }
+  names = Names(parse(lesson.name, source, lessons.packages_at(places), wants_members))
+
+  // Without --members, a file is nobody's sibling.
+  File { name: lesson.name, source, names, places: if wants_members { places } else { [] } }
 }
 
 // What to print about one file.
@@ -144,7 +148,7 @@ fn check_file(
 
   // Python has parsed what the patch leads to.
   claim before patches.write(_, _, patched) {
-    patched == course.files[id].source or Python.outline(patched) returned _
+    patched == course.files[id].source or Python.outline(patched, _) returned _
   }
 
   File { name, source, names, .. } = course.files[id]

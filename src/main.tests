@@ -935,3 +935,37 @@ test "in a package, a mere slip is left to me and a lookalike is patched" with s
       """)
   })
 }
+
+// Returns the last line of the report on this unit/__init__.py.
+fn advice_in_package(init: Str, options: Str = "") -> Text {
+  write_file("unit/__init__.py", init)
+  run_command("{options}unit").stdout.lines().last() else ""
+}
+
+test "a package's reason is given only if no older one applies" with scenarios {
+  with_course([], () => {
+    expect advice_in_package("cards = 1\ncard").contains("a package's modules")
+    expect advice_in_package("cards = 1\ncard, screen").contains("screen on line 2")
+    expect advice_in_package("prnt").contains("a coincidence")
+    expect advice_in_package("Ꮯard\nfrom .Card import x").contains("only further on")
+    expect advice_in_package("Ꮯard\ndef f(): from .Card import x") == "  correction: Card"
+  })
+}
+
+test "a lookalike isn't patched if the package's own import may define it" with scenarios {
+  loading = each("import unit.ᏟAT", "from unit.ᏟAT import x", "from . import ᏟAT as x")
+  with_course([("unit/words.py", "ᏟAT = 1")], () => {
+    expect advice_in_package("{loading}\nCAT = 1\nᏟAT").contains("a package's modules")
+    expect advice_in_package("{loading}\nfrom .words import CAT", "--members ")
+      .contains("it also names a variable here")
+    expect advice_in_package("from other.ᏟAT import x\nCAT = 1\nᏟAT") == "  correction: CAT"
+  })
+}
+
+test "only a file called __init__.py is a package, in whichever folder" with scenarios {
+  lesson = "from .card import Card\ncard"
+  with_course([("__init__.py", lesson), ("my__init__.py", lesson)], () => {
+    expect run_command(each("__init__.py", "./__init__.py", "/here/__init__.py")).exit_code == 0
+    expect run_command("my__init__.py").stdout.ends_with("  correction: Card\n")
+  })
+}

@@ -15,6 +15,7 @@ import unicodedata
 import warnings
 from bisect import bisect_left, bisect_right
 from collections import Counter, defaultdict, deque, namedtuple
+from itertools import pairwise
 from keyword import iskeyword
 
 import stet
@@ -50,15 +51,15 @@ Context = namedtuple("Context", "scope ready delay f_string is_unevaluated", def
 warnings.simplefilter("ignore")
 
 
-def outline(source):
-    return read(source, Walk)
+def outline(source, packages):
+    return read(source, packages, Walk)
 
 
-def outline_with_links(source):
-    return read(source, LinkWalk)
+def outline_with_links(source, packages):
+    return read(source, packages, LinkWalk)
 
 
-def read(source, walk_class):
+def read(source, packages, walk_class):
     # Other versions arrange symtable's scopes differently, and would give wrong answers.
     if sys.version_info[:2] != (3, 11):
         raise RuntimeError("this command has to be built with Python 3.11")
@@ -77,10 +78,13 @@ def read(source, walk_class):
     except (RecursionError, MemoryError):
         raise InvalidPython(None, "it's nested too deeply for Python")
 
-    walk = walk_class(words, tree, table, unbound)
+    walk = walk_class(words, tree, table, unbound, packages)
     occurrences = sorted(walk.occurrences, key=lambda each: each.start)
     has_other_encoding = codecs.lookup(encoding).name not in ("utf-8", "utf-8-sig")
-    return Outline(text, text.encode() == source, has_other_encoding, walk.scopes, occurrences, BUILTINS, walk.has_star_import, walk.links())
+    return Outline(
+        text, text.encode() == source, has_other_encoding, walk.scopes, occurrences, BUILTINS, walk.has_star_import,
+        bool(packages), walk.submodules, walk.links(),
+    )
 
 
 def character_name(char):
@@ -195,10 +199,11 @@ class Walk:
     apart two scopes on one line.
     """
 
-    def __init__(self, words, tree, table, unbound):
+    def __init__(self, words, tree, table, unbound, packages):
         self.words, self.scopes, self.occurrences, self.has_star_import = words, [], [], False
         self.tables, self.unvisited = [], []
         self.unbound, self.unbound_variables = unbound, set()
+        self.packages, self.submodules, self.relative_imports, self.top_level = packages, set(), [], set()
         self.has_lazy_annotations = any(
             isinstance(node, ast.ImportFrom) and node.module == "__future__" and alias.name == "annotations"
             for node in tree.body for alias in getattr(node, "names", [])
@@ -211,6 +216,16 @@ class Walk:
                 case (ast.AST() as node, context):
                     visit = getattr(self, f"visit_{type(node).__name__}", self.visit_children)
                     stack.append(iter(visit(node, context) or ()))
+        self.define_submodules()
+
+    def define_submodules(self):
+        """In a package, an import from `.card` defines `card` at the top level, unless the file does."""
+        for node, context in self.relative_imports:
+            if (name := node.module.split(".")[0]) not in self.top_level:
+                ready = 0 if self.is_in_function(context.scope, 0) else self.words.end(node)
+                self.add(self.word_of(node, name, context), name, Role.definition(0, ready), Context(0))
+                self.submodules.discard(name)
+        self.submodules -= self.top_level
 
     def links(self):
         return Links([], [], [], [], [], {}, {})
@@ -252,6 +267,8 @@ class Walk:
     def define(self, word, name, context, ready):
         if name not in CLASS_VARIABLES:
             home = self.home(name, context.scope)
+            if home == 0:
+                self.top_level.add(stored_name(name, self.scopes[context.scope].private_prefix))
             # A function that sets an outer variable may be called from anywhere.
             role = Role.definition(home, 0 if self.is_in_function(context.scope, home) else ready + context.delay)
             self.add(word, name, Role.update if (home, name) in self.unbound_variables else role, context)
@@ -327,6 +344,26 @@ class Walk:
                 self.unbound_variables.add((context.scope, name))
 
     visit_Nonlocal = visit_Global
+
+    def note_submodules(self, path):
+        """Loading `unit.card` sets `card` in the package `unit`, whatever the import itself defines."""
+        self.submodules.update(inner for outer, inner in pairwise(path) if outer in self.packages)
+
+    def visit_Import(self, node, context):
+        for alias in node.names:
+            self.note_submodules(alias.name.split("."))
+        return self.visit_children(node, context)
+
+    def visit_ImportFrom(self, node, context):
+        if self.packages and node.level == 1:
+            if node.module:
+                self.relative_imports.append((node, context))
+            else:
+                self.submodules.update(alias.name for alias in node.names)
+        elif node.module:
+            for alias in node.names:
+                self.note_submodules([*node.module.split("."), alias.name])
+        return self.visit_children(node, context)
 
     def visit_alias(self, node, context):
         end = self.words.end(node)
@@ -486,7 +523,7 @@ class LinkWalk(Walk):
         for alias in node.names:
             if "." not in alias.name:
                 self.values[self.variable(alias.asname or alias.name, context)] = Value.module(alias.name)
-        return self.visit_children(node, context)
+        return super().visit_Import(node, context)
 
     def visit_ImportFrom(self, node, context):
         may_be_sibling = node.level <= 1 and node.module and "." not in node.module
@@ -497,7 +534,7 @@ class LinkWalk(Walk):
                 name, word = alias.asname or alias.name, self.member_word(self.word_of(alias, alias.name, context), alias.name)
                 self.imports.append(Import(node.module, word, self.reference(name, alias, context), bool(alias.asname)))
                 self.values[self.variable(name, context)] = Value.imported(node.module, self.stored(alias.name, context))
-        return self.visit_children(node, context)
+        return super().visit_ImportFrom(node, context)
 
 
 def parameters(function):

@@ -93,7 +93,9 @@ pub data Outline {
   occurrences: List<Occurrence>,  // In the order of the text.
   builtins: List<Text>,
   has_star_import: Bool,
-  links: Links,  // These are empty unless they're asked for.
+  is_package: Bool,
+  submodules: Set<Text>,  // Names with no definition that the package's own imports may still set.
+  links: Links,           // These are empty unless they're asked for.
 } where every each in occurrences { each.is_within(scopes.size) }
 
 fn Occurrence.is_within(self, scope_count: Size) -> Bool {
@@ -104,8 +106,12 @@ fn Occurrence.is_within(self, scope_count: Size) -> Bool {
 pub data InvalidPython { line: Size?, message: Text }
 
 pub port Python {
-  outline(source: [u8]) readonly -> Outline fails InvalidPython | glue.LibraryError
-  outline_with_links(source: [u8]) readonly -> Outline fails InvalidPython | glue.LibraryError
+  // `packages` names the folders whose __init__.py this is.
+  outline(source: [u8], packages: [Text]) readonly -> Outline
+    fails InvalidPython | glue.LibraryError
+
+  outline_with_links(source: [u8], packages: [Text]) readonly -> Outline
+    fails InvalidPython | glue.LibraryError
 
   // Such as CHEROKEE LETTER TLI.
   character_name(char: Char) readonly -> Text?

@@ -1,9 +1,11 @@
 // These tests call the real Python.
 
+fn outline_of(source: [u8]) -> Outline { Python.outline(source, []) }
+
 // Writes each occurrence with its scope: `x=0` defines x in scope 0, `x@1` looks it up from scope
 // 1, `x+1` updates it and `x!1` declares it.
-fn sketch(source: Str) -> Text {
-  outline = Python.outline(source) catch e { panic("{e}") }
+fn sketch(source: Str, packages: [Text] = []) -> Text {
+  outline = Python.outline(source, packages) catch e { panic("{e}") }
   outline.occurrences
     .map(each => {
       expect outline.text.bytes[each.start..].starts_with(each.spelling)
@@ -30,6 +32,18 @@ test "every way to define a name is found" {
   expect sketch("class A(B, c=d): e = 1") == "A=0 B@0 d@0 e=1"
 }
 
+test "in a package, an import from one of its modules defines that name at the top level" {
+  expect sketch("from .a import b as c\nfrom . d.e import *", ["unit"]) == "a=0 c=0 d=0"
+  expect sketch("def f(a):\n  from .a import b", ["unit"]) == "f=0 a=1 a=0 b=1"
+  expect sketch("from ..a import b\nfrom c import d\nfrom . import e", ["unit"]) == "b=0 d=0 e=0"
+  expect sketch("from .a import b") == "b=0"
+}
+
+test "a package's own definition stands in for its module's" {
+  expect sketch("from .a import a", ["unit"]) == "a=0"
+  expect sketch("from .a import b\ndef f():\n  global a\n  a = 1", ["unit"]) == "b=0 f=0 a!1 a=0"
+}
+
 test "an update isn't a definition" { expect sketch("a += 1\ndel b\nc.d += 1") == "a+0 b+0 c@0" }
 
 test "a definition belongs to the scope that symtable gives it" {
@@ -44,7 +58,7 @@ test "a nonlocal that has no definition is a use, and doesn't make one" {
   expect sketch("def f(a):\n  def g():\n    nonlocal b, a, c\n    a = b = c = 1")
     == "f=0 a=1 g=1 b!2 a!2 c!2 a=1 b+2 c+2"
   expect sketch("def f():\n  nonlocal a,\\\n  b\n  lambda c: a") == "f=0 a!1 b!1 c=2 a@2"
-  expect Python.outline("nonlocal a") fails InvalidPython { line: 1, .. }
+  expect outline_of("nonlocal a") fails InvalidPython { line: 1, .. }
 }
 
 test "a private name in a nonlocal that has no definition is a use too" {
@@ -57,7 +71,7 @@ test "a nonlocal that has no definition is a use, whatever its name and wherever
   middle = each("def g(__a):", "class D:", "if a:")
   declared = each(name, "{name}, __b__Ꭺ", "__b__Ꭺ, {name}")
   source = "{header}\n {middle}\n  def h():\n   nonlocal {declared}\n   {name} = 1"
-  roles = Python.outline(source).occurrences.filter(it => it.spelling == name).map(it => it.role)
+  roles = outline_of(source).occurrences.filter(it => it.spelling == name).map(it => it.role)
   expect roles == [:declaration, :update]
 }
 
@@ -73,7 +87,7 @@ test "strings, comments, attributes and keyword arguments have no variables" {
 }
 
 test "a name keeps its original spelling" {
-  [wide] = Python.outline("\u{ff41} = 1").occurrences else panic("there's one name")
+  [wide] = outline_of("\u{ff41} = 1").occurrences else panic("there's one name")
   expect wide.spelling == "\u{ff41}" and wide.name == "a"
   expect sketch("Ꭰ\u{301}Ꮉ1 = ℘·b") == "Ꭰ\u{301}Ꮉ1=0 ℘·b@0"
 }
@@ -82,32 +96,32 @@ test "offsets and lines hold for every kind of line ending" {
   ending = each("\n", "\r\n", "\r")
   source = each("", "\u{feff}") + ["a = '''Ꭰ", "Ꭰ''' + b", "\x0c", "c = \\", "  d"].join(ending)
   expect sketch(source) == "a=0 b@0 c=0 d@0"
-  expect Python.outline(source).occurrences.map(each => each.line) == [1, 2, 4, 5]
+  expect outline_of(source).occurrences.map(each => each.line) == [1, 2, 4, 5]
 }
 
 test "a name in an f-string is marked" {
   source = "a = f'''b Ꭰ \{b}\n\{[c for c in d]!r:\{e}}''' f'\{g}'"
   expect sketch(source) == "a=0 b@0 c@1 c=1 d@0 e@0 g@0"
-  expect Python.outline(source).occurrences.all(each => each.is_in_string == (each.name != "a"))
+  expect outline_of(source).occurrences.all(each => each.is_in_string == (each.name != "a"))
 }
 
 test "a declared encoding is followed" {
-  outline = Python.outline(concat(["# coding: latin-1\ncaf", [0xe9], " = 1"]))
+  outline = outline_of(concat(["# coding: latin-1\ncaf", [0xe9], " = 1"]))
   expect outline.text == "# coding: latin-1\ncafé = 1" and outline.occurrences[0].name == "café"
 }
 
 test "a long expression is read, and one that Python can't read is refused" {
-  expect Python.outline("a" + " + a".repeat(2000)).occurrences.size == 2001
-  expect Python.outline("a" + " + a".repeat(100_000)) fails InvalidPython { .. }
-  expect Python.outline("a = 1\nb = (") fails InvalidPython { line: 2, .. }
-  expect Python.outline("a = \0") fails InvalidPython { .. }
-  expect Python.outline(concat(["\n\n\na = '", [0xff], "'"])) fails InvalidPython { .. }
-  expect Python.outline("# coding: runes") fails InvalidPython { .. }
-  expect Python.outline("# coding: hex") fails InvalidPython { .. }
+  expect outline_of("a" + " + a".repeat(2000)).occurrences.size == 2001
+  expect outline_of("a" + " + a".repeat(100_000)) fails InvalidPython { .. }
+  expect outline_of("a = 1\nb = (") fails InvalidPython { line: 2, .. }
+  expect outline_of("a = \0") fails InvalidPython { .. }
+  expect outline_of(concat(["\n\n\na = '", [0xff], "'"])) fails InvalidPython { .. }
+  expect outline_of("# coding: runes") fails InvalidPython { .. }
+  expect outline_of("# coding: hex") fails InvalidPython { .. }
 }
 
 fn links_in(source: Str) -> Links {
-  outline = Python.outline_with_links(source) catch e { panic("{e}") }
+  outline = Python.outline_with_links(source, []) catch e { panic("{e}") }
   outline.links
 }
 
@@ -117,7 +131,7 @@ fn values_in(source: Str) -> Text {
 }
 
 test "links are found only if they're asked for" {
-  links = Python.outline("from a import b\ndef c(): b.d = b.e(f=1)").links
+  links = outline_of("from a import b\ndef c(): b.d = b.e(f=1)").links
   expect links.attributes.is_empty() and links.assignments.is_empty() and links.imports.is_empty()
   expect links.calls.is_empty() and links.values.is_empty() and links.headers.is_empty()
 }

@@ -214,6 +214,7 @@ fn suits_file(course: Course, meanings: [Meaning], in_file: [Rename], rename: Re
   merged = in_file.filter(each => each.name == rename.name and each.home(names.outline) == home)
   has_one_sibling = merged.all(each => each.sibling == rename.sibling)
   not is_mentioned(meanings, in_file, rename)
+    and not names.outline.submodules.has(rename.name)
     and (has_one_sibling or merged.all(each => each.variable == rename.variable))
     and (not captures(names, meanings, rename) or (has_one_sibling and is_repeat(course, rename)))
 }

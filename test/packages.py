@@ -32,8 +32,9 @@ def package(rng, name):
     choices, numbers = {"<n>": rng.choice(FAMILIES), "<p>": [name]}, iter(range(1000))
     templates = [rng.choice(["<n> = <i>", USE])]
     for _ in range(rng.randrange(1, 3)):
-        head, statement = rng.choice(HEADS), rng.choice(IMPORTS)
-        templates += [f"{head}\n  {statement}\nf()" if head else statement, USE, USE]
+        # Python refuses `import a.b.c as d` once an earlier line has given `a.b` another value.
+        head, statement = rng.choice(HEADS), f"try: {rng.choice(IMPORTS)}\nexcept ImportError: pass"
+        templates += [f"{head}\n{statement}".replace("\n", "\n  ") + "\nf()" if head else statement, USE, USE]
     text = re.sub("<[npi]>", lambda it: str(next(numbers)) if it[0] == "<i>" else rng.choice(choices[it[0]]), "\n".join(templates))
     return {"__init__.py": text + "\n", "words.py": f"{choices['<n>'][0]} = 1\n"}
 

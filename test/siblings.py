@@ -1,5 +1,5 @@
 #!/usr/bin/env python3
-"""Reaches lessons through links, in every order, to see that the same siblings are found."""
+"""Reaches lessons through links, in every order, to see that the same siblings and packages are found."""
 import os
 import re
 import subprocess
@@ -30,3 +30,10 @@ expect_corrections("archive/quiz.py ./archive/words.py", ["CᎪᎢ"])
 
 # The quiz is in two folders, which have different words.
 expect_corrections("unit/quiz.py unit/words.py old/quiz.py old/words.py", [])
+
+# A package is one under any of its names.
+Path("unit/__init__.py").write_text("from .card import Card\ncard\n")
+Path("shared/start.py").hardlink_to("unit/__init__.py")
+Path("old/start.py").symlink_to("../unit/__init__.py")
+expect_corrections("shared/start.py unit/__init__.py", [])
+expect_corrections("old/start.py", [])
