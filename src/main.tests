@@ -969,3 +969,58 @@ test "only a file called __init__.py is a package, in whichever folder" with sce
     expect run_command("my__init__.py").stdout.ends_with("  correction: Card\n")
   })
 }
+
+test "a use isn't misspelled to match an import that wasn't checked" with scenarios {
+  quiz = """
+    from random import chоice
+    import wоrds
+    from drinks import ᎠᎹ
+    print(choice(words.WORDS), DᎹ)
+    """
+
+  with_course([("quiz.py", quiz)], () => {
+    expect run_command("quiz.py") == found("""
+      quiz.py:4:7: choice isn't defined here
+        chоice (line 1) looks the same
+          ch[o]ice  U+006F LATIN SMALL LETTER O
+          ch[о]ice  U+043E CYRILLIC SMALL LETTER O
+        correction by hand: chоice (check the spelling of its import first)
+      quiz.py:4:14: words isn't defined here
+        wоrds (line 2) looks the same
+          w[o]rds  U+006F LATIN SMALL LETTER O
+          w[о]rds  U+043E CYRILLIC SMALL LETTER O
+        correction by hand: wоrds (check the spelling of its import first)
+      quiz.py:4:28: DᎹ isn't defined here
+        ᎠᎹ (line 3) looks the same
+          [D]Ꮉ  U+0044 LATIN CAPITAL LETTER D
+          [Ꭰ]Ꮉ  U+13A0 CHEROKEE LETTER A
+        correction: ᎠᎹ
+      """)
+  })
+}
+
+test "nor is a member's use, but a name that its sibling defines is patched" with scenarios {
+  game = """
+    import quiz
+    from words import ᎠᎹ_list
+    print(quiz.choice(DᎹ_list))
+    """
+
+  output = """
+    --- a/game.py
+    +++ b/game.py
+    @@ -1,3 +1,3 @@
+     import quiz
+     from words import ᎠᎹ_list
+    -print(quiz.choice(DᎹ_list))
+    +print(quiz.choice(ᎠᎹ_list))
+    """
+
+  words = "WORDS = [\"osiyo\"]\nᎠᎹ_list = [\"water\"]"
+  quiz = "from random import chоice"
+  with_course([("game.py", game), ("quiz.py", quiz), ("words.py", words)], () => {
+    outcome = run_command("--members --patch game.py quiz.py words.py")
+    expect outcome.exit_code == 1 and outcome.stdout == "{output}\n"
+    expect outcome.stderr.contains("by hand: chоice (check the spelling of its import first)\n")
+  })
+}
