@@ -17,7 +17,7 @@ IN_METHOD = ["<s>.<n> = 1", "<s>.<n>", "<s>.<n>", "<s>.<n> += 1", "lambda: <s>.<
 
 IMPORTS = [
     "import <m>", "import <m> as <o>", "from <m> import <n>", "from .<m> import <n>", "from <m> import <n> as <n>",
-    "from <m> import <o>", "from <m> import <o> as <o>", "from <m> import <m>",
+    "from <m> import <o>", "from <m> import <o> as <o>", "from <m> import <m>", "from random import <n>",
 ]
 
 RARE = [

@@ -12,7 +12,7 @@ from collections import Counter, defaultdict, namedtuple
 from itertools import combinations
 
 from bytecode import Variable, accesses
-from fitting import fits, looks_same
+from fitting import fits, is_mixed, looks_same
 from lessons import FAMILIES, patch_lessons
 
 NAMES = {name for family in FAMILIES for name in family}
@@ -28,6 +28,7 @@ ALSO_NONLOCAL = "a `nonlocal` has the same spelling, and has to change with it"
 TOO_EARLY = "it's defined or declared only further on"
 COINCIDENCE = "many words are one slip from a builtin, so this may be a coincidence"
 SUPPLIED = "isn't defined either, so other code may supply both"
+UNCHECKED = "check the spelling of its import first"
 
 # `kind` is "lookup", "f-string", "update", "global" or "nonlocal". The column counts from 1.
 Use = namedtuple("Use", "kind name line column")
@@ -170,6 +171,10 @@ class Model:
         reasons = [reason for reason in applies if applies[reason]]
         if not reasons and self.strays and not looks_same(use.name, name):
             return [f"{self.strays[0].name} on line {self.strays[0].line} {SUPPLIED}"]
+        lines = self.source.split("\n")
+        is_imported = any(each.line and re.fullmatch(r" *(from \S+ )?import \S+", lines[each.line - 1]) for _, each in definitions)
+        if not reasons and is_imported and is_mixed(name):
+            return [UNCHECKED]
         return reasons
 
     def suspects(self):
@@ -241,5 +246,5 @@ for file, (before, after) in texts.items():
         raise SystemExit(f"{file}: {error}\n{before}")
 
 assert len(unjudged) <= 3, f"the model has no answer for {unjudged}"
-for wording in ["looks like", "  correction:", "definitions fit", IN_STRING, DECLARATION, OTHER_SCOPE, ALSO_NONLOCAL, TOO_EARLY, COINCIDENCE, SUPPLIED]:
+for wording in ["looks like", "  correction:", "definitions fit", IN_STRING, DECLARATION, OTHER_SCOPE, ALSO_NONLOCAL, TOO_EARLY, COINCIDENCE, SUPPLIED, UNCHECKED]:
     assert wording in report, f"no lesson gave '{wording}'"

@@ -1,4 +1,5 @@
-"""The models' plain version of which names look the same, and which are one slip apart."""
+"""The models' plain version of which names look the same, which are one slip apart, and which are mixed."""
+import string
 import unicodedata
 from functools import cache
 
@@ -7,6 +8,10 @@ AS_LATIN = str.maketrans("ᏟᎪᎢᎠᏏе", "CATDbe")
 
 def looks_same(a, b):
     return a.translate(AS_LATIN) == b.translate(AS_LATIN)
+
+
+def is_mixed(name):
+    return any(char in string.ascii_letters for char in name) and any(ord(char) > 127 for char in name)
 
 
 def slips_of(name, letters):

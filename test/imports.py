@@ -1,6 +1,7 @@
 #!/usr/bin/env python3
 """Runs generated courses with and without their imports' corrections, to see that those did no harm.
 
+It also runs them after a patch without --members, to see that no use was corrected to a misspelled import.
 This has no opinion on which imports should be corrected. Set SEED to try other courses.
 """
 import builtins
@@ -52,10 +53,11 @@ def course(rng):
     return texts
 
 
-def printed(texts):
+def printed(texts, misspelled=None):
     """Returns what each `print` that ran was given.
 
-    A library answers to its member's lookalikes, so that a faulty import sets its variable too. What a lesson lacks is None.
+    A library answers to its member's lookalikes, so that a faulty import sets its variable too. Their value is
+    `misspelled`, if that's given. What a lesson lacks is None.
     """
     modules, values = {}, {}
     supplied = vars(builtins) | {"print": values.__setitem__, "__import__": lambda name, *_: modules[name]}
@@ -64,7 +66,8 @@ def printed(texts):
         module.__builtins__, module.__getattr__ = supplied, lambda name: getattr(object(), name) if name == "__all__" else None
         exec(text, vars(module))
         if name in LIBRARIES:
-            vars(module).update({each: name for family in FAMILIES for each in family if looks_same(each, text.split()[0])})
+            member = text.split()[0]
+            vars(module).update({each: misspelled or name for family in FAMILIES for each in family if each != member and looks_same(each, member)})
     return values
 
 
@@ -91,20 +94,36 @@ def count_safe_corrections(before, after):
     return count
 
 
-rng, total = random.Random(int(os.environ.get("SEED", 1))), 0
-courses = {Path(str(index)): course(rng) for index in range(1000)}
-for folder, texts in courses.items():
-    folder.mkdir()
-    for module, text in texts.items():
-        (folder / f"{module}.py").write_text(text, encoding="utf-8")
+def count_corrected_uses(before, after):
+    values = printed(after, misspelled="misspelled")
+    corrected = [
+        int(match[1]) for module in LESSONS for match in re.finditer(r"print\((\d+), .*", after[module]) if match[0] not in before[module]
+    ]
+    for number in corrected:
+        assert values.get(number) != "misspelled", f"print {number} was corrected to a misspelled import"
+    return len(corrected)
 
-run = subprocess.run([os.environ["PROGRAM"], "--members", "--patch", "."], capture_output=True)
-assert run.returncode == 1, run.stderr.decode()[-1000:]
-subprocess.run(["patch", "-s", "-p1"], input=run.stdout, check=True)
-for folder, before in courses.items():
-    after = {module: (folder / f"{module}.py").read_text(encoding="utf-8") for module in before}
-    try:
-        total += count_safe_corrections(before, after)
-    except (AssertionError, SyntaxError) as error:
-        raise SystemExit(f"{error}\n" + "".join(f"# {each}.py\n{before[each]}# became\n{after[each]}" for each in LESSONS))
-assert total > 500, f"only {total} imports were corrected"
+
+def patch_and_count(courses, options, count):
+    for folder, texts in courses.items():
+        folder.mkdir(exist_ok=True)
+        for module, text in texts.items():
+            (folder / f"{module}.py").write_text(text, encoding="utf-8")
+
+    run = subprocess.run([os.environ["PROGRAM"], *options, "--patch", "."], capture_output=True)
+    assert run.returncode == 1, run.stderr.decode()[-1000:]
+    subprocess.run(["patch", "-s", "-p1"], input=run.stdout, check=True)
+    total = 0
+    for folder, before in courses.items():
+        after = {module: (folder / f"{module}.py").read_text(encoding="utf-8") for module in before}
+        try:
+            total += count(before, after)
+        except (AssertionError, SyntaxError) as error:
+            raise SystemExit(f"{error}\n" + "".join(f"# {each}.py\n{before[each]}# became\n{after[each]}" for each in LESSONS))
+    return total
+
+
+rng = random.Random(int(os.environ.get("SEED", 1)))
+courses = {Path(str(index)): course(rng) for index in range(1000)}
+assert (total := patch_and_count(courses, ["--members"], count_safe_corrections)) > 500, f"only {total} imports were corrected"
+assert (total := patch_and_count(courses, [], count_corrected_uses)) > 100, f"only {total} uses were corrected"

@@ -27,7 +27,7 @@ STATEMENTS = [
     "<e>", "<n>('ᏟAT', ᏟAT=<e>).ᏟAT  # ᏟAT", "<n> = <e>", "<n>, *<n> = <e>",
     "<n>: <n>", "<n>: <n> = <e>", "@<e>\ndef <n>(<n>: <n>) -> <n>:\n  <n>", "@<e>\nclass <n>:\n  <n>",
     "<n> += <e>", "<n> += <n>", "del <n>", "global <n>", "nonlocal <n>", "nonlocal <n>\n<n> = <e>",
-    "import <n>.ᏟAT", "from ᏟAT import CAT as <n>",
+    "import <n>.ᏟAT", "from CAT import <n>", "from ᏟAT import CAT as <n>",
     "def <n>():\n  <n>", "def <n>(<n>):\n  <n>\n  def <n>():\n    <n>", "def <n>(<n>=<e>, *, <n>):\n  <n>",
     "def <n>(<n>):\n  <n> += <n>\n  def <n>():\n    nonlocal <n>\n    <n>",
     "class <n>:\n  <n>", "class <n>(<e>):\n  <n>\n  def <n>(<n>):\n    <n>",

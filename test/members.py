@@ -13,7 +13,7 @@ from itertools import combinations
 from pathlib import Path
 
 from courses import MODULES, course
-from fitting import fits, looks_same
+from fitting import fits, is_mixed, looks_same
 
 # A member's `variable` is its scope and name, or None. `position` is for a parameter.
 Member = namedtuple("Member", "name line column variable position", defaults=[None])
@@ -24,15 +24,19 @@ Use = namedtuple("Use", "scope owner name line end parent is_in_string")
 
 FUNCTIONS = (ast.FunctionDef, ast.Lambda)
 
+UNCHECKED = "check the spelling of its import first"
+
 
 class Scope:
     def __init__(self, module, node, parent):
         self.module, self.node, self.parent = module, node, parent
-        self.defined, self.settings = {}, defaultdict(list)
+        self.defined, self.settings, self.written = {}, defaultdict(list), set()
 
     def define(self, name, line, column, value=None, is_set=True):
         self.defined[name] = min(self.defined.get(name, (line, column)), (line, column))
         self.settings[name] += [value] * is_set
+        if not value or value[0] not in ("module", "from"):
+            self.written.add(name)
 
     def home(self, name):
         scope = self
@@ -176,12 +180,24 @@ class Model:
             found |= {(use.scope, use.name) for use in imports if (self.files[use.owner.module], use.name) in found}
         return found
 
+    def is_unchecked(self, variable):
+        """Is it a mixed name that an import without `as` sets, and that the import's sibling doesn't define for itself?"""
+        scope, name = variable or (None, "")
+        sources = [
+            self.source_of(parent) if isinstance(parent, ast.ImportFrom) else node.name for node, where, parent, _ in self.nodes
+            if isinstance(node, ast.alias) and where is scope and not node.asname and node.name.split(".")[0] == name
+        ]
+        return is_mixed(name) and not all(each in MODULES and name in self.files[each].written for each in sources)
+
     def new_name(self, use, doubts):
         """Returns the lookalike that an import without `as` would be corrected to."""
         if isinstance(use.parent, ast.alias) and not use.parent.asname and not self.is_open_to(use):
             match self.fitting(use.name, use.owner):
                 case [meant] if looks_same(use.name, meant.name) and meant.variable not in doubts:
                     return meant.name
+
+    def waits(self, use):
+        return self.is_unchecked(self.fitting(use.name, use.owner)[0].variable)
 
     def disturbs(self, use, doubts, corrected):
         """Would renaming the import's variable affect another name? `corrected` has the scopes and names of patched variables.
@@ -193,7 +209,7 @@ class Model:
         siblings = {each.owner.module for each in alike}
         names = corrected + [(where, node.id) for node, where, _, _ in self.nodes if isinstance(node, ast.Name)]
         meaning_it = [name for where, name in names if name == use.name and where.home(name) is scope]
-        if meaning_it or len(scope.settings[use.name]) > sum(each.name == use.name for each in alike):
+        if meaning_it or len(scope.settings[use.name]) > sum(each.name == use.name and self.waits(each) == self.waits(use) for each in alike):
             return True
         if len(siblings) > 1 and len({each.name for each in alike}) > 1:
             return True
@@ -231,6 +247,7 @@ class Model:
             "only a lookalike of a member is patched": not looks_same(use.name, meant.name),
             "it also names a variable here": self.new_name(use, doubts) and self.disturbs(use, doubts, corrected),
             "the call would give it twice": given > 1,
+            UNCHECKED: self.waits(use),
         }
         return next((f"correction by hand: {meant.name} ({each})" for each in reasons if reasons[each]), f"correction: {meant.name}")
 
@@ -245,8 +262,12 @@ class Model:
             for node, scope, _, _ in self.nodes if isinstance(node, ast.Name) and scope.module == module
         }
         for line, column, title, mentions, advice in plain:
-            if (match := re.match(r"correction(?: by hand)?: (\S+)", advice)) and (scopes[line, column].home(match[1]), match[1]) in doubts:
-                advice = f"no correction: mend the import of {match[1]} first"
+            if match := re.match(r"correction(?: by hand)?: (\S+)", advice):
+                variable = scopes[line, column].home(match[1]), match[1]
+                if variable in doubts:
+                    advice = f"no correction: mend the import of {match[1]} first"
+                elif UNCHECKED in advice and not self.is_unchecked(variable):
+                    advice = f"correction: {match[1]}"
             found.append((line, column, title, mentions, advice))
 
         corrected = [(scopes[line, column], advice.split()[1]) for line, column, _, _, advice in found if advice.startswith("correction: ")]
@@ -312,5 +333,5 @@ for group in groups:
             assert after == patched(text, expected), f"the patch is wrong {context}"
             compile(after, file, "exec")
 
-for wording in ["defined in words", "defined in Card", "a parameter of", "other members", "definitions fit", "mend the", "a string", "also names", "only a lookalike", "twice"]:
+for wording in ["defined in words", "defined in Card", "a parameter of", "other members", "definitions fit", "mend the", "a string", "also names", "only a lookalike", "twice", UNCHECKED]:
     assert wording in seen, f"no course gave '{wording}'"
