@@ -20,6 +20,7 @@
 12. An import is corrected only to a member of its own sibling that looks the same.
 13. A patch adds no `as`, and leaves an import's layout and comments as they were.
 14. A patch never changes a use of a name that the file's own imports define.
+15. A patch never corrects anything to the variable of an unchecked import.
 
 Rules 1 to 8 cover members too. Under rule 5, a corrected import may give a definition to a name that had none.
 
@@ -63,6 +64,10 @@ Rules 1 to 8 cover members too. Under rule 5, a corrected import may give a defi
     above applies. A use that looks the same as its definition is still patched.
   - it's in an `__init__.py`, and is a mere slip or has the name of a module that the file's other imports may load from its own package,
     as `from unit.card import Card` and `from . import card as c` do. This reason too is given only if none above applies.
+  - it's to the variable of an unchecked import, and no other reason applies
+- An import without `as` is *unchecked* if its variable's name, as Python reads it, has both an ASCII letter and a character outside
+  ASCII, unless `--members` finds that the sibling it names defines that name at the top level, other than by an import. The `card` that an
+  `__init__.py` gets from `.card` counts as imported without `as`.
 - If Python couldn't parse the corrected file, that's reported in place of the file's findings and patch. This is the one exception
   to rule 8.
 - In a folder, only `.py` files are checked. Links, hidden files and folders, and `site-packages` are skipped. No file is checked twice.
@@ -96,11 +101,13 @@ Rules 1 to 8 cover members too. Under rule 5, a corrected import may give a defi
   - it's an import without `as`, and renaming its variable could change what another name means (see the last rule)
   - it's a keyword, and the call would give that parameter twice once all of its keywords were corrected, by hand or not. Only the
     arguments that are written out count, and not `*rest` or `**options`.
+  - the member is the variable of an unchecked import
 - The variable of a reported import that has no `as` is *in doubt* for that run, patched or not. So is one that's imported from it under
   the same name, through any chain of siblings. A use, of a member or not, whose correction would be such a variable gets none, and I'm
   told to mend the import.
 - Correcting `from words import ᎳORDS` renames its variable to `WORDS`. It's left to me, as "it also names a variable here", if:
-  - the file uses, declares or sets that variable anywhere else, except in imports that get the same correction
+  - the file uses, declares or sets that variable anywhere else, except in imports that get the same correction. It isn't the same if
+    an unchecked import holds back one and not the other.
   - the import would set a `WORDS` that's already defined, unless that's set just once, by importing the same member, and is no builtin's name
   - it's in an `__init__.py` whose other imports may load a module `WORDS` from its own package
   - the import would hide an outer or builtin `WORDS` from a use of it, even one that the patch itself corrects to `WORDS`

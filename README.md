@@ -38,6 +38,12 @@ has no definition and fits none, its mere slips are shown but left out of the pa
 be corrected wrongly, as `keys` would be to `key`. A package's modules supply names to its `__init__.py`, so a mere slip there is
 never patched. A lookalike is, even if it's the name of a module that only some other file imports.
 
+An import may itself be the misspelling, as in `from random import chоice` with a Cyrillic `о`. So if an import without `as` sets a name
+that has both an ASCII letter and a character outside ASCII, a correction to it is left to you, unless `--members` finds that the sibling
+in each such import defines it, other than by an import. This rule goes by the characters alone. It holds back a correct `ᎠᎹ_list` from a
+library, and it misses an import that's misspelled wholly in ASCII or with no ASCII letter, such as `chioce`, or `ᏟᎪᎢ` for `CAT`. Unless
+`--members` reports that import, the patch can still misspell your uses to match it.
+
 The standard table of lookalikes, src/lookalikes.txt, has Cherokee, Greek and Cyrillic letters that resemble Latin ones. Fonts differ,
 so you can edit a copy. Each line is a group of characters that look the same:
 
@@ -118,6 +124,9 @@ and which variable an import reads and sets, before and after its correction. Na
   import of the same member.
 - **Imports in doubt.** The patch corrects nothing to the variable of a reported import without `as`, nor to one that siblings import from
   it by that name. This doesn't hold once the name has passed through an `import *` (see REVIEWS.md).
+- **Unchecked imports.** With or without `--members`, the patch corrects nothing to a variable that an import without `as` sets, if its
+  name has both an ASCII letter and a character outside ASCII and that import's sibling doesn't define it, other than by an import. Telling
+  which names have such characters, and which come from an import, is only tested.
 
 ### Only tested
 - **That the outline is right,** and so that strings and comments are never taken for names, and that the scope rules are Python's.
@@ -152,8 +161,9 @@ f-strings, decorators and annotations.
 
 test/members.py compares the report and the patch for `--members` with a model's, on about 300 generated courses of three files, each
 named in two orders. It takes SEED too. test/siblings.py reaches siblings through links, in every order. test/imports.py runs 1,000
-generated courses with and without their imports' corrections, to see that every name that had a value keeps it, and takes SEED.
-test/packages.py does the same for the whole patch, by having Python import 1,000 generated packages.
+generated courses with and without their imports' corrections, to see that every name that had a value keeps it, and takes SEED. It also
+sees that a patch without `--members` corrects no use to a misspelled import. test/packages.py has Python import 1,000 generated packages
+before and after their patch, to see that every name that had a value keeps it, and takes SEED.
 
 test/paths.py names lessons by each kind of path, and applies their patches with both tools.
 A file of 50,000 lines with 1,000 slips takes 10 to 15 seconds to patch (test/large.py). With `--members`, a course of 60,000 lines with

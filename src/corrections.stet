@@ -27,6 +27,7 @@ pub type Obstacle =
   | names_variable
   | member_slip
   | given_twice
+  | unchecked_import
 
 // `meant` is the correction's spelling.
 pub fn Obstacle.reason(self, meant: Str) -> Text {
@@ -46,6 +47,7 @@ pub fn Obstacle.reason(self, meant: Str) -> Text {
     :names_variable => "it also names a variable here"
     :member_slip => "only a lookalike of a member is patched"
     :given_twice => "the call would give it twice"
+    :unchecked_import => "check the spelling of its import first"
   }
 }
 
@@ -152,7 +154,7 @@ pub fn obstacle(
   none
 }
 
-// With --members, a variable that's in doubt comes before any other obstacle.
+// A variable that's in doubt comes before any other obstacle, and one that's unchecked comes last.
 pub fn variable_obstacle(
   course: Course,
   id: FileId,
@@ -162,7 +164,8 @@ pub fn variable_obstacle(
   meant: Candidate,
 ) -> Obstacle? {
   if findings.doubts(id, meant.id) { return :in_doubt }
-  obstacle(course.files[id].names, first_stray, use, meant)
+  if obstacle(course.files[id].names, first_stray, use, meant) is some(found) { return found }
+  if findings.is_unchecked(id, meant.id) { :unchecked_import } else { none }
 }
 
 // Would the call give this parameter twice, once all of its keywords were corrected?
@@ -190,10 +193,8 @@ pub fn member_obstacle(
   use = suspect.use
   outline = course.files[use.file].names.outline
   member = findings.member(suspect, meant)
-  if findings.doubts(findings.owners[suspect.owner].target.file, member.variable) {
-    return :in_doubt
-  }
-
+  owner_file = findings.owners[suspect.owner].target.file
+  if findings.doubts(owner_file, member.variable) { return :in_doubt }
   if use.word.is_in_string { return :in_string }
 
   // The member may be in another file, and have letters that this one's encoding would garble.
@@ -206,6 +207,7 @@ pub fn member_obstacle(
   }
 
   if is_given_twice(course, findings, suspect, meant) { return :given_twice }
+  if findings.is_unchecked(owner_file, member.variable) { return :unchecked_import }
 
   none
 }
@@ -253,7 +255,7 @@ spec fn is_guess(names: Names, lookalikes: Table, use: Occurrence, id: Int) -> B
 }
 
 // An edit replaces a name that has no definition with the only visible one that fits, and only
-// where that's harmless and isn't a guess, and that variable isn't in doubt.
+// where that's harmless and isn't a guess, and that variable isn't in doubt or unchecked.
 spec fn is_safe(
   change: Edit,
   course: Course,
@@ -271,6 +273,7 @@ spec fn is_safe(
           and is_harmless(names, use, id)
           and not is_guess(names, lookalikes, use, id)
           and not findings.doubts(file, id)
+          and not findings.is_unchecked(file, id)
       }
   }
 }
@@ -303,8 +306,8 @@ fn member_edit(course: Course, findings: Findings, suspect: members.Suspect) -> 
 }
 
 // An edit replaces a use that's no member with the only member of its own owner that fits, and only
-// if that owner is closed and that member looks the same and isn't in doubt. It changes no string,
-// and renames no variable but one that can be renamed.
+// if that owner is closed and that member looks the same and isn't in doubt or unchecked. It
+// changes no string, and renames no variable but one that can be renamed.
 spec fn is_safe_for_member(
   change: Edit,
   course: Course,
@@ -325,6 +328,7 @@ spec fn is_safe_for_member(
       and members.is_meant(course, lookalikes, owner, use, only.id)
       and members.looks_like(lookalikes, owner, use, only.id)
       and not findings.doubts(owner.target.file, owner.members[only.id].variable)
+      and not findings.is_unchecked(owner.target.file, owner.members[only.id].variable)
       and not use.word.is_in_string
       and (if use.form is :plain_import(imported) {
         findings.can_rename(course.variable(id, imported.scope, imported.name))

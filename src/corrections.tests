@@ -234,7 +234,7 @@ test "no kind of use is corrected to the variable of a reported import" {
 test "an import in a class's body puts that member in doubt, if it's reported" {
   quiz = "class C:\n  from words import ᏟAT\n  def f(self): self.CAT"
   expect fixed_quiz(quiz, each("CAT = 1", "CAT = HAT = 1", "CAT = globals()")) == quiz
-  expect fixed_quiz(quiz, "ᏟAB = 1").ends_with("self.ᏟAT")
+  expect member_held_back(quiz, "ᏟAB = 1") == :unchecked_import
 }
 
 test "doubt follows a spelling through the siblings that import it" {
@@ -247,6 +247,44 @@ test "doubt holds back no other correction" {
   (words, kit) = ("CAT = 1", "from words import ᏟAT")
   expect fixed_quiz("from kit import ᏟAT as DOG\nᎠOG", words, kit).ends_with("\nDOG")
   expect fixed_quiz("{kit}\ndef f(ᏟAT): CAT", words).ends_with(": ᏟAT")
-  expect fixed_quiz("from other import ᏟAT\nCAT", words, kit).ends_with("\nᏟAT")
+  expect fixed_quiz("from other import ᏟᎪᎢ\nCAT", words, "from words import ᏟᎪᎢ").ends_with("\nᏟᎪᎢ")
   expect fixed_quiz("from words import CAT as ᏟAT\nCAT", words, kit).ends_with("\nᏟAT")
+}
+
+test "nothing is corrected to a mixed name that an import without `as` sets" {
+  source = each(
+    "import ᏟAT\nCAT",
+    "import ᏟAT.toys\nCAT",
+    "from .. import ᏟAT\nCAT",
+    "from a.b import ᏟAT\nᏟAT = 1\nᏟAB",
+    "def f():\n  global ᏟAT\n  import ᏟAT\nCAT",
+    "from a import caf\u{e9}\ncafe",
+  )
+
+  expect fixed(source) == source
+}
+
+test "any other imported name is still a correction" {
+  expect fixed("from a import b as ᏟAT\nCAT").ends_with("\nᏟAT")
+  expect fixed("from a import ᎠᎹ_1\nDᎹ_1").ends_with("\nᎠᎹ_1")
+  expect fixed("from a import CAT\nᏟAT").ends_with("\nCAT")
+  expect fixed("from a import \u{ff23}AT\nᏟAT").ends_with("\n\u{ff23}AT")
+  expect fixed("import ᏟAT\ndef f(ᏟAT): CAT").ends_with(": ᏟAT")
+}
+
+test "a mixed name is a correction if each import's sibling defines it, and not by an import" {
+  quiz = "from words import ᏟAT\nfrom kit import ᏟAT\nCAT"
+  defining = each("ᏟAT = 2", "def f():\n  global ᏟAT\n  ᏟAT = 2", "import ᏟAT\nᏟAT = 2")
+  expect fixed_quiz(quiz, "ᏟAT = 1", defining).ends_with("\nᏟAT")
+
+  other = each("", "from words import ᏟAT", "import a as ᏟAT", "def f(ᏟAT): 0", "from a import *")
+  expect fixed_quiz(quiz, "ᏟAT = 1", other) == quiz
+}
+
+test "a member's unchecked import is the reason only if no older one applies" {
+  words = "from random import ᏟAT"
+  quiz = each("import words\nwords.CAT", "from words import CAT", "from words import CAT as pet")
+  expect member_held_back(quiz, words) == :unchecked_import
+  expect member_held_back("from words import CAT\nCAT", words) == :names_variable
+  expect member_held_back("from words import ᏟAB", words) == :member_slip
 }

@@ -1024,3 +1024,12 @@ test "nor is a member's use, but a name that its sibling defines is patched" wit
     expect outcome.stderr.contains("by hand: chоice (check the spelling of its import first)\n")
   })
 }
+
+test "a package's reason comes before an unchecked import, which may be of its own module"
+    with scenarios {
+  with_course([], () => {
+    expect advice_in_package("from random import chоice\nchоic").contains("a package's modules")
+    expect advice_in_package("from random import chоice\nchoice").contains("check the spelling")
+    expect advice_in_package("from .cаrd import deal\ncard").contains("check the spelling")
+  })
+}

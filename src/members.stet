@@ -7,6 +7,7 @@ import ./names { DefinitionId, Names }
 import ./owners { Member, Owner, OwnerId, Use, is_compared }
 import ./renames
 import ./scoping { reads_builtin }
+import ./unchecked
 import ./uses { Candidate, Look, fit_of, fits, is_one_slip }
 
 pub type Verdict = meant(Candidate) | several_fit | may_have_others
@@ -197,6 +198,7 @@ pub data Findings {
   pairs: List<Pair>,
   suspects: List<Suspect>,
   in_doubt: Set<Variable>,
+  unchecked: Set<Variable>,
   renamable: Set<Variable>,
   times_meant: Map<(FileId, Size, Size), Int>,  // By file, call and the parameter that's meant.
 }
@@ -209,6 +211,12 @@ pub fn Findings.doubts(self, file: FileId, variable: DefinitionId?) -> Bool {
   claim result == any each in @in_doubt { each.file == file and variable == each.id }
 
   variable is some(id) and @in_doubt.has(Variable { file, id })
+}
+
+pub fn Findings.is_unchecked(self, file: FileId, variable: DefinitionId?) -> Bool {
+  claim result == any each in @unchecked { each.file == file and variable == each.id }
+
+  variable is some(id) and @unchecked.has(Variable { file, id })
 }
 
 // Can the import that sets this variable be corrected, without changing what another name means?
@@ -246,9 +254,13 @@ pub fn find(course: Course, lookalikes: Table) -> Findings {
   claim identical(result.owners, owners.find(course))
   claim are_found(course, lookalikes, result)
   claim doubts.are_complete(course, result.suspects, result.in_doubt)
+  claim every variable: Variable {
+    result.unchecked.has(variable) == unchecked.has_unchecked_import(course, variable)
+  }
+
   claim renames.are_harmless(
     course,
-    renames.wanted_by(course, result.owners, result.suspects, result.in_doubt),
+    renames.wanted_by(course, result.owners, result.suspects, result.in_doubt, result.unchecked),
     result.renamable,
   )
   claim result.pairs == member_pairs.find(course, lookalikes, result.owners)
@@ -258,7 +270,16 @@ pub fn find(course: Course, lookalikes: Table) -> Findings {
   for id in 0..all_owners.size { suspects += suspects_of(course, lookalikes, all_owners, id) }
   pairs = member_pairs.find(course, lookalikes, all_owners)
   in_doubt = doubts.find(course, suspects)
-  renamable = renames.find(course, lookalikes, all_owners, suspects, in_doubt)
+  held = unchecked.find(course)
+  renamable = renames.find(course, lookalikes, all_owners, suspects, in_doubt, held)
   times_meant = count_meant(suspects)
-  Findings { owners: all_owners, pairs, suspects, in_doubt, renamable, times_meant }
+  Findings {
+    owners: all_owners,
+    pairs,
+    suspects,
+    in_doubt,
+    unchecked: held,
+    renamable,
+    times_meant,
+  }
 }

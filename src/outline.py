@@ -20,8 +20,8 @@ from keyword import iskeyword
 
 import stet
 from stet import (
-    Assignment, Attribute, Call, Header, Import, InvalidPython, Links, Occurrence, Outline, Parameter, Reference, Role, Scope, ScopeKind,
-    Value,
+    Assignment, Attribute, Call, Header, Import, InvalidPython, Links, Occurrence, Origin, Outline, Parameter, Reference, Role, Scope,
+    ScopeKind, Value,
 )
 
 # Besides the builtins of this process, a lesson has those from the site module and from Windows,
@@ -223,7 +223,7 @@ class Walk:
         for node, context in self.relative_imports:
             if (name := node.module.split(".")[0]) not in self.top_level:
                 ready = 0 if self.is_in_function(context.scope, 0) else self.words.end(node)
-                self.add(self.word_of(node, name, context), name, Role.definition(0, ready), Context(0))
+                self.add(self.word_of(node, name, context), name, Role.definition(0, ready), Context(0), Origin.plain_import(sibling_in(node)))
                 self.submodules.discard(name)
         self.submodules -= self.top_level
 
@@ -258,20 +258,20 @@ class Walk:
                 scope = self.scopes[scope].parent
         return scope
 
-    def add(self, word, name, role, context):
+    def add(self, word, name, role, context, origin=Origin.written):
         assert normal_form(word.spelling) == name, f"expected {name} on line {self.words.line(word.start)}"
         if name not in CLASS_VARIABLES:
             line, runs_at = self.words.line(word.start), word.start + context.delay
-            self.occurrences.append(Occurrence(word.spelling, name, role, context.scope, word.start, runs_at, line, word.is_in_string))
+            self.occurrences.append(Occurrence(word.spelling, name, role, origin, context.scope, word.start, runs_at, line, word.is_in_string))
 
-    def define(self, word, name, context, ready):
+    def define(self, word, name, context, ready, origin=Origin.written):
         if name not in CLASS_VARIABLES:
             home = self.home(name, context.scope)
             if home == 0:
                 self.top_level.add(stored_name(name, self.scopes[context.scope].private_prefix))
             # A function that sets an outer variable may be called from anywhere.
             role = Role.definition(home, 0 if self.is_in_function(context.scope, home) else ready + context.delay)
-            self.add(word, name, Role.update if (home, name) in self.unbound_variables else role, context)
+            self.add(word, name, Role.update if (home, name) in self.unbound_variables else role, context, origin)
 
     def is_in_function(self, scope, home):
         """Is `scope` a function that's inside `home`, or part of one?"""
@@ -352,7 +352,7 @@ class Walk:
     def visit_Import(self, node, context):
         for alias in node.names:
             self.note_submodules(alias.name.split("."))
-        return self.visit_children(node, context)
+            self.define_alias(alias, None if "." in alias.name else alias.name, context)
 
     def visit_ImportFrom(self, node, context):
         if self.packages and node.level == 1:
@@ -363,16 +363,17 @@ class Walk:
         elif node.module:
             for alias in node.names:
                 self.note_submodules([*node.module.split("."), alias.name])
-        return self.visit_children(node, context)
+        for alias in node.names:
+            self.define_alias(alias, sibling_in(node), context)
 
-    def visit_alias(self, node, context):
+    def define_alias(self, node, module, context):
         end = self.words.end(node)
         if node.name == "*":
             self.has_star_import = True
         elif node.asname:
-            self.define(self.words.before(end), node.asname, context, end)
+            self.define(self.words.before(end), node.asname, context, end, Origin.import_with_as)
         else:
-            self.define(self.words.after(self.words.start(node)), node.name.split(".")[0], context, end)
+            self.define(self.words.after(self.words.start(node)), node.name.split(".")[0], context, end, Origin.plain_import(module))
 
     def visit_ExceptHandler(self, node, context):
         if node.name:
@@ -457,9 +458,9 @@ class LinkWalk(Walk):
         assert normal_form(word.spelling) == name, f"expected {name} on line {self.words.line(word.start)}"
         return stet.Word(word.spelling, name, word.start, self.words.line(word.start), word.is_in_string)
 
-    def define(self, word, name, context, ready):
+    def define(self, word, name, context, ready, origin=Origin.written):
         self.times_set[self.variable(name, context)] += 1
-        super().define(word, name, context, ready)
+        super().define(word, name, context, ready, origin)
 
     def enter(self, node, name, kind, context):
         inside = super().enter(node, name, kind, context)
@@ -526,15 +527,19 @@ class LinkWalk(Walk):
         return super().visit_Import(node, context)
 
     def visit_ImportFrom(self, node, context):
-        may_be_sibling = node.level <= 1 and node.module and "." not in node.module
         for alias in node.names:
             if alias.name == "*":
-                self.star_imports.append(node.module if may_be_sibling else None)
-            elif may_be_sibling:
+                self.star_imports.append(sibling_in(node))
+            elif sibling_in(node):
                 name, word = alias.asname or alias.name, self.member_word(self.word_of(alias, alias.name, context), alias.name)
                 self.imports.append(Import(node.module, word, self.reference(name, alias, context), bool(alias.asname)))
                 self.values[self.variable(name, context)] = Value.imported(node.module, self.stored(alias.name, context))
         return super().visit_ImportFrom(node, context)
+
+
+def sibling_in(statement):
+    """Returns the module that a `from` import names, if that could be a sibling."""
+    return statement.module if statement.level <= 1 and statement.module and "." not in statement.module else None
 
 
 def parameters(function):

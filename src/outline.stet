@@ -18,11 +18,16 @@ pub type Role =
   | update       // `x += 1` or `del x`, which need a definition and don't provide one.
   | declaration  // `global x` or `nonlocal x`.
 
+// Whether an import puts a name in the file. `module` is the one that it names, if that could be a
+// sibling.
+pub type Origin = written | import_with_as | plain_import(module: Text?)
+
 // One appearance of a variable's name. Attributes and keyword arguments aren't variables.
 pub data Occurrence {
   spelling: Text,  // As the author typed it.
   name: Text,      // As Python reads it, in the normal form NFKC.
   role: Role,
+  origin: Origin,
   scope: Size,
   start: Size,    // A byte offset in the outline's text.
   runs_at: Size,  // Its offset if comprehensions and `a if b else c` were written as they run.

@@ -19,12 +19,18 @@ pub data Rename {
   sibling: FileId,
   spelling: Text,  // These two are the member's.
   name: Text,
+  is_by_hand: Bool,  // The member's own import is unchecked, so the patch leaves this one.
+}
+
+fn Rename.is_like(self, other: Rename) -> Bool {
+  @spelling == other.spelling and @is_by_hand == other.is_by_hand
 }
 
 fn rename_for(
   course: Course,
   all_owners: [Owner],
   in_doubt: Set<Variable>,
+  unchecked: Set<Variable>,
   suspect: Suspect,
 ) -> Rename? {
   use = suspect.use
@@ -33,9 +39,8 @@ fn rename_for(
   owner = all_owners[suspect.owner]
   member = owner.members[only.id]
   sibling = owner.target.file
-  if only.fit is :slip(_) or in_doubt.has(Variable { file: sibling, id: try member.variable }) {
-    return none
-  }
+  source = Variable { file: sibling, id: try member.variable }
+  if only.fit is :slip(_) or in_doubt.has(source) { return none }
 
   Rename {
     variable: try course.variable(use.file, reference.scope, reference.name),
@@ -44,6 +49,7 @@ fn rename_for(
     sibling,
     spelling: member.spelling,
     name: member.name,
+    is_by_hand: unchecked.has(source),
   }
 }
 
@@ -52,8 +58,9 @@ pub fn wanted_by(
   all_owners: [Owner],
   suspects: [Suspect],
   in_doubt: Set<Variable>,
+  unchecked: Set<Variable>,
 ) -> List<Rename> {
-  suspects.filter_map(suspect => rename_for(course, all_owners, in_doubt, suspect))
+  suspects.filter_map(suspect => rename_for(course, all_owners, in_doubt, unchecked, suspect))
 }
 
 // The scope that would own the renamed variable.
@@ -100,12 +107,14 @@ fn corrected_meanings(
   file: FileId,
   lookalikes: Table,
   in_doubt: Set<Variable>,
+  unchecked: Set<Variable>,
 ) -> List<Meaning> {
   undefined = uses.find(names, lookalikes)
   undefined.suspects.filter_map(suspect => {
     use = suspect.use
     :meant(only) = suspect.verdict else return none
-    if in_doubt.has(Variable { file, id: only.id }) { return none }
+    meant = Variable { file, id: only.id }
+    if in_doubt.has(meant) or unchecked.has(meant) { return none }
     if corrections.obstacle(names, undefined.first_stray, use, only) is not none { return none }
     Meaning { start: use.start, scope: use.scope, id: only.id }
   })
@@ -115,13 +124,11 @@ fn corrected_meanings(
 fn is_mentioned(meanings: [Meaning], in_file: [Rename], rename: Rename) -> Bool {
   claim result or every each in meanings {
     if each.id == rename.variable.id {
-      any other in in_file {
-        other.start == each.start and other.spelling == rename.spelling
-      }
+      any other in in_file { other.start == each.start and other.is_like(rename) }
     }
   }
 
-  alike = Set.of(in_file.filter(each => each.spelling == rename.spelling).map(each => each.start))
+  alike = Set.of(in_file.filter(each => each.is_like(rename)).map(each => each.start))
   meanings.any(each => each.id == rename.variable.id and not alike.has(each.start))
 }
 
@@ -179,6 +186,7 @@ spec fn strands_nothing(names: Names, wanted: [Rename], rename: Rename) -> Bool 
         other.variable.file == rename.variable.file
           and other.start == each.start
           and other.spelling == rename.spelling
+          and other.is_by_hand == rename.is_by_hand
       }
     }
   }
@@ -245,10 +253,11 @@ pub fn find(
   all_owners: [Owner],
   suspects: [Suspect],
   in_doubt: Set<Variable>,
+  unchecked: Set<Variable>,
 ) -> Set<Variable> {
-  claim are_harmless(course, wanted_by(course, all_owners, suspects, in_doubt), result)
+  claim are_harmless(course, wanted_by(course, all_owners, suspects, in_doubt, unchecked), result)
 
-  wanted = wanted_by(course, all_owners, suspects, in_doubt)
+  wanted = wanted_by(course, all_owners, suspects, in_doubt, unchecked)
   var safe = Set<Variable>()
   if wanted.is_empty() { return safe }
 
@@ -256,7 +265,7 @@ pub fn find(
   for file, in_file in wanted.group_by(each => each.variable.file) {
     prove every each in in_file { wanted.has(each) and each.variable.file == file }
     names = course.files[file].names
-    meanings = meanings_in(names) + corrected_meanings(names, file, lookalikes, in_doubt)
+    meanings = meanings_in(names) + corrected_meanings(names, file, lookalikes, in_doubt, unchecked)
     prove lists_meanings(names, meanings)
     for rename in in_file {
       if suits_file(course, meanings, in_file, rename)

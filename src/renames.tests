@@ -5,7 +5,7 @@ fn renamed_lines(quiz: Str, kit: Str = "", words: Str = "CAT = open = 1") -> Lis
   course = Course(course_of(quiz, words, kit).files + [file_of("pets.py", "CAT = 1")])
   standard = Table.standard()
   found = members.find(course, standard)
-  find(course, standard, found.owners, found.suspects, found.in_doubt)
+  find(course, standard, found.owners, found.suspects, found.in_doubt, found.unchecked)
     .filter(each => each.file == 0)
     .filter_map(each => course.files[0].names.definitions[each.id].site?.line)
     .sorted()
@@ -53,6 +53,18 @@ test "all of a variable's imports are corrected, or none" {
   expect renamed_lines(twice, "CAT = 2") == [1]
   expect renamed_lines(twice, each("", "ᏟAT = 2", "CᎪT = 2", "from words import CᎪT")) == []
   expect renamed_lines("from words import CAT\n{twice}", "CAT = 2") == []
+}
+
+test "a variable isn't renamed if just one of its imports waits for a spelling to be checked" {
+  twice = "try: from words import CAT\nexcept ImportError: from kit import CAT"
+  expect renamed_lines(twice, "ᏟAT = 2", "ᏟAT = 1") == [1]
+  expect renamed_lines(twice, "from other import ᏟAT", "ᏟAT = 1") == []
+}
+
+test "a use that's left by hand doesn't hold back an import that would hide its correction" {
+  inner = "def f():\n  from words import CAT\n  ᏟAB"
+  expect renamed_lines("ᏟAT = 2\n{inner}", words: "ᏟAT = 1") == []
+  expect renamed_lines("from other import ᏟAT\n{inner}", words: "ᏟAT = 1") == [3]
 }
 
 test "an import isn't made to set a variable that's there already" {
