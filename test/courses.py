@@ -5,6 +5,7 @@ MODULES = ["quiz", "words", "kit"]
 
 # A course takes its members' names from one family, so that they often meet.
 FAMILIES = [["CAT", "ᏟAT", "CᎪᎢ"], ["CAT", "ᏟAT", "HAT", "ACT"], ["ᎠᎹ", "DᎹ", "ᎠᏓ", "__DᎹ", "_DᎹ"], ["A", "Ꭺ", "CAT", "ᏟAT", "CᎪᎢ"]]
+FAMILIES += [["am\xe1", "ama\u030b", "am\u1ea1\u0301", "ama"]]
 
 # <n> is a member's name, <m> a module's, <o> one that may lead to an owner, and <s> a first parameter.
 USES = [

@@ -15,11 +15,15 @@ from fitting import fits, looks_same
 NAMES = ["CAT", "ᏟAT", "CᎪᎢ", "HAT", "CATS", "ACT", "ᎠᎹ", "DᎹ", "ᎠᏓ", "ᎣᏏᏲ", "ᎣᏏ", "A", "Ꭺ", "B"]
 NAMES += ["Ꭰ\u0301", "Ꮉ\u0301", "Ꭰ\u0331\u0301", "ᎠᎹ\u0301", "ᎠᎹ\u0300"]
 
+# Each is written as Python reads it.
+TONES = ["ama", "am\xe1", "am\xe0", "ama\u030b", "am\u1ea1\u0301", "am\xe1\u0300", "am\xe0\u0302", "amv\u0301", "a\u1e3fa", "\xe1", "v\u0301"]
+TONES += ["ᎠᎹ\u0323\u0301", "ᎠᎹ\u0301\u0300", "ᎠᎹ\u0300\u0302", "ᎠᎹ\u0301"]
 
-def add_scope(rng, lines, depth):
+
+def add_scope(rng, family, lines, depth):
     """Adds a scope whose variables each hold the number of the line that defines them."""
     indent = "  " * depth
-    names = rng.sample(NAMES, rng.randrange(5))
+    names = rng.sample(family, rng.randrange(5))
     if depth and names and rng.random() < 0.4:
         lines.append(f"{indent}global {names.pop()}")
     for name in names:
@@ -27,13 +31,13 @@ def add_scope(rng, lines, depth):
     for _ in range(rng.randrange(3) if depth < 3 else 0):
         name, is_class = f"scope_{len(lines)}", rng.random() < 0.4
         lines.append(f"{indent}class {name}:" if is_class else f"{indent}def {name}():")
-        add_scope(rng, lines, depth + 1)
+        add_scope(rng, family, lines, depth + 1)
         if not is_class:
             lines.append(f"{indent}{name}()")
     lines.append(f"{indent}USE")
 
 
-def visible_at_each_use(lines):
+def visible_at_each_use(family, lines):
     """Runs the lesson. Returns, for the line of each USE, the names that have a value there."""
     seen, probing = {}, []
     for number, line in enumerate(lines, 1):
@@ -41,18 +45,18 @@ def visible_at_each_use(lines):
             probing.append(line)
             continue
         seen[number], indent = {}, line.removesuffix("USE")
-        for name in NAMES:
+        for name in family:
             probing += [f"{indent}try: seen[{number}]['{name}'] = {name}", f"{indent}except NameError: pass"]
     exec("\n".join(probing), {"seen": seen})
     return seen
 
 
-def make_lesson(rng, file):
+def make_lesson(rng, family, file):
     """Returns a lesson, the same lesson once it's patched, and the findings that it should have."""
     lines = []
-    add_scope(rng, lines, 0)
-    seen = visible_at_each_use(lines)
-    typed_on = {number: rng.choice(NAMES) for number in seen}
+    add_scope(rng, family, lines, 0)
+    seen = visible_at_each_use(family, lines)
+    typed_on = {number: rng.choice(family) for number in seen}
 
     # A global declaration is a use too. Its scope ends with the next USE at its depth.
     declarations = {}
@@ -100,9 +104,9 @@ def findings_in(report):
 rng = random.Random(1)
 Path("lessons").mkdir()
 expected_texts, expected = {}, set()
-for index in range(1000):
+for index in range(1500):
     file = f"lessons/{index}.py"
-    text, expected_texts[file], findings = make_lesson(rng, file)
+    text, expected_texts[file], findings = make_lesson(rng, NAMES if index < 1000 else TONES, file)
     Path(file).write_text(text, encoding="utf-8")
     expected |= findings
 
