@@ -21,6 +21,7 @@
 13. A patch adds no `as`, and leaves an import's layout and comments as they were.
 14. A patch never changes a use of a name that the file's own imports define.
 15. A patch never corrects anything to the variable of an unchecked import.
+16. Whether one wrong, missing or extra mark is a slip doesn't depend on the letter under it.
 
 Rules 1 to 8 cover members too. Under rule 5, a corrected import may give a definition to a name that had none.
 
@@ -43,6 +44,9 @@ Rules 1 to 8 cover members too. Under rule 5, a corrected import may give a defi
 - A use that has no definition *fits* a definition if the two look the same by the table, or are one *slip* apart: one character is
   wrong, missing or extra, or two neighbors are swapped. A whole syllable typed in Latin letters (`tsa` for `Ꮳ`) is more than one slip.
   A *mere slip* is one that doesn't also look the same.
+- Two names are also one slip apart if they are so once each accented letter is split into its letter and marks, however it was typed.
+  The report then shows them split, with the letter or mark that differs. A Korean syllable isn't split. One wrong mark is a slip even if
+  it's below its letter and the right one is above, whatever other marks that letter has.
 - A lookalike doesn't outrank a slip. `ᏟAT` gets no correction where both `CAT` and `HAT` are visible, and both are shown.
 - A slip needs two characters or more in both names, not counting combining marks (Unicode's category M). So a name such as `Ꭰ` or `Ꭰ́`
   fits another only if they look the same. In longer names, a wrong, missing or extra mark is a slip.

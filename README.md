@@ -144,12 +144,13 @@ and which variable an import reads and sets, before and after its correction. Na
 - That no import is held back but as NOTES.md says.
 - That a patched call gives no parameter twice, that nothing is needlessly in doubt, and that no member is checked without `--members`.
 - Whether each of several definitions that fit is called a lookalike or a slip, and that lookalikes are reported after an `import *`.
+- Splitting an accented letter from its marks, and finding a bad mark that Unicode's order has moved past others.
 - Reading the table, splitting a spelling into its visible letters, and telling which characters are marks and which names are private
   to a class.
 - The report's text, including the differing characters, the definitions and reasons that it gives, and that a pair is shown once.
 - Writing the diff, printing it and the report, refusing paths, searching folders, and that Python never runs a lesson.
 
-Besides the examples in src/*.tests, three scripts each give the built program 1,000 generated lessons. Set SEED to try others in the
+Besides the examples in src/*.tests, three scripts each give the built program 1,000 or more generated lessons. Set SEED to try others in the
 first two, whose lessons have parameters, `global`, `nonlocal`, classes, lambdas, comprehensions, `:=`, `+=`, `del`, imports,
 f-strings, decorators and annotations.
 

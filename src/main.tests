@@ -1079,3 +1079,15 @@ test "a tone mark on a member's Latin letter is a slip too" with scenarios {
     expect report.ends_with("by hand: ama\u{30b} (only a lookalike of a member is patched)\n")
   })
 }
+
+test "a wrong mark is shown even if it's on the other side of its letter" with scenarios {
+  with_lesson("ᎠᎹ\u{301}\u{300} = 1\nᎠᎹ\u{301}\u{323}\n", () => {
+    expect run_command("a.py") == found("""
+      a.py:2:1: ᎠᎹ\u{301}\u{323} isn't defined here
+        ᎠᎹ\u{301}\u{300} (line 1) is one slip away: one character is different
+          ᎠᎹ[\u{323}]\u{301}  U+0323 COMBINING DOT BELOW
+          ᎠᎹ\u{301}[\u{300}]  U+0300 COMBINING GRAVE ACCENT
+        correction: ᎠᎹ\u{301}\u{300}
+      """)
+  })
+}

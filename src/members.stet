@@ -8,7 +8,7 @@ import ./owners { Member, Owner, OwnerId, Use, is_compared }
 import ./renames
 import ./scoping { reads_builtin }
 import ./unchecked
-import ./uses { Candidate, Look, fit_of, fits, is_one_slip }
+import ./uses { Candidate, Letters, Look, fit_of, fits, is_one_slip }
 
 pub type Verdict = meant(Candidate) | several_fit | may_have_others
 
@@ -64,7 +64,7 @@ pub spec fn fits_use(lookalikes: Table, owner: Owner, use: Use, id: Int) -> Bool
   owner.members.get(id) is some(member)
     and not member.name.starts_with("__")
     and (looks_like(lookalikes, owner, use, id)
-      or is_one_slip(use.word.name.char_list(), member.name.char_list()))
+      or is_one_slip(Letters.of(use.word.name), Letters.of(member.name)))
 }
 
 // A use is reported if it's no member, and one fits it. If the owner is open, one has to look the
@@ -166,7 +166,8 @@ fn suspects_of(
   prove every at, each in owner.members {
     lookalikes.shape(each.spelling) returns _
       and looks[at].shape == lookalikes.shape(each.spelling)
-      and looks[at].chars == each.name.char_list()
+      and Letters.of(each.name) returns _
+      and looks[at].letters == Letters.of(each.name)
   }
 
   var suspects = List<Suspect>()

@@ -4,13 +4,14 @@ import ./confusables { Pair }
 import ./corrections { Obstacle }
 import ./courses { Course, FileId }
 import ./lookalikes { Table, code_of }
+import ./marks
 import ./member_pairs
 import ./members { Findings }
 import ./names { Definition, Names }
 import ./outline { Occurrence, Python }
 import ./owners { Owner }
 import ./slips { SlipKind }
-import ./uses { Fit, Suspect, Undefined }
+import ./uses { Difference, Fit, Suspect, Undefined }
 
 // One finding's lines, and the place in the file that they're about.
 data Entry { start: Size, line: Size, text: Text }
@@ -106,6 +107,10 @@ fn member_pair_entry(lookalikes: Table, owner: Owner, pair: member_pairs.Pair) -
   }
 }
 
+fn compared(name: Str, slip: Difference) -> List<Char> {
+  if slip.is_split { marks.split(name) } else { name.char_list() }
+}
+
 fn candidate_lines(lookalikes: Table, spelling: Str, name: Str, meant: Mention, fit: Fit) -> Text {
   match fit {
     :looks_same =>
@@ -113,8 +118,8 @@ fn candidate_lines(lookalikes: Table, spelling: Str, name: Str, meant: Mention, 
     :slip(slip) => {
       (wording, typed_count, meant_count) = slip_style(slip.kind)
       "  {meant.text()} is one slip away: {wording}\n"
-        + marked_row(name.char_list(), slip.at, typed_count)
-        + marked_row(meant.name.char_list(), slip.at, meant_count)
+        + marked_row(compared(name, slip), slip.typed_at, typed_count)
+        + marked_row(compared(meant.name, slip), slip.meant_at, meant_count)
     }
   }
 }

@@ -1,42 +1,81 @@
 // Finds uses that have no definition, and works out which one the author meant.
-import unicode
 import ./lookalikes { Table }
+import ./marks { is_mark }
 import ./names { DefinitionId, Names }
 import ./outline { Occurrence }
-import ./slips { Slip, SlipKind, explains }
+import ./slips { SlipKind, explains }
 
-// The two things that are compared: how a name looks, and the characters that Python reads.
-pub data Look { shape: List<Char>, chars: List<Char> }
+// A name's characters as Python reads them, and once its accented letters are split.
+pub data Letters { whole: List<Char>, split: List<Char>, has_marks: Bool }
+
+pub fn Letters.of(name: Str) -> Letters {
+  split = if name.is_ascii() { name.char_list() } else { marks.split(name) }
+  Letters { whole: name.char_list(), split, has_marks: split.any(is_mark) }
+}
+
+// The two things that are compared: how a name looks, and its characters.
+pub data Look { shape: List<Char>, letters: Letters }
 
 pub fn Look.of(lookalikes: Table, spelling: Str, name: Str) -> Look {
   claim lookalikes.shape(spelling) returns _ and result.shape == lookalikes.shape(spelling)
-  claim result.chars == name.char_list()
+  claim Letters.of(name) returns _ and result.letters == Letters.of(name)
 
-  Look { shape: lookalikes.shape(spelling), chars: name.char_list() }
+  Look { shape: lookalikes.shape(spelling), letters: Letters.of(name) }
 }
 
-pub type Fit = looks_same | slip(Slip)
+// A slip, and where it is among each name's whole or split characters.
+pub data Difference { kind: SlipKind, is_split: Bool, typed_at: Size, meant_at: Size }
+
+pub type Fit = looks_same | slip(Difference)
 
 // Any one-character name is a slip from every other, so there a slip is no evidence.
 const min_slip_size = 2
 
 // A combining mark, such as a tone mark, belongs to the character before it.
-fn is_mark(char: Char) -> Bool {
-  unicode.category(char) is :nonspacing_mark | :spacing_mark | :enclosing_mark
-}
-
 fn size_without_marks(chars: [Char]) -> Int { chars.count(char => not is_mark(char)) }
 
-pub spec fn is_one_slip(typed: [Char], meant: [Char]) -> Bool {
-  typed.count(char => not is_mark(char)) >= 2
-    and meant.count(char => not is_mark(char)) >= 2
-    and any kind: SlipKind {
-      any at in 0..=meant.size { explains(kind, at, typed, meant) }
-    }
+spec fn is_explained(typed: [Char], meant: [Char]) -> Bool {
+  any kind: SlipKind {
+    any at in 0..=meant.size { explains(kind, at, typed, meant) }
+  }
+}
+
+spec fn differ_once(typed: Letters, meant: Letters) -> Bool {
+  is_explained(typed.whole, meant.whole)
+    or ((typed.has_marks or meant.has_marks)
+      and (is_explained(typed.split, meant.split)
+        or marks.slip_between(typed.split, meant.split) is not none))
+}
+
+fn difference(typed: Letters, meant: Letters) -> Difference? {
+  claim (result is not none) == differ_once(typed, meant)
+
+  if slips.between(typed.whole, meant.whole) is some(slip) {
+    return Difference { kind: slip.kind, is_split: false, typed_at: slip.at, meant_at: slip.at }
+  }
+
+  if not (typed.has_marks or meant.has_marks) { return none }
+  if slips.between(typed.split, meant.split) is some(slip) {
+    return Difference { kind: slip.kind, is_split: true, typed_at: slip.at, meant_at: slip.at }
+  }
+
+  moved = try marks.slip_between(typed.split, meant.split)
+  Difference {
+    kind: moved.kind,
+    is_split: true,
+    typed_at: moved.typed_at,
+    meant_at: moved.meant_at,
+  }
+}
+
+pub spec fn is_one_slip(typed: Letters, meant: Letters) -> Bool {
+  typed.whole.count(char => not is_mark(char)) >= 2
+    and meant.whole.count(char => not is_mark(char)) >= 2
+    and differ_once(typed, meant)
 }
 
 pub spec fn fits(typed: Look, meant: Look) -> Bool {
-  typed.shape == meant.shape or is_one_slip(typed.chars, meant.chars)
+  typed.shape == meant.shape or is_one_slip(typed.letters, meant.letters)
 }
 
 pub fn fit_of(typed: Look, meant: Look) -> Fit? {
@@ -44,12 +83,9 @@ pub fn fit_of(typed: Look, meant: Look) -> Fit? {
   claim (result is some(:looks_same)) == (typed.shape == meant.shape)
 
   if typed.shape == meant.shape { return :looks_same }
-  slip = try slips.between(typed.chars, meant.chars)
-  if min(size_without_marks(typed.chars), size_without_marks(meant.chars)) < min_slip_size {
-    return none
-  }
-
-  :slip(slip)
+  slip = try difference(typed.letters, meant.letters)
+  shorter = min(size_without_marks(typed.letters.whole), size_without_marks(meant.letters.whole))
+  if shorter < min_slip_size { none } else { :slip(slip) }
 }
 
 spec fn is_candidate(names: Names, looks: [Look], typed: Look, scope: Size, id: Size) -> Bool {
@@ -154,7 +190,7 @@ pub spec fn fits_use(names: Names, lookalikes: Table, use: Occurrence, id: Int) 
   names.definitions.get(id) is some(meant)
     and names.sees(use.scope, id)
     and (looks_like(names, lookalikes, use, id)
-      or is_one_slip(use.name.char_list(), meant.name.char_list()))
+      or is_one_slip(Letters.of(use.name), Letters.of(meant.name)))
 }
 
 pub spec fn is_only_fit(names: Names, lookalikes: Table, use: Occurrence, id: Int) -> Bool {
@@ -231,13 +267,19 @@ pub fn find(names: Names, lookalikes: Table) -> Undefined {
   prove every id, each in names.definitions {
     lookalikes.shape(each.spelling) returns _
       and looks[id].shape == lookalikes.shape(each.spelling)
-      and looks[id].chars == each.name.char_list()
+      and Letters.of(each.name) returns _
+      and looks[id].letters == Letters.of(each.name)
   }
 
   var suspects = List<Suspect>(), first_stray: Occurrence? = none
   for at, use in names.outline.occurrences {
     invariant every suspect in suspects { is_justified(names, lookalikes, suspect) }
     invariant is_first_stray(names, lookalikes, names.outline.occurrences[..at], first_stray)
+    invariant every done in names.outline.occurrences[..at] {
+      if is_owed(names, lookalikes, done) {
+        any suspect in suspects { suspect.use == done }
+      }
+    }
 
     if use.role is :definition(_, _) { continue }
     typed = Look.of(lookalikes, use.spelling, use.name)

@@ -1,3 +1,4 @@
+import unicode
 import ./helpers { names_in }
 
 // Writes `typed>meant` for a correction, and otherwise `typed?` and the definitions that fit.
@@ -35,6 +36,19 @@ test "marks don't make a name long enough for a slip, but they can be the slip" 
 
   (typed, meant) = each((mark, ""), ("", mark), (mark, "\u{300}"))
   expect suspects_in("ᎠᎹ{meant} = 1\nᎠᎹ{typed}") == "ᎠᎹ{typed}>ᎠᎹ{meant}"
+}
+
+test "an accented letter is split however it was typed, and every whole slip is still one" {
+  typed = each("am\u{e1}", "ama\u{301}", "am\u{ff41}\u{301}")
+  meant = each("ama\u{30b}", "amv\u{301}", "ama\u{301}\u{323}", "am\u{301}a", "ame", "am")
+  expect suspects_in("{meant} = 1\n{typed}") == "{typed}>{meant}"
+}
+
+test "splitting makes no name long enough, splits no Korean syllable, and allows one slip" {
+  expect suspects_in("a\u{30b} = v\u{301} = ab = 1\n\u{e1}") == ""
+  expect suspects_in("각아\u{301} = 1\n가가\u{301}") == ""
+  expect suspects_in("ama\u{30b} = 1\nam\u{1ea1}\u{301}, \u{e1}m\u{e1}") == ""
+  expect suspects_in("ᎠᎹ\u{301}\u{300} = 1\nᎠᎹ\u{300}\u{302}") == ""
 }
 
 test "an update and a declaration are uses" {
