@@ -1091,3 +1091,28 @@ test "a wrong mark is shown even if it's on the other side of its letter" with s
       """)
   })
 }
+
+test "an import isn't renamed from under __all__" with scenarios {
+  quiz = """
+    from words import ᎳORDS, ᏚIZE
+    __all__ = ["ᎳORDS", "SIZE"]
+    print("ᏚIZE")
+    """
+
+  output = """
+    --- a/quiz.py
+    +++ b/quiz.py
+    @@ -1,3 +1,3 @@
+    -from words import ᎳORDS, ᏚIZE
+    +from words import ᎳORDS, SIZE
+     __all__ = ["ᎳORDS", "SIZE"]
+     print("ᏚIZE")
+    """
+
+  words = "WORDS = [\"osiyo\"]\nSIZE = 1"
+  with_course([("game.py", "from quiz import *"), ("quiz.py", quiz), ("words.py", words)], () => {
+    outcome = run_command("--members --patch game.py quiz.py words.py")
+    expect outcome.exit_code == 1 and outcome.stdout == "{output}\n"
+    expect outcome.stderr.contains("correction by hand: WORDS (it also names a variable here)\n")
+  })
+}
