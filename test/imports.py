@@ -22,6 +22,7 @@ FAMILIES = [["CAT", "ᏟAT", "ᏟAT", "CᎪᎢ"], ["CAT", "ᏟAT", "ᏟAT", "CAB
 # <n> is a name, <l> a library, <e> an earlier lesson and <i> a number that's used nowhere else.
 ANYWHERE = ["from <l> import <n>"] * 3 + ["from <l> import (<n> ,<n>,)  # <n>", "print(<i>, <n>)", "print(<i>, <n>)", "<n> = <i>"]
 FROM_LESSON = ["from <e> import *", "from <e> import *", "from <e> import <n>", "print(<i>, <e>.<n>)"]
+EXPORTS = ["__all__ = ['<n>']", "__all__: tuple = ('<n>', '<n>')", "__all__ = []; __all__ += ['<n>']", "__all__ = names = [] + ['<n>']"]
 HEADS = ["def f():", "def f():", "def f(<n>=<i>):", "def f():\nglobal <n>", "def f():\nnonlocal <n>", "class f:"]
 
 
@@ -43,7 +44,7 @@ def course(rng):
     for at, module in enumerate(LESSONS):
         choices = {"<n>": family, "<l>": LIBRARIES, "<e>": LESSONS[:at]}
         texts[module] = "".join(f"import {each}\n" for each in LESSONS[:at])
-        for template in block(rng, ANYWHERE + FROM_LESSON * at):
+        for template in [*block(rng, ANYWHERE + FROM_LESSON * at), *rng.sample(EXPORTS, rng.random() < 0.2)]:
             statement = re.sub("<[nlei]>", lambda it: str(next(numbers)) if it[0] == "<i>" else rng.choice(choices[it[0]]), template)
             try:
                 compile(statement, "<lesson>", "exec")
@@ -54,7 +55,7 @@ def course(rng):
 
 
 def printed(texts, misspelled=None):
-    """Returns what each `print` that ran was given.
+    """Returns what each `print` that ran was given, and the value of each name in an `__all__`.
 
     A library answers to its member's lookalikes, so that a faulty import sets its variable too. Their value is
     `misspelled`, if that's given. What a lesson lacks is None.
@@ -65,6 +66,7 @@ def printed(texts, misspelled=None):
         module = modules[name] = ModuleType(name)
         module.__builtins__, module.__getattr__ = supplied, lambda name: getattr(object(), name) if name == "__all__" else None
         exec(text, vars(module))
+        values.update({f"{name}.{each}": getattr(module, each) for each in vars(module).get("__all__", [])})
         if name in LIBRARIES:
             member = text.split()[0]
             vars(module).update({each: misspelled or name for family in FAMILIES for each in family if each != member and looks_same(each, member)})
@@ -89,8 +91,8 @@ def count_safe_corrections(before, after):
         with_old_imports[module] = "\n".join(lines)
 
     now = printed(after)
-    for number, value in printed(with_old_imports).items():
-        assert value is None or now.get(number) == value, f"print {number} was given {value}, and now {now.get(number)}"
+    for place, value in printed(with_old_imports).items():
+        assert value is None or now.get(place) == value, f"{place} had the value {value}, and now {now.get(place)}"
     return count
 
 
