@@ -112,6 +112,8 @@ Rules 1 to 8 cover members too. Under rule 5, a corrected import may give a defi
 - Correcting `from words import ᎳORDS` renames its variable to `WORDS`. It's left to me, as "it also names a variable here", if:
   - the file uses, declares or sets that variable anywhere else, except in imports that get the same correction. It isn't the same if
     an unchecked import holds back one and not the other.
+  - it's a top-level variable, and its name is a string anywhere in the value of a top-level `=` or `+=` of `__all__`, in its file or in
+    a sibling that gets it by `import *`. Other strings hold nothing back.
   - the import would set a `WORDS` that's already defined, unless that's set just once, by importing the same member, and is no builtin's name
   - it's in an `__init__.py` whose other imports may load a module `WORDS` from its own package
   - the import would hide an outer or builtin `WORDS` from a use of it, even one that the patch itself corrects to `WORDS`

@@ -67,8 +67,8 @@ Only a lookalike of a member is patched, and a mere slip is left to you. If an o
 may, only lookalikes are reported and none is corrected.
 
 `from words import ᎳORDS` is patched too, which renames its variable. So it's left to you if that could change what another name means,
-as when the file goes on to use `ᎳORDS`, or has a `WORDS` of its own. Either way, nothing is corrected to `ᎳORDS` in that run. Run the
-command again once the import is mended.
+as when the file goes on to use `ᎳORDS`, lists it in `__all__`, or has a `WORDS` of its own. Either way, nothing is corrected to `ᎳORDS`
+in that run. Run the command again once the import is mended.
 
 It has these limits:
 - Other attributes and keywords stay unchecked, such as `card.X`, `Card.X`, `self.show(X=1)` and those of a library. So do names that
@@ -78,6 +78,9 @@ It has these limits:
   So a correct use of it can be taken for a known member.
 - Only checked siblings can hold back an import's correction. If another file takes the misspelled variable from quiz.py, or a sibling does
   so in an unchecked way such as `from unit.quiz import ᎳORDS`, mend that by hand.
+- `__all__` holds an import back only if a top-level `=` or `+=` writes out the name as a string of its own. If it gets there another way,
+  such as by `append`, `extend`, `"ᎳORDS SIZE".split()` or another variable, the import is patched and you have to mend the string. So it
+  is for any other string, as in `getattr(quiz, "ᎳORDS")`.
 - All of the files are held in memory at once. Python's standard library, with its tests, takes about 650 MB and a minute.
 
 ## What's proved, and what's tested
@@ -121,7 +124,8 @@ and which variable an import reads and sets, before and after its correction. Na
   f-string, and suits the file's encoding.
 - **An import without `as`** isn't patched if its file mentions its variable anywhere but in imports that get the same correction. Nor is
   it patched if it would overwrite or hide a definition that the file's other names mean, unless the code finds that this is another
-  import of the same member.
+  import of the same member. Nor is it patched if its variable is among the names that were found in its file's `__all__`. Finding
+  those is only tested.
 - **Imports in doubt.** The patch corrects nothing to the variable of a reported import without `as`, nor to one that siblings import from
   it by that name. This doesn't hold once the name has passed through an `import *` (see REVIEWS.md).
 - **Unchecked imports.** With or without `--members`, the patch corrects nothing to a variable that an import without `as` sets, if its
@@ -162,9 +166,9 @@ f-strings, decorators and annotations.
 
 test/members.py compares the report and the patch for `--members` with a model's, on about 300 generated courses of three files, each
 named in two orders. It takes SEED too. test/siblings.py reaches siblings through links, in every order. test/imports.py runs 1,000
-generated courses with and without their imports' corrections, to see that every name that had a value keeps it, and takes SEED. It also
-sees that a patch without `--members` corrects no use to a misspelled import. test/packages.py has Python import 1,000 generated packages
-before and after their patch, to see that every name that had a value keeps it, and takes SEED.
+generated courses with and without their imports' corrections, to see that every name that had a value keeps it, even in `__all__`. It
+also sees that a patch without `--members` corrects no use to a misspelled import. test/packages.py has Python import 1,000 generated
+packages before and after their patch, to see that every name that had a value keeps it. Both take SEED.
 
 test/paths.py names lessons by each kind of path, and applies their patches with both tools.
 A file of 50,000 lines with 1,000 slips takes 10 to 15 seconds to patch (test/large.py). With `--members`, a course of 60,000 lines with

@@ -60,9 +60,11 @@ fn has_outer_name(names: Names, name: Text) -> Bool {
 
 // If the file no longer had this top-level name, could a sibling miss it?
 pub fn Borrowers.would_lose(self, course: Course, file: FileId, name: Text) -> Bool {
-  @taken.has((file, name))
-    or @receivers(file)
-      .any(each => @taken.has((each, name)) or has_outer_name(course.files[each].names, name))
+  @taken.has((file, name)) or @receivers(file).any(each => {
+    @taken.has((each, name))
+      or course.files[each].links().exports.has(name)
+      or has_outer_name(course.files[each].names, name)
+  })
 }
 
 // If the file gained this top-level name, could an `import *` put it in place of a sibling's own?

@@ -228,7 +228,7 @@ class Walk:
         self.submodules -= self.top_level
 
     def links(self):
-        return Links([], [], [], [], [], {}, {})
+        return Links([], [], [], [], set(), [], {}, {})
 
     def add_scope(self, table, kind, parent, private_prefix):
         symbols = [] if parent is None else table.get_symbols()
@@ -437,12 +437,12 @@ class LinkWalk(Walk):
 
     def __init__(self, *arguments):
         self.attributes, self.assignments, self.imports, self.star_imports, self.calls = [], [], [], [], []
-        self.values, self.times_set, self.headers, self.updated = {}, Counter(), {}, set()
+        self.values, self.times_set, self.headers, self.updated, self.exports = {}, Counter(), {}, set(), set()
         super().__init__(*arguments)
 
     def links(self):
         values = {variable: value for variable, value in self.values.items() if variable and self.times_set[variable] == 1}
-        return Links(self.attributes, self.assignments, self.imports, self.star_imports, self.calls, values, self.headers)
+        return Links(self.attributes, self.assignments, self.imports, self.star_imports, self.exports, self.calls, values, self.headers)
 
     def stored(self, name, context):
         return stored_name(name, self.scopes[context.scope].private_prefix)
@@ -485,13 +485,26 @@ class LinkWalk(Walk):
         if self.scopes[context.scope].kind == ScopeKind.class_body and positional and not is_static:
             self.values[self.variable(positional[0].arg, inside)] = Value.instance(context.scope)
 
+    def note_exports(self, targets, value, context):
+        names = (each for target in targets for each in ast.walk(target) if isinstance(each, ast.Name))
+        if context.scope == 0 and value and any(each.id == "__all__" and isinstance(each.ctx, ast.Store) for each in names):
+            constants = (each.value for each in ast.walk(value) if isinstance(each, ast.Constant))
+            self.exports.update(normal_form(each) for each in constants if isinstance(each, str) and each.isidentifier())
+
+    def visit_Assign(self, node, context):
+        self.note_exports(node.targets, node.value, context)
+        return super().visit_Assign(node, context)
+
     def visit_AnnAssign(self, node, context):
+        self.note_exports([node.target], node.value, context)
         # `x: int` defines x, but doesn't set it.
         if node.simple and not node.value:
             self.times_set[self.variable(node.target.id, context)] -= 1
         return super().visit_AnnAssign(node, context)
 
     def visit_AugAssign(self, node, context):
+        if isinstance(node.op, ast.Add):
+            self.note_exports([node.target], node.value, context)
         self.updated.add(node.target)
         if isinstance(node.target, ast.Name):
             self.times_set[self.variable(node.target.id, context)] += 1

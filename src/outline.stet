@@ -77,6 +77,7 @@ pub data Links {
   assignments: List<Assignment>,
   imports: List<Import>,
   star_imports: List<Text?>,  // The module of each `import *`, if that could be a sibling.
+  exports: Set<Text>,         // The names that a top-level `=` or `+=` of `__all__` writes out.
   calls: List<Call>,
   values: Map<(Size, Text), Value>,  // By home and stored name, if the variable is set just once.
   headers: Map<Size, Header>,        // By the scope that each one heads.

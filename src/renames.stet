@@ -132,6 +132,11 @@ fn is_mentioned(meanings: [Meaning], in_file: [Rename], rename: Rename) -> Bool 
   meanings.any(each => each.id == rename.variable.id and not alike.has(each.start))
 }
 
+fn is_exported(names: Names, id: DefinitionId) -> Bool {
+  definition = names.definitions[id]
+  definition.site?.home == 0 and names.outline.links.exports.has(definition.stored)
+}
+
 // By Python's rules, would `name` in the scope `from` mean a new variable of `home`, and not one
 // that's further out?
 spec fn would_find(outline: Outline, from: Int, home: Int, name: Text) -> Bool {
@@ -203,9 +208,19 @@ spec fn takes_nothing(names: Names, rename: Rename) -> Bool {
   }
 }
 
+// No name in the file's `__all__` is left without its variable.
+spec fn keeps_exports(names: Names, rename: Rename) -> Bool {
+  every name in names.outline.links.exports {
+    not (names.definitions.get(rename.variable.id) is some(each)
+      and each.has_home(0)
+      and each.stored == name)
+  }
+}
+
 spec fn is_harmless(course: Course, wanted: [Rename], rename: Rename) -> Bool {
   course.files.get(rename.variable.file) is some(file)
     and strands_nothing(file.names, wanted, rename)
+    and keeps_exports(file.names, rename)
     and (takes_nothing(file.names, rename) or is_repeat(course, rename))
 }
 
@@ -222,6 +237,7 @@ fn suits_file(course: Course, meanings: [Meaning], in_file: [Rename], rename: Re
   merged = in_file.filter(each => each.name == rename.name and each.home(names.outline) == home)
   has_one_sibling = merged.all(each => each.sibling == rename.sibling)
   not is_mentioned(meanings, in_file, rename)
+    and not is_exported(names, rename.variable.id)
     and not names.outline.submodules.has(rename.name)
     and (has_one_sibling or merged.all(each => each.variable == rename.variable))
     and (not captures(names, meanings, rename) or (has_one_sibling and is_repeat(course, rename)))

@@ -37,6 +37,35 @@ test "a variable isn't renamed if anything else means it" {
   expect renamed_lines("{faulty}\n{other}") == []
 }
 
+test "a variable isn't renamed if a top-level __all__ writes out its name" {
+  listing = each(
+    "__all__ = ['ᏟAT']",
+    "__all__ += 'a', 'Ꮯ' 'AT'",
+    "__all__: list = other.__all__ + ['\\u13dfAT']",
+    "if a:\n  b = __all__ = ['Ꮯ\u{ff21}T']",
+    "__all__, a = ['ᏟAT', '\\ud800', 1], 2",
+  )
+
+  expect renamed_lines("{faulty}\n{listing}") == []
+  expect renamed_lines(faulty, "from quiz import *\n{listing}") == []
+  expect renamed_lines("def f(): {faulty}\n{listing}") == [1]
+  expect renamed_lines(faulty, listing) == [1]
+}
+
+test "any other string holds back no import" {
+  other = each(
+    "__all__ = ['CAT', b'a']",
+    "__all__: 'ᏟAT'",
+    "__all__ = 'ᏟAT DOG'.split()",
+    "__all__.append('ᏟAT')",
+    "names = a.__all__ = b[__all__] = ['ᏟAT']",
+    "def f(): __all__ = ['ᏟAT']",
+    "class C: __all__ = ['ᏟAT']",
+  )
+
+  expect renamed_lines("{faulty}\n{other}") == [1]
+}
+
 test "a function's import isn't renamed if its variable is a parameter, or is declared" {
   head = each("def f(ᏟAT):", "def f():\n  global ᏟAT", "def f():\n  def g(): nonlocal ᏟAT")
   expect renamed_lines("{head}\n  {faulty}") == []
