@@ -1116,3 +1116,25 @@ test "an import isn't renamed from under __all__" with scenarios {
     expect outcome.stderr.contains("correction by hand: WORDS (it also names a variable here)\n")
   })
 }
+
+test "a name with a tone mark and a last digit can have any attribute" with scenarios {
+  attribute = each("join", "json", "e5")
+  patch = """
+    --- a/a.py
+    +++ b/a.py
+    @@ -1,3 +1,3 @@
+     WORD = "osiyo"
+     Ꭰ\u{301}1 = ", "
+    -print(Ꭰ\u{301}1.{attribute}([ᎳORD]))
+    +print(Ꭰ\u{301}1.{attribute}([WORD]))
+    """
+
+  with_lesson(
+    "WORD = \"osiyo\"\nᎠ\u{301}1 = \", \"\nprint(Ꭰ\u{301}1.{attribute}([ᎳORD]))\n",
+    () => {
+      outcome = run_command("--members --patch a.py")
+      expect outcome.exit_code == 1 and outcome.stdout == "{patch}\n"
+      expect outcome.stderr.contains("correction: WORD")
+    },
+  )
+}
