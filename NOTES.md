@@ -22,6 +22,7 @@
 14. A patch never changes a use of a name that the file's own imports define.
 15. A patch never corrects anything to the variable of an unchecked import.
 16. Whether one wrong, missing or extra mark is a slip doesn't depend on the letter under it.
+17. No valid name stops a file from being checked.
 
 Rules 1 to 8 cover members too. Under rule 5, a corrected import may give a definition to a name that had none.
 

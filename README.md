@@ -170,6 +170,7 @@ generated courses with and without their imports' corrections, to see that every
 also sees that a patch without `--members` corrects no use to a misspelled import. test/packages.py has Python import 1,000 generated
 packages before and after their patch, to see that every name that had a value keeps it. Both take SEED.
 
+test/identifiers.py puts odd but valid names in every place in 1,000 lessons, to see that each file is still checked, and takes SEED.
 test/paths.py names lessons by each kind of path, and applies their patches with both tools.
 A file of 50,000 lines with 1,000 slips takes 10 to 15 seconds to patch (test/large.py). With `--members`, a course of 60,000 lines with
 a chain of 1,000 siblings takes about 20 (test/large_course.py).

@@ -150,19 +150,13 @@ class Words:
         self.bytes = b" " * first_offset + code.encode()
         self.line_starts = [first_offset, *(match.end() for match in re.finditer(b"\n", self.bytes))]
         self.words, self.f_strings = [], {}
-        row = column = offset = word_end = 0
-        for token in tokenize.generate_tokens(io.StringIO(code).readline):
-            if token.type not in (tokenize.NAME, tokenize.OP, tokenize.ERRORTOKEN):
-                continue
-            if token.start[0] != row:
-                row, column, offset = token.start[0], 0, self.line_starts[token.start[0] - 1]
-            offset += len(token.line[column:token.start[1]].encode())
-            column = token.start[1]
-            # tokenize breaks a name at a combining mark, such as a Cherokee tone mark. The compiler doesn't.
-            if offset >= word_end and (match := WORD.match(self.bytes, offset)):
-                word_end = match.end()
-                if not iskeyword(spelling := match[0].decode()):
-                    self.words.append(Word(offset, spelling, False))
+        # tokenize breaks a name at a combining mark, such as a Cherokee tone mark, and can take the rest for a number.
+        # The compiler doesn't. So tokenize sees `_` for each byte that isn't ASCII, which also makes its columns count bytes.
+        plain = re.sub(rb"[\x80-\xff]", b"_", code.encode()).decode()
+        for token in tokenize.generate_tokens(io.StringIO(plain).readline):
+            if token.type == tokenize.NAME and not iskeyword(token.string):
+                start = self.line_starts[token.start[0] - 1] + token.start[1]
+                self.words.append(Word(start, self.bytes[start:start + len(token.string)].decode(), False))
         self.starts = [word.start for word in self.words]
 
     def start(self, node):
