@@ -175,6 +175,8 @@ fn suspects_of(
     word = use.word
     if known.has(word.name) or not is_compared(word.name) { continue }
     typed = Look.of(lookalikes, word.spelling, word.name)
+
+    // Comparing the looks is the same as comparing the use with each member.
     prove every each in 0..looks.size {
       is_candidate(owner, looks, typed, each) == fits_use(lookalikes, owner, use, each)
         and (is_candidate(owner, looks, typed, each) and typed.shape == looks[each].shape)
