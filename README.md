@@ -36,7 +36,7 @@ name the file itself.
 Other code can supply names to a lesson, as Pygame Zero supplies `screen` and `keys`. So if a file has a *stray*, which is a use that
 has no definition and fits none, its mere slips are shown but left out of the patch. In a file with no stray, a supplied name can still
 be corrected wrongly, as `keys` would be to `key`. A package's modules supply names to its `__init__.py`, so a mere slip there is
-never patched. A lookalike is, even if it's the name of a module that only some other file imports.
+never patched. A lookalike is patched, unless it's the name of a module that the file itself imports from its package.
 
 An import may itself be the misspelling, as in `from random import chоice` with a Cyrillic `о`. So if an import without `as` sets a name
 that has both an ASCII letter and a character outside ASCII, a correction to it is left to you, unless `--members` finds that the sibling
@@ -105,7 +105,7 @@ list of findings and at the corrected file's bytes.
   - ahead of its scope's `global` or `nonlocal` for the new name
   - a `+=` or a `del`, unless its scope already owns or declares the new name, and no `nonlocal` has the old one
   - in a file that reads `exec`, `globals`, `locals` or `vars`
-  - a mere slip toward a builtin, or a mere slip in a file that has a stray or that the outline calls a package
+  - a mere slip toward a builtin, or a mere slip in a file that has a stray or was found to be an `__init__.py`
 - **Every correction is made,** a variable's or a member's, unless the code finds a reason to leave it out. That it finds only the reasons
   in NOTES.md is mostly just tested.
 - **Each file's report and patch** are given exactly that file's findings, and the patch is made from its bytes and the corrected ones.
@@ -154,8 +154,8 @@ and which variable an import reads and sets, before and after its correction. Na
 - The report's text, including the differing characters, the definitions and reasons that it gives, and that a pair is shown once.
 - Writing the diff, printing it and the report, refusing paths, searching folders, and that Python never runs a lesson.
 
-Besides the examples in src/*.tests, three scripts each give the built program 1,000 or more generated lessons. Set SEED to try others in the
-first two, whose lessons have parameters, `global`, `nonlocal`, classes, lambdas, comprehensions, `:=`, `+=`, `del`, imports,
+Besides the examples in src/*.tests, three scripts each give the built program 1,000 or more generated lessons. Set SEED to try others in
+the first two, whose lessons have parameters, `global`, `nonlocal`, classes, lambdas, comprehensions, `:=`, `+=`, `del`, imports,
 f-strings, decorators and annotations.
 
 | Script | What it checks |

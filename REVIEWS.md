@@ -1,5 +1,8 @@
 # Reviews
 
+Bugs 2, 4 and 5 are mended. The owner has answered questions 1 and 2, and the part of question 3 about `__all__`. In bug 1, the correction
+is now left by hand if the name has both an ASCII letter and a character outside ASCII, but doubt still stops at an `import *`.
+
 ## 2027-01-07, at f7e723f
 
 I found three bugs. All need `--members`, and none is in a common kind of lesson.
