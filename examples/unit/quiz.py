@@ -1,0 +1,4 @@
+import words
+
+print(words.ᎳORDS)
+words.ask(DᏓ="wood")

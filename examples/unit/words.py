@@ -1,0 +1,5 @@
+WORDS = ["ᎣᏏᏲ", "ᏩᏙ"]
+
+
+def ask(ᎠᏓ):
+    print(ᎠᏓ)
