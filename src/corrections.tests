@@ -1,24 +1,31 @@
-import ./helpers { course_of, names_in }
+import ./helpers { course_of, lone_course }
 
-// Corrects a file as the command does without --members.
-fn fixed_bytes(source: [u8]) -> List<u8> {
-  course = Course([courses.File { name: "a.py", source, names: names_in(source), places: [] }])
+fn fixed_first(course: Course) -> List<u8> {
   standard = Table.standard()
   undefined = uses.find(course.files[0].names, standard)
   corrected(course, 0, proof_only(standard), undefined, members.find(course, standard))
 }
 
-fn fixed(source: Str) -> Text { fixed_bytes(source).into_text() else panic("it's UTF-8") }
+// Corrects a file as the command does without --members.
+fn fixed(source: Str) -> Text {
+  fixed_first(lone_course(source)).into_text() else panic("it's UTF-8")
+}
+
+// Corrects quiz.py as the command does with --members.
+fn fixed_quiz(quiz: Str, words: Str = "", kit: Str = "") -> Text {
+  fixed_first(course_of(quiz, words, kit)).into_text() else panic("it's UTF-8")
+}
 
 // Returns what keeps the one correction in `source` out of the patch.
 fn held_back(source: [u8]) -> Obstacle? {
-  names = names_in(source)
+  course = lone_course(source)
+  names = course.files[0].names
   standard = Table.standard()
   undefined = uses.find(names, standard)
   [only] = undefined.suspects else panic("there's one suspect")
   :meant(meant) = only.verdict else panic("one definition fits")
   found = obstacle(names, undefined.first_stray, only.use, meant)
-  expect (fixed_bytes(source) == source) == (found is not none)
+  expect (fixed_first(course) == source) == (found is not none)
   found
 }
 
@@ -148,15 +155,6 @@ test "any other reason is given before a stray" {
   expect held_back("screen\nscore = vars()\nscroe") == :may_be_made
 }
 
-// Corrects quiz.py as the command does with --members.
-fn fixed_quiz(quiz: Str, words: Str = "", kit: Str = "") -> Text {
-  course = course_of(quiz, words, kit)
-  standard = Table.standard()
-  undefined = uses.find(course.files[0].names, standard)
-  output = corrected(course, 0, proof_only(standard), undefined, members.find(course, standard))
-  output.into_text() else panic("it's UTF-8")
-}
-
 // Returns what keeps the last member's correction out of the patch.
 fn member_held_back(quiz: [u8], words: Str = "", kit: Str = "") -> Obstacle? {
   course = course_of(quiz, words, kit)
@@ -281,7 +279,7 @@ test "a mixed name is a correction if each import's sibling defines it, and not 
   expect fixed_quiz(quiz, "ᏟAT = 1", other) == quiz
 }
 
-test "a member's unchecked import is the reason only if no older one applies" {
+test "a member's unchecked import is the reason only if no other applies" {
   words = "from random import ᏟAT"
   quiz = each("import words\nwords.CAT", "from words import CAT", "from words import CAT as pet")
   expect member_held_back(quiz, words) == :unchecked_import

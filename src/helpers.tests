@@ -18,3 +18,8 @@ pub fn file_of(name: Str, source: [u8]) -> File {
 pub fn course_of(quiz: [u8], words: [u8] = "", kit: [u8] = "") -> Course {
   Course([file_of("quiz.py", quiz), file_of("words.py", words), file_of("kit.py", kit)])
 }
+
+// One file, as the command holds it without --members.
+pub fn lone_course(source: [u8]) -> Course {
+  Course([File { name: "a.py", source, names: names_in(source), places: [] }])
+}

@@ -1,10 +1,15 @@
 // These tests run the real main, and the real Python, on a simulated machine.
 import server/scenarios { CommandResult, read_file, run_command, start_command, write_file }
 
-// Runs a test's commands on a machine that has this text in a.py.
-fn with_lesson(source: [u8], scene: fn()) {
-  scenarios.run(main, autostart: false, files: [("a.py", source)], scene)
+// Runs a test's commands on a machine that has these files, each with a newline added.
+fn with_course(lessons: [(Str, Str)], scene: fn()) {
+  scenarios.run(main, autostart: false, () => {
+    for (name, text) in lessons { write_file(name, "{text}\n") }
+    scene()
+  })
 }
+
+fn with_lesson(text: Str, scene: fn()) { with_course([("a.py", text)], scene) }
 
 fn found(report: Str) -> CommandResult { CommandResult { exit_code: 1, stdout: "{report}\n" } }
 
@@ -13,13 +18,13 @@ fn trouble(message: Str) -> CommandResult {
 }
 
 test "a lesson in Cherokee is clean" with scenarios {
-  with_lesson("ᎣᏏᏲ = 'hello'\nᏣᎳᎩ_words = [ᎣᏏᏲ]\nprint(ᏣᎳᎩ_words)\n", () => {
+  with_lesson("ᎣᏏᏲ = 'hello'\nᏣᎳᎩ_words = [ᎣᏏᏲ]\nprint(ᏣᎳᎩ_words)", () => {
     expect run_command("a.py") == CommandResult {}
   })
 }
 
 test "confusable definitions are shown with their differing characters" with scenarios {
-  with_lesson("CAT = 1\nᎠᎹ = ᏟAᎢ = 2\n", () => {
+  with_lesson("CAT = 1\nᎠᎹ = ᏟAᎢ = 2", () => {
     expect run_command("a.py") == found("""
       a.py:2:6: ᏟAᎢ looks like CAT (line 1), but is a different name
           [Ꮯ]AᎢ  U+13DF CHEROKEE LETTER TLI
@@ -32,7 +37,7 @@ test "confusable definitions are shown with their differing characters" with sce
 }
 
 test "definitions that differ by an invisible character are shown with it" with scenarios {
-  with_lesson("CAT = 1\nCA\u{fe0f}T = 2\n", () => {
+  with_lesson("CAT = 1\nCA\u{fe0f}T = 2", () => {
     expect run_command("a.py") == found("""
       a.py:2:1: CA\u{fe0f}T looks like CAT (line 1), but is a different name
           CA[\u{fe0f}]T  U+FE0F VARIATION SELECTOR-16
@@ -42,7 +47,7 @@ test "definitions that differ by an invisible character are shown with it" with 
 }
 
 test "each kind of slip is shown, with its correction" with scenarios {
-  with_lesson("ᎠᎹᏱ = 1\nprnt(DᎹᏱ, ᎠᎹᏯ,\n  ᎠᎹᎹᏱ, ᎹᎠᏱ)\n", () => {
+  with_lesson("ᎠᎹᏱ = 1\nprnt(DᎹᏱ, ᎠᎹᏯ,\n  ᎠᎹᎹᏱ, ᎹᎠᏱ)", () => {
     expect run_command("a.py") == found("""
       a.py:2:1: prnt isn't defined here
         print (built in) is one slip away: one character is missing
@@ -74,7 +79,8 @@ test "each kind of slip is shown, with its correction" with scenarios {
 }
 
 test "findings come in the file's order, and say why there's no correction" with scenarios {
-  with_lesson("\u{feff}def f(): Ꮢ\rR = Ꭱ = 1", () => {
+  with_course([], () => {
+    write_file("a.py", "\u{feff}def f(): Ꮢ\rR = Ꭱ = 1")
     expect run_command("a.py") == found("""
       a.py:1:10: Ꮢ isn't defined here
         R (line 2) looks the same
@@ -96,7 +102,7 @@ test "findings come in the file's order, and say why there's no correction" with
 }
 
 test "a correction that a patch can't make says why" with scenarios {
-  with_lesson("CAT = 1\nprint(f'\{ᏟAT}')\n", () => {
+  with_lesson("CAT = 1\nprint(f'\{ᏟAT}')", () => {
     expect run_command("a.py") == found("""
       a.py:2:10: ᏟAT isn't defined here
         CAT (line 1) looks the same
@@ -108,7 +114,7 @@ test "a correction that a patch can't make says why" with scenarios {
 }
 
 test "a slip toward True is left for the author, with a reason that's so" with scenarios {
-  with_lesson("x = True\ny = Tree()\n", () => {
+  with_lesson("x = True\ny = Tree()", () => {
     outcome = run_command("--patch a.py")
     expect outcome.stdout.is_empty() and outcome.stderr.contains("correction by hand: True")
     expect not outcome.stderr.contains("doesn't use")
@@ -116,7 +122,7 @@ test "a slip toward True is left for the author, with a reason that's so" with s
 }
 
 test "a patch has the corrections, and the file isn't touched" with scenarios {
-  lesson = "CAT = 1\nprint(ᏟAT, 'ᏟAT')  # ᏟAT\n"
+  lesson = "CAT = 1\nprint(ᏟAT, 'ᏟAT')  # ᏟAT"
   with_lesson(lesson, () => {
     patch = """
       --- a/a.py
@@ -129,34 +135,34 @@ test "a patch has the corrections, and the file isn't touched" with scenarios {
 
     expect run_command("--patch a.py")
       == CommandResult { exit_code: 1, stdout: "{patch}\n", stderr: run_command("a.py").stdout }
-    expect read_file("a.py") == lesson
+    expect read_file("a.py") == "{lesson}\n"
   })
 }
 
 test "a lesson is never run" with scenarios {
   ending = each("import no_such_module", "raise SystemExit(3)", "while True: pass")
-  with_lesson("CAT = 1\n{ending}\nᏟAT\n", () => {
+  with_lesson("CAT = 1\n{ending}\nᏟAT", () => {
     outcome = run_command("--patch a.py")
     expect outcome.exit_code == 1 and outcome.stdout.ends_with("-ᏟAT\n+CAT\n")
   })
 }
 
 test "a patch is empty if nothing can be corrected" with scenarios {
-  with_lesson("CAT = ᏟAT = 1\n", () => {
+  with_lesson("CAT = ᏟAT = 1", () => {
     expect run_command("--patch a.py")
       == CommandResult { exit_code: 1, stderr: run_command("a.py").stdout }
   })
 }
 
 test "a patch that would break the file is withheld" with scenarios {
-  with_lesson("match None:\n  case Nοne(): pass\n", () => {
+  with_lesson("match None:\n  case Nοne(): pass", () => {
     expect run_command("--patch a.py")
       == trouble("a.py, once corrected:2: Python can't read this file: invalid syntax")
   })
 }
 
 test "the table can be printed, edited and used" with scenarios {
-  with_lesson("Ꮎ = Ꮻ = 1\n", () => {
+  with_lesson("Ꮎ = Ꮻ = 1", () => {
     expect run_command("a.py") == CommandResult {}
     write_file("ours.txt", run_command("--print-table").stdout + "Ꮎ Ꮻ\n")
     expect run_command("--table ours.txt a.py").stdout.starts_with("a.py:1:5: Ꮻ looks like Ꮎ")
@@ -169,7 +175,7 @@ test "the table can be printed, edited and used" with scenarios {
 }
 
 test "a file that can't be checked is reported, and the rest are checked" with scenarios {
-  with_lesson("A = Ꭺ = 1\n", () => {
+  with_lesson("A = Ꭺ = 1", () => {
     write_file("bad.py", "a = 1\nb = (\n")
     expect run_command("bad.py")
       == trouble("bad.py:2: Python can't read this file: '(' was never closed")
@@ -182,7 +188,8 @@ test "a file that can't be checked is reported, and the rest are checked" with s
 
 test "a folder is searched for Python files, and each is checked once" with scenarios {
   names = ["in/b.py", "in/ᎠᎹ/a.py", "in/a.txt", "in/.git/a.py", "in/venv/site-packages/a.py"]
-  scenarios.run(main, autostart: false, files: names.map(name => (name, "A = Ꭺ = 1".bytes)), () => {
+  with_course([], () => {
+    for name in names { write_file(name, "A = Ꭺ = 1") }
     expected = run_command("in/b.py in/ᎠᎹ/a.py")
     expect expected.stdout.count("looks like") == 2
     expect run_command("in") == expected
@@ -192,7 +199,8 @@ test "a folder is searched for Python files, and each is checked once" with scen
 }
 
 test "the command line is checked" with scenarios {
-  with_lesson("", () => {
+  with_course([], () => {
+    write_file("a.py", "")
     expect run_command("a.py") == CommandResult {}
     expect run_command("").exit_code == 2
     expect run_command("--print-table a.py").exit_code == 2
@@ -201,7 +209,7 @@ test "the command line is checked" with scenarios {
 }
 
 test "lost output is trouble" with scenarios {
-  with_lesson("A = Ꭺ = 1\n", () => {
+  with_lesson("A = Ꭺ = 1", () => {
     process = start_command("a.py")
     process.close_output()
     expect process.wait_for_exit(1m) == 2
@@ -220,7 +228,7 @@ test "a name that Pygame Zero supplies isn't corrected" with scenarios {
             sounds.osiyo.play()
     """
 
-  with_lesson("{lesson}\n", () => {
+  with_lesson(lesson, () => {
     expected = found("""
       a.py:7:15: keys isn't defined here
         key (line 6) is one slip away: one character is extra
@@ -271,8 +279,7 @@ test "a stray holds back only the slips, and only in its own file" with scenario
     +        print(__class__, score)
     """
 
-  with_lesson("{hello}\n", () => {
-    write_file("quiz.py", "{quiz}\n")
+  with_course([("a.py", hello), ("quiz.py", quiz)], () => {
     outcome = run_command("--patch a.py quiz.py")
     expect outcome.exit_code == 1 and outcome.stdout == "{patch}\n"
     expect outcome.stderr.contains(
@@ -282,7 +289,7 @@ test "a stray holds back only the slips, and only in its own file" with scenario
 }
 
 test "a name that I forgot to define isn't patched to a builtin" with scenarios {
-  with_lesson("score = 1\nprint(point)\n", () => {
+  with_lesson("score = 1\nprint(point)", () => {
     expected = found("""
       a.py:2:7: point isn't defined here
         print (built in) is one slip away: one character is different
@@ -308,7 +315,7 @@ test "a builtin's lookalike is patched, and a slip toward it is a coincidence" w
      screen.clear()
     """
 
-  with_lesson("print(\"ᎣᏏᏲ\")\nprnt(\"ᏩᏙ\")\nprᎥnt(\"ᎠᎹ\")\nscreen.clear()\n", () => {
+  with_lesson("print(\"ᎣᏏᏲ\")\nprnt(\"ᏩᏙ\")\nprᎥnt(\"ᎠᎹ\")\nscreen.clear()", () => {
     outcome = run_command("--patch a.py")
     expect outcome.exit_code == 1 and outcome.stdout == "{patch}\n"
     expect outcome.stderr.contains(
@@ -318,8 +325,7 @@ test "a builtin's lookalike is patched, and a slip toward it is a coincidence" w
 }
 
 test "a path with .. is refused for a patch, and the others are checked" with scenarios {
-  lesson = "WORD = \"ᎠᎹ\"\nprint(ᎳORD)\n".bytes
-  files = [("water.py", lesson), ("unit/more..words.py", lesson)]
+  lesson = "WORD = \"ᎠᎹ\"\nprint(ᎳORD)"
   patch = """
     --- a/unit/more..words.py
     +++ b/unit/more..words.py
@@ -329,7 +335,7 @@ test "a path with .. is refused for a patch, and the others are checked" with sc
     +print(WORD)
     """
 
-  scenarios.run(main, autostart: false, files: files, () => {
+  with_course([("water.py", lesson), ("unit/more..words.py", lesson)], () => {
     expect run_command("unit/../water.py") == found("""
       unit/../water.py:2:7: ᎳORD isn't defined here
         WORD (line 1) looks the same
@@ -348,14 +354,14 @@ test "a path with .. is refused for a patch, and the others are checked" with sc
 
 test "a path that a patch can't name is refused even if nothing is there" with scenarios {
   path = each("../lessons", "/lessons", "no/..")
-  with_lesson("", () => {
+  with_course([], () => {
     expect run_command("--patch {path}")
       == trouble("{path}: with --patch, name it by a path below the current folder")
   })
 }
 
 test "a patch's table can be named by any path" with scenarios {
-  with_lesson("Ꮎ = 1\nᏫ\n", () => {
+  with_lesson("Ꮎ = 1\nᏫ", () => {
     write_file("unit/ours.txt", "Ꮎ Ꮻ\n")
     outcome = run_command("--patch --table unit/../unit/ours.txt a.py")
     expect outcome.exit_code == 1 and outcome.stdout.ends_with("-Ꮻ\n+Ꮎ\n")
@@ -363,7 +369,7 @@ test "a patch's table can be named by any path" with scenarios {
 }
 
 test "one syllable with a tone mark isn't corrected to another" with scenarios {
-  with_lesson("Ꭰ\u{301} = 1\nprint(Ꮉ\u{301})\n", () => {
+  with_lesson("Ꭰ\u{301} = 1\nprint(Ꮉ\u{301})", () => {
     expect run_command("--patch a.py") == CommandResult {}
   })
 }
@@ -378,17 +384,9 @@ test "a missing tone mark in a longer name is a slip" with scenarios {
     +print(ᎠᎹ\u{301})
     """
 
-  with_lesson("ᎠᎹ\u{301} = \"water\"\nprint(ᎠᎹ)\n", () => {
+  with_lesson("ᎠᎹ\u{301} = \"water\"\nprint(ᎠᎹ)", () => {
     outcome = run_command("--patch a.py")
     expect outcome.exit_code == 1 and outcome.stdout == "{patch}\n"
-  })
-}
-
-// Runs a test's commands on a machine that has these files, each with a newline added.
-fn with_course(lessons: [(Str, Str)], scene: fn()) {
-  scenarios.run(main, autostart: false, () => {
-    for (name, text) in lessons { write_file(name, "{text}\n") }
-    scene()
   })
 }
 
@@ -942,7 +940,7 @@ fn advice_in_package(init: Str, options: Str = "") -> Text {
   run_command("{options}unit").stdout.lines().last() else ""
 }
 
-test "a package's reason is given only if no older one applies" with scenarios {
+test "a stray, a builtin or a later definition is named before a package's modules" with scenarios {
   with_course([], () => {
     expect advice_in_package("cards = 1\ncard").contains("a package's modules")
     expect advice_in_package("cards = 1\ncard, screen").contains("screen on line 2")
@@ -999,7 +997,8 @@ test "a use isn't misspelled to match an import that wasn't checked" with scenar
   })
 }
 
-test "nor is a member's use, but a name that its sibling defines is patched" with scenarios {
+test "a member from an unchecked import isn't copied, but one that its sibling defines is"
+    with scenarios {
   game = """
     import quiz
     from words import ᎠᎹ_list
@@ -1035,7 +1034,7 @@ test "a package's reason comes before an unchecked import, which may be of its o
 }
 
 test "a tone mark on a Latin letter fits every word that it could be" with scenarios {
-  with_lesson("ama\u{30b} = \"water\"\nam\u{e0} = \"salt\"\nprint(am\u{e1})\n", () => {
+  with_lesson("ama\u{30b} = \"water\"\nam\u{e0} = \"salt\"\nprint(am\u{e1})", () => {
     expected = found("""
       a.py:3:7: am\u{e1} isn't defined here
         ama\u{30b} (line 1) is one slip away: one character is different
@@ -1064,7 +1063,7 @@ test "a wrong mark, a missing mark and a wrong letter under a mark are patched" 
     +print(ama\u{30b}, \u{1ea1}\u{301}ma, sv\u{301}gi)
     """
 
-  with_lesson("{definitions}print(am\u{e1}, \u{e1}ma, s\u{e1}gi)\n", () => {
+  with_lesson("{definitions}print(am\u{e1}, \u{e1}ma, s\u{e1}gi)", () => {
     outcome = run_command("--patch a.py")
     expect outcome.exit_code == 1 and outcome.stdout == "{patch}\n"
     expect outcome.stderr.contains("    a[\u{323}]\u{301}ma  U+0323 COMBINING DOT BELOW\n")
@@ -1081,7 +1080,7 @@ test "a tone mark on a member's Latin letter is a slip too" with scenarios {
 }
 
 test "a wrong mark is shown even if it's on the other side of its letter" with scenarios {
-  with_lesson("ᎠᎹ\u{301}\u{300} = 1\nᎠᎹ\u{301}\u{323}\n", () => {
+  with_lesson("ᎠᎹ\u{301}\u{300} = 1\nᎠᎹ\u{301}\u{323}", () => {
     expect run_command("a.py") == found("""
       a.py:2:1: ᎠᎹ\u{301}\u{323} isn't defined here
         ᎠᎹ\u{301}\u{300} (line 1) is one slip away: one character is different
@@ -1129,12 +1128,9 @@ test "a name with a tone mark and a last digit can have any attribute" with scen
     +print(Ꭰ\u{301}1.{attribute}([WORD]))
     """
 
-  with_lesson(
-    "WORD = \"osiyo\"\nᎠ\u{301}1 = \", \"\nprint(Ꭰ\u{301}1.{attribute}([ᎳORD]))\n",
-    () => {
-      outcome = run_command("--members --patch a.py")
-      expect outcome.exit_code == 1 and outcome.stdout == "{patch}\n"
-      expect outcome.stderr.contains("correction: WORD")
-    },
-  )
+  with_lesson("WORD = \"osiyo\"\nᎠ\u{301}1 = \", \"\nprint(Ꭰ\u{301}1.{attribute}([ᎳORD]))", () => {
+    outcome = run_command("--members --patch a.py")
+    expect outcome.exit_code == 1 and outcome.stdout == "{patch}\n"
+    expect outcome.stderr.contains("correction: WORD")
+  })
 }
