@@ -49,6 +49,18 @@ test "the table can be printed, edited and used" with scenarios {
   })
 }
 
+test "a table replaces the standard one, and doesn't add to it" with scenarios {
+  with_course([("ours.txt", "Ꮎ Ꮻ"), ("a.py", "Ꮎ = A = Ꭺ = 1\nprint(Ꮻ)")], () => {
+    expect run_command("--table ours.txt a.py") == found("""
+      a.py:2:7: Ꮻ isn't defined here
+        Ꮎ (line 1) looks the same
+          [Ꮻ]  U+13EB CHEROKEE LETTER WI
+          [Ꮎ]  U+13BE CHEROKEE LETTER NA
+        correction: Ꮎ
+      """)
+  })
+}
+
 test "a lesson is never run" with scenarios {
   ending = each("import no_such_module", "raise SystemExit(3)", "while True: pass")
   with_lesson("CAT = 1\n{ending}\nᏟAT", () => {

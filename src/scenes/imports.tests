@@ -1,6 +1,6 @@
 // Misspelled imports: when they're patched, and that their spelling doesn't spread.
 import server/scenarios { CommandResult, run_command }
-import /src/main { found, with_course, words_lesson }
+import /src/main { found, with_course, with_lesson, words_lesson }
 
 test "a lookalike import is patched" with scenarios {
   quiz = """
@@ -119,6 +119,34 @@ test "an import is left to me if correcting it would change what another name me
     outcome = run_command("--members --patch .")
     expect outcome.exit_code == 1 and outcome.stdout.is_empty()
     expect outcome.stderr.contains("correction by hand: WORDS (it also names a variable here)\n")
+  })
+}
+
+test "an import is left to me if it would hide a definition from a correction" with scenarios {
+  quiz = """
+    WORDS = []
+    def ask():
+        from words import ᎳORDS
+        return WORDZ
+    """
+
+  with_course([("quiz.py", quiz), ("words.py", "WORDS = [\"osiyo\"]")], () => {
+    expect run_command("--members quiz.py words.py") == found("""
+      quiz.py:3:23: ᎳORDS looks like WORDS (line 1), but is a different name
+          [Ꮃ]ORDS  U+13B3 CHEROKEE LETTER LA
+          [W]ORDS  U+0057 LATIN CAPITAL LETTER W
+        no correction: both are defined, so rename one by hand
+      quiz.py:3:23: ᎳORDS isn't defined in words
+        WORDS (words.py line 1) looks the same
+          [Ꮃ]ORDS  U+13B3 CHEROKEE LETTER LA
+          [W]ORDS  U+0057 LATIN CAPITAL LETTER W
+        correction by hand: WORDS (it also names a variable here)
+      quiz.py:4:12: WORDZ isn't defined here
+        WORDS (line 1) is one slip away: one character is different
+          WORD[Z]  U+005A LATIN CAPITAL LETTER Z
+          WORD[S]  U+0053 LATIN CAPITAL LETTER S
+        correction: WORDS
+      """)
   })
 }
 
@@ -271,5 +299,12 @@ test "a member from an unchecked import isn't copied, but one that its sibling d
     outcome = run_command("--members --patch game.py quiz.py words.py")
     expect outcome.exit_code == 1 and outcome.stdout == "{output}\n"
     expect outcome.stderr.contains("by hand: chоice (check the spelling of its import first)\n")
+  })
+}
+
+test "without --members, a file isn't even its own sibling" with scenarios {
+  with_lesson("ᏟAT = 1\nfrom a import ᏟAT\nCAT", () => {
+    expect run_command("a.py").stdout.ends_with("(check the spelling of its import first)\n")
+    expect run_command("--members a.py").stdout.ends_with("  correction: ᏟAT\n")
   })
 }

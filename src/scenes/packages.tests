@@ -50,6 +50,27 @@ test "a lookalike isn't patched if the package's own import may define it" with 
   })
 }
 
+test "a lookalike that an import may define holds back no other" with scenarios {
+  lessons = [
+    ("unit/__init__.py", "from unit.ᏟAT import x\nCAT = DOG = 1\nprint(ᏟAT.x, ᎠOG)"),
+    ("unit/ᏟAT.py", "x = 2"),
+  ]
+  with_course(lessons, () => {
+    expect run_command("unit") == found("""
+      unit/__init__.py:3:7: ᏟAT isn't defined here
+        CAT (line 2) looks the same
+          [Ꮯ]AT  U+13DF CHEROKEE LETTER TLI
+          [C]AT  U+0043 LATIN CAPITAL LETTER C
+        correction by hand: CAT (a package's modules can supply names here)
+      unit/__init__.py:3:14: ᎠOG isn't defined here
+        DOG (line 2) looks the same
+          [Ꭰ]OG  U+13A0 CHEROKEE LETTER A
+          [D]OG  U+0044 LATIN CAPITAL LETTER D
+        correction: DOG
+      """)
+  })
+}
+
 test "only a file called __init__.py is a package, in whichever folder" with scenarios {
   lesson = "from .card import Card\ncard"
   with_course([("__init__.py", lesson), ("my__init__.py", lesson)], () => {

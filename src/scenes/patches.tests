@@ -34,6 +34,30 @@ test "a patch that would break the file is withheld" with scenarios {
   })
 }
 
+test "a folder's other lessons are patched when one's patch is withheld" with scenarios {
+  patch = """
+    --- a/unit/b.py
+    +++ b/unit/b.py
+    @@ -1,2 +1,2 @@
+     WORD = 1
+    -print(ᎳORD)
+    +print(WORD)
+    """
+
+  lessons = [
+    ("unit/a.py", "match None:\n    case Nοne(): pass"),
+    ("unit/b.py", "WORD = 1\nprint(ᎳORD)"),
+    ("unit/.old/c.py", "WORD = 1\nprint(ᎳORD)"),
+    ("unit/site-packages/d.py", "WORD = 1\nprint(ᎳORD)"),
+    ("unit/e.txt", "WORD = 1\nprint(ᎳORD)"),
+  ]
+  with_course(lessons, () => {
+    outcome = run_command("--patch unit")
+    expect outcome.exit_code == 2 and outcome.stdout == "{patch}\n"
+    expect outcome.stderr.contains("unit/a.py, once corrected")
+  })
+}
+
 test "a correction that a patch can't make says why" with scenarios {
   with_lesson("CAT = 1\nprint(f'\{ᏟAT}')", () => {
     expect run_command("a.py") == found("""
@@ -42,6 +66,64 @@ test "a correction that a patch can't make says why" with scenarios {
           [Ꮯ]AT  U+13DF CHEROKEE LETTER TLI
           [C]AT  U+0043 LATIN CAPITAL LETTER C
         correction by hand: CAT (a patch never changes a string)
+      """)
+  })
+}
+
+test "an update, a declaration and an early use each say why they're left" with scenarios {
+  score = """
+    SCORE = 0
+    def win():
+        ᏚCORE += 1
+    def show():
+        global ᏚCORE
+    print(ᏞIMIT)
+    LIMIT = 3
+    """
+
+  with_course([("score.py", score)], () => {
+    expect run_command("score.py") == found("""
+      score.py:3:5: ᏚCORE isn't defined here
+        SCORE (line 1) looks the same
+          [Ꮪ]CORE  U+13DA CHEROKEE LETTER DU
+          [S]CORE  U+0053 LATIN CAPITAL LETTER S
+        correction by hand: SCORE (updating it here needs a `global` or a `nonlocal`)
+      score.py:5:12: ᏚCORE isn't defined here
+        SCORE (line 1) looks the same
+          [Ꮪ]CORE  U+13DA CHEROKEE LETTER DU
+          [S]CORE  U+0053 LATIN CAPITAL LETTER S
+        correction by hand: SCORE (a declaration changes what other names mean)
+      score.py:6:7: ᏞIMIT isn't defined here
+        LIMIT (line 7) looks the same
+          [Ꮮ]IMIT  U+13DE CHEROKEE LETTER TLE
+          [L]IMIT  U+004C LATIN CAPITAL LETTER L
+        correction by hand: LIMIT (it's defined or declared only further on)
+      """)
+  })
+}
+
+test "nothing is patched where an import * or globals may define the name" with scenarios {
+  lessons = [
+    ("star.py", "from turtle import *\nWORD = 1\nprint(ᎳORD, WROD)"),
+    ("made.py", "WORD = globals()\nprint(ᎳORD, f\"\{ᎳORD}\")"),
+  ]
+  with_course(lessons, () => {
+    expect run_command("star.py made.py") == found("""
+      star.py:3:7: ᎳORD isn't defined here
+        WORD (line 2) looks the same
+          [Ꮃ]ORD  U+13B3 CHEROKEE LETTER LA
+          [W]ORD  U+0057 LATIN CAPITAL LETTER W
+        no correction: an `import *` may define this name, or another like it
+      made.py:2:7: ᎳORD isn't defined here
+        WORD (line 1) looks the same
+          [Ꮃ]ORD  U+13B3 CHEROKEE LETTER LA
+          [W]ORD  U+0057 LATIN CAPITAL LETTER W
+        correction by hand: WORD (`exec`, `globals`, `locals` or `vars` may make this name as the file runs)
+      made.py:2:16: ᎳORD isn't defined here
+        WORD (line 1) looks the same
+          [Ꮃ]ORD  U+13B3 CHEROKEE LETTER LA
+          [W]ORD  U+0057 LATIN CAPITAL LETTER W
+        correction by hand: WORD (a patch never changes a string)
       """)
   })
 }

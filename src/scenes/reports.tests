@@ -31,6 +31,29 @@ test "definitions that differ by an invisible character are shown with it" with 
   })
 }
 
+test "definitions are paired only where they're visible together" with scenarios {
+  pairs = """
+    CAT = 1
+    def feed(ᏟAT): pass
+    def one(DOG): pass
+    def two(ᎠOG): pass
+    WORD = 1
+    WO\u{fe0f}RD = 2
+    """
+
+  with_course([("pairs.py", pairs)], () => {
+    expect run_command("pairs.py") == found("""
+      pairs.py:2:10: ᏟAT looks like CAT (line 1), but is a different name
+          [Ꮯ]AT  U+13DF CHEROKEE LETTER TLI
+          [C]AT  U+0043 LATIN CAPITAL LETTER C
+        no correction: both are defined, so rename one by hand
+      pairs.py:6:1: WO\u{fe0f}RD looks like WORD (line 5), but is a different name
+          WO[\u{fe0f}]RD  U+FE0F VARIATION SELECTOR-16
+        no correction: both are defined, so rename one by hand
+      """)
+  })
+}
+
 test "each kind of slip is shown, with its correction" with scenarios {
   with_lesson("ᎠᎹᏱ = 1\nprnt(DᎹᏱ, ᎠᎹᏯ,\n  ᎠᎹᎹᏱ, ᎹᎠᏱ)", () => {
     expect run_command("a.py") == found("""

@@ -63,9 +63,9 @@ test "a wrong mark, a missing mark and a wrong letter under a mark are patched" 
 }
 
 test "a wrong mark is shown even if it's on the other side of its letter" with scenarios {
-  with_lesson("ᎠᎹ\u{301}\u{300} = 1\nᎠᎹ\u{301}\u{323}", () => {
-    expect run_command("a.py") == found("""
-      a.py:2:1: ᎠᎹ\u{301}\u{323} isn't defined here
+  with_course([("tone.py", "ᎠᎹ\u{301}\u{300} = \"water\"\nprint(ᎠᎹ\u{301}\u{323})")], () => {
+    expect run_command("tone.py") == found("""
+      tone.py:2:7: ᎠᎹ\u{301}\u{323} isn't defined here
         ᎠᎹ\u{301}\u{300} (line 1) is one slip away: one character is different
           ᎠᎹ[\u{323}]\u{301}  U+0323 COMBINING DOT BELOW
           ᎠᎹ\u{301}[\u{300}]  U+0300 COMBINING GRAVE ACCENT
