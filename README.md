@@ -205,26 +205,24 @@ Tests check each of these, and no proof does.
 - The diff is written correctly, and it and the report are printed. Paths are refused and folders are searched as described, and Python
   never runs a lesson.
 
-Besides the examples in src/*.tests, three scripts each give the built program 1,000 or more generated lessons. Set SEED to try others in
-the first two, whose lessons have parameters, `global`, `nonlocal`, classes, lambdas, comprehensions, `:=`, `+=`, `del`, imports,
-f-strings, decorators and annotations.
+Each module in src/ has its examples in a .tests file, and those in src/main.tests and src/scenes/ run the whole command on a simulated
+machine. The scripts in test/ run the built program, and share the code in test/helpers/. `stet prove` checks the proofs, and
+`stet test --scripts` runs all of the tests. Set SEED to have the scripts generate other lessons.
 
-| Script | What it checks |
+| Script | What it does |
 |-|-|
-| test/findings.py | Each finding, a lookalike's differing characters, each reason and the patched text, against a model that asks Python's compiler what's visible |
-| test/meanings.py | That the patched lesson compiles, that only names changed, and that no name which had a definition means anything else |
-| test/model.py | The findings and the patch on simpler lessons, some with tone marks, learning what's visible by running each one |
-
-test/members.py compares the report and the patch for `--members` with a model's, on about 300 generated courses of three files, each
-named in two orders. It takes SEED too. test/siblings.py reaches siblings through links, in every order. test/imports.py runs 1,000
-generated courses with and without their imports' corrections, to see that every name that had a value keeps it, even in `__all__`. It
-also sees that a patch without `--members` corrects no use to a misspelled import. test/packages.py has Python import 1,000 generated
-packages before and after their patch, to see that every name that had a value keeps it. Both take SEED.
-
-test/identifiers.py puts odd but valid names in every place in 1,000 lessons, to see that each file is still checked, and takes SEED.
-test/paths.py names lessons by each kind of path, and applies their patches with both tools.
-A file of 50,000 lines with 1,000 slips takes 10 to 15 seconds to patch (test/large.py). With `--members`, a course of 60,000 lines with
-a chain of 1,000 siblings takes about 20 (test/large_course.py).
+| model_by_compiling.py | It compares each finding, its differing characters, its reason and the patched text with a model's, on 1,000 lessons that have every kind of scope. The model asks Python's compiler what's visible. |
+| model_by_running.py | It compares the findings and the patch with a model's, on 1,500 simpler lessons, some with tone marks. The model runs each lesson to learn what's visible. |
+| model_of_members.py | It compares the report and the patch for `--members` with a model's, on about 300 courses of three files, each named in two orders. |
+| no_harm_to_meanings.py | It checks that 1,000 patched lessons compile, that only names changed, and that no name which had a definition means anything else. |
+| no_harm_to_imports.py | It runs 1,000 courses with and without their imports' corrections, to see that every name keeps its value, even in `__all__`. It also sees that a patch without `--members` corrects no use to a misspelled import. |
+| no_harm_to_packages.py | It imports 1,000 packages before and after their patch, to see that every name that had a value keeps it. |
+| odd_names.py | It puts odd but valid names in every place in 1,000 lessons, to see that each file is still checked. |
+| linked_files.py | It reaches siblings and packages through links, in every order. |
+| patch_paths.py | It names lessons by each kind of path, and applies their patches with both tools. |
+| exit_codes_and_patch_tools.sh | It checks each exit code, and that both tools apply a patch whatever the file's name and line endings. |
+| large_file.py | It patches a file of 50,000 lines with 1,000 slips, which takes 10 to 15 seconds. |
+| large_course.py | It patches a course of 60,000 lines with a chain of 1,000 siblings, which takes about 20 seconds. |
 
 ### Checked on every run
 The outline's scopes have to form a tree, with each name in one of them. Before a patch is printed, its edits have to be in order and

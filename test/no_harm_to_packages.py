@@ -13,7 +13,7 @@ from importlib import import_module
 from importlib.machinery import ModuleSpec
 from pathlib import Path
 
-from fitting import looks_same
+from helpers.fitting import looks_same
 
 # Each family begins with the member of words.py. One of those is also a builtin.
 FAMILIES = [["card", "Card", "cards"], ["CAT", "ᏟAT", "ᏟAT", "HAT"], ["ᎠᎹ", "DᎹ", "ᎠᏓ"], ["open", "opеn"]]

@@ -12,7 +12,7 @@ import sys
 import warnings
 from pathlib import Path
 
-from lessons import STATEMENTS, fill
+from helpers.random_lessons import STATEMENTS, fill
 
 IN_NAMES = [char for char in map(chr, range(sys.maxunicode + 1)) if f"a{char}".isidentifier()]
 

@@ -11,9 +11,9 @@ import warnings
 from collections import Counter, defaultdict, namedtuple
 from itertools import combinations
 
-from bytecode import Variable, accesses
-from fitting import fits, is_mixed, looks_same
-from lessons import FAMILIES, patch_lessons
+from helpers.bytecode import Variable, accesses
+from helpers.fitting import fits, is_mixed, looks_same
+from helpers.random_lessons import FAMILIES, patch_lessons
 
 NAMES = {name for family in FAMILIES for name in family}
 BUILTIN = Variable((), "len")

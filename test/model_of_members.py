@@ -12,8 +12,8 @@ from collections import defaultdict, namedtuple
 from itertools import combinations
 from pathlib import Path
 
-from courses import MODULES, course
-from fitting import fits, is_mixed, looks_same
+from helpers.random_courses import MODULES, course
+from helpers.fitting import fits, is_mixed, looks_same
 
 # A member's `variable` is its scope and name, or None. `position` is for a parameter.
 Member = namedtuple("Member", "name line column variable position", defaults=[None])
@@ -202,7 +202,7 @@ class Model:
     def disturbs(self, use, doubts, corrected):
         """Would renaming the import's variable affect another name? `corrected` has the scopes and names of patched variables.
 
-        These courses have no `global`, and no `import *` from a sibling. test/imports.py has both.
+        These courses have no `global`, and no `import *` from a sibling. test/no_harm_to_imports.py has both.
         """
         scope, new = use.scope, self.new_name(use, doubts)
         alike = [each for each in self.uses() if each.scope is scope and self.new_name(each, doubts) == new]

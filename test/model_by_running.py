@@ -10,7 +10,7 @@ import subprocess
 from itertools import combinations
 from pathlib import Path
 
-from fitting import fits, looks_same
+from helpers.fitting import fits, looks_same
 
 NAMES = ["CAT", "ᏟAT", "CᎪᎢ", "HAT", "CATS", "ACT", "ᎠᎹ", "DᎹ", "ᎠᏓ", "ᎣᏏᏲ", "ᎣᏏ", "A", "Ꭺ", "B"]
 NAMES += ["Ꭰ\u0301", "Ꮉ\u0301", "Ꭰ\u0331\u0301", "ᎠᎹ\u0301", "ᎠᎹ\u0300"]

@@ -7,8 +7,8 @@ import builtins
 import io
 import tokenize
 
-from bytecode import Variable, accesses
-from lessons import patch_lessons
+from helpers.bytecode import Variable, accesses
+from helpers.random_lessons import patch_lessons
 
 
 def text_around_names(source):

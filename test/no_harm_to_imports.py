@@ -12,7 +12,7 @@ import subprocess
 from pathlib import Path
 from types import ModuleType
 
-from fitting import looks_same
+from helpers.fitting import looks_same
 
 LIBRARIES, LESSONS = ["words", "pets"], ["kit", "quiz", "game"]
 
