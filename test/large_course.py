@@ -1,8 +1,6 @@
 #!/usr/bin/env python3
 """Patches a course that's far larger than any real one: 60,000 lines, 2,000 lookalikes and a chain of 1,000 siblings."""
-import os
-import subprocess
-from pathlib import Path
+from helpers.program import patch_files
 
 COUNT, CHAIN = 10_000, 1000
 
@@ -21,10 +19,7 @@ def course(word):
     }
 
 
-for file, text in course("ᎳOᎡᎠ").items():
-    Path(file).write_text(text, encoding="utf-8")
-run = subprocess.run([os.environ["PROGRAM"], "--members", "--patch", "."], capture_output=True)
-assert run.returncode == 1 and run.stderr.count(b"  correction: ") == 2000, run.stderr[-1000:]
-assert run.stderr.count(b"mend the import") == run.stderr.count(b"also names a variable") == 1
-subprocess.run(["patch", "-s", "-p1"], input=run.stdout, check=True)
-assert all(Path(file).read_text(encoding="utf-8") == text for file, text in course("WORD").items())
+report, patched = patch_files(course("ᎳOᎡᎠ"), "--members", ".")
+assert report.count("  correction: ") == 2000, report[-1000:]
+assert report.count("mend the import") == report.count("also names a variable") == 1
+assert patched == course("WORD")

@@ -1,14 +1,12 @@
 #!/usr/bin/env python3
 """Reaches lessons through links, in every order, to see that the same siblings and packages are found."""
-import os
 import re
-import subprocess
 from itertools import permutations
 from pathlib import Path
 
-for file, text in {"unit/quiz.py": "import words\nwords.ᏟAT\n", "shared/vocab.py": "CAT = 1\n", "old/words.py": "CᎪᎢ = 1\n"}.items():
-    Path(file).parent.mkdir()
-    Path(file).write_text(text, encoding="utf-8")
+from helpers.program import run, write_files
+
+write_files({"unit/quiz.py": "import words\nwords.ᏟAT\n", "shared/vocab.py": "CAT = 1\n", "old/words.py": "CᎪᎢ = 1\n"})
 Path("unit/words.py").symlink_to("../shared/vocab.py")
 Path("shared/words.py").hardlink_to("shared/vocab.py")
 Path("shared/quiz.py").hardlink_to("unit/quiz.py")
@@ -18,8 +16,8 @@ Path("archive").symlink_to("old")
 
 def expect_corrections(paths, expected):
     for order in permutations(paths.split()):
-        run = subprocess.run([os.environ["PROGRAM"], "--members", *order], capture_output=True)
-        assert not run.stderr and re.findall("correction: (.*)", run.stdout.decode()) == expected, f"{order}: {run}"
+        outcome = run("--members", *order, exit_codes=[1 if expected else 0])
+        assert not outcome.stderr and re.findall("correction: (.*)", outcome.stdout) == expected, f"{order}: {outcome}"
 
 
 expect_corrections("unit/quiz.py shared/vocab.py old/words.py", [])
@@ -32,7 +30,7 @@ expect_corrections("archive/quiz.py ./archive/words.py", ["CᎪᎢ"])
 expect_corrections("unit/quiz.py unit/words.py old/quiz.py old/words.py", [])
 
 # A package is one under any of its names.
-Path("unit/__init__.py").write_text("from .card import Card\ncard\n")
+write_files({"unit/__init__.py": "from .card import Card\ncard\n"})
 Path("shared/start.py").hardlink_to("unit/__init__.py")
 Path("old/start.py").symlink_to("../unit/__init__.py")
 expect_corrections("shared/start.py unit/__init__.py", [])

@@ -13,7 +13,9 @@ from itertools import combinations
 
 from helpers.bytecode import Variable, accesses
 from helpers.fitting import fits, is_mixed, looks_same
-from helpers.random_lessons import FAMILIES, patch_lessons
+from helpers.program import findings_in, patch_files
+from helpers.random_lessons import FAMILIES, lessons
+from helpers.seed import seeded_rng
 
 NAMES = {name for family in FAMILIES for name in family}
 BUILTIN = Variable((), "len")
@@ -201,18 +203,18 @@ def differing_rows(one, other):
 def read_findings(findings):
     """Returns the reported pairs and uses. Checks that each lookalike's differing characters are shown."""
     pairs, uses = Counter(), {}
-    for line, column, name, rest in findings:
-        mentions = []
-        for other, at, wording, rows in re.findall(r"(\S+) \((?:line (\d+)|built in)\)(.*)\n((?:    .*\n)*)", rest):
+    for finding in findings:
+        name, line, column, mentions = finding.name, finding.line, finding.column, []
+        for other, at, wording, rows in re.findall(r"(\S+) \((?:line (\d+)|built in)\)(.*)\n((?:    .*\n)*)", f"{finding.title}\n{finding.details}"):
             mentions.append((other, int(at or 0)))
             assert ("one slip away" in wording) != looks_same(name, other), wording
             assert not looks_same(name, other) or rows == differing_rows(name, other), rows
-        if rest.startswith("looks like"):
-            assert mentions[0][1] <= int(line), "a pair is reported at its later definition"
-            pairs[frozenset([(name, int(line)), *mentions])] += 1
+        if finding.title.startswith(f"{name} looks like"):
+            assert mentions[0][1] <= line, "a pair is reported at its later definition"
+            pairs[frozenset([(name, line), *mentions])] += 1
         else:
-            assert (name, int(line), int(column)) not in uses, "a use is reported once"
-            uses[name, int(line), int(column)] = sorted(mentions), rest.splitlines()[-1].strip()
+            assert (name, line, column) not in uses, "a use is reported once"
+            uses[name, line, column] = sorted(mentions), finding.advice
     return pairs, uses
 
 
@@ -231,17 +233,15 @@ def check(model, after, findings):
     assert after == "\n".join(lines), f"it was patched wrongly:\n{after}"
 
 
-report, texts = patch_lessons(1000)
-findings = defaultdict(list)
-for file, *finding in re.findall(r"^(\S+):(\d+):(\d+): (\S+) (.*\n(?: .*\n)+)", report, re.MULTILINE):
-    findings[file].append(finding)
-unjudged = []
-for file, (before, after) in texts.items():
+texts = lessons(seeded_rng(), 1000)
+report, patched = patch_files(texts, "lessons")
+findings, unjudged = findings_in(report), []
+for file, before in texts.items():
     if (model := Model(before)).has_stray_local():
         unjudged.append(file)
         continue
     try:
-        check(model, after, findings[file])
+        check(model, patched[file], findings[file])
     except AssertionError as error:
         raise SystemExit(f"{file}: {error}\n{before}")
 

@@ -3,14 +3,12 @@
 
 The model knows nothing about scopes. It runs each lesson, and sees which names have a value where.
 """
-import os
-import random
 import re
-import subprocess
 from itertools import combinations
-from pathlib import Path
 
 from helpers.fitting import fits, looks_same
+from helpers.program import findings_in, patch_files
+from helpers.seed import seeded_rng
 
 NAMES = ["CAT", "ᏟAT", "CᎪᎢ", "HAT", "CATS", "ACT", "ᎠᎹ", "DᎹ", "ᎠᏓ", "ᎣᏏᏲ", "ᎣᏏ", "A", "Ꭺ", "B"]
 NAMES += ["Ꭰ\u0301", "Ꮉ\u0301", "Ꭰ\u0331\u0301", "ᎠᎹ\u0301", "ᎠᎹ\u0300"]
@@ -95,27 +93,21 @@ def make_lesson(rng, family, file):
     return "\n".join(lines) + "\n", "\n".join(patched) + "\n", findings
 
 
-def findings_in(report):
-    for file, line, name, rest in re.findall(r"^(\S+):(\d+):\d+: (\S+) (.*\n(?: .*\n)+)", report, re.MULTILINE):
-        others = sorted((other, int(at)) for other, at in re.findall(r"(\S+) \(line (\d+)\)", rest))
-        yield file, int(line), name, tuple(others), rest.splitlines()[-1].split(":")[0].strip()
+def summary(file, finding):
+    others = sorted((other, int(at)) for other, at in re.findall(r"(\S+) \(line (\d+)\)", finding.title + finding.details))
+    return file, finding.line, finding.name, tuple(others), finding.advice.split(":")[0]
 
 
-rng = random.Random(1)
-Path("lessons").mkdir()
-expected_texts, expected = {}, set()
+rng, texts, expected_texts, expected = seeded_rng(), {}, {}, set()
 for index in range(1500):
     file = f"lessons/{index}.py"
-    text, expected_texts[file], findings = make_lesson(rng, NAMES if index < 1000 else TONES, file)
-    Path(file).write_text(text, encoding="utf-8")
+    texts[file], expected_texts[file], findings = make_lesson(rng, NAMES if index < 1000 else TONES, file)
     expected |= findings
 
-run = subprocess.run([os.environ["PROGRAM"], "--patch", "lessons"], capture_output=True)
-assert run.returncode == 1, run.stderr[-1000:]
-actual = list(findings_in(run.stderr.decode()))
+report, patched = patch_files(texts, "lessons")
+actual = [summary(file, each) for file, findings in findings_in(report).items() for each in findings]
 assert sorted(actual) == sorted(expected), f"missed {sorted(expected - {*actual})[:3]}, added {sorted({*actual} - expected)[:3]}"
 assert {finding[-1] for finding in actual} == {"correction", "correction by hand", "no correction"}
 
-subprocess.run(["patch", "-s", "-p1"], input=run.stdout, check=True)
 for file, text in expected_texts.items():
-    assert Path(file).read_text(encoding="utf-8") == text, f"{file} was patched wrongly"
+    assert patched[file] == text, f"{file} was patched wrongly"

@@ -4,16 +4,14 @@
 The model reads the syntax tree, and shares nothing with src/outline.py. Set SEED to try other courses.
 """
 import ast
-import os
-import random
 import re
-import subprocess
 from collections import defaultdict, namedtuple
 from itertools import combinations
-from pathlib import Path
 
-from helpers.random_courses import MODULES, course
 from helpers.fitting import fits, is_mixed, looks_same
+from helpers.program import apply_patch, findings_in, read_files, run, write_files
+from helpers.random_courses import MODULES, course
+from helpers.seed import seeded_rng
 
 # A member's `variable` is its scope and name, or None. `position` is for a parameter.
 Member = namedtuple("Member", "name line column variable position", defaults=[None])
@@ -288,14 +286,14 @@ class Model:
         return found
 
 
-def run(*args):
-    """Returns each file's findings, and the patch."""
-    result = subprocess.run([os.environ["PROGRAM"], "--patch", *args], capture_output=True)
-    assert result.returncode in (0, 1), result.stderr.decode()[-1000:]
-    findings = defaultdict(list)
-    for file, line, column, title, rest in re.findall(r"(?m)^(\S+):(\d+):(\d+): (.*)\n((?: .*\n)+)", result.stderr.decode()):
-        findings[file].append((int(line), int(column), title, re.findall(r"(?m)^  (\S+ \(.*?\)) (?:looks|is one)", rest), rest.splitlines()[-1].strip()))
-    return findings, result.stdout
+def summary(finding):
+    mentions = re.findall(r"(?m)^  (\S+ \(.*?\)) (?:looks|is one)", finding.details)
+    return finding.line, finding.column, finding.title, mentions, finding.advice
+
+
+def findings_and_patch(*args):
+    outcome = run("--patch", *args, exit_codes=(0, 1))
+    return {file: list(map(summary, findings)) for file, findings in findings_in(outcome.stderr).items()}, outcome.stdout
 
 
 def patched(text, findings):
@@ -306,27 +304,26 @@ def patched(text, findings):
     return "\n".join(lines)
 
 
-rng, seen = random.Random(int(os.environ.get("SEED", 1))), ""
+rng, seen = seeded_rng(), ""
 groups = [{f"{group}/{index}": course(rng) for index in range(rng.choice([1, 1, 4]))} for group in range(150)]
 for group in groups:
     for folder, texts in group.items():
-        Path(folder).mkdir(parents=True)
-        for module, text in texts.items():
-            Path(f"{folder}/{module}.py").write_text(text, encoding="utf-8")
+        write_files({f"{folder}/{module}.py": text for module, text in texts.items()})
 
-plain, _ = run(".")
+plain, _ = findings_and_patch(".")
 for group in groups:
     files = [f"./{folder}/{module}.py" for folder in group for module in MODULES]
-    findings, patch = run("--members", *files)
-    assert run("--members", *rng.sample(files, len(files)))[0] == findings, f"the order of {files} matters"
-    subprocess.run(["patch", "-s", "-p1"], input=patch, check=True)
+    findings, patch = findings_and_patch("--members", *files)
+    assert findings_and_patch("--members", *rng.sample(files, len(files)))[0] == findings, f"the order of {files} matters"
+    apply_patch(patch)
+    new_texts = read_files(files)
     seen += repr(findings)
 
     set_anywhere = set()
     for folder, model in {folder: Model(texts, set_anywhere) for folder, texts in group.items()}.items():
         for module, text in model.texts.items():
             file = f"./{folder}/{module}.py"
-            got, expected, after = findings[file], model.findings(module, plain[file]), Path(file).read_text(encoding="utf-8")
+            got, expected, after = findings.get(file, []), model.findings(module, plain.get(file, [])), new_texts[file]
             context = f"in {file} of\n" + "".join(f"# {name}.py\n{each}" for name, each in model.texts.items())
             assert sorted(got) == sorted(expected), f"{[it for it in got if it not in expected]}, not {[it for it in expected if it not in got]}, {context}"
             assert got == sorted(got, key=lambda each: each[:2]), f"the findings are out of order {context}"

@@ -5,14 +5,12 @@ It also runs them after a patch without --members, to see that no use was correc
 This has no opinion on which imports should be corrected. Set SEED to try other courses.
 """
 import builtins
-import os
-import random
 import re
-import subprocess
-from pathlib import Path
 from types import ModuleType
 
 from helpers.fitting import looks_same
+from helpers.program import patch_files
+from helpers.seed import seeded_rng
 
 LIBRARIES, LESSONS = ["words", "pets"], ["kit", "quiz", "game"]
 
@@ -107,17 +105,11 @@ def count_corrected_uses(before, after):
 
 
 def patch_and_count(courses, options, count):
-    for folder, texts in courses.items():
-        folder.mkdir(exist_ok=True)
-        for module, text in texts.items():
-            (folder / f"{module}.py").write_text(text, encoding="utf-8")
-
-    run = subprocess.run([os.environ["PROGRAM"], *options, "--patch", "."], capture_output=True)
-    assert run.returncode == 1, run.stderr.decode()[-1000:]
-    subprocess.run(["patch", "-s", "-p1"], input=run.stdout, check=True)
+    files = {f"{folder}/{module}.py": text for folder, texts in courses.items() for module, text in texts.items()}
+    _, patched = patch_files(files, *options, ".")
     total = 0
     for folder, before in courses.items():
-        after = {module: (folder / f"{module}.py").read_text(encoding="utf-8") for module in before}
+        after = {module: patched[f"{folder}/{module}.py"] for module in before}
         try:
             total += count(before, after)
         except (AssertionError, SyntaxError) as error:
@@ -125,7 +117,7 @@ def patch_and_count(courses, options, count):
     return total
 
 
-rng = random.Random(int(os.environ.get("SEED", 1)))
-courses = {Path(str(index)): course(rng) for index in range(1000)}
+rng = seeded_rng()
+courses = {str(index): course(rng) for index in range(1000)}
 assert (total := patch_and_count(courses, ["--members"], count_safe_corrections)) > 500, f"only {total} imports were corrected"
 assert (total := patch_and_count(courses, [], count_corrected_uses)) > 100, f"only {total} uses were corrected"

@@ -8,7 +8,9 @@ import io
 import tokenize
 
 from helpers.bytecode import Variable, accesses
-from helpers.random_lessons import patch_lessons
+from helpers.program import patch_files
+from helpers.random_lessons import lessons
+from helpers.seed import seeded_rng
 
 
 def text_around_names(source):
@@ -36,9 +38,11 @@ def count_safe_corrections(before, after):
     return corrections
 
 
-_, texts = patch_lessons(1000)
+texts = lessons(seeded_rng(), 1000)
+_, patched = patch_files(texts, "lessons")
 total = 0
-for file, (before, after) in texts.items():
+for file, before in texts.items():
+    after = patched[file]
     try:
         total += count_safe_corrections(before, after)
     except (AssertionError, SyntaxError) as error:

@@ -4,16 +4,14 @@
 This has no opinion on which names an import defines. Set SEED to try other packages.
 """
 import builtins
-import os
-import random
 import re
-import subprocess
 import sys
 from importlib import import_module
 from importlib.machinery import ModuleSpec
-from pathlib import Path
 
 from helpers.fitting import looks_same
+from helpers.program import patch_files
+from helpers.seed import seeded_rng
 
 # Each family begins with the member of words.py. One of those is also a builtin.
 FAMILIES = [["card", "Card", "cards"], ["CAT", "ᏟAT", "ᏟAT", "HAT"], ["ᎠᎹ", "DᎹ", "ᎠᏓ"], ["open", "opеn"]]
@@ -77,19 +75,13 @@ def count_safe_corrections(name, before, after):
 
 
 sys.meta_path.insert(0, Finder())
-rng, total = random.Random(int(os.environ.get("SEED", 1))), 0
+rng, total = seeded_rng(), 0
 packages = {f"unit{index}": package(rng, f"unit{index}") for index in range(1000)}
+files = {f"{name}/{file}": text for name, texts in packages.items() for file, text in texts.items()}
 for options in [], ["--members"]:
+    _, patched = patch_files(files, *options, ".")
     for name, texts in packages.items():
-        Path(name).mkdir(exist_ok=True)
-        for file, text in texts.items():
-            Path(name, file).write_text(text, encoding="utf-8")
-
-    run = subprocess.run([os.environ["PROGRAM"], *options, "--patch", "."], capture_output=True)
-    assert run.returncode == 1, run.stderr.decode()[-1000:]
-    subprocess.run(["patch", "-s", "-p1"], input=run.stdout, check=True)
-    for name, texts in packages.items():
-        before, after = texts["__init__.py"], Path(name, "__init__.py").read_text(encoding="utf-8")
+        before, after = texts["__init__.py"], patched[f"{name}/__init__.py"]
         try:
             total += count_safe_corrections(name, before, after)
         except AssertionError as error:

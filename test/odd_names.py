@@ -4,15 +4,13 @@
 Set SEED to try other lessons.
 """
 import keyword
-import os
-import random
 import re
-import subprocess
 import sys
 import warnings
-from pathlib import Path
 
+from helpers.program import findings_in, run, write_files
 from helpers.random_lessons import STATEMENTS, fill
+from helpers.seed import seeded_rng
 
 IN_NAMES = [char for char in map(chr, range(sys.maxunicode + 1)) if f"a{char}".isidentifier()]
 
@@ -54,15 +52,14 @@ def lesson(rng):
     return text
 
 
-rng = random.Random(int(os.environ.get("SEED", 1)))
+rng = seeded_rng()
 texts = {f"{index}/__init__.py" if index % 2 else f"{index}/quiz.py": lesson(rng) for index in range(1000)}
 texts["unusual/quiz.py"] = "".join(f"a{char}1.join\n" for char in UNUSUAL)
-for file, text in texts.items():
-    Path(file).parent.mkdir()
-    Path(file).write_text(f"WORD = 1\n{text}ᎳORD\n", encoding="utf-8")
+write_files({file: f"WORD = 1\n{text}ᎳORD\n" for file, text in texts.items()})
 
 for options in [], ["--members"]:
-    run = subprocess.run([os.environ["PROGRAM"], *options, "."], capture_output=True, encoding="utf-8")
-    assert run.returncode == 1, run.stderr[:1000]
-    found = {(file, int(line)) for file, line in re.findall(r"(?m)^\./(\S+):(\d+):1: ᎳORD isn't defined here$", run.stdout)}
-    assert found == {(file, text.count("\n") + 2) for file, text in texts.items()}, "a file's last line wasn't checked"
+    found = {
+        (file, each.line) for file, findings in findings_in(run(*options, ".").stdout).items()
+        for each in findings if (each.column, each.title) == (1, "ᎳORD isn't defined here")
+    }
+    assert found == {(f"./{file}", text.count("\n") + 2) for file, text in texts.items()}, "a file's last line wasn't checked"

@@ -5,6 +5,8 @@ import subprocess
 from itertools import product
 from pathlib import Path
 
+from helpers.program import apply_patch, complaints_in, read_files, run, write_files
+
 WRONG, RIGHT = "WORD = 1\nᎳORD\n", "WORD = 1\nWORD\n"
 FILES = {"a.py": WRONG, "unit/b.py": WRONG, "unit/more../c...py": WRONG, "unit/clean.py": RIGHT}
 
@@ -17,33 +19,24 @@ STARTS = ["", "./", ".//", "../here/", "unit/../", f"{os.getcwd()}/", f"/{os.get
 ENDS = [".", "a.py", "unit/", "unit/./b.py", "unit/more..", "unit/more../c...py", "unit/..", "unit/clean.py", "empty"]
 
 
-def write_files():
-    for file, text in FILES.items():
-        Path(file).write_text(text, encoding="utf-8")
-
-
-def run(*args):
-    return subprocess.run([os.environ["PROGRAM"], *args], capture_output=True)
-
-
 def check(path):
-    write_files()
+    write_files(FILES)
     is_refused = Path(path).is_absolute() or ".." in Path(path).parts
     reached = {file for file in FILES if Path(file).resolve().is_relative_to(Path(path).resolve())}
-    assert run(path).stdout.count(b"correction: WORD") == sum(FILES[file] == WRONG for file in reached), "the report is wrong"
+    mistakes = sum(FILES[file] == WRONG for file in reached)
+    assert run(path, exit_codes=[1 if mistakes else 0]).stdout.count("correction: WORD") == mistakes, "the report is wrong"
 
     # a.py is patched even if a refused path reached it first.
-    patching = run("--patch", path, "a.py")
+    patching = run("--patch", path, "a.py", exit_codes=[2 if is_refused else 1])
     corrected = {"a.py"} if is_refused else {"a.py", *reached}
     for tool in (["git", "apply"], ["patch", "-s", "-t", "-p1"]):
-        write_files()
-        assert subprocess.run(tool, input=patching.stdout).returncode == 0, f"{tool[0]} refused the patch"
-        for file, text in FILES.items():
-            assert Path(file).read_text(encoding="utf-8") == (RIGHT if file in corrected else text), f"{file} is wrong"
+        write_files(FILES)
+        apply_patch(patching.stdout, tool)
+        for file, text in read_files(FILES).items():
+            assert text == (RIGHT if file in corrected else FILES[file]), f"{file} is wrong"
 
-    complaints = [line for line in patching.stderr.decode().splitlines() if line.startswith("lookalike:")]
     refusal = f"lookalike: {path}: with --patch, name it by a path below the current folder"
-    assert (patching.returncode, complaints) == ((2, [refusal]) if is_refused else (1, [])), complaints
+    assert complaints_in(patching) == ([refusal] if is_refused else []), complaints_in(patching)
 
 
 for path in [*map("".join, product(STARTS, ENDS)), "..", "../"]:

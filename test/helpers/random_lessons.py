@@ -1,9 +1,5 @@
 """Generates lessons that define, use and declare a few similar names in every way that Python has."""
-import os
-import random
 import re
-import subprocess
-from pathlib import Path
 
 # A lesson takes its names from one family, so that they often meet. The second `len` has a Cyrillic е.
 FAMILIES = [
@@ -61,18 +57,6 @@ def lesson(rng):
     return "\n".join(lines) + "\n"
 
 
-def patch_lessons(count):
-    """Has the built program patch new lessons. Returns its report, and each file's text before and after.
-
-    Set SEED to try other lessons.
-    """
-    rng = random.Random(int(os.environ.get("SEED", 1)))
-    before = {f"lessons/{index}.py": lesson(rng) for index in range(count)}
-    Path("lessons").mkdir()
-    for file, text in before.items():
-        Path(file).write_text(text, encoding="utf-8")
-
-    run = subprocess.run([os.environ["PROGRAM"], "--patch", "lessons"], capture_output=True)
-    assert run.returncode == 1, re.findall(b"(?m)^lookalike: .*", run.stderr)[:3] or run.stderr[-1000:]
-    subprocess.run(["patch", "-s", "-p1"], input=run.stdout, check=True)
-    return run.stderr.decode(), {file: (text, Path(file).read_text(encoding="utf-8")) for file, text in before.items()}
+def lessons(rng, count):
+    """Returns the text of each file in a folder of lessons."""
+    return {f"lessons/{index}.py": lesson(rng) for index in range(count)}
