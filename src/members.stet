@@ -1,6 +1,7 @@
 // Finds uses that are no member of their owner, and works out which member the author meant.
 import ./courses { Course, FileId, Variable }
 import ./doubts
+import ./fitting { Letters, Look, fit_of, fits, is_one_slip }
 import ./lookalikes { Table }
 import ./member_pairs { Pair }
 import ./names { DefinitionId, Names }
@@ -8,7 +9,7 @@ import ./owners { Member, Owner, OwnerId, Use, is_compared }
 import ./renames
 import ./scoping { reads_builtin }
 import ./unchecked
-import ./uses { Candidate, Letters, Look, fit_of, fits, is_one_slip }
+import ./uses { Candidate }
 
 pub type Verdict = meant(Candidate) | several_fit | may_have_others
 

@@ -3,6 +3,7 @@ import printf
 import ./confusables { Pair }
 import ./corrections { Obstacle }
 import ./courses { Course, FileId }
+import ./fitting { Fit, Slip, SlipKind }
 import ./lookalikes { Table, code_of }
 import ./marks
 import ./member_pairs
@@ -10,8 +11,7 @@ import ./members { Findings }
 import ./names { Definition, Names }
 import ./outline { Occurrence, Python }
 import ./owners { Owner }
-import ./slips { SlipKind }
-import ./uses { Difference, Fit, Suspect, Undefined }
+import ./uses { Suspect, Undefined }
 
 // One finding's lines, and the place in the file that they're about.
 data Entry { start: Size, line: Size, text: Text }
@@ -107,7 +107,7 @@ fn member_pair_entry(lookalikes: Table, owner: Owner, pair: member_pairs.Pair) -
   }
 }
 
-fn compared(name: Str, slip: Difference) -> List<Char> {
+fn compared(name: Str, slip: Slip) -> List<Char> {
   if slip.is_split { marks.split(name) } else { name.char_list() }
 }
 

@@ -1,92 +1,8 @@
 // Finds uses that have no definition, and works out which one the author meant.
+import ./fitting { Fit, Letters, Look, fit_of, fits, is_one_slip }
 import ./lookalikes { Table }
-import ./marks { is_mark }
 import ./names { DefinitionId, Names }
 import ./outline { Occurrence }
-import ./slips { SlipKind, explains }
-
-// A name's characters as Python reads them, and once its accented letters are split.
-pub data Letters { whole: List<Char>, split: List<Char>, has_marks: Bool }
-
-pub fn Letters.of(name: Str) -> Letters {
-  split = if name.is_ascii() { name.char_list() } else { marks.split(name) }
-  Letters { whole: name.char_list(), split, has_marks: split.any(is_mark) }
-}
-
-// The two things that are compared: how a name looks, and its characters.
-pub data Look { shape: List<Char>, letters: Letters }
-
-pub fn Look.of(lookalikes: Table, spelling: Str, name: Str) -> Look {
-  claim lookalikes.shape(spelling) returns _ and result.shape == lookalikes.shape(spelling)
-  claim Letters.of(name) returns _ and result.letters == Letters.of(name)
-
-  Look { shape: lookalikes.shape(spelling), letters: Letters.of(name) }
-}
-
-// A slip, and where it is among each name's whole or split characters.
-pub data Difference { kind: SlipKind, is_split: Bool, typed_at: Size, meant_at: Size }
-
-pub type Fit = looks_same | slip(Difference)
-
-// Any one-character name is a slip from every other, so there a slip is no evidence.
-const min_slip_size = 2
-
-// A combining mark, such as a tone mark, belongs to the character before it.
-fn size_without_marks(chars: [Char]) -> Int { chars.count(char => not is_mark(char)) }
-
-spec fn is_explained(typed: [Char], meant: [Char]) -> Bool {
-  any kind: SlipKind {
-    any at in 0..=meant.size { explains(kind, at, typed, meant) }
-  }
-}
-
-spec fn differ_once(typed: Letters, meant: Letters) -> Bool {
-  is_explained(typed.whole, meant.whole)
-    or ((typed.has_marks or meant.has_marks)
-      and (is_explained(typed.split, meant.split)
-        or marks.slip_between(typed.split, meant.split) is not none))
-}
-
-fn difference(typed: Letters, meant: Letters) -> Difference? {
-  claim (result is not none) == differ_once(typed, meant)
-
-  if slips.between(typed.whole, meant.whole) is some(slip) {
-    return Difference { kind: slip.kind, is_split: false, typed_at: slip.at, meant_at: slip.at }
-  }
-
-  if not (typed.has_marks or meant.has_marks) { return none }
-  if slips.between(typed.split, meant.split) is some(slip) {
-    return Difference { kind: slip.kind, is_split: true, typed_at: slip.at, meant_at: slip.at }
-  }
-
-  moved = try marks.slip_between(typed.split, meant.split)
-  Difference {
-    kind: moved.kind,
-    is_split: true,
-    typed_at: moved.typed_at,
-    meant_at: moved.meant_at,
-  }
-}
-
-pub spec fn is_one_slip(typed: Letters, meant: Letters) -> Bool {
-  typed.whole.count(char => not is_mark(char)) >= 2
-    and meant.whole.count(char => not is_mark(char)) >= 2
-    and differ_once(typed, meant)
-}
-
-pub spec fn fits(typed: Look, meant: Look) -> Bool {
-  typed.shape == meant.shape or is_one_slip(typed.letters, meant.letters)
-}
-
-pub fn fit_of(typed: Look, meant: Look) -> Fit? {
-  claim (result is not none) == fits(typed, meant)
-  claim (result is some(:looks_same)) == (typed.shape == meant.shape)
-
-  if typed.shape == meant.shape { return :looks_same }
-  slip = try difference(typed.letters, meant.letters)
-  shorter = min(size_without_marks(typed.letters.whole), size_without_marks(meant.letters.whole))
-  if shorter < min_slip_size { none } else { :slip(slip) }
-}
 
 spec fn is_candidate(names: Names, looks: [Look], typed: Look, scope: Size, id: Size) -> Bool {
   looks.get(id) is some(look) and fits(typed, look) and names.sees(scope, id)

@@ -1,4 +1,3 @@
-import unicode
 import ./helpers { names_in }
 
 // Writes `typed>meant` for a correction, and otherwise `typed?` and the definitions that fit.
@@ -90,47 +89,4 @@ test "an undefined name isn't flagged for its script" {
 
 test "after a star import, only lookalikes are reported, and none is corrected" {
   expect suspects_in("from turtle import *\nCAT = 1\nfd(HAT, ᏟAT)") == "ᏟAT?CAT"
-}
-
-// Unicode joins some of these letters to some of these marks, and sorts the marks by their place.
-table Letter | text: Str {
-  cherokee   | "Ꮉ"
-  latin_a    | "a"
-  latin_u    | "u"
-  latin_v    | "v"
-  latin_q    | "q"
-  greek      | "α"
-  cyrillic   | "и"
-}
-
-table Mark     | text: Str {
-  acute        | "\u{301}"
-  grave        | "\u{300}"
-  double_acute | "\u{30b}"
-  circumflex   | "\u{302}"
-  diaeresis    | "\u{308}"
-  dot_below    | "\u{323}"
-  line_below   | "\u{331}"
-  ogonek       | "\u{328}"
-  selector     | "\u{fe0f}"
-  spacing      | "\u{903}"
-}
-
-fn look_of(letter: Letter, marks: [Mark?], is_last: Bool) -> Look {
-  marked = letter.text + marks.filter_map(mark => mark?.text).join("")
-  spelling = if is_last { "x{marked}" } else { "{marked}x" }
-  Look.of(Table.standard(), spelling, unicode.nfkc(spelling))
-}
-
-test "one wrong, missing or extra mark fits, on any letter and among any other marks" (
-  letter: Letter,
-  before: [Mark?; 2],
-  after: [Mark?; 2],
-  typed: Mark?,
-  meant: Mark?,
-  is_last: Bool,
-) {
-  one = look_of(letter, [before[0], before[1], typed, after[0], after[1]], is_last)
-  other = look_of(letter, [before[0], before[1], meant, after[0], after[1]], is_last)
-  expect fit_of(one, other) is not none
 }
