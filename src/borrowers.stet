@@ -49,7 +49,7 @@ fn Borrowers.receivers(self, file: FileId) -> Set<FileId> {
 // Does the file have this name anywhere that a top-level variable could answer to it?
 fn has_outer_name(names: Names, name: Text) -> Bool {
   names.outline.occurrences.any(each => {
-    if each.name != name { return false }
+    if each.word.name != name { return false }
     id = names.resolve(each.scope, name) else return true
     site = names.definitions[id].site else return true
 

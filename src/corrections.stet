@@ -41,8 +41,7 @@ pub fn Obstacle.reason(self, meant: Str) -> Text {
     :also_nonlocal => "a `nonlocal` has the same spelling, and has to change with it"
     :too_early => "it's defined or declared only further on"
     :may_be_coincidence => "many words are one slip from a builtin, so this may be a coincidence"
-    :may_be_supplied(stray) =>
-      "{stray.spelling} on line {stray.line} isn't defined either, so other code may supply both"
+    :may_be_supplied(stray) => "{stray.word.spelling} on line {stray.word.line} isn't defined either, so other code may supply both"
     :in_package => "a package's modules can supply names here"
     :names_variable => "it also names a variable here"
     :member_slip => "only a lookalike of a member is patched"
@@ -74,7 +73,7 @@ pub spec fn is_harmless(names: Names, use: Occurrence, id: Int) -> Bool {
   outline = names.outline
   meant = names.definitions.get(id) else return false
   every_declaration_is_earlier = every each in outline.occurrences {
-    if declares(outline, each, use.scope, meant.stored) { each.start <= use.start }
+    if declares(outline, each, use.scope, meant.stored) { each.word.start <= use.word.start }
   }
 
   makes_no_variable = owns(outline, use.scope, meant.stored)
@@ -85,10 +84,10 @@ pub spec fn is_harmless(names: Names, use: Occurrence, id: Int) -> Bool {
     }
   }
 
-  not use.is_in_string
+  not use.word.is_in_string
     and outline.is_utf8
     and not name_makers.any(maker => reads_builtin(outline, maker))
-    and not outline.submodules.has(use.name)
+    and not outline.submodules.has(use.word.name)
     and every_declaration_is_earlier
     and (use.role == :lookup or (use.role == :update and makes_no_variable and strands_no_nonlocal))
 }
@@ -113,7 +112,7 @@ pub fn obstacle(
     result is none or (meant_site is some(site) and use.runs_at < site.ready)
   }
 
-  if use.is_in_string { return :in_string }
+  if use.word.is_in_string { return :in_string }
   if not names.outline.is_utf8 { return :not_utf8 }
   if name_makers.any(maker => names.uses_builtin(maker)) { return :may_be_made }
   if use.role == :declaration { return :declaration }
@@ -121,7 +120,7 @@ pub fn obstacle(
   // Python refuses a name that's used before its declaration.
   definition = names.definitions[meant.id]
   declared_at = names.declarations.last_offsets.get((use.scope, definition.stored))
-  if declared_at is some(offset) and use.start < offset { return :too_early }
+  if declared_at is some(offset) and use.word.start < offset { return :too_early }
 
   // `x += 1` would make x a new local variable, which hides the one that was meant.
   is_assignable =
@@ -129,7 +128,7 @@ pub fn obstacle(
   if use.role == :update and not is_assignable { return :other_scope }
 
   // To Python, `x += 1` makes a variable, and a `nonlocal x` may rely on it.
-  typed = stored_name(names.outline.scopes[use.scope], use.name)
+  typed = stored_name(names.outline.scopes[use.scope], use.word.name)
   if use.role == :update and names.declarations.nonlocals.has(typed) { return :also_nonlocal }
 
   // Many ordinary words are one slip from a builtin, as `point` is from `print`.
@@ -147,7 +146,7 @@ pub fn obstacle(
   if is_slip and first_stray is some(stray) { return :may_be_supplied(stray) }
 
   // Any file that imports `unit.card` gives unit/__init__.py a `card`.
-  if (is_slip and names.outline.is_package) or names.outline.submodules.has(use.name) {
+  if (is_slip and names.outline.is_package) or names.outline.submodules.has(use.word.name) {
     return :in_package
   }
 
@@ -214,8 +213,8 @@ pub fn member_obstacle(
 
 // Does this edit cover exactly the use, and put the definition's own spelling there?
 spec fn replaces(change: Edit, names: Names, use: Occurrence, id: Int) -> Bool {
-  change.start == use.start
-    and change.end - change.start == use.spelling.size
+  change.start == use.word.start
+    and change.end - change.start == use.word.spelling.size
     and names.definitions.get(id) is some(meant)
     and change.replacement == meant.spelling
 }
@@ -239,8 +238,8 @@ fn edit_for(
   :meant(only) = suspect.verdict else return none
   if variable_obstacle(course, id, findings, first_stray, use, only) is not none { return none }
   Edit {
-    start: use.start,
-    end: use.start + use.spelling.size,
+    start: use.word.start,
+    end: use.word.start + use.word.spelling.size,
     replacement: course.files[id].names.definitions[only.id].spelling,
   }
 }
@@ -265,7 +264,7 @@ spec fn is_safe(
 ) -> Bool {
   File { source, names, .. } = course.files.get(file) else return false
   any use in names.outline.occurrences {
-    appears_at(source, use.spelling.bytes, use.start)
+    appears_at(source, use.word.spelling.bytes, use.word.start)
       and is_undefined(names, use)
       and any id in 0..names.definitions.size {
         replaces(change, names, use, id)
@@ -375,7 +374,7 @@ fn variable_edits(
   // The offsets come from Python, so make sure that they point at the names.
   require if course.files[id].names.outline.is_utf8 {
     every each in undefined.suspects {
-      course.files[id].source[each.use.start..].starts_with(each.use.spelling)
+      course.files[id].source[each.use.word.start..].starts_with(each.use.word.spelling)
     }
   }
 

@@ -139,8 +139,8 @@ test "a lesson that runs isn't changed, however it makes its names" {
 test "a use of any kind can be a stray" {
   stray = each("screen", "screen += 1", "del screen", "def f(): global screen", "f'\{screen}'")
   expect held_back("score = 0\nscroe\n{stray}") is :may_be_supplied(first)
-    and first.spelling == "screen"
-    and first.line == 3
+    and first.word.spelling == "screen"
+    and first.word.line == 3
   expect held_back("CAT = 0\nᏟAT\n{stray}") is none
 }
 

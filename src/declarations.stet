@@ -11,7 +11,7 @@ spec fn Declarations.include(self, outline: Outline, occurrences: [Occurrence]) 
   every each in occurrences {
     every stored: Text {
       (if declares(outline, each, each.scope, stored) {
-        @last_offsets.get((each.scope, stored)) is some(offset) and each.start <= offset
+        @last_offsets.get((each.scope, stored)) is some(offset) and each.word.start <= offset
       }) and if is_nonlocal(outline, each, stored) { @nonlocals.has(stored) }
     }
   }
@@ -20,7 +20,7 @@ spec fn Declarations.include(self, outline: Outline, occurrences: [Occurrence]) 
 spec fn Declarations.are_in(self, outline: Outline) -> Bool {
   every (scope, stored), offset in @last_offsets {
     any each in outline.occurrences {
-      declares(outline, each, scope, stored) and each.start == offset
+      declares(outline, each, scope, stored) and each.word.start == offset
     }
   }
 }
@@ -38,9 +38,9 @@ pub fn Declarations.new(outline: Outline) -> Declarations {
 
     if each.role != :declaration { continue }
     scope = outline.scopes[each.scope]
-    stored = stored_name(scope, each.name)
-    edit offset = found.last_offsets.get_or_insert((each.scope, stored), each.start)
-    offset = max(offset, each.start)
+    stored = stored_name(scope, each.word.name)
+    edit offset = found.last_offsets.get_or_insert((each.scope, stored), each.word.start)
+    offset = max(offset, each.word.start)
     if each.scope != 0 and not scope.globals.has(stored) { found.nonlocals.add(stored) }
   }
 

@@ -43,10 +43,10 @@ spec fn has_origin(outline: Outline, definition: Definition) -> Bool {
 
   any each in outline.occurrences {
     assigns(outline, each, site.home, definition.stored)
-      and each.spelling == definition.spelling
-      and each.name == definition.name
-      and each.start == site.start
-      and each.line == site.line
+      and each.word.spelling == definition.spelling
+      and each.word.name == definition.name
+      and each.word.start == site.start
+      and each.word.line == site.line
   }
 }
 
@@ -89,13 +89,13 @@ spec fn is_index(
 spec fn lists_lookups(occurrences: [Occurrence], lookups: Map<Text, Set<Size>>) -> Bool {
   (every each in occurrences {
     if each.role == :lookup {
-      lookups.get(each.name) is some(scopes) and scopes.has(each.scope)
+      lookups.get(each.word.name) is some(scopes) and scopes.has(each.scope)
     }
   })
     and every name, scopes in lookups {
       every scope in scopes {
         any each in occurrences {
-          each.role == :lookup and each.name == name and each.scope == scope
+          each.role == :lookup and each.word.name == name and each.scope == scope
         }
       }
     }
@@ -108,7 +108,7 @@ fn lookups_in(occurrences: [Occurrence]) -> Map<Text, Set<Size>> {
   for at, each in occurrences {
     invariant lists_lookups(occurrences[..at], lookups)
 
-    if each.role == :lookup { lookups.get_or_insert(each.name, Set()).add(each.scope) }
+    if each.role == :lookup { lookups.get_or_insert(each.word.name, Set()).add(each.scope) }
   }
 
   lookups
@@ -124,15 +124,20 @@ pub fn Names.new(take outline: Outline) -> Names {
     invariant lists_assignments(outline, outline.occurrences[..at], by_stored_name)
     invariant is_index(definitions, by_stored_name, builtins)
 
-    stored = stored_name(outline.scopes[each.scope], each.name)
+    stored = stored_name(outline.scopes[each.scope], each.word.name)
     :definition(home, ready) = each.role else continue
     if by_stored_name[home].get(stored) is some(id) {
       edit site = definitions[id].site else panic("only a builtin has no site")
       site.ready = min(site.ready, ready)
     } else {
       by_stored_name[home][stored] = definitions.size
-      site = Site { home, start: each.start, line: each.line, ready }
-      definitions.push(Definition { spelling: each.spelling, name: each.name, stored, site })
+      site = Site { home, start: each.word.start, line: each.word.line, ready }
+      definitions.push(Definition {
+        spelling: each.word.spelling,
+        name: each.word.name,
+        stored,
+        site,
+      })
     }
   }
 

@@ -4,7 +4,7 @@ import ./helpers { names_in }
 fn last_lookup(source: Str) -> Text {
   names = names_in(source)
   use = names.outline.occurrences.last_where(each => each.role == :lookup) else panic("no lookup")
-  id = names.resolve(use.scope, use.name) else return "undefined"
+  id = names.resolve(use.scope, use.word.name) else return "undefined"
   if names.definitions[id].site is some(site) { "line {site.line}" } else { "builtin" }
 }
 

@@ -18,10 +18,9 @@ from collections import Counter, defaultdict, deque, namedtuple
 from itertools import pairwise
 from keyword import iskeyword
 
-import stet
 from stet import (
     Assignment, Attribute, Call, Header, Import, InvalidPython, Links, Occurrence, Origin, Outline, Parameter, Reference, Role, Scope,
-    ScopeKind, Value,
+    ScopeKind, Value, Word,
 )
 
 # Besides the builtins of this process, a lesson has those from the site module and from Windows,
@@ -40,8 +39,6 @@ COMPREHENSIONS = {
 
 # In code that parses, anything that isn't ASCII is part of a name, a string or a comment.
 WORD = re.compile(rb"[A-Za-z_\x80-\xff][\w\x80-\xff]*")
-
-Word = namedtuple("Word", "start spelling is_in_string")
 
 # What a node inherits from those around it. `ready` is where an assignment to it takes effect, and
 # `delay` is how far it would move if the text were written in the order that it runs.
@@ -79,7 +76,7 @@ def read(source, packages, walk_class):
         raise InvalidPython(None, "it's nested too deeply for Python")
 
     walk = walk_class(words, tree, table, unbound, packages)
-    occurrences = sorted(walk.occurrences, key=lambda each: each.start)
+    occurrences = sorted(walk.occurrences, key=lambda each: each.word.start)
     has_other_encoding = codecs.lookup(encoding).name not in ("utf-8", "utf-8-sig")
     return Outline(
         text, text.encode() == source, has_other_encoding, walk.scopes, occurrences, BUILTINS, walk.has_star_import,
@@ -138,26 +135,25 @@ def symbol_table(tree, words):
 
         # The new statement has as many lines and bytes as the old one, so that nothing else moves.
         start, end = words.start(node), words.end(node)
-        kept = [words.after(start, skip=index).spelling for index, name in enumerate(node.names) if name not in unbound[node]]
+        kept = [words.after(start, name, skip=index).spelling for index, name in enumerate(node.names) if name not in unbound[node]]
         statement = (f"nonlocal {','.join(kept)}" if kept else "pass") + "\\\n" * (node.end_lineno - node.lineno)
         code[start:end] = statement.encode().ljust(end - start)
 
 
 class Words:
-    """A file's identifiers in their original spellings, found by byte offset."""
+    """A file's identifiers in their original spellings, found by byte offset and the name that the parser gave."""
 
     def __init__(self, code, first_offset):
         self.bytes = b" " * first_offset + code.encode()
         self.line_starts = [first_offset, *(match.end() for match in re.finditer(b"\n", self.bytes))]
-        self.words, self.f_strings = [], {}
+        self.starts, self.sizes, self.f_strings = [], [], {}
         # tokenize breaks a name at a combining mark, such as a Cherokee tone mark, and can take the rest for a number.
         # The compiler doesn't. So tokenize sees `_` for each byte that isn't ASCII, which also makes its columns count bytes.
         plain = re.sub(rb"[\x80-\xff]", b"_", code.encode()).decode()
         for token in tokenize.generate_tokens(io.StringIO(plain).readline):
             if token.type == tokenize.NAME and not iskeyword(token.string):
-                start = self.line_starts[token.start[0] - 1] + token.start[1]
-                self.words.append(Word(start, self.bytes[start:start + len(token.string)].decode(), False))
-        self.starts = [word.start for word in self.words]
+                self.starts.append(self.line_starts[token.start[0] - 1] + token.start[1])
+                self.sizes.append(len(token.string))
 
     def start(self, node):
         return self.line_starts[node.lineno - 1] + node.col_offset
@@ -165,14 +161,17 @@ class Words:
     def end(self, node):
         return self.line_starts[node.end_lineno - 1] + node.end_col_offset
 
-    def line(self, offset):
-        return bisect_right(self.line_starts, offset)
+    def word(self, start, size, name, is_in_string=False):
+        spelling, line = self.bytes[start:start + size].decode(), bisect_right(self.line_starts, start)
+        assert normal_form(spelling) == name, f"expected {name} on line {line}"
+        return Word(spelling, name, start, line, is_in_string)
 
-    def after(self, offset, skip=0):
-        return self.words[bisect_left(self.starts, offset) + skip]
+    def after(self, offset, name, skip=0):
+        at = bisect_left(self.starts, offset) + skip
+        return self.word(self.starts[at], self.sizes[at], name)
 
-    def before(self, offset):
-        return self.words[bisect_left(self.starts, offset) - 1]
+    def before(self, offset, name):
+        return self.after(offset, name, skip=-1)
 
     def in_f_string(self, f_string, line, column, name):
         """Finds a name that tokenize doesn't see. The parser can misplace it, and then the nearest match is used."""
@@ -180,9 +179,9 @@ class Words:
         if f_string not in self.f_strings:
             by_name = self.f_strings[f_string] = defaultdict(list)
             for match in WORD.finditer(self.bytes, self.start(f_string), self.end(f_string)):
-                spelling = match[0].decode()
-                by_name[normal_form(spelling)].append(Word(match.start(), spelling, True))
-        return min(self.f_strings[f_string][name], key=lambda word: abs(word.start - hint))
+                by_name[normal_form(match[0].decode())].append((match.start(), len(match[0])))
+        start, size = min(self.f_strings[f_string][name], key=lambda place: abs(place[0] - hint))
+        return self.word(start, size, name, is_in_string=True)
 
 
 class Walk:
@@ -217,7 +216,7 @@ class Walk:
         for node, context in self.relative_imports:
             if (name := node.module.split(".")[0]) not in self.top_level:
                 ready = 0 if self.is_in_function(context.scope, 0) else self.words.end(node)
-                self.add(self.word_of(node, name, context), name, Role.definition(0, ready), Context(0), Origin.plain_import(sibling_in(node)))
+                self.add(self.word_of(node, name, context), Role.definition(0, ready), Context(0), Origin.plain_import(sibling_in(node)))
                 self.submodules.discard(name)
         self.submodules -= self.top_level
 
@@ -252,20 +251,18 @@ class Walk:
                 scope = self.scopes[scope].parent
         return scope
 
-    def add(self, word, name, role, context, origin=Origin.written):
-        assert normal_form(word.spelling) == name, f"expected {name} on line {self.words.line(word.start)}"
-        if name not in CLASS_VARIABLES:
-            line, runs_at = self.words.line(word.start), word.start + context.delay
-            self.occurrences.append(Occurrence(word.spelling, name, role, origin, context.scope, word.start, runs_at, line, word.is_in_string))
+    def add(self, word, role, context, origin=Origin.written):
+        if word.name not in CLASS_VARIABLES:
+            self.occurrences.append(Occurrence(word, role, origin, context.scope, word.start + context.delay))
 
-    def define(self, word, name, context, ready, origin=Origin.written):
-        if name not in CLASS_VARIABLES:
-            home = self.home(name, context.scope)
+    def define(self, word, context, ready, origin=Origin.written):
+        if word.name not in CLASS_VARIABLES:
+            home = self.home(word.name, context.scope)
             if home == 0:
-                self.top_level.add(stored_name(name, self.scopes[context.scope].private_prefix))
+                self.top_level.add(stored_name(word.name, self.scopes[context.scope].private_prefix))
             # A function that sets an outer variable may be called from anywhere.
             role = Role.definition(home, 0 if self.is_in_function(context.scope, home) else ready + context.delay)
-            self.add(word, name, Role.update if (home, name) in self.unbound_variables else role, context, origin)
+            self.add(word, Role.update if (home, word.name) in self.unbound_variables else role, context, origin)
 
     def is_in_function(self, scope, home):
         """Is `scope` a function that's inside `home`, or part of one?"""
@@ -283,7 +280,7 @@ class Walk:
     def word_of(self, node, name, context):
         if context.f_string:
             return self.words.in_f_string(context.f_string, node.lineno, node.col_offset, name)
-        return self.words.after(self.words.start(node))
+        return self.words.after(self.words.start(node), name)
 
     def visit_children(self, node, context):
         return ((child, context) for child in ast.iter_child_nodes(node))
@@ -291,9 +288,9 @@ class Walk:
     def visit_Name(self, node, context):
         word = self.word_of(node, node.id, context)
         if isinstance(node.ctx, ast.Store):
-            self.define(word, node.id, context, context.ready)
+            self.define(word, context, context.ready)
         else:
-            self.add(word, node.id, Role.lookup if isinstance(node.ctx, ast.Load) else Role.update, context)
+            self.add(word, Role.lookup if isinstance(node.ctx, ast.Load) else Role.update, context)
 
     def visit_JoinedStr(self, node, context):
         return self.visit_children(node, context._replace(f_string=context.f_string or node))
@@ -318,7 +315,7 @@ class Walk:
 
     def visit_AugAssign(self, node, context):
         if isinstance(node.target, ast.Name):
-            self.add(self.word_of(node.target, node.target.id, context), node.target.id, Role.update, context)
+            self.add(self.word_of(node.target, node.target.id, context), Role.update, context)
         else:
             yield node.target, context
         yield node.value, context
@@ -333,7 +330,7 @@ class Walk:
 
     def visit_Global(self, node, context):
         for index, name in enumerate(node.names):
-            self.add(self.words.after(self.words.start(node), skip=index), name, Role.declaration, context)
+            self.add(self.words.after(self.words.start(node), name, skip=index), Role.declaration, context)
             if name in self.unbound.get(node, ()):
                 self.unbound_variables.add((context.scope, name))
 
@@ -365,32 +362,32 @@ class Walk:
         if node.name == "*":
             self.has_star_import = True
         elif node.asname:
-            self.define(self.words.before(end), node.asname, context, end, Origin.import_with_as)
+            self.define(self.words.before(end, node.asname), context, end, Origin.import_with_as)
         else:
-            self.define(self.words.after(self.words.start(node)), node.name.split(".")[0], context, end, Origin.plain_import(module))
+            self.define(self.words.after(self.words.start(node), node.name.split(".")[0]), context, end, Origin.plain_import(module))
 
     def visit_ExceptHandler(self, node, context):
         if node.name:
             end = self.words.end(node.type)
-            self.define(self.words.after(end), node.name, context, end)
+            self.define(self.words.after(end, node.name), context, end)
         return self.visit_children(node, context)
 
     def visit_MatchAs(self, node, context):
         if name := node.rest if isinstance(node, ast.MatchMapping) else node.name:
             end = self.words.end(node)
-            self.define(self.words.before(end), name, context, end)
+            self.define(self.words.before(end, name), context, end)
         return self.visit_children(node, context)
 
     visit_MatchStar = visit_MatchMapping = visit_MatchAs
 
     def visit_ClassDef(self, node, context):
-        self.define(self.word_of(node, node.name, context), node.name, context, self.words.end(node))
+        self.define(self.word_of(node, node.name, context), context, self.words.end(node))
         yield from ((child, context) for child in node.bases + node.keywords + node.decorator_list)
         inside = self.enter(node, node.name, ScopeKind.class_body, context)
         yield from ((child, inside) for child in node.body)
 
     def visit_FunctionDef(self, node, context):
-        self.define(self.word_of(node, node.name, context), node.name, context, self.words.end(node))
+        self.define(self.word_of(node, node.name, context), context, self.words.end(node))
         yield from ((child, context) for child in node.args.defaults + node.args.kw_defaults)
         for annotation in [*(parameter.annotation for parameter in parameters(node)), node.returns]:
             yield annotation, context._replace(is_unevaluated=self.has_lazy_annotations)
@@ -409,7 +406,7 @@ class Walk:
     def enter_function(self, node, name, context):
         inside = self.enter(node, name, ScopeKind.function, context)
         for parameter in parameters(node):
-            self.define(self.word_of(parameter, parameter.arg, inside), parameter.arg, inside, self.words.start(context.f_string or node))
+            self.define(self.word_of(parameter, parameter.arg, inside), inside, self.words.start(context.f_string or node))
         return inside
 
     def visit_ListComp(self, node, context):
@@ -448,13 +445,9 @@ class LinkWalk(Walk):
     def reference(self, name, node, context):
         return Reference(name, context.scope, self.words.start(context.f_string or node) + context.delay)
 
-    def member_word(self, word, name):
-        assert normal_form(word.spelling) == name, f"expected {name} on line {self.words.line(word.start)}"
-        return stet.Word(word.spelling, name, word.start, self.words.line(word.start), word.is_in_string)
-
-    def define(self, word, name, context, ready, origin=Origin.written):
-        self.times_set[self.variable(name, context)] += 1
-        super().define(word, name, context, ready, origin)
+    def define(self, word, context, ready, origin=Origin.written):
+        self.times_set[self.variable(word.name, context)] += 1
+        super().define(word, context, ready, origin)
 
     def enter(self, node, name, kind, context):
         inside = super().enter(node, name, kind, context)
@@ -506,10 +499,9 @@ class LinkWalk(Walk):
 
     def visit_Attribute(self, node, context):
         if context.f_string:
-            found = self.words.in_f_string(context.f_string, node.end_lineno, node.end_col_offset - len(node.attr.encode()), node.attr)
+            word = self.words.in_f_string(context.f_string, node.end_lineno, node.end_col_offset - len(node.attr.encode()), node.attr)
         else:
-            found = self.words.before(self.words.end(node))
-        word = self.member_word(found, node.attr)
+            word = self.words.before(self.words.end(node), node.attr)
         receiver = self.reference(node.value.id, node, context) if isinstance(node.value, ast.Name) else None
         if isinstance(node.ctx, ast.Store) and node not in self.updated:
             self.assignments.append(Assignment(receiver, word, self.stored(node.attr, context)))
@@ -521,7 +513,7 @@ class LinkWalk(Walk):
         callee, attribute = node.func, None
         if isinstance(callee, ast.Attribute):
             callee, attribute = callee.value, self.stored(callee.attr, context)
-        keywords = [self.member_word(self.word_of(each, each.arg, context), each.arg) for each in node.keywords if each.arg]
+        keywords = [self.word_of(each, each.arg, context) for each in node.keywords if each.arg]
         if keywords and isinstance(callee, ast.Name):
             count = sum(not isinstance(each, ast.Starred) for each in node.args)
             self.calls.append(Call(self.reference(callee.id, node, context), attribute, count, keywords))
@@ -538,7 +530,7 @@ class LinkWalk(Walk):
             if alias.name == "*":
                 self.star_imports.append(sibling_in(node))
             elif sibling_in(node):
-                name, word = alias.asname or alias.name, self.member_word(self.word_of(alias, alias.name, context), alias.name)
+                name, word = alias.asname or alias.name, self.word_of(alias, alias.name, context)
                 self.imports.append(Import(node.module, word, self.reference(name, alias, context), bool(alias.asname)))
                 self.values[self.variable(name, context)] = Value.imported(node.module, self.stored(alias.name, context))
         return super().visit_ImportFrom(node, context)

@@ -22,21 +22,23 @@ pub type Role =
 // sibling.
 pub type Origin = written | import_with_as | plain_import(module: Text?)
 
-// One appearance of a variable's name. Attributes and keyword arguments aren't variables.
-pub data Occurrence {
+// One appearance of a name in the text.
+pub data Word {
   spelling: Text,  // As the author typed it.
   name: Text,      // As Python reads it, in the normal form NFKC.
-  role: Role,
-  origin: Origin,
-  scope: Size,
-  start: Size,    // A byte offset in the outline's text.
-  runs_at: Size,  // Its offset if comprehensions and `a if b else c` were written as they run.
+  start: Size,     // A byte offset in the outline's text.
   line: Size,
   is_in_string: Bool,  // It's between an f-string's braces.
 }
 
-// One appearance of a name that may be a member: an attribute, a keyword or what's imported.
-pub data Word { spelling: Text, name: Text, start: Size, line: Size, is_in_string: Bool }
+// A word that names a variable. Attributes and keyword arguments aren't variables.
+pub data Occurrence {
+  word: Word,
+  role: Role,
+  origin: Origin,
+  scope: Size,
+  runs_at: Size,  // Its offset if comprehensions and `a if b else c` were written as they run.
+}
 
 // A variable's name, with the scope and the `runs_at` of its occurrence.
 pub data Reference { name: Text, scope: Size, runs_at: Size }

@@ -8,12 +8,12 @@ fn sketch(source: Str, packages: [Text] = []) -> Text {
   outline = Python.outline(source, packages) catch e { panic("{e}") }
   outline.occurrences
     .map(each => {
-      expect outline.text.bytes[each.start..].starts_with(each.spelling)
+      expect outline.text.bytes[each.word.start..].starts_with(each.word.spelling)
       match each.role {
-        :definition(home, _) => "{each.spelling}={home}"
-        :lookup => "{each.spelling}@{each.scope}"
-        :update => "{each.spelling}+{each.scope}"
-        :declaration => "{each.spelling}!{each.scope}"
+        :definition(home, _) => "{each.word.spelling}={home}"
+        :lookup => "{each.word.spelling}@{each.scope}"
+        :update => "{each.word.spelling}+{each.scope}"
+        :declaration => "{each.word.spelling}!{each.scope}"
       }
     })
     .join(" ")
@@ -71,7 +71,7 @@ test "a nonlocal that has no definition is a use, whatever its name and wherever
   middle = each("def g(__a):", "class D:", "if a:")
   declared = each(name, "{name}, __b__Ꭺ", "__b__Ꭺ, {name}")
   source = "{header}\n {middle}\n  def h():\n   nonlocal {declared}\n   {name} = 1"
-  roles = outline_of(source).occurrences.filter(it => it.spelling == name).map(it => it.role)
+  roles = outline_of(source).occurrences.filter(it => it.word.spelling == name).map(it => it.role)
   expect roles == [:declaration, :update]
 }
 
@@ -88,7 +88,7 @@ test "strings, comments, attributes and keyword arguments have no variables" {
 
 test "a name keeps its original spelling" {
   [wide] = outline_of("\u{ff41} = 1").occurrences else panic("there's one name")
-  expect wide.spelling == "\u{ff41}" and wide.name == "a"
+  expect wide.word.spelling == "\u{ff41}" and wide.word.name == "a"
   expect sketch("Ꭰ\u{301}Ꮉ1 = ℘·b") == "Ꭰ\u{301}Ꮉ1=0 ℘·b@0"
 }
 
@@ -96,18 +96,20 @@ test "offsets and lines hold for every kind of line ending" {
   ending = each("\n", "\r\n", "\r")
   source = each("", "\u{feff}") + ["a = '''Ꭰ", "Ꭰ''' + b", "\x0c", "c = \\", "  d"].join(ending)
   expect sketch(source) == "a=0 b@0 c=0 d@0"
-  expect outline_of(source).occurrences.map(each => each.line) == [1, 2, 4, 5]
+  expect outline_of(source).occurrences.map(each => each.word.line) == [1, 2, 4, 5]
 }
 
 test "a name in an f-string is marked" {
   source = "a = f'''b Ꭰ \{b}\n\{[c for c in d]!r:\{e}}''' f'\{g}'"
   expect sketch(source) == "a=0 b@0 c@1 c=1 d@0 e@0 g@0"
-  expect outline_of(source).occurrences.all(each => each.is_in_string == (each.name != "a"))
+  expect outline_of(source).occurrences
+    .all(each => each.word.is_in_string == (each.word.name != "a"))
 }
 
 test "a declared encoding is followed" {
   outline = outline_of(concat(["# coding: latin-1\ncaf", [0xe9], " = 1"]))
-  expect outline.text == "# coding: latin-1\ncafé = 1" and outline.occurrences[0].name == "café"
+  expect outline.text == "# coding: latin-1\ncafé = 1"
+    and outline.occurrences[0].word.name == "café"
 }
 
 test "a long expression is read, and one that Python can't read is refused" {

@@ -74,8 +74,8 @@ data Meaning { start: Size, scope: Size, id: DefinitionId }
 spec fn lists_meanings(names: Names, meanings: [Meaning]) -> Bool {
   every each in names.outline.occurrences {
     every id in 0..names.definitions.size {
-      if names.means(each.scope, each.name, id) {
-        meanings.has(Meaning { start: each.start, scope: each.scope, id })
+      if names.means(each.scope, each.word.name, id) {
+        meanings.has(Meaning { start: each.word.start, scope: each.scope, id })
       }
     }
   }
@@ -86,15 +86,15 @@ fn meanings_in(names: Names) -> List<Meaning> {
 
   var meanings = List<Meaning>()
   for each in names.outline.occurrences {
-    id = names.resolve(each.scope, each.name) else continue
-    meanings.push(Meaning { start: each.start, scope: each.scope, id })
+    id = names.resolve(each.scope, each.word.name) else continue
+    meanings.push(Meaning { start: each.word.start, scope: each.scope, id })
 
     // Until a class's body sets its own variable, it reads the global or the builtin.
     if each.role == :lookup
         and names.outline.scopes[each.scope].kind == :class_body
         and names.definitions[id].site?.home == each.scope
-        and names.resolve(0, each.name) is some(outer) {
-      meanings.push(Meaning { start: each.start, scope: 0, id: outer })
+        and names.resolve(0, each.word.name) is some(outer) {
+      meanings.push(Meaning { start: each.word.start, scope: 0, id: outer })
     }
   }
 
@@ -116,7 +116,7 @@ fn corrected_meanings(
     meant = Variable { file, id: only.id }
     if in_doubt.has(meant) or unchecked.has(meant) { return none }
     if corrections.obstacle(names, undefined.first_stray, use, only) is not none { return none }
-    Meaning { start: use.start, scope: use.scope, id: only.id }
+    Meaning { start: use.word.start, scope: use.scope, id: only.id }
   })
 }
 
@@ -186,10 +186,10 @@ fn is_repeat(course: Course, rename: Rename) -> Bool {
 // No name in the file is left without its variable: each that means it gets the same correction.
 spec fn strands_nothing(names: Names, wanted: [Rename], rename: Rename) -> Bool {
   every each in names.outline.occurrences {
-    if names.means(each.scope, each.name, rename.variable.id) {
+    if names.means(each.scope, each.word.name, rename.variable.id) {
       any other in wanted {
         other.variable.file == rename.variable.file
-          and other.start == each.start
+          and other.start == each.word.start
           and other.spelling == rename.spelling
           and other.is_by_hand == rename.is_by_hand
       }
@@ -201,7 +201,7 @@ spec fn strands_nothing(names: Names, wanted: [Rename], rename: Rename) -> Bool 
 spec fn takes_nothing(names: Names, rename: Rename) -> Bool {
   every each in names.outline.occurrences {
     every id in 0..names.definitions.size {
-      not (names.means(each.scope, each.name, id)
+      not (names.means(each.scope, each.word.name, id)
         and names.means(rename.scope, rename.name, id)
         and would_find(names.outline, each.scope, rename.home(names.outline), rename.name))
     }

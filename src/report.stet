@@ -153,14 +153,14 @@ fn advice(
 
 fn suspect_entry(names: Names, lookalikes: Table, suspect: Suspect, last_line: Str) -> Entry {
   use = suspect.use
-  var text = "{use.spelling} isn't defined here\n"
+  var text = "{use.word.spelling} isn't defined here\n"
   for each in suspect.candidates {
     meant = mention(names.definitions[each.id])
-    text += candidate_lines(lookalikes, use.spelling, use.name, meant, each.fit)
+    text += candidate_lines(lookalikes, use.word.spelling, use.word.name, meant, each.fit)
   }
 
   text += "  {last_line}\n"
-  Entry { start: use.start, line: use.line, text }
+  Entry { start: use.word.start, line: use.word.line, text }
 }
 
 fn member_advice(course: Course, findings: Findings, suspect: members.Suspect) -> Text {

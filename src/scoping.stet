@@ -16,7 +16,7 @@ pub fn stored_name(scope: Scope, name: Str) -> Text {
 }
 
 pub spec fn is_stored_as(outline: Outline, each: Occurrence, stored: Text) -> Bool {
-  outline.scopes.get(each.scope) is some(scope) and stores(scope, each.name, stored)
+  outline.scopes.get(each.scope) is some(scope) and stores(scope, each.word.name, stored)
 }
 
 // Does this occurrence define the variable `stored` of the scope `home`?
@@ -68,7 +68,7 @@ pub spec fn home_of(outline: Outline, from: Int, stored: Text) -> Int? {
 pub spec fn reads_builtin(outline: Outline, name: Text) -> Bool {
   any each in outline.occurrences {
     each.role == :lookup
-      and each.name == name
+      and each.word.name == name
       and outline.scopes.get(each.scope) is some(scope)
       and home_of(outline, each.scope, stored_name(scope, name)) is none
   }

@@ -26,7 +26,7 @@ fn written_names(outline: Outline) -> Set<Text> {
     }
 
     if each.origin == :written and each.role is :definition(0, _) {
-      written.add(stored_name(outline.scopes[each.scope], each.name))
+      written.add(stored_name(outline.scopes[each.scope], each.word.name))
     }
   }
 
@@ -37,17 +37,17 @@ fn written_names(outline: Outline) -> Set<Text> {
 spec fn is_unchecked(course: Course, file: FileId, each: Occurrence) -> Bool {
   each.role is :definition(_, _)
     and each.origin is :plain_import(module)
-    and is_mixed(each.name)
+    and is_mixed(each.word.name)
     and not (module is some(name)
       and course.sibling(file, name) is some(id)
       and course.files.get(id) is some(sibling)
-      and writes_out(sibling.names.outline, sibling.names.outline.occurrences, each.name))
+      and writes_out(sibling.names.outline, sibling.names.outline.occurrences, each.word.name))
 }
 
 pub spec fn has_unchecked_import(course: Course, variable: Variable) -> Bool {
   course.files.get(variable.file) is some(file) and any each in file.names.outline.occurrences {
     is_unchecked(course, variable.file, each)
-      and file.names.means(each.scope, each.name, variable.id)
+      and file.names.means(each.scope, each.word.name, variable.id)
   }
 }
 
@@ -67,18 +67,18 @@ fn variable_of(course: Course, written: [Set<Text>], file: FileId, each: Occurre
     (result == variable)
       == (variable.file == file
         and is_unchecked(course, file, each)
-        and course.files[file].names.means(each.scope, each.name, variable.id))
+        and course.files[file].names.means(each.scope, each.word.name, variable.id))
   }
 
   :plain_import(module) = each.origin else return none
-  if each.role is not :definition(_, _) or not is_mixed(each.name) { return none }
+  if each.role is not :definition(_, _) or not is_mixed(each.word.name) { return none }
   if module is some(name)
       and course.sibling(file, name) is some(sibling)
-      and written[sibling].has(each.name) {
+      and written[sibling].has(each.word.name) {
     return none
   }
 
-  Variable { file, id: try course.files[file].names.resolve(each.scope, each.name) }
+  Variable { file, id: try course.files[file].names.resolve(each.scope, each.word.name) }
 }
 
 fn variables_in(course: Course, written: [Set<Text>], file: FileId) -> List<Variable> {
@@ -93,7 +93,7 @@ fn variables_in(course: Course, written: [Set<Text>], file: FileId) -> List<Vari
     invariant every variable: Variable {
       variables.has(variable)
         == (variable.file == file and any done in names.outline.occurrences[..at] {
-          is_unchecked(course, file, done) and names.means(done.scope, done.name, variable.id)
+          is_unchecked(course, file, done) and names.means(done.scope, done.word.name, variable.id)
         })
     }
 

@@ -41,7 +41,7 @@ pub type Verdict = meant(Candidate) | several_fit | may_be_imported
 pub data Suspect { use: Occurrence, candidates: List<Candidate>, verdict: Verdict }
 
 pub spec fn is_undefined(names: Names, use: Occurrence) -> Bool {
-  every id in 0..names.definitions.size { not names.means(use.scope, use.name, id) }
+  every id in 0..names.definitions.size { not names.means(use.scope, use.word.name, id) }
 }
 
 type Standing = suspect(Suspect) | stray | ordinary
@@ -81,7 +81,7 @@ fn examine(names: Names, looks: [Look], use: Occurrence, typed: Look) -> Standin
     == (is_undefined(names, use)
       and every id in 0..looks.size { not is_candidate(names, looks, typed, use.scope, id) })
 
-  if names.resolve(use.scope, use.name) is not none { return :ordinary }
+  if names.resolve(use.scope, use.word.name) is not none { return :ordinary }
   candidates = candidates_for(names, looks, typed, use.scope)
   if candidates.is_empty() { return :stray }
 
@@ -98,7 +98,7 @@ fn examine(names: Names, looks: [Look], use: Occurrence, typed: Look) -> Standin
 
 pub spec fn looks_like(names: Names, lookalikes: Table, use: Occurrence, id: Int) -> Bool {
   names.definitions.get(id) is some(meant)
-    and lookalikes.shape(use.spelling) == lookalikes.shape(meant.spelling)
+    and lookalikes.shape(use.word.spelling) == lookalikes.shape(meant.spelling)
 }
 
 // Is this definition visible at the use, and does it look the same or differ by one slip?
@@ -106,7 +106,7 @@ pub spec fn fits_use(names: Names, lookalikes: Table, use: Occurrence, id: Int) 
   names.definitions.get(id) is some(meant)
     and names.sees(use.scope, id)
     and (looks_like(names, lookalikes, use, id)
-      or is_one_slip(Letters.of(use.name), Letters.of(meant.name)))
+      or is_one_slip(Letters.of(use.word.name), Letters.of(meant.name)))
 }
 
 pub spec fn is_only_fit(names: Names, lookalikes: Table, use: Occurrence, id: Int) -> Bool {
@@ -198,7 +198,7 @@ pub fn find(names: Names, lookalikes: Table) -> Undefined {
     }
 
     if use.role is :definition(_, _) { continue }
-    typed = Look.of(lookalikes, use.spelling, use.name)
+    typed = Look.of(lookalikes, use.word.spelling, use.word.name)
     prove every id in 0..looks.size {
       is_candidate(names, looks, typed, use.scope, id) == fits_use(names, lookalikes, use, id)
     }

@@ -5,8 +5,8 @@ fn suspects_in(source: Str) -> Text {
   names = names_in(source)
   find(names, Table.standard()).suspects
     .map(suspect => match suspect.verdict {
-      :meant(only) => "{suspect.use.spelling}>{names.definitions[only.id].spelling}"
-      :several_fit | :may_be_imported => "{suspect.use.spelling}?"
+      :meant(only) => "{suspect.use.word.spelling}>{names.definitions[only.id].spelling}"
+      :several_fit | :may_be_imported => "{suspect.use.word.spelling}?"
         + suspect.candidates.map(each => names.definitions[each.id].spelling).join(",")
     })
     .join(" ")
