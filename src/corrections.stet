@@ -87,7 +87,7 @@ pub spec fn is_harmless(names: Names, use: Occurrence, id: Int) -> Bool {
   not use.word.is_in_string
     and outline.is_utf8
     and not name_makers.any(maker => reads_builtin(outline, maker))
-    and not outline.submodules.has(use.word.name)
+    and not outline.possible_modules.has(use.word.name)
     and every_declaration_is_earlier
     and (use.role == :lookup or (use.role == :update and makes_no_variable and strands_no_nonlocal))
 }
@@ -146,7 +146,7 @@ pub fn obstacle(
   if is_slip and first_stray is some(stray) { return :may_be_supplied(stray) }
 
   // Any file that imports `unit.card` gives unit/__init__.py a `card`.
-  if (is_slip and names.outline.is_package) or names.outline.submodules.has(use.word.name) {
+  if (is_slip and names.outline.is_package) or names.outline.possible_modules.has(use.word.name) {
     return :in_package
   }
 

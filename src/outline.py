@@ -75,12 +75,16 @@ def read(source, packages, walk_class):
     except (RecursionError, MemoryError):
         raise InvalidPython(None, "it's nested too deeply for Python")
 
-    walk = walk_class(words, tree, table, unbound, packages)
+    walk = walk_class(words, tree, table, unbound)
+    possible_modules = set()
+    if packages:
+        define_own_modules(walk)
+        possible_modules = modules_that_may_load(walk, packages) - walk.top_level_names()
     occurrences = sorted(walk.occurrences, key=lambda each: each.word.start)
     has_other_encoding = codecs.lookup(encoding).name not in ("utf-8", "utf-8-sig")
     return Outline(
         text, text.encode() == source, has_other_encoding, walk.scopes, occurrences, BUILTINS, walk.has_star_import,
-        bool(packages), walk.submodules, walk.links(),
+        bool(packages), possible_modules, walk.links(),
     )
 
 
@@ -185,18 +189,18 @@ class Words:
 
 
 class Walk:
-    """Collects a file's scopes and occurrences.
+    """Collects a file's scopes, occurrences and import statements.
 
     Each visit_ method yields the children to visit, with their contexts, so that a long expression
     can't overflow the stack. It yields them in symtable's order, which is the only way to tell
     apart two scopes on one line.
     """
 
-    def __init__(self, words, tree, table, unbound, packages):
+    def __init__(self, words, tree, table, unbound):
         self.words, self.scopes, self.occurrences, self.has_star_import = words, [], [], False
         self.tables, self.unvisited = [], []
         self.unbound, self.unbound_variables = unbound, set()
-        self.packages, self.submodules, self.relative_imports, self.top_level = packages, set(), [], set()
+        self.import_statements = []
         self.has_lazy_annotations = any(
             isinstance(node, ast.ImportFrom) and node.module == "__future__" and alias.name == "annotations"
             for node in tree.body for alias in getattr(node, "names", [])
@@ -209,16 +213,12 @@ class Walk:
                 case (ast.AST() as node, context):
                     visit = getattr(self, f"visit_{type(node).__name__}", self.visit_children)
                     stack.append(iter(visit(node, context) or ()))
-        self.define_submodules()
 
-    def define_submodules(self):
-        """In a package, an import from `.card` defines `card` at the top level, unless the file does."""
-        for node, context in self.relative_imports:
-            if (name := node.module.split(".")[0]) not in self.top_level:
-                ready = 0 if self.is_in_function(context.scope, 0) else self.words.end(node)
-                self.add(self.word_of(node, name, context), Role.definition(0, ready), Context(0), Origin.plain_import(sibling_in(node)))
-                self.submodules.discard(name)
-        self.submodules -= self.top_level
+    def top_level_names(self):
+        return {
+            stored_name(each.word.name, self.scopes[each.scope].private_prefix)
+            for each in self.occurrences if isinstance(each.role, Role.definition) and each.role.home == 0
+        }
 
     def links(self):
         return Links([], [], [], [], set(), [], {}, {})
@@ -258,8 +258,6 @@ class Walk:
     def define(self, word, context, ready, origin=Origin.written):
         if word.name not in CLASS_VARIABLES:
             home = self.home(word.name, context.scope)
-            if home == 0:
-                self.top_level.add(stored_name(word.name, self.scopes[context.scope].private_prefix))
             # A function that sets an outer variable may be called from anywhere.
             role = Role.definition(home, 0 if self.is_in_function(context.scope, home) else ready + context.delay)
             self.add(word, Role.update if (home, word.name) in self.unbound_variables else role, context, origin)
@@ -336,24 +334,13 @@ class Walk:
 
     visit_Nonlocal = visit_Global
 
-    def note_submodules(self, path):
-        """Loading `unit.card` sets `card` in the package `unit`, whatever the import itself defines."""
-        self.submodules.update(inner for outer, inner in pairwise(path) if outer in self.packages)
-
     def visit_Import(self, node, context):
+        self.import_statements.append((node, context))
         for alias in node.names:
-            self.note_submodules(alias.name.split("."))
             self.define_alias(alias, None if "." in alias.name else alias.name, context)
 
     def visit_ImportFrom(self, node, context):
-        if self.packages and node.level == 1:
-            if node.module:
-                self.relative_imports.append((node, context))
-            else:
-                self.submodules.update(alias.name for alias in node.names)
-        elif node.module:
-            for alias in node.names:
-                self.note_submodules([*node.module.split("."), alias.name])
+        self.import_statements.append((node, context))
         for alias in node.names:
             self.define_alias(alias, sibling_in(node), context)
 
@@ -534,6 +521,33 @@ class LinkWalk(Walk):
                 self.imports.append(Import(node.module, word, self.reference(name, alias, context), bool(alias.asname)))
                 self.values[self.variable(name, context)] = Value.imported(node.module, self.stored(alias.name, context))
         return super().visit_ImportFrom(node, context)
+
+
+def define_own_modules(walk):
+    """In a package, an import from `.card` defines `card` at the top level, unless the file does."""
+    defined = walk.top_level_names()
+    for node, context in walk.import_statements:
+        match node:
+            case ast.ImportFrom(level=1, module=str(module)) if (name := module.split(".")[0]) not in defined:
+                ready = 0 if walk.is_in_function(context.scope, 0) else walk.words.end(node)
+                walk.add(walk.word_of(node, name, context), Role.definition(0, ready), Context(0), Origin.plain_import(sibling_in(node)))
+
+
+def modules_that_may_load(walk, packages):
+    """Loading `unit.card` sets `card` in the package `unit`, whatever the import itself defines."""
+    def in_package(path):
+        return {inner for outer, inner in pairwise(path.split(".")) if outer in packages}
+
+    names = set()
+    for node, _ in walk.import_statements:
+        for alias in node.names:
+            if isinstance(node, ast.Import):
+                names |= in_package(alias.name)
+            elif node.level == 1:
+                names.add((node.module or alias.name).split(".")[0])
+            elif node.module:
+                names |= in_package(f"{node.module}.{alias.name}")
+    return names
 
 
 def sibling_in(statement):

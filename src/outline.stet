@@ -102,8 +102,8 @@ pub data Outline {
   builtins: List<Text>,
   has_star_import: Bool,
   is_package: Bool,
-  submodules: Set<Text>,  // Names with no definition that the package's own imports may still set.
-  links: Links,           // These are empty unless they're asked for.
+  possible_modules: Set<Text>,  // Undefined names that the package's own imports may still set.
+  links: Links,                 // These are empty unless they're asked for.
 } where every each in occurrences { each.is_within(scopes.size) }
 
 fn Occurrence.is_within(self, scope_count: Size) -> Bool {

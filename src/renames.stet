@@ -238,7 +238,7 @@ fn suits_file(course: Course, meanings: [Meaning], in_file: [Rename], rename: Re
   has_one_sibling = merged.all(each => each.sibling == rename.sibling)
   not is_mentioned(meanings, in_file, rename)
     and not is_exported(names, rename.variable.id)
-    and not names.outline.submodules.has(rename.name)
+    and not names.outline.possible_modules.has(rename.name)
     and (has_one_sibling or merged.all(each => each.variable == rename.variable))
     and (not captures(names, meanings, rename) or (has_one_sibling and is_repeat(course, rename)))
 }
