@@ -49,13 +49,16 @@ fn File.attributes(self) -> List<Text> {
   @links().assignments.map(each => each.stored) + in_classes.map(each => each.stored)
 }
 
-pub fn Course.new(take files: List<File>) -> Course {
+// In a course without siblings, no import leads anywhere, not even to its own file.
+pub fn Course.new(take files: List<File>, has_siblings: Bool = true) -> Course {
   claim identical(result.files, old files)
 
   var by_place = Map<Text, FileId>(), attributes = Set<Text>()
   for id, file in files {
-    for place in file.places { by_place[place] = id }
     attributes.extend(file.attributes())
+    if has_siblings {
+      for place in file.places { by_place[place] = id }
+    }
   }
 
   Course { files, by_place, attributes }

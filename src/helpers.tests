@@ -21,5 +21,6 @@ pub fn course_of(quiz: [u8], words: [u8] = "", kit: [u8] = "") -> Course {
 
 // One file, as the command holds it without --members.
 pub fn lone_course(source: [u8]) -> Course {
-  Course([File { name: "a.py", source, names: names_in(source), places: [] }])
+  file = File { name: "a.py", source, names: names_in(source), places: ["a.py"] }
+  Course([file], has_siblings: false)
 }

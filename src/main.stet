@@ -100,9 +100,7 @@ fn load(lesson: Lesson, wants_members: Bool) -> File {
   source = io.read(lesson.path) catch e { fail Trouble { message: "{e.unquoted()}" } }
   places = lesson.places() catch e { fail Trouble { message: "{e.unquoted()}" } }
   names = Names(parse(lesson.name, source, lessons.packages_at(places), wants_members))
-
-  // Without --members, a file is nobody's sibling.
-  File { name: lesson.name, source, names, places: if wants_members { places } else { [] } }
+  File { name: lesson.name, source, names, places }
 }
 
 // What to print about one file.
@@ -210,7 +208,7 @@ fn print_course(group: [Lesson], lookalikes: Table, options: Options) -> Outcome
     })
   }
 
-  course = Course(files)
+  course = Course(files, has_siblings: options.members)
   findings = members.find(course, lookalikes)
   for id in 0..course.files.size {
     outcome = worse(outcome, print_file(course, id, lookalikes, findings, options.patch))
