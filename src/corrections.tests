@@ -1,4 +1,5 @@
 import ./helpers { course_of, lone_course }
+import ./obstacles { Obstacle }
 
 fn fixed_first(course: Course) -> List<u8> {
   standard = Table.standard()
@@ -24,7 +25,7 @@ fn held_back(source: [u8]) -> Obstacle? {
   undefined = uses.find(names, standard)
   [only] = undefined.suspects else panic("there's one suspect")
   :meant(meant) = only.verdict else panic("one definition fits")
-  found = obstacle(names, undefined.first_stray, only.use, meant)
+  found = obstacles.obstacle(names, undefined.first_stray, only.use, meant)
   expect (fixed_first(course) == source) == (found is not none)
   found
 }

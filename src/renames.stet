@@ -1,11 +1,11 @@
 // Correcting an import that has no `as` renames its variable. This finds the variables that can be
 // renamed without changing what any other name means.
 import ./borrowers { Borrowers }
-import ./corrections
 import ./courses { Course, FileId, Variable }
 import ./lookalikes { Table }
 import ./members { Suspect }
 import ./names { DefinitionId, Names }
+import ./obstacles
 import ./outline { Outline }
 import ./owners { Owner }
 import ./scoping { is_inside, search_end }
@@ -115,7 +115,7 @@ fn corrected_meanings(
     :meant(only) = suspect.verdict else return none
     meant = Variable { file, id: only.id }
     if in_doubt.has(meant) or unchecked.has(meant) { return none }
-    if corrections.obstacle(names, undefined.first_stray, use, only) is not none { return none }
+    if obstacles.obstacle(names, undefined.first_stray, use, only) is not none { return none }
     Meaning { start: use.word.start, scope: use.scope, id: only.id }
   })
 }

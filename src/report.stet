@@ -1,7 +1,6 @@
 // Words a file's findings for its author.
 import printf
 import ./confusables { Pair }
-import ./corrections { Obstacle }
 import ./courses { Course, FileId }
 import ./fitting { Fit, Slip, SlipKind }
 import ./lookalikes { Table, code_of }
@@ -9,6 +8,7 @@ import ./marks
 import ./member_pairs
 import ./members { Findings }
 import ./names { Definition, Names }
+import ./obstacles { Obstacle, member_obstacle, variable_obstacle }
 import ./outline { Occurrence, Python }
 import ./owners { Owner }
 import ./uses { Suspect, Undefined }
@@ -144,7 +144,7 @@ fn advice(
   match suspect.verdict {
     :meant(only) => offer(
       course.files[id].names.definitions[only.id].spelling,
-      corrections.variable_obstacle(course, id, findings, first_stray, suspect.use, only),
+      variable_obstacle(course, id, findings, first_stray, suspect.use, only),
     )
     :several_fit => "no correction: {suspect.candidates.size} definitions fit"
     :may_be_imported => "no correction: an `import *` may define this name, or another like it"
@@ -167,7 +167,7 @@ fn member_advice(course: Course, findings: Findings, suspect: members.Suspect) -
   match suspect.verdict {
     :meant(only) => {
       spelling = findings.member(suspect, only).spelling
-      offer(spelling, corrections.member_obstacle(course, findings, suspect, only))
+      offer(spelling, member_obstacle(course, findings, suspect, only))
     }
     :several_fit => "no correction: {suspect.candidates.size} definitions fit"
     :may_have_others =>
