@@ -2,9 +2,9 @@
 import ./courses { Course, File, FileId }
 import ./edits { Edit, is_applied }
 import ./lookalikes { Table }
-import ./members { Findings }
+import ./members
 import ./names { Names }
-import ./obstacles { is_harmless, member_obstacle, variable_obstacle }
+import ./obstacles { Survey, is_harmless, member_obstacle, variable_obstacle }
 import ./outline { Occurrence }
 import ./uses {
   Suspect, Undefined, is_first_stray, is_justified, is_only_fit, is_stray, is_undefined, looks_like,
@@ -21,13 +21,13 @@ spec fn replaces(change: Edit, names: Names, use: Occurrence, id: Int) -> Bool {
 fn edit_for(
   course: Course,
   id: FileId,
-  findings: Findings,
+  survey: Survey,
   first_stray: Occurrence?,
   suspect: Suspect,
 ) -> Edit? {
   require id < course.files.size
   claim if suspect.verdict is :meant(only)
-      and variable_obstacle(course, id, findings, first_stray, suspect.use, only) is none {
+      and variable_obstacle(course, id, survey.distrusted, first_stray, suspect.use, only) is none {
     result is some(change) and replaces(change, course.files[id].names, suspect.use, only.id)
   } else {
     result is none
@@ -35,7 +35,9 @@ fn edit_for(
 
   use = suspect.use
   :meant(only) = suspect.verdict else return none
-  if variable_obstacle(course, id, findings, first_stray, use, only) is not none { return none }
+  if variable_obstacle(course, id, survey.distrusted, first_stray, use, only) is not none {
+    return none
+  }
 
   Edit {
     start: use.word.start,
@@ -60,7 +62,7 @@ spec fn is_safe(
   course: Course,
   file: FileId,
   lookalikes: Table,
-  findings: Findings,
+  survey: Survey,
 ) -> Bool {
   File { source, names, .. } = course.files.get(file) else return false
   any use in names.outline.occurrences {
@@ -71,36 +73,36 @@ spec fn is_safe(
           and is_only_fit(names, lookalikes, use, id)
           and is_harmless(names, use, id)
           and not is_guess(names, lookalikes, use, id)
-          and not findings.doubts(file, id)
-          and not findings.is_unchecked(file, id)
+          and not survey.distrusted.doubts(file, id)
+          and not survey.distrusted.is_unchecked(file, id)
       }
   }
 }
 
 // Does this edit cover exactly the suspect's word, and put that member's own spelling there?
-spec fn replaces_word(change: Edit, findings: Findings, suspect: members.Suspect, id: Int) -> Bool {
+spec fn replaces_word(change: Edit, survey: Survey, suspect: members.Suspect, id: Int) -> Bool {
   change.start == suspect.use.word.start
     and change.end - change.start == suspect.use.word.spelling.size
-    and findings.owners.get(suspect.owner) is some(owner)
+    and survey.members.owners.get(suspect.owner) is some(owner)
     and owner.members.get(id) is some(meant)
     and change.replacement == meant.spelling
 }
 
-fn member_edit(course: Course, findings: Findings, suspect: members.Suspect) -> Edit? {
+fn member_edit(course: Course, survey: Survey, suspect: members.Suspect) -> Edit? {
   claim if suspect.verdict is :meant(only)
-      and member_obstacle(course, findings, suspect, only) is none {
-    result is some(change) and replaces_word(change, findings, suspect, only.id)
+      and member_obstacle(course, survey, suspect, only) is none {
+    result is some(change) and replaces_word(change, survey, suspect, only.id)
   } else {
     result is none
   }
 
   word = suspect.use.word
   :meant(only) = suspect.verdict else return none
-  if member_obstacle(course, findings, suspect, only) is not none { return none }
+  if member_obstacle(course, survey, suspect, only) is not none { return none }
   Edit {
     start: word.start,
     end: word.start + word.spelling.size,
-    replacement: findings.member(suspect, only).spelling,
+    replacement: survey.members.member(suspect, only).spelling,
   }
 }
 
@@ -112,25 +114,25 @@ spec fn is_safe_for_member(
   course: Course,
   id: FileId,
   lookalikes: Table,
-  findings: Findings,
+  survey: Survey,
 ) -> Bool {
   file = course.files.get(id) else return false
-  any suspect in findings.suspects {
+  any suspect in survey.members.suspects {
     use = suspect.use
-    findings.owners.get(suspect.owner) is some(owner)
+    survey.members.owners.get(suspect.owner) is some(owner)
       and owner.uses.has(use)
       and use.file == id
       and appears_at(file.source, use.word.spelling.bytes, use.word.start)
       and members.is_unknown(owner, use)
       and suspect.verdict is :meant(only)
-      and replaces_word(change, findings, suspect, only.id)
+      and replaces_word(change, survey, suspect, only.id)
       and members.is_meant(course, lookalikes, owner, use, only.id)
       and members.looks_like(lookalikes, owner, use, only.id)
-      and not findings.doubts(owner.target.file, owner.members[only.id].variable)
-      and not findings.is_unchecked(owner.target.file, owner.members[only.id].variable)
+      and not survey.distrusted.doubts(owner.target.file, owner.members[only.id].variable)
+      and not survey.distrusted.is_unchecked(owner.target.file, owner.members[only.id].variable)
       and not use.word.is_in_string
       and (if use.form is :plain_import(imported) {
-        findings.can_rename(course.variable(id, imported.scope, imported.name))
+        survey.can_rename(course.variable(id, imported.scope, imported.name))
       })
       and file.names.outline.is_utf8
       and (change.replacement.is_ascii() or not file.names.outline.has_other_encoding)
@@ -142,11 +144,11 @@ spec fn are_safe(
   course: Course,
   id: FileId,
   lookalikes: Table,
-  findings: Findings,
+  survey: Survey,
 ) -> Bool {
   every change in changes {
-    is_safe(change, course, id, lookalikes, findings)
-      or is_safe_for_member(change, course, id, lookalikes, findings)
+    is_safe(change, course, id, lookalikes, survey)
+      or is_safe_for_member(change, course, id, lookalikes, survey)
   }
 }
 
@@ -154,11 +156,11 @@ pub spec fn is_safely_corrected(
   course: Course,
   id: FileId,
   lookalikes: Table,
-  findings: Findings,
+  survey: Survey,
   output: [u8],
 ) -> Bool {
   course.files.get(id) is some(file) and any changes: List<Edit> {
-    is_applied(file.source, changes, output) and are_safe(changes, course, id, lookalikes, findings)
+    is_applied(file.source, changes, output) and are_safe(changes, course, id, lookalikes, survey)
   }
 }
 
@@ -167,7 +169,7 @@ fn variable_edits(
   id: FileId,
   lookalikes: ProofOnly<Table>,
   undefined: Undefined,
-  findings: Findings,
+  survey: Survey,
 ) -> List<Edit> {
   require id < course.files.size
 
@@ -181,20 +183,21 @@ fn variable_edits(
   spec names = course.files[id].names
   proved require every suspect in undefined.suspects { is_justified(names, lookalikes, suspect) }
   proved require is_first_stray(names, lookalikes, names.outline.occurrences, undefined.first_stray)
-  claim every change in result { is_safe(change, course, id, lookalikes, findings) }
+  claim every change in result { is_safe(change, course, id, lookalikes, survey) }
   claim every suspect in undefined.suspects {
     if suspect.verdict is :meant(only)
-        and variable_obstacle(course, id, findings, undefined.first_stray, suspect.use, only)
-          is none {
+        and variable_obstacle(
+          course, id, survey.distrusted, undefined.first_stray, suspect.use, only,
+        ) is none {
       any change in result { replaces(change, names, suspect.use, only.id) }
     }
   }
 
   var changes = List<Edit>()
   for suspect in undefined.suspects {
-    invariant every change in changes { is_safe(change, course, id, lookalikes, findings) }
+    invariant every change in changes { is_safe(change, course, id, lookalikes, survey) }
 
-    if edit_for(course, id, findings, undefined.first_stray, suspect) is some(change) {
+    if edit_for(course, id, survey, undefined.first_stray, suspect) is some(change) {
       changes.push(change)
     }
   }
@@ -206,29 +209,29 @@ fn member_edits(
   course: Course,
   id: FileId,
   lookalikes: ProofOnly<Table>,
-  findings: Findings,
+  survey: Survey,
 ) -> List<Edit> {
   require id < course.files.size
   require if course.files[id].names.outline.is_utf8 {
-    every each in findings.suspects {
+    every each in survey.members.suspects {
       each.use.file != id
         or course.files[id].source[each.use.word.start..].starts_with(each.use.word.spelling)
     }
   }
 
-  proved require members.are_found(course, lookalikes, findings)
-  claim every change in result { is_safe_for_member(change, course, id, lookalikes, findings) }
-  claim every suspect in findings.suspects {
+  proved require members.are_found(course, lookalikes, survey.members)
+  claim every change in result { is_safe_for_member(change, course, id, lookalikes, survey) }
+  claim every suspect in survey.members.suspects {
     if suspect.use.file == id
         and suspect.verdict is :meant(only)
-        and member_obstacle(course, findings, suspect, only) is none {
-      any change in result { replaces_word(change, findings, suspect, only.id) }
+        and member_obstacle(course, survey, suspect, only) is none {
+      any change in result { replaces_word(change, survey, suspect, only.id) }
     }
   }
 
   var changes = List<Edit>()
-  for suspect in findings.suspects {
-    if suspect.use.file == id and member_edit(course, findings, suspect) is some(change) {
+  for suspect in survey.members.suspects {
+    if suspect.use.file == id and member_edit(course, survey, suspect) is some(change) {
       changes.push(change)
     }
   }
@@ -242,37 +245,38 @@ pub fn corrected(
   id: FileId,
   lookalikes: ProofOnly<Table>,
   undefined: Undefined,
-  findings: Findings,
+  survey: Survey,
 ) -> List<u8> {
   require id < course.files.size
   spec names = course.files[id].names
   proved require every suspect in undefined.suspects { is_justified(names, lookalikes, suspect) }
   proved require is_first_stray(names, lookalikes, names.outline.occurrences, undefined.first_stray)
-  proved require members.are_found(course, lookalikes, findings)
-  claim is_safely_corrected(course, id, lookalikes, findings, result)
+  proved require members.are_found(course, lookalikes, survey.members)
+  claim is_safely_corrected(course, id, lookalikes, survey, result)
 
   // Every correction that has no obstacle is made.
   claim any changes: List<Edit> {
     is_applied(course.files[id].source, changes, result)
-      and are_safe(changes, course, id, lookalikes, findings)
+      and are_safe(changes, course, id, lookalikes, survey)
       and (every suspect in undefined.suspects {
         if suspect.verdict is :meant(only)
-            and variable_obstacle(course, id, findings, undefined.first_stray, suspect.use, only)
-              is none {
+            and variable_obstacle(
+              course, id, survey.distrusted, undefined.first_stray, suspect.use, only,
+            ) is none {
           any change in changes { replaces(change, names, suspect.use, only.id) }
         }
       })
-      and every suspect in findings.suspects {
+      and every suspect in survey.members.suspects {
         if suspect.use.file == id
             and suspect.verdict is :meant(only)
-            and member_obstacle(course, findings, suspect, only) is none {
-          any change in changes { replaces_word(change, findings, suspect, only.id) }
+            and member_obstacle(course, survey, suspect, only) is none {
+          any change in changes { replaces_word(change, survey, suspect, only.id) }
         }
       }
   }
 
-  var changes = variable_edits(course, id, lookalikes, undefined, findings)
-  changes += member_edits(course, id, lookalikes, findings)
+  var changes = variable_edits(course, id, lookalikes, undefined, survey)
+  changes += member_edits(course, id, lookalikes, survey)
   changes.sort_by_int(change => change.start)
   edits.apply(course.files[id].source, changes)
 }

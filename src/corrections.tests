@@ -4,7 +4,7 @@ import ./obstacles { Obstacle }
 fn fixed_first(course: Course) -> List<u8> {
   standard = Table.standard()
   undefined = uses.find(course.files[0].names, standard)
-  corrected(course, 0, proof_only(standard), undefined, members.find(course, standard))
+  corrected(course, 0, proof_only(standard), undefined, Survey(course, standard))
 }
 
 // Corrects a file as the command does without --members.
@@ -20,12 +20,12 @@ fn fixed_quiz(quiz: Str, words: Str = "", kit: Str = "") -> Text {
 // Returns what keeps the one correction in `source` out of the patch.
 fn held_back(source: [u8]) -> Obstacle? {
   course = lone_course(source)
-  names = course.files[0].names
   standard = Table.standard()
-  undefined = uses.find(names, standard)
+  undefined = uses.find(course.files[0].names, standard)
   [only] = undefined.suspects else panic("there's one suspect")
   :meant(meant) = only.verdict else panic("one definition fits")
-  found = obstacles.obstacle(names, undefined.first_stray, only.use, meant)
+  survey = Survey(course, standard)
+  found = variable_obstacle(course, 0, survey.distrusted, undefined.first_stray, only.use, meant)
   expect (fixed_first(course) == source) == (found is not none)
   found
 }
@@ -159,10 +159,11 @@ test "any other reason is given before a stray" {
 // Returns what keeps the last member's correction out of the patch.
 fn member_held_back(quiz: [u8], words: Str = "", kit: Str = "") -> Obstacle? {
   course = course_of(quiz, words, kit)
-  findings = members.find(course, Table.standard())
-  suspect = findings.suspects.last_where(each => each.use.file == 0) else panic("there's a suspect")
+  survey = Survey(course, Table.standard())
+  suspect =
+    survey.members.suspects.last_where(each => each.use.file == 0) else panic("there's a suspect")
   :meant(only) = suspect.verdict else panic("one member fits")
-  member_obstacle(course, findings, suspect, only)
+  member_obstacle(course, survey, suspect, only)
 }
 
 test "members and variables are corrected together, and a member's use is no stray" {

@@ -10,8 +10,9 @@ import ./corrections
 import ./courses { Course, File, FileId }
 import ./lessons { Lesson }
 import ./lookalikes { InvalidTable, Table }
-import ./members { Findings }
+import ./members
 import ./names { Names }
+import ./obstacles { Survey }
 import ./outline { InvalidPython, Outline, Python }
 import ./patches
 import ./report
@@ -110,37 +111,37 @@ fn check_file(
   course: Course,
   id: FileId,
   lookalikes: Table,
-  findings: Findings,
+  survey: Survey,
   wants_patch: Bool,
 ) -> Checked {
-  proved require members.are_found(course, lookalikes, findings)
+  proved require members.are_found(course, lookalikes, survey.members)
 
   // The report is given every finding, and no other.
   claim before report.write(
-    reported, reported_id, table, reported_pairs, reported_uses, reported_members,
+    reported, reported_id, table, reported_pairs, reported_uses, reported_survey,
   ) {
     identical(reported, course)
       and reported_id == id
       and identical(table, lookalikes)
       and reported_pairs == confusables.find(course.files[id].names, lookalikes)
       and reported_uses == uses.find(course.files[id].names, lookalikes)
-      and identical(reported_members, findings)
+      and identical(reported_survey, survey)
   }
 
   // A patch goes from the file's own bytes to those bytes with only safe corrections.
   claim before patches.write(_, original, patched) {
     original == course.files[id].source
-      and corrections.is_safely_corrected(course, id, lookalikes, findings, patched)
+      and corrections.is_safely_corrected(course, id, lookalikes, survey, patched)
   }
 
   // No finding is kept from the patch.
   claim before patches.write(_, _, patched) {
-    any corrections.corrected(given, given_id, _, given_uses, given_members) returned output {
+    any corrections.corrected(given, given_id, _, given_uses, given_survey) returned output {
       output == patched
         and identical(given, course)
         and given_id == id
         and given_uses == uses.find(course.files[id].names, lookalikes)
-        and identical(given_members, findings)
+        and identical(given_survey, survey)
     }
   }
 
@@ -152,11 +153,11 @@ fn check_file(
   File { name, source, names, .. } = course.files[id]
   pairs = confusables.find(names, lookalikes)
   undefined = uses.find(names, lookalikes)
-  report_text = report.write(course, id, lookalikes, pairs, undefined, findings)
+  report_text = report.write(course, id, lookalikes, pairs, undefined, survey)
   if not wants_patch { return Checked { report_text, patch: [] } }
 
   // A name can't stand everywhere that another can. For example, `case None():` isn't valid.
-  corrected = corrections.corrected(course, id, proof_only(lookalikes), undefined, findings)
+  corrected = corrections.corrected(course, id, proof_only(lookalikes), undefined, survey)
   if corrected != source { _ = parse("{name}, once corrected", corrected) }
 
   Checked { report_text, patch: patches.write(name, source, corrected) }
@@ -166,12 +167,12 @@ fn print_file(
   course: Course,
   id: FileId,
   lookalikes: Table,
-  findings: Findings,
+  survey: Survey,
   wants_patch: Bool,
 ) -> Outcome {
-  proved require members.are_found(course, lookalikes, findings)
+  proved require members.are_found(course, lookalikes, survey.members)
 
-  checked = check_file(course, id, lookalikes, findings, wants_patch) catch trouble {
+  checked = check_file(course, id, lookalikes, survey, wants_patch) catch trouble {
     return complain(trouble.message)
   }
 
@@ -195,9 +196,9 @@ fn print_course(group: [Lesson], lookalikes: Table, options: Options) -> Outcome
     }
   }
 
-  // Each is checked against all that was found about the course's members.
-  claim before check_file(course, _, table, findings, _) {
-    identical(table, lookalikes) and identical(findings, members.find(course, lookalikes))
+  // Each is checked against all that was found about the course.
+  claim before check_file(course, _, table, survey, _) {
+    identical(table, lookalikes) and identical(survey, Survey(course, lookalikes))
   }
 
   var outcome = Outcome.clean, files = List<File>()
@@ -209,9 +210,9 @@ fn print_course(group: [Lesson], lookalikes: Table, options: Options) -> Outcome
   }
 
   course = Course(files, has_siblings: options.members)
-  findings = members.find(course, lookalikes)
+  survey = Survey(course, lookalikes)
   for id in 0..course.files.size {
-    outcome = worse(outcome, print_file(course, id, lookalikes, findings, options.patch))
+    outcome = worse(outcome, print_file(course, id, lookalikes, survey, options.patch))
   }
 
   outcome

@@ -1,14 +1,11 @@
 // Finds uses that are no member of their owner, and works out which member the author meant.
-import ./courses { Course, FileId, Variable }
-import ./doubts
+import ./courses { Course }
 import ./fitting { Letters, Look, fit_of, fits, is_one_slip }
 import ./lookalikes { Table }
 import ./member_pairs { Pair }
-import ./names { DefinitionId, Names }
+import ./names { Names }
 import ./owners { Member, Owner, OwnerId, Use, is_compared }
-import ./renames
 import ./scoping { reads_builtin }
-import ./unchecked
 import ./uses { Candidate }
 
 pub type Verdict = meant(Candidate) | several_fit | may_have_others
@@ -197,47 +194,10 @@ fn suspects_of(
 }
 
 // What's wrong with the members of a whole course.
-pub data Findings {
-  owners: List<Owner>,
-  pairs: List<Pair>,
-  suspects: List<Suspect>,
-  in_doubt: Set<Variable>,
-  unchecked: Set<Variable>,
-  renamable: Set<Variable>,
-  times_meant: Map<(FileId, Size, Size), Int>,  // By file, call and the parameter that's meant.
-}
+pub data Findings { owners: List<Owner>, pairs: List<Pair>, suspects: List<Suspect> }
 
 pub fn Findings.member(self, suspect: Suspect, candidate: Candidate) -> read Member {
   @owners[suspect.owner].members[candidate.id]
-}
-
-pub fn Findings.doubts(self, file: FileId, variable: DefinitionId?) -> Bool {
-  claim result == any each in @in_doubt { each.file == file and variable == each.id }
-
-  variable is some(id) and @in_doubt.has(Variable { file, id })
-}
-
-pub fn Findings.is_unchecked(self, file: FileId, variable: DefinitionId?) -> Bool {
-  claim result == any each in @unchecked { each.file == file and variable == each.id }
-
-  variable is some(id) and @unchecked.has(Variable { file, id })
-}
-
-// Can the import that sets this variable be corrected, without changing what another name means?
-pub fn Findings.can_rename(self, variable: Variable?) -> Bool {
-  variable is some(each) and @renamable.has(each)
-}
-
-// Counts the keywords in each call that would be corrected to each parameter.
-fn count_meant(suspects: [Suspect]) -> Map<(FileId, Size, Size), Int> {
-  var counts = Map<(FileId, Size, Size), Int>()
-  for each in suspects {
-    if each.use.form is :keyword(call) and each.verdict is :meant(only) {
-      counts.increment((each.use.file, call, only.id))
-    }
-  }
-
-  counts
 }
 
 // Are the suspects just the owners' uses that have to be reported, each with its right verdict?
@@ -257,33 +217,11 @@ pub spec fn are_found(course: Course, lookalikes: Table, findings: Findings) -> 
 pub fn find(course: Course, lookalikes: Table) -> Findings {
   claim identical(result.owners, owners.find(course))
   claim are_found(course, lookalikes, result)
-  claim doubts.are_complete(course, result.suspects, result.in_doubt)
-  claim every variable: Variable {
-    result.unchecked.has(variable) == unchecked.has_unchecked_import(course, variable)
-  }
-
-  claim renames.are_harmless(
-    course,
-    renames.wanted_by(course, result.owners, result.suspects, result.in_doubt, result.unchecked),
-    result.renamable,
-  )
   claim result.pairs == member_pairs.find(course, lookalikes, result.owners)
 
   all_owners = owners.find(course)
   var suspects = List<Suspect>()
   for id in 0..all_owners.size { suspects += suspects_of(course, lookalikes, all_owners, id) }
   pairs = member_pairs.find(course, lookalikes, all_owners)
-  in_doubt = doubts.find(course, suspects)
-  held = unchecked.find(course)
-  renamable = renames.find(course, lookalikes, all_owners, suspects, in_doubt, held)
-  times_meant = count_meant(suspects)
-  Findings {
-    owners: all_owners,
-    pairs,
-    suspects,
-    in_doubt,
-    unchecked: held,
-    renamable,
-    times_meant,
-  }
+  Findings { owners: all_owners, pairs, suspects }
 }

@@ -2,14 +2,9 @@
 // renamed without changing what any other name means.
 import ./borrowers { Borrowers }
 import ./courses { Course, FileId, Variable }
-import ./lookalikes { Table }
-import ./members { Suspect }
 import ./names { DefinitionId, Names }
-import ./obstacles
 import ./outline { Outline }
-import ./owners { Owner }
 import ./scoping { is_inside, search_end }
-import ./uses
 
 // An import that would be corrected to a lookalike, and the variable that it sets today.
 pub data Rename {
@@ -26,50 +21,13 @@ fn Rename.is_like(self, other: Rename) -> Bool {
   @spelling == other.spelling and @is_by_hand == other.is_by_hand
 }
 
-fn rename_for(
-  course: Course,
-  all_owners: [Owner],
-  in_doubt: Set<Variable>,
-  unchecked: Set<Variable>,
-  suspect: Suspect,
-) -> Rename? {
-  use = suspect.use
-  :plain_import(reference) = use.form else return none
-  :meant(only) = suspect.verdict else return none
-  owner = all_owners[suspect.owner]
-  member = owner.members[only.id]
-  sibling = owner.target.file
-  source = Variable { file: sibling, id: try member.variable }
-  if only.fit is :slip(_) or in_doubt.has(source) { return none }
-
-  Rename {
-    variable: try course.variable(use.file, reference.scope, reference.name),
-    scope: reference.scope,
-    start: use.word.start,
-    sibling,
-    spelling: member.spelling,
-    name: member.name,
-    is_by_hand: unchecked.has(source),
-  }
-}
-
-pub fn wanted_by(
-  course: Course,
-  all_owners: [Owner],
-  suspects: [Suspect],
-  in_doubt: Set<Variable>,
-  unchecked: Set<Variable>,
-) -> List<Rename> {
-  suspects.filter_map(suspect => rename_for(course, all_owners, in_doubt, unchecked, suspect))
-}
-
 // The scope that would own the renamed variable.
 fn Rename.home(self, outline: Outline) -> Size {
   if outline.scopes[@scope].globals.has(@name) { 0 } else { @scope }
 }
 
 // A name in a file, and a definition that it means.
-data Meaning { start: Size, scope: Size, id: DefinitionId }
+pub data Meaning { start: Size, scope: Size, id: DefinitionId }
 
 spec fn lists_meanings(names: Names, meanings: [Meaning]) -> Bool {
   every each in names.outline.occurrences {
@@ -99,25 +57,6 @@ fn meanings_in(names: Names) -> List<Meaning> {
   }
 
   meanings
-}
-
-// What each use that the patch corrects is to mean.
-fn corrected_meanings(
-  names: Names,
-  file: FileId,
-  lookalikes: Table,
-  in_doubt: Set<Variable>,
-  unchecked: Set<Variable>,
-) -> List<Meaning> {
-  undefined = uses.find(names, lookalikes)
-  undefined.suspects.filter_map(suspect => {
-    use = suspect.use
-    :meant(only) = suspect.verdict else return none
-    meant = Variable { file, id: only.id }
-    if in_doubt.has(meant) or unchecked.has(meant) { return none }
-    if obstacles.obstacle(names, undefined.first_stray, use, only) is not none { return none }
-    Meaning { start: use.word.start, scope: use.scope, id: only.id }
-  })
 }
 
 // Does anything mean the variable, besides the imports that get the same correction?
@@ -262,18 +201,15 @@ pub spec fn are_harmless(course: Course, wanted: [Rename], renamed: Set<Variable
   }
 }
 
-// Returns the variables whose imports can be corrected.
+// Returns the variables whose imports can be corrected. `corrected_in` says what each of a file's
+// patched uses is to mean.
 pub fn find(
   course: Course,
-  lookalikes: Table,
-  all_owners: [Owner],
-  suspects: [Suspect],
-  in_doubt: Set<Variable>,
-  unchecked: Set<Variable>,
+  wanted: [Rename],
+  corrected_in: fn(FileId) -> List<Meaning>,
 ) -> Set<Variable> {
-  claim are_harmless(course, wanted_by(course, all_owners, suspects, in_doubt, unchecked), result)
+  claim are_harmless(course, wanted, result)
 
-  wanted = wanted_by(course, all_owners, suspects, in_doubt, unchecked)
   var safe = Set<Variable>()
   if wanted.is_empty() { return safe }
 
@@ -281,7 +217,7 @@ pub fn find(
   for file, in_file in wanted.group_by(each => each.variable.file) {
     prove every each in in_file { wanted.has(each) and each.variable.file == file }
     names = course.files[file].names
-    meanings = meanings_in(names) + corrected_meanings(names, file, lookalikes, in_doubt, unchecked)
+    meanings = meanings_in(names) + corrected_in(file)
     prove lists_meanings(names, meanings)
     for rename in in_file {
       if suits_file(course, meanings, in_file, rename)

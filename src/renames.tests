@@ -1,11 +1,11 @@
 import ./helpers { course_of, file_of }
+import ./lookalikes { Table }
+import ./obstacles { Survey }
 
 // Returns the lines that first define those of quiz.py's variables that can be renamed.
 fn renamed_lines(quiz: Str, kit: Str = "", words: Str = "CAT = open = 1") -> List<Int> {
   course = Course(course_of(quiz, words, kit).files + [file_of("pets.py", "CAT = 1")])
-  standard = Table.standard()
-  found = members.find(course, standard)
-  find(course, standard, found.owners, found.suspects, found.in_doubt, found.unchecked)
+  Survey(course, Table.standard()).renamable
     .filter(each => each.file == 0)
     .filter_map(each => course.files[0].names.definitions[each.id].site?.line)
     .sorted()

@@ -6,9 +6,9 @@ import ./fitting { Fit, Slip, SlipKind }
 import ./lookalikes { Table, code_of }
 import ./marks
 import ./member_pairs
-import ./members { Findings }
+import ./members
 import ./names { Definition, Names }
-import ./obstacles { Obstacle, member_obstacle, variable_obstacle }
+import ./obstacles { Obstacle, Survey, member_obstacle, variable_obstacle }
 import ./outline { Occurrence, Python }
 import ./owners { Owner }
 import ./uses { Suspect, Undefined }
@@ -137,14 +137,14 @@ fn offer(spelling: Str, obstacle: Obstacle?) -> Text {
 fn advice(
   course: Course,
   id: FileId,
-  findings: Findings,
+  survey: Survey,
   first_stray: Occurrence?,
   suspect: Suspect,
 ) -> Text {
   match suspect.verdict {
     :meant(only) => offer(
       course.files[id].names.definitions[only.id].spelling,
-      variable_obstacle(course, id, findings, first_stray, suspect.use, only),
+      variable_obstacle(course, id, survey.distrusted, first_stray, suspect.use, only),
     )
     :several_fit => "no correction: {suspect.candidates.size} definitions fit"
     :may_be_imported => "no correction: an `import *` may define this name, or another like it"
@@ -163,25 +163,25 @@ fn suspect_entry(names: Names, lookalikes: Table, suspect: Suspect, last_line: S
   Entry { start: use.word.start, line: use.word.line, text }
 }
 
-fn member_advice(course: Course, findings: Findings, suspect: members.Suspect) -> Text {
+fn member_advice(course: Course, survey: Survey, suspect: members.Suspect) -> Text {
   match suspect.verdict {
     :meant(only) => {
-      spelling = findings.member(suspect, only).spelling
-      offer(spelling, member_obstacle(course, findings, suspect, only))
+      spelling = survey.members.member(suspect, only).spelling
+      offer(spelling, member_obstacle(course, survey, suspect, only))
     }
     :several_fit => "no correction: {suspect.candidates.size} definitions fit"
     :may_have_others =>
-      "no correction: {findings.owners[suspect.owner].name} may have other members"
+      "no correction: {survey.members.owners[suspect.owner].name} may have other members"
   }
 }
 
 fn member_entry(
   course: Course,
   lookalikes: Table,
-  findings: Findings,
+  survey: Survey,
   suspect: members.Suspect,
 ) -> Entry {
-  owner = findings.owners[suspect.owner]
+  owner = survey.members.owners[suspect.owner]
   word = suspect.use.word
   relation = if suspect.use.form is :keyword(_) { "a parameter of" } else { "defined in" }
   var text = "{word.spelling} isn't {relation} {owner.name}\n"
@@ -190,7 +190,7 @@ fn member_entry(
     text += candidate_lines(lookalikes, word.spelling, word.name, meant, each.fit)
   }
 
-  text += "  {member_advice(course, findings, suspect)}\n"
+  text += "  {member_advice(course, survey, suspect)}\n"
   Entry { start: word.start, line: word.line, text }
 }
 
@@ -207,24 +207,24 @@ pub fn write(
   lookalikes: Table,
   pairs: [Pair],
   undefined: Undefined,
-  findings: Findings,
+  survey: Survey,
 ) -> Text {
   file = printf.replace_control_chars(course.files[id].name)
   names = course.files[id].names
   var entries = pairs.map(pair => pair_entry(names, lookalikes, pair))
   for suspect in undefined.suspects {
-    last_line = advice(course, id, findings, undefined.first_stray, suspect)
+    last_line = advice(course, id, survey, undefined.first_stray, suspect)
     entries.push(suspect_entry(names, lookalikes, suspect, last_line))
   }
 
-  for pair in findings.pairs {
-    owner = findings.owners[pair.owner]
+  for pair in survey.members.pairs {
+    owner = survey.members.owners[pair.owner]
     if owner.target.file == id { entries.push(member_pair_entry(lookalikes, owner, pair)) }
   }
 
-  for suspect in findings.suspects {
+  for suspect in survey.members.suspects {
     if suspect.use.file == id {
-      entries.push(member_entry(course, lookalikes, findings, suspect))
+      entries.push(member_entry(course, lookalikes, survey, suspect))
     }
   }
 
