@@ -177,3 +177,22 @@ fn slip_among(typed: [Char], meant: [Char]) -> Slip? {
 fn replaced(stack: [Char], at: Size, others: [Char]) -> List<Char> {
   in_order(stack[..at] + others + stack[at + 1..])
 }
+
+// A name that fits a use. `id` is its position among a file's definitions or an owner's members.
+pub data Candidate { id: Size, fit: Fit }
+
+pub type Verdict = meant(Candidate) | several_fit | may_have_others
+
+// Returns none if the use isn't to be reported. `is_open` says that there may be names that we
+// can't see. Then nothing is corrected, and being one slip away isn't enough to be reported.
+pub fn verdict_for(candidates: [Candidate], is_open: Bool) -> Verdict? {
+  if is_open {
+    return if candidates.any(each => each.fit is :looks_same) { :may_have_others } else { none }
+  }
+
+  match candidates {
+    [] => none
+    [only] => :meant(only)
+    else => :several_fit
+  }
+}

@@ -1,14 +1,11 @@
 // Finds uses that are no member of their owner, and works out which member the author meant.
 import ./courses { Course }
-import ./fitting { Letters, Look, fit_of, fits, is_one_slip }
+import ./fitting { Candidate, Letters, Look, Verdict, fit_of, fits, is_one_slip, verdict_for }
 import ./lookalikes { Table }
 import ./member_pairs { Pair }
 import ./names { Names }
 import ./owners { Member, Owner, OwnerId, Use, is_compared }
 import ./scoping { reads_builtin }
-import ./uses { Candidate }
-
-pub type Verdict = meant(Candidate) | several_fit | may_have_others
 
 // A use that's no member, with those that fit it. A candidate's id is its position among them all.
 pub data Suspect { owner: OwnerId, use: Use, candidates: List<Candidate>, verdict: Verdict }
@@ -131,18 +128,6 @@ fn candidates_for(owner: Owner, looks: [Look], typed: Look) -> List<Candidate> {
   }
 
   candidates
-}
-
-fn verdict_for(candidates: [Candidate], is_owner_open: Bool) -> Verdict? {
-  if is_owner_open {
-    return if candidates.any(each => each.fit is :looks_same) { :may_have_others } else { none }
-  }
-
-  match candidates {
-    [] => none
-    [only] => :meant(only)
-    else => :several_fit
-  }
 }
 
 fn suspects_of(

@@ -1,6 +1,7 @@
 // Decides whether each correction is patched, or is left for the author and why.
 import ./courses { Course, FileId, Variable }
 import ./doubts
+import ./fitting { Candidate }
 import ./lookalikes { Table }
 import ./members { Findings }
 import ./names { DefinitionId, Names }
@@ -9,7 +10,7 @@ import ./owners { Owner }
 import ./renames { Meaning, Rename }
 import ./scoping { declares, is_nonlocal, is_stored_as, owns, reads_builtin, stored_name }
 import ./unchecked
-import ./uses { Candidate }
+import ./uses
 
 // Why a correction is left for the author to make.
 pub type Obstacle =

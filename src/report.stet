@@ -2,14 +2,14 @@
 import printf
 import ./confusables { Pair }
 import ./courses { Course, FileId }
-import ./fitting { Fit, Slip, SlipKind }
+import ./fitting { Fit, Slip, SlipKind, Verdict }
 import ./lookalikes { Table, code_of }
 import ./marks
 import ./member_pairs
 import ./members
 import ./names { Definition, Names }
 import ./obstacles { Obstacle, Survey, member_obstacle, variable_obstacle }
-import ./outline { Occurrence, Python }
+import ./outline { Occurrence, Python, Word }
 import ./owners { Owner }
 import ./uses { Suspect, Undefined }
 
@@ -111,16 +111,68 @@ fn compared(name: Str, slip: Slip) -> List<Char> {
   if slip.is_split { marks.split(name) } else { name.char_list() }
 }
 
-fn candidate_lines(lookalikes: Table, spelling: Str, name: Str, meant: Mention, fit: Fit) -> Text {
+fn candidate_lines(lookalikes: Table, word: Word, meant: Mention, fit: Fit) -> Text {
   match fit {
-    :looks_same =>
-      "  {meant.text()} looks the same\n" + lookalike_rows(lookalikes, spelling, meant.spelling)
+    :looks_same => "  {meant.text()} looks the same\n"
+      + lookalike_rows(lookalikes, word.spelling, meant.spelling)
     :slip(slip) => {
       (wording, typed_count, meant_count) = slip_style(slip.kind)
       "  {meant.text()} is one slip away: {wording}\n"
-        + marked_row(compared(name, slip), slip.typed_at, typed_count)
+        + marked_row(compared(word.name, slip), slip.typed_at, typed_count)
         + marked_row(compared(meant.name, slip), slip.meant_at, meant_count)
     }
+  }
+}
+
+// All that's said about a use, whether it's a variable's or a member's.
+data Complaint {
+  word: read Word,
+  problem: Text,
+  candidates: List<(Mention, Fit)>,
+  verdict: Verdict,
+  obstacle: Obstacle?,  // To its correction, if it has one.
+  why_open: Text,       // This is given if the verdict is that there may be other names.
+}
+
+fn variable_complaint(
+  course: Course,
+  id: FileId,
+  survey: Survey,
+  first_stray: Occurrence?,
+  suspect: Suspect,
+) -> Complaint {
+  definitions = course.files[id].names.definitions
+  Complaint {
+    word: suspect.use.word,
+    problem: "isn't defined here",
+    candidates: suspect.candidates.map(each => (mention(definitions[each.id]), each.fit)),
+    verdict: suspect.verdict,
+    obstacle: if suspect.verdict is :meant(only) {
+      variable_obstacle(course, id, survey.distrusted, first_stray, suspect.use, only)
+    } else {
+      none
+    },
+    why_open: "an `import *` may define this name, or another like it",
+  }
+}
+
+fn member_complaint(course: Course, survey: Survey, suspect: members.Suspect) -> Complaint {
+  use = suspect.use
+  owner = survey.members.owners[suspect.owner]
+  relation = if use.form is :keyword(_) { "a parameter of" } else { "defined in" }
+  Complaint {
+    word: use.word,
+    problem: "isn't {relation} {owner.name}",
+    candidates: suspect.candidates.map(
+      each => (member_mention(owner, each.id, use.file), each.fit)
+    ),
+    verdict: suspect.verdict,
+    obstacle: if suspect.verdict is :meant(only) {
+      member_obstacle(course, survey, suspect, only)
+    } else {
+      none
+    },
+    why_open: "{owner.name} may have other members",
   }
 }
 
@@ -134,64 +186,20 @@ fn offer(spelling: Str, obstacle: Obstacle?) -> Text {
   }
 }
 
-fn advice(
-  course: Course,
-  id: FileId,
-  survey: Survey,
-  first_stray: Occurrence?,
-  suspect: Suspect,
-) -> Text {
-  match suspect.verdict {
-    :meant(only) => offer(
-      course.files[id].names.definitions[only.id].spelling,
-      variable_obstacle(course, id, survey.distrusted, first_stray, suspect.use, only),
-    )
-    :several_fit => "no correction: {suspect.candidates.size} definitions fit"
-    :may_be_imported => "no correction: an `import *` may define this name, or another like it"
+fn Complaint.advice(self) -> Text {
+  (first, _) = @candidates[0]
+  match @verdict {
+    :meant(_) => offer(first.spelling, @obstacle)
+    :several_fit => "no correction: {@candidates.size} definitions fit"
+    :may_have_others => "no correction: {@why_open}"
   }
 }
 
-fn suspect_entry(names: Names, lookalikes: Table, suspect: Suspect, last_line: Str) -> Entry {
-  use = suspect.use
-  var text = "{use.word.spelling} isn't defined here\n"
-  for each in suspect.candidates {
-    meant = mention(names.definitions[each.id])
-    text += candidate_lines(lookalikes, use.word.spelling, use.word.name, meant, each.fit)
-  }
-
-  text += "  {last_line}\n"
-  Entry { start: use.word.start, line: use.word.line, text }
-}
-
-fn member_advice(course: Course, survey: Survey, suspect: members.Suspect) -> Text {
-  match suspect.verdict {
-    :meant(only) => {
-      spelling = survey.members.member(suspect, only).spelling
-      offer(spelling, member_obstacle(course, survey, suspect, only))
-    }
-    :several_fit => "no correction: {suspect.candidates.size} definitions fit"
-    :may_have_others =>
-      "no correction: {survey.members.owners[suspect.owner].name} may have other members"
-  }
-}
-
-fn member_entry(
-  course: Course,
-  lookalikes: Table,
-  survey: Survey,
-  suspect: members.Suspect,
-) -> Entry {
-  owner = survey.members.owners[suspect.owner]
-  word = suspect.use.word
-  relation = if suspect.use.form is :keyword(_) { "a parameter of" } else { "defined in" }
-  var text = "{word.spelling} isn't {relation} {owner.name}\n"
-  for each in suspect.candidates {
-    meant = member_mention(owner, each.id, suspect.use.file)
-    text += candidate_lines(lookalikes, word.spelling, word.name, meant, each.fit)
-  }
-
-  text += "  {member_advice(course, survey, suspect)}\n"
-  Entry { start: word.start, line: word.line, text }
+fn Complaint.entry(self, lookalikes: Table) -> Entry {
+  var text = "{@word.spelling} {@problem}\n"
+  for (meant, fit) in @candidates { text += candidate_lines(lookalikes, @word, meant, fit) }
+  text += "  {@advice()}\n"
+  Entry { start: @word.start, line: @word.line, text }
 }
 
 // Counts characters from 1, as an editor does.
@@ -213,8 +221,8 @@ pub fn write(
   names = course.files[id].names
   var entries = pairs.map(pair => pair_entry(names, lookalikes, pair))
   for suspect in undefined.suspects {
-    last_line = advice(course, id, survey, undefined.first_stray, suspect)
-    entries.push(suspect_entry(names, lookalikes, suspect, last_line))
+    complaint = variable_complaint(course, id, survey, undefined.first_stray, suspect)
+    entries.push(complaint.entry(lookalikes))
   }
 
   for pair in survey.members.pairs {
@@ -224,7 +232,7 @@ pub fn write(
 
   for suspect in survey.members.suspects {
     if suspect.use.file == id {
-      entries.push(member_entry(course, lookalikes, survey, suspect))
+      entries.push(member_complaint(course, survey, suspect).entry(lookalikes))
     }
   }
 

@@ -1,14 +1,12 @@
 // Finds uses that have no definition, and works out which one the author meant.
-import ./fitting { Fit, Letters, Look, fit_of, fits, is_one_slip }
+import ./fitting { Candidate, Letters, Look, Verdict, fit_of, fits, is_one_slip, verdict_for }
 import ./lookalikes { Table }
-import ./names { DefinitionId, Names }
+import ./names { Names }
 import ./outline { Occurrence }
 
 spec fn is_candidate(names: Names, looks: [Look], typed: Look, scope: Size, id: Size) -> Bool {
   looks.get(id) is some(look) and fits(typed, look) and names.sees(scope, id)
 }
-
-pub data Candidate { id: DefinitionId, fit: Fit }
 
 // Lists the definitions that are visible in `scope` and fit. `looks` has one for each definition.
 fn candidates_for(names: Names, looks: [Look], typed: Look, scope: Size) -> List<Candidate> {
@@ -34,8 +32,6 @@ fn candidates_for(names: Names, looks: [Look], typed: Look, scope: Size) -> List
 
   candidates
 }
-
-pub type Verdict = meant(Candidate) | several_fit | may_be_imported
 
 // A use that has no definition, with the visible ones that fit it.
 pub data Suspect { use: Occurrence, candidates: List<Candidate>, verdict: Verdict }
@@ -85,14 +81,8 @@ fn examine(names: Names, looks: [Look], use: Occurrence, typed: Look) -> Standin
   candidates = candidates_for(names, looks, typed, use.scope)
   if candidates.is_empty() { return :stray }
 
-  // `from turtle import *` may define this name, or another that fits. So nothing is corrected, and
-  // being one slip from a definition isn't enough to be reported.
-  if names.outline.has_star_import {
-    if not candidates.any(each => each.fit is :looks_same) { return :ordinary }
-    return :suspect(Suspect { use, candidates, verdict: :may_be_imported })
-  }
-
-  verdict: Verdict = if candidates is [only] { :meant(only) } else { :several_fit }
+  // `from turtle import *` may define this name, or another that fits.
+  verdict = verdict_for(candidates, names.outline.has_star_import) else return :ordinary
   :suspect(Suspect { use, candidates, verdict })
 }
 

@@ -6,7 +6,7 @@ fn suspects_in(source: Str) -> Text {
   find(names, Table.standard()).suspects
     .map(suspect => match suspect.verdict {
       :meant(only) => "{suspect.use.word.spelling}>{names.definitions[only.id].spelling}"
-      :several_fit | :may_be_imported => "{suspect.use.word.spelling}?"
+      :several_fit | :may_have_others => "{suspect.use.word.spelling}?"
         + suspect.candidates.map(each => names.definitions[each.id].spelling).join(",")
     })
     .join(" ")
