@@ -5,45 +5,32 @@ import ./lookalikes { Table }
 import ./members
 import ./names { Names }
 import ./obstacles { Survey, is_harmless, member_obstacle, variable_obstacle }
-import ./outline { Occurrence }
+import ./outline { Occurrence, Word }
 import ./uses {
   Suspect, Undefined, is_first_stray, is_justified, is_only_fit, is_stray, is_undefined, looks_like,
 }
 
-// Does this edit cover exactly the use, and put the definition's own spelling there?
-spec fn replaces(change: Edit, names: Names, use: Occurrence, id: Int) -> Bool {
-  change.start == use.word.start
-    and change.end - change.start == use.word.spelling.size
-    and names.definitions.get(id) is some(meant)
-    and change.replacement == meant.spelling
+// Does this edit cover exactly the word, and put that spelling there?
+spec fn replaces(change: Edit, word: Word, spelling: Text) -> Bool {
+  change.start == word.start
+    and change.end - change.start == word.spelling.size
+    and change.replacement == spelling
 }
 
-fn edit_for(
-  course: Course,
-  id: FileId,
-  survey: Survey,
-  first_stray: Occurrence?,
-  suspect: Suspect,
-) -> Edit? {
-  require id < course.files.size
-  claim if suspect.verdict is :meant(only)
-      and variable_obstacle(course, id, survey.distrusted, first_stray, suspect.use, only) is none {
-    result is some(change) and replaces(change, course.files[id].names, suspect.use, only.id)
-  } else {
-    result is none
-  }
+fn edit_for(word: Word, spelling: Text) -> Edit {
+  claim replaces(result, word, spelling)
 
-  use = suspect.use
-  :meant(only) = suspect.verdict else return none
-  if variable_obstacle(course, id, survey.distrusted, first_stray, use, only) is not none {
-    return none
-  }
+  Edit { start: word.start, end: word.start + word.spelling.size, replacement: spelling }
+}
 
-  Edit {
-    start: use.word.start,
-    end: use.word.start + use.word.spelling.size,
-    replacement: course.files[id].names.definitions[only.id].spelling,
-  }
+spec fn writes_definition(change: Edit, names: Names, use: Occurrence, id: Int) -> Bool {
+  names.definitions.get(id) is some(meant) and replaces(change, use.word, meant.spelling)
+}
+
+spec fn writes_member(change: Edit, survey: Survey, suspect: members.Suspect, id: Int) -> Bool {
+  survey.members.owners.get(suspect.owner) is some(owner)
+    and owner.members.get(id) is some(meant)
+    and replaces(change, suspect.use.word, meant.spelling)
 }
 
 // Being one slip from a definition doesn't show that it was meant, if it's a builtin or if other
@@ -69,40 +56,13 @@ spec fn is_safe(
     appears_at(source, use.word.spelling.bytes, use.word.start)
       and is_undefined(names, use)
       and any id in 0..names.definitions.size {
-        replaces(change, names, use, id)
+        writes_definition(change, names, use, id)
           and is_only_fit(names, lookalikes, use, id)
           and is_harmless(names, use, id)
           and not is_guess(names, lookalikes, use, id)
           and not survey.distrusted.doubts(file, id)
           and not survey.distrusted.is_unchecked(file, id)
       }
-  }
-}
-
-// Does this edit cover exactly the suspect's word, and put that member's own spelling there?
-spec fn replaces_word(change: Edit, survey: Survey, suspect: members.Suspect, id: Int) -> Bool {
-  change.start == suspect.use.word.start
-    and change.end - change.start == suspect.use.word.spelling.size
-    and survey.members.owners.get(suspect.owner) is some(owner)
-    and owner.members.get(id) is some(meant)
-    and change.replacement == meant.spelling
-}
-
-fn member_edit(course: Course, survey: Survey, suspect: members.Suspect) -> Edit? {
-  claim if suspect.verdict is :meant(only)
-      and member_obstacle(course, survey, suspect, only) is none {
-    result is some(change) and replaces_word(change, survey, suspect, only.id)
-  } else {
-    result is none
-  }
-
-  word = suspect.use.word
-  :meant(only) = suspect.verdict else return none
-  if member_obstacle(course, survey, suspect, only) is not none { return none }
-  Edit {
-    start: word.start,
-    end: word.start + word.spelling.size,
-    replacement: survey.members.member(suspect, only).spelling,
   }
 }
 
@@ -125,7 +85,7 @@ spec fn is_safe_for_member(
       and appears_at(file.source, use.word.spelling.bytes, use.word.start)
       and members.is_unknown(owner, use)
       and suspect.verdict is :meant(only)
-      and replaces_word(change, survey, suspect, only.id)
+      and writes_member(change, survey, suspect, only.id)
       and members.is_meant(course, lookalikes, owner, use, only.id)
       and members.looks_like(lookalikes, owner, use, only.id)
       and not survey.distrusted.doubts(owner.target.file, owner.members[only.id].variable)
@@ -189,7 +149,7 @@ fn variable_edits(
         and variable_obstacle(
           course, id, survey.distrusted, undefined.first_stray, suspect.use, only,
         ) is none {
-      any change in result { replaces(change, names, suspect.use, only.id) }
+      any change in result { writes_definition(change, names, suspect.use, only.id) }
     }
   }
 
@@ -197,8 +157,10 @@ fn variable_edits(
   for suspect in undefined.suspects {
     invariant every change in changes { is_safe(change, course, id, lookalikes, survey) }
 
-    if edit_for(course, id, survey, undefined.first_stray, suspect) is some(change) {
-      changes.push(change)
+    :meant(only) = suspect.verdict else continue
+    use = suspect.use
+    if variable_obstacle(course, id, survey.distrusted, undefined.first_stray, use, only) is none {
+      changes.push(edit_for(use.word, course.files[id].names.definitions[only.id].spelling))
     }
   }
 
@@ -225,14 +187,15 @@ fn member_edits(
     if suspect.use.file == id
         and suspect.verdict is :meant(only)
         and member_obstacle(course, survey, suspect, only) is none {
-      any change in result { replaces_word(change, survey, suspect, only.id) }
+      any change in result { writes_member(change, survey, suspect, only.id) }
     }
   }
 
   var changes = List<Edit>()
   for suspect in survey.members.suspects {
-    if suspect.use.file == id and member_edit(course, survey, suspect) is some(change) {
-      changes.push(change)
+    :meant(only) = suspect.verdict else continue
+    if suspect.use.file == id and member_obstacle(course, survey, suspect, only) is none {
+      changes.push(edit_for(suspect.use.word, survey.members.member(suspect, only).spelling))
     }
   }
 
@@ -263,14 +226,14 @@ pub fn corrected(
             and variable_obstacle(
               course, id, survey.distrusted, undefined.first_stray, suspect.use, only,
             ) is none {
-          any change in changes { replaces(change, names, suspect.use, only.id) }
+          any change in changes { writes_definition(change, names, suspect.use, only.id) }
         }
       })
       and every suspect in survey.members.suspects {
         if suspect.use.file == id
             and suspect.verdict is :meant(only)
             and member_obstacle(course, survey, suspect, only) is none {
-          any change in changes { replaces_word(change, survey, suspect, only.id) }
+          any change in changes { writes_member(change, survey, suspect, only.id) }
         }
       }
   }
