@@ -7,7 +7,7 @@ import ./names { Names }
 import ./obstacles { Survey, is_harmless, member_obstacle, variable_obstacle }
 import ./outline { Occurrence, Word }
 import ./uses {
-  Suspect, Undefined, is_first_stray, is_justified, is_only_fit, is_stray, is_undefined, looks_like,
+  Undefined, is_first_stray, is_justified, is_only_fit, is_stray, is_undefined, looks_like,
 }
 
 // Does this edit cover exactly the word, and put that spelling there?
@@ -153,6 +153,17 @@ fn variable_edits(
     }
   }
 
+  // No other correction is made.
+  claim every change in result {
+    any suspect in undefined.suspects {
+      use = suspect.use
+      suspect.verdict is :meant(only)
+        and variable_obstacle(course, id, survey.distrusted, undefined.first_stray, use, only)
+          is none
+        and writes_definition(change, names, use, only.id)
+    }
+  }
+
   var changes = List<Edit>()
   for suspect in undefined.suspects {
     invariant every change in changes { is_safe(change, course, id, lookalikes, survey) }
@@ -188,6 +199,16 @@ fn member_edits(
         and suspect.verdict is :meant(only)
         and member_obstacle(course, survey, suspect, only) is none {
       any change in result { writes_member(change, survey, suspect, only.id) }
+    }
+  }
+
+  // No other correction is made.
+  claim every change in result {
+    any suspect in survey.members.suspects {
+      suspect.use.file == id
+        and suspect.verdict is :meant(only)
+        and member_obstacle(course, survey, suspect, only) is none
+        and writes_member(change, survey, suspect, only.id)
     }
   }
 
