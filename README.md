@@ -205,7 +205,7 @@ Tests check each of these, and no proof does.
 - The diff is written correctly, and it and the report are printed. Paths are refused and folders are searched as described, and Python
   never runs a lesson.
 
-Each module in src/ has its examples in a .tests file, and those in src/main.tests and src/scenes/ run the whole command on a simulated
+The .tests files in src/ try the modules on examples, and src/main.tests and src/scenes/ run the whole command on a simulated
 machine. The scripts in test/ run the built program, and share the code in test/helpers/. `stet prove` checks the proofs, and
 `stet test --scripts` runs all of the tests. Set SEED to have the scripts generate other lessons.
 
